@@ -1,0 +1,55 @@
+// The owner's side of the protocol, for one object.
+
+import ./wire { ProcessId, Serial }
+
+// The processes that have registered for an object, and haven't unregistered since.
+pub type HolderList {
+  // The number of each holder's newest registration.
+  active: Map<ProcessId, Serial>,
+  // The newest registration that each process has ended. It's kept after the process leaves, or a
+  // late duplicate of that registration would list the process again, for good.
+  ended: Map<ProcessId, Serial>,
+}
+
+pub fn HolderList.new() -> HolderList { HolderList { active: Map(), ended: Map() } }
+
+pub fn HolderList.is_empty(self) -> Bool { @active.is_empty() }
+
+pub fn HolderList.processes(self) -> List<ProcessId> { @active.keys().sorted() }
+
+// Whether the process is a holder, by this registration or a newer one.
+pub fn HolderList.lists(self, process: ProcessId, number: Serial) -> Bool {
+  @active.get(process) is some(newest) and newest >= number
+}
+
+// Whether the process is known to have ended this registration or a newer one.
+pub fn HolderList.has_ended(self, process: ProcessId, number: Serial) -> Bool {
+  @ended.get(process) is some(newest) and newest >= number
+}
+
+pub fn HolderList.register(edit self, process: ProcessId, number: Serial) {
+  // A stale registration changes nothing, and any other is listed.
+  claim if (old self).has_ended(process, number) {
+    identical(self, old self)
+  } else {
+    @lists(process, number)
+  }
+
+  if @has_ended(process, number) or @lists(process, number) { return }
+  @active[process] = number
+}
+
+// Ends this registration and all of the process's older ones, even those that haven't arrived yet.
+pub fn HolderList.unregister(edit self, process: ProcessId, number: Serial) {
+  // A stale drop never cancels a newer registration, or anyone else's.
+  claim every holder: ProcessId {
+    every newer: Serial {
+      if holder != process or newer > number {
+        @lists(holder, newer) == (old self).lists(holder, newer)
+      }
+    }
+  }
+
+  if not @has_ended(process, number) { @ended[process] = number }
+  if @active.get(process) is some(newest) and newest <= number { @active.swap_remove(process) }
+}

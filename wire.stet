@@ -1,0 +1,8 @@
+// The values that travel between processes.
+
+// Names one run of one process. A process that restarts needs a new id, since its numbers start
+// again and its peers remember the old ones.
+pub type ProcessId = distinct Int
+
+// A process numbers its objects, its registrations and its copies, and never reuses a number.
+pub type Serial = Int where it >= 1
