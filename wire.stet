@@ -6,3 +6,10 @@ pub type ProcessId = distinct Int
 
 // A process numbers its objects, its registrations and its copies, and never reuses a number.
 pub type Serial = Int where it >= 1
+
+// Names one exported object. It's only a name: storing one doesn't keep the object alive.
+pub data Reference { owner: ProcessId, object: Serial }
+
+pub Reference is Shown {
+  fn text(self) -> Text { "object {@object} of process {@owner}" }
+}
