@@ -13,3 +13,12 @@ pub data Reference { owner: ProcessId, object: Serial }
 pub Reference is Shown {
   fn text(self) -> Text { "object {@object} of process {@owner}" }
 }
+
+// One copy of a reference, on its way to a process. Send it inside a message of your own.
+pub data Handoff {
+  reference: Reference,
+  from: ProcessId,
+  to: ProcessId,
+  // Counts the copies between these two processes, so that a repeat can be recognized.
+  number: Serial,
+}

@@ -1,0 +1,34 @@
+// The sender's side of a copy.
+
+import ./wire { Handoff, ProcessId, Reference, Serial }
+
+// The copies that a process has sent, and still has to protect by staying registered.
+pub type SentCopies {
+  next_numbers: Map<ProcessId, Serial>,
+  protected: Map<Reference, Set<Handoff>>,
+}
+
+pub fn SentCopies.new() -> SentCopies { SentCopies { next_numbers: Map(), protected: Map() } }
+
+// Numbers a new copy, and starts to protect it.
+pub fn SentCopies.add(edit self, reference: Reference, from: ProcessId, to: ProcessId) -> Handoff {
+  number = @next_numbers.get(to) else 1
+  @next_numbers[to] = number + 1
+  handoff = Handoff { reference, from, to, number }
+  @protected.get_or_insert(reference, Set()).add(handoff)
+  handoff
+}
+
+// Stops protecting a copy, if it's still protected.
+pub fn SentCopies.remove(edit self, handoff: Handoff) {
+  edit copies = @protected.get(handoff.reference) else return
+  copies.swap_remove(handoff)
+  if copies.is_empty() { @protected.swap_remove(handoff.reference) }
+}
+
+pub fn SentCopies.has_copy_of(self, reference: Reference) -> Bool { @protected.has(reference) }
+
+pub fn SentCopies.copies_of(self, reference: Reference) -> List<Handoff> {
+  copies = @protected.get(reference) else return []
+  copies.keys().sorted_by(handoff => (handoff.to, handoff.number))
+}
