@@ -6,27 +6,42 @@
 
 pub module
 
+part protocol
+
 import ./holder_list { HolderList }
+import ./received_copies { ReceivedCopies }
+import ./sent_copies { SentCopies }
 import ./wire
 
+pub type Body = wire.Body
+pub type Handoff = wire.Handoff
+pub type Message = wire.Message
 pub type ProcessId = wire.ProcessId
 pub type Reference = wire.Reference
 pub type Serial = wire.Serial
 
 // What the caller has to do after a call.
 pub data Effects {
+  // Control traffic to send, in any order.
+  messages: List<Message> = [],
   // Objects of this process that nothing refers to any more. Each is only ever returned once.
   released: List<Reference> = [],
 }
 
 // Why a call was refused. A refused call changes nothing.
-pub type Refusal = not_held(Reference) | not_owner(Reference)
+pub type Refusal =
+  | not_held(Reference)
+  | not_owner(Reference)
+  | misdelivered(to: ProcessId)
+  | spent_copy(Handoff)
 
 pub Refusal is Shown {
   fn text(self) -> Text {
     match self {
       :not_held(reference) => "this process doesn't hold {reference}"
       :not_owner(reference) => "only its owner knows who holds {reference}"
+      :misdelivered(to) => "this was meant for process {to}"
+      :spent_copy(handoff) => "this copy of {handoff.reference} was already received"
     }
   }
 }
@@ -43,6 +58,8 @@ pub type Tracker {
   next_object: Serial = 1,
   holdings: Map<Reference, Holding> = Map(),
   next_registration: Serial = 1,
+  sent: SentCopies = SentCopies(),
+  received: ReceivedCopies = ReceivedCopies(),
 }
 
 pub fn Tracker.new(process: ProcessId) -> Tracker { Tracker { process } }
@@ -73,6 +90,52 @@ pub fn Tracker.drop(edit self, reference: Reference) -> Effects fails Refusal {
   effects
 }
 
+// Makes a copy of a held reference, for you to send. This process may drop its own hold at once,
+// since the copy is protected until its recipient has registered.
+pub fn Tracker.send_copy(edit self, reference: Reference, to: ProcessId) -> Handoff fails Refusal {
+  if @hold_count(reference) == 0 { fail :not_held(reference) }
+  @sent.add(reference, @process, to)
+}
+
+// Accepts a copy, which gives this process one hold on `handoff.reference`. It can use, copy or
+// drop that straight away. If the copy is refused, the object may be gone, so don't use it.
+pub fn Tracker.receive_copy(edit self, handoff: Handoff) -> Effects fails Refusal {
+  if handoff.to != @process { fail :misdelivered(handoff.to) }
+  if @received.is_spent(handoff) { fail :spent_copy(handoff) }
+
+  reference = handoff.reference
+  must_register = reference.owner != @process and not @holdings.has(reference)
+  @received.spend(handoff)
+  @add_hold(reference)
+
+  var effects = Effects {}
+  if must_register { @request_registration(reference, edit effects) }
+  if must_register or @received.is_registering(reference) {
+    @received.add_waiting(handoff)
+  } else {
+    @send(handoff.from, :settled(handoff), edit effects)
+  }
+
+  effects
+}
+
+// Handles a control message. One that's late or repeated does no harm.
+pub fn Tracker.receive(edit self, message: Message) -> Effects fails Refusal {
+  if message.to != @process { fail :misdelivered(message.to) }
+
+  var effects = Effects {}
+  match message.body {
+    :register(reference, number) => @add_holder(reference, message.from, number, edit effects)
+    :registered(reference, number) => if @holdings.get(reference)?.registration == number {
+      @finish_registering(reference, edit effects)
+    }
+    :unregister(reference, number) => @remove_holder(reference, message.from, number, edit effects)
+    :settled(handoff) => @stop_protecting(handoff, edit effects)
+  }
+
+  effects
+}
+
 // How many holds this process has on a reference, which is how many drops it owes.
 pub fn Tracker.hold_count(self, reference: Reference) -> Size {
   @holdings.get(reference)?.count else 0
@@ -84,45 +147,16 @@ pub fn Tracker.live_objects(self) -> List<Reference> {
 }
 
 // The processes that keep one of this process's objects alive, in order of id. There are none once
-// it's released.
+// it's released. Until a recipient has registered, the process that protects its copy stands for
+// it.
 pub fn Tracker.holders(self, reference: Reference) -> List<ProcessId> fails Refusal {
   if reference.owner != @process { fail :not_owner(reference) }
   list = @objects.get(reference) else return []
   list.processes()
 }
 
-fn Tracker.add_hold(edit self, reference: Reference) {
-  if edit @holdings.get(reference) is some(holding) {
-    holding.count += 1
-    return
-  }
-
-  registration = @next_registration
-  @next_registration += 1
-  @holdings[reference] = Holding { count: 1, registration }
-
-  // An owner needs no messages to register with itself.
-  if edit @objects.get(reference) is some(list) { list.register(@process, registration) }
-}
-
-// Ends this process's registration, if it no longer needs one.
-fn Tracker.leave_if_unused(edit self, reference: Reference, edit effects: Effects) {
-  if @hold_count(reference) > 0 { return }
-  holding = @holdings.swap_remove(reference) else return
-  @remove_holder(reference, @process, holding.registration, edit effects)
-}
-
-fn Tracker.remove_holder(
-  edit self,
-  reference: Reference,
-  holder: ProcessId,
-  number: Serial,
-  edit effects: Effects,
-) {
-  edit list = @objects.get(reference) else return
-  list.unregister(holder, number)
-  if list.is_empty() {
-    @objects.swap_remove(reference)
-    effects.released.push(reference)
-  }
+// The copies of a reference that this process has sent and still protects, by recipient. They're
+// why a process that has dropped a reference can still be among its holders.
+pub fn Tracker.protected_copies(self, reference: Reference) -> List<Handoff> {
+  @sent.copies_of(reference)
 }

@@ -22,3 +22,15 @@ pub data Handoff {
   // Counts the copies between these two processes, so that a repeat can be recognized.
   number: Serial,
 }
+
+// Control traffic. Deliver it to the tracker of the process `to`.
+pub data Message { from: ProcessId, to: ProcessId, body: Body }
+
+pub type Body =
+  // A holder asks the owner to list it under this number, and the owner confirms.
+  | register(Reference, Serial)
+  | registered(Reference, Serial)
+  // A holder ends the registration with this number.
+  | unregister(Reference, Serial)
+  // A recipient tells the sender that this copy no longer needs protecting.
+  | settled(Handoff)

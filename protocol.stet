@@ -1,0 +1,86 @@
+// The steps that a Tracker's calls are made of.
+
+part of remoterefs
+
+fn Tracker.send(self, to: ProcessId, body: Body, edit effects: Effects) {
+  effects.messages.push(Message { from: @process, to, body })
+}
+
+// As a holder.
+
+fn Tracker.add_hold(edit self, reference: Reference) {
+  if edit @holdings.get(reference) is some(holding) {
+    holding.count += 1
+    return
+  }
+
+  registration = @next_registration
+  @next_registration += 1
+  @holdings[reference] = Holding { count: 1, registration }
+
+  // An owner needs no messages to register with itself.
+  if edit @objects.get(reference) is some(list) { list.register(@process, registration) }
+}
+
+fn Tracker.request_registration(self, reference: Reference, edit effects: Effects) {
+  @send(reference.owner, :register(reference, @holdings[reference].registration), edit effects)
+}
+
+fn Tracker.finish_registering(edit self, reference: Reference, edit effects: Effects) {
+  for handoff in @received.finish_registering(reference) {
+    @send(handoff.from, :settled(handoff), edit effects)
+  }
+
+  @leave_if_unused(reference, edit effects)
+}
+
+fn Tracker.stop_protecting(edit self, handoff: Handoff, edit effects: Effects) {
+  @sent.remove(handoff)
+  @leave_if_unused(handoff.reference, edit effects)
+}
+
+// Ends this process's registration, if it no longer needs one.
+fn Tracker.leave_if_unused(edit self, reference: Reference, edit effects: Effects) {
+  if @hold_count(reference) > 0
+      or @sent.has_copy_of(reference)
+      or @received.is_registering(reference) {
+    return
+  }
+
+  holding = @holdings.swap_remove(reference) else return
+  if reference.owner == @process {
+    @remove_holder(reference, @process, holding.registration, edit effects)
+  } else {
+    @send(reference.owner, :unregister(reference, holding.registration), edit effects)
+  }
+}
+
+// As an owner.
+
+fn Tracker.add_holder(
+  edit self,
+  reference: Reference,
+  holder: ProcessId,
+  number: Serial,
+  edit effects: Effects,
+) {
+  // If the object is gone or the registration has ended, this is a late repeat that nobody awaits.
+  edit list = @objects.get(reference) else return
+  list.register(holder, number)
+  if list.lists(holder, number) { @send(holder, :registered(reference, number), edit effects) }
+}
+
+fn Tracker.remove_holder(
+  edit self,
+  reference: Reference,
+  holder: ProcessId,
+  number: Serial,
+  edit effects: Effects,
+) {
+  edit list = @objects.get(reference) else return
+  list.unregister(holder, number)
+  if list.is_empty() {
+    @objects.swap_remove(reference)
+    effects.released.push(reference)
+  }
+}

@@ -1,0 +1,131 @@
+// The races that a copy can run into when messages are late, repeated or out of order.
+
+import ./network { Network, ann, bob, cal, owner }
+
+test "a loan takes a registration, its confirmation and word to the sender" {
+  var network = Network()
+  handoff = network.send_copy(owner, ann)
+  network.receive_copy(handoff)
+  expect network.in_flight.map(message => message.body) == [:register(network.reference, 1)]
+  network.deliver(network.intercept())
+  expect network.in_flight.map(message => message.body) == [:registered(network.reference, 1)]
+  network.deliver(network.intercept())
+  expect network.in_flight.map(message => message.body) == [:settled(handoff)]
+  network.deliver(network.intercept())
+  expect network.in_flight == [] and network.holders() == [owner, ann]
+}
+
+test "a copy in transit keeps an object alive when nobody holds it" {
+  var network = Network.lent_to_ann()
+  handoff = network.send_copy(ann, bob)
+  network.drop(ann)
+  network.deliver_all()
+  expect network.holders() == [ann]
+  expect network.trackers[ann].protected_copies(network.reference) == [handoff]
+
+  network.receive_copy(handoff)
+  network.deliver_all()
+  expect network.holders() == [bob]
+  expect network.trackers[ann].protected_copies(network.reference) == []
+}
+
+test "an object can be handed on twice before its owner hears anything" {
+  var network = Network()
+  for (from, to) in [(owner, ann), (ann, bob), (bob, cal)] {
+    network.pass(from, to)
+    network.drop(from)
+  }
+
+  network.deliver_all()
+  expect network.holders() == [cal] and network.release_count == 0
+  network.drop(cal)
+  network.deliver_all()
+  expect network.release_count == 1
+}
+
+test "a stale drop doesn't cancel a newer registration" {
+  var network = Network.lent_to_ann()
+  network.pass(ann, bob)
+  network.deliver_all()
+  network.drop(ann)
+  stale_drop = network.intercept()
+
+  network.pass(bob, ann)
+  network.drop(bob)
+  network.deliver_all()
+  network.deliver(stale_drop)
+  expect network.holders() == [ann] and network.release_count == 0
+}
+
+test "a stale confirmation isn't taken for that of a newer registration" {
+  var network = Network.lent_to_ann()
+  network.pass(ann, bob)
+  network.deliver(network.intercept())
+  stale_confirmation = network.in_flight
+  network.drop(bob)
+  network.deliver_all()
+
+  network.pass(ann, bob)
+  _ = network.intercept()
+  network.drop(ann)
+  network.deliver(stale_confirmation)
+  network.deliver_all()
+  expect network.holders() == [ann]
+}
+
+test "two copies need two drops, and share one registration" {
+  var network = Network.lent_to_ann()
+  network.pass(ann, bob)
+  network.pass(ann, bob)
+  expect network.in_flight.size == 1
+  network.drop(ann)
+  network.drop(bob)
+  network.deliver_all()
+  expect network.holders() == [bob]
+  network.drop(bob)
+  network.deliver_all()
+  expect network.release_count == 1
+}
+
+test "an owner gets an object back by a copy, or by holding it again" {
+  var network = Network.lent_to_ann()
+  if each(true, false) {
+    network.pass(ann, owner)
+  } else {
+    network.trackers[owner].hold(network.reference)
+  }
+
+  network.drop(ann)
+  network.deliver_all()
+  expect network.holders() == [owner]
+  network.drop(owner)
+  expect network.release_count == 1 and network.in_flight == []
+}
+
+test "a copy that arrives again is refused" {
+  var network = Network.lent_to_ann()
+  handoff = network.send_copy(ann, bob)
+  network.receive_copy(handoff)
+  network.drop(ann)
+  network.drop(bob)
+  network.deliver_all()
+  expect network.release_count == 1
+  expect network.receive_copy(handoff) fails :spent_copy(_)
+}
+
+test "a process that only protects a copy can't use the reference" {
+  var network = Network.lent_to_ann()
+  _ = network.send_copy(ann, bob)
+  network.drop(ann)
+  expect network.drop(ann) fails :not_held(_)
+  expect network.send_copy(ann, cal) fails :not_held(_)
+  expect network.trackers[ann].hold(network.reference) fails :not_held(_)
+}
+
+test "a copy or a message for another process is refused" {
+  var network = Network()
+  handoff = network.send_copy(owner, ann)
+  expect network.trackers[bob].receive_copy(handoff) fails :misdelivered(_)
+  network.receive_copy(handoff)
+  expect network.trackers[bob].receive(network.in_flight[0]) fails :misdelivered(_)
+}

@@ -1,0 +1,65 @@
+// A few processes that share one object, and a network whose every delivery a test chooses.
+
+import remoterefs { Effects, Handoff, Message, ProcessId, Reference, Tracker }
+
+pub const owner = ProcessId(0)
+pub const ann = ProcessId(1)
+pub const bob = ProcessId(2)
+pub const cal = ProcessId(3)
+
+pub data Network {
+  trackers: Map<ProcessId, Tracker>,
+  reference: Reference,
+  in_flight: List<Message> = [],
+  release_count: Int = 0,
+}
+
+// The owner has exported the object, and holds it.
+pub fn Network.new() -> Network {
+  var trackers = Map.of([owner, ann, bob, cal], process => (process, Tracker(process)))
+  reference = trackers[owner].export()
+  Network { trackers, reference }
+}
+
+// Ann is the only holder, and all messages have been delivered.
+pub fn Network.lent_to_ann() -> Network {
+  var network = Network()
+  network.pass(owner, ann)
+  network.drop(owner)
+  network.deliver_all()
+  network
+}
+
+pub fn Network.apply(edit self, effects: Effects) {
+  @in_flight.extend(effects.messages)
+  @release_count += effects.released.size
+}
+
+pub fn Network.holders(self) -> List<ProcessId> { @trackers[owner].holders(@reference) }
+
+pub fn Network.drop(edit self, process: ProcessId) { @apply(@trackers[process].drop(@reference)) }
+
+pub fn Network.send_copy(edit self, from: ProcessId, to: ProcessId) -> Handoff {
+  @trackers[from].send_copy(@reference, to)
+}
+
+pub fn Network.receive_copy(edit self, handoff: Handoff) {
+  @apply(@trackers[handoff.to].receive_copy(handoff))
+}
+
+// Sends a copy that arrives at once.
+pub fn Network.pass(edit self, from: ProcessId, to: ProcessId) {
+  @receive_copy(@send_copy(from, to))
+}
+
+// Takes the messages that are in flight, for the test to lose, delay or repeat.
+pub fn Network.intercept(edit self) -> List<Message> { replace(edit @in_flight, []) }
+
+pub fn Network.deliver(edit self, messages: [Message]) {
+  for message in messages { @apply(@trackers[message.to].receive(message)) }
+}
+
+// Delivers what's in flight, and all the answers to it.
+pub fn Network.deliver_all(edit self) {
+  while not @in_flight.is_empty() { @deliver(@intercept()) }
+}
