@@ -18,6 +18,9 @@ fn Tracker.add_hold(edit self, reference: Reference) {
   @next_registration += 1
   @holdings[reference] = Holding { count: 1, registration }
 
+  // The new registration replaces the old one at the owner, even if the old one's end was lost.
+  @leaving.swap_remove(reference)
+
   // An owner needs no messages to register with itself.
   if edit @objects.get(reference) is some(list) { list.register(@process, registration) }
 }
@@ -32,6 +35,10 @@ fn Tracker.finish_registering(edit self, reference: Reference, edit effects: Eff
   }
 
   @leave_if_unused(reference, edit effects)
+}
+
+fn Tracker.answer_if_settled(self, handoff: Handoff, edit effects: Effects) {
+  if @received.is_settled(handoff) { @send(handoff.from, :settled(handoff), edit effects) }
 }
 
 fn Tracker.stop_protecting(edit self, handoff: Handoff, edit effects: Effects) {
@@ -51,6 +58,7 @@ fn Tracker.leave_if_unused(edit self, reference: Reference, edit effects: Effect
   if reference.owner == @process {
     @remove_holder(reference, @process, holding.registration, edit effects)
   } else {
+    @leaving[reference] = holding.registration
     @send(reference.owner, :unregister(reference, holding.registration), edit effects)
   }
 }

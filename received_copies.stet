@@ -25,6 +25,8 @@ pub fn ReceivedCopies.spend(edit self, handoff: Handoff) {
 // Whether the owner has yet to confirm this process's registration.
 pub fn ReceivedCopies.is_registering(self, reference: Reference) -> Bool { @waiting.has(reference) }
 
+pub fn ReceivedCopies.registering(self) -> List<Reference> { @waiting.keys() }
+
 pub fn ReceivedCopies.add_waiting(edit self, handoff: Handoff) {
   @waiting.get_or_insert(handoff.reference, []).push(handoff)
 }

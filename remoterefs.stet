@@ -58,6 +58,8 @@ pub type Tracker {
   next_object: Serial = 1,
   holdings: Map<Reference, Holding> = Map(),
   next_registration: Serial = 1,
+  // The registrations that this process has ended, until their owners confirm that.
+  leaving: Map<Reference, Serial> = Map(),
   sent: SentCopies = SentCopies(),
   received: ReceivedCopies = ReceivedCopies(),
 }
@@ -129,10 +131,30 @@ pub fn Tracker.receive(edit self, message: Message) -> Effects fails Refusal {
     :registered(reference, number) => if @holdings.get(reference)?.registration == number {
       @finish_registering(reference, edit effects)
     }
-    :unregister(reference, number) => @remove_holder(reference, message.from, number, edit effects)
+    :unregister(reference, number) => {
+      @remove_holder(reference, message.from, number, edit effects)
+      @send(message.from, :unregistered(reference, number), edit effects)
+    }
+    :unregistered(reference, number) => if @leaving.get(reference) == number {
+      @leaving.swap_remove(reference)
+    }
+    :inquire(handoff) => @answer_if_settled(handoff, edit effects)
     :settled(handoff) => @stop_protecting(handoff, edit effects)
   }
 
+  effects
+}
+
+// Asks again all that hasn't been answered. Call it on a timer, to make up for lost messages. It
+// returns no messages once this process is waiting for nothing.
+pub fn Tracker.retry(self) -> Effects {
+  var effects = Effects {}
+  for reference in @received.registering() { @request_registration(reference, edit effects) }
+  for reference, number in @leaving {
+    @send(reference.owner, :unregister(reference, number), edit effects)
+  }
+
+  for handoff in @sent.all() { @send(handoff.to, :inquire(handoff), edit effects) }
   effects
 }
 

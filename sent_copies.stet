@@ -32,3 +32,9 @@ pub fn SentCopies.copies_of(self, reference: Reference) -> List<Handoff> {
   copies = @protected.get(reference) else return []
   copies.keys().sorted_by(handoff => (handoff.to, handoff.number))
 }
+
+pub fn SentCopies.all(self) -> List<Handoff> {
+  var all = List<Handoff>()
+  for _, copies in @protected { all.append(copies.keys()) }
+  all
+}

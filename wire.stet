@@ -26,11 +26,14 @@ pub data Handoff {
 // Control traffic. Deliver it to the tracker of the process `to`.
 pub data Message { from: ProcessId, to: ProcessId, body: Body }
 
+// Each question has one answer, and is asked again until that arrives.
 pub type Body =
-  // A holder asks the owner to list it under this number, and the owner confirms.
+  // A holder asks the owner to list it under this number.
   | register(Reference, Serial)
   | registered(Reference, Serial)
-  // A holder ends the registration with this number.
+  // A holder asks the owner to end the registration with this number.
   | unregister(Reference, Serial)
-  // A recipient tells the sender that this copy no longer needs protecting.
+  | unregistered(Reference, Serial)
+  // A sender asks whether it may stop protecting a copy. The recipient also answers unasked.
+  | inquire(Handoff)
   | settled(Handoff)

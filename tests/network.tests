@@ -63,3 +63,12 @@ pub fn Network.deliver(edit self, messages: [Message]) {
 pub fn Network.deliver_all(edit self) {
   while not @in_flight.is_empty() { @deliver(@intercept()) }
 }
+
+// Has every process repeat its questions, and returns whether there were any.
+pub fn Network.retry(edit self) -> ignorable Bool {
+  @deliver_all()
+  for process in @trackers.keys() { @apply(@trackers[process].retry()) }
+  was_waiting = not @in_flight.is_empty()
+  @deliver_all()
+  was_waiting
+}
