@@ -37,6 +37,11 @@ fn Tracker.finish_registering(edit self, reference: Reference, edit effects: Eff
   @leave_if_unused(reference, edit effects)
 }
 
+fn Tracker.ask_about(self, handoff: Handoff, edit effects: Effects) {
+  question: Body = if @sent.is_recalled(handoff) { :recall(handoff) } else { :inquire(handoff) }
+  @send(handoff.to, question, edit effects)
+}
+
 fn Tracker.answer_if_settled(self, handoff: Handoff, edit effects: Effects) {
   if @received.is_settled(handoff) { @send(handoff.from, :settled(handoff), edit effects) }
 }

@@ -32,6 +32,7 @@ pub data Effects {
 pub type Refusal =
   | not_held(Reference)
   | not_owner(Reference)
+  | not_sender(Handoff)
   | misdelivered(to: ProcessId)
   | spent_copy(Handoff)
 
@@ -40,8 +41,9 @@ pub Refusal is Shown {
     match self {
       :not_held(reference) => "this process doesn't hold {reference}"
       :not_owner(reference) => "only its owner knows who holds {reference}"
+      :not_sender(handoff) => "only process {handoff.from} can recall the copy that it sent"
       :misdelivered(to) => "this was meant for process {to}"
-      :spent_copy(handoff) => "this copy of {handoff.reference} was already received"
+      :spent_copy(handoff) => "this copy of {handoff.reference} was already received or recalled"
     }
   }
 }
@@ -121,6 +123,20 @@ pub fn Tracker.receive_copy(edit self, handoff: Handoff) -> Effects fails Refusa
   effects
 }
 
+// Gives up on a copy that may have been lost, which would otherwise keep its object alive for good.
+// That's safe at any time. The recipient keeps the copy if it has arrived, and else will refuse it.
+pub fn Tracker.recall_copy(edit self, handoff: Handoff) -> Effects fails Refusal {
+  if handoff.from != @process { fail :not_sender(handoff) }
+
+  var effects = Effects {}
+  if @sent.has(handoff) {
+    @sent.mark_recalled(handoff)
+    @ask_about(handoff, edit effects)
+  }
+
+  effects
+}
+
 // Handles a control message. One that's late or repeated does no harm.
 pub fn Tracker.receive(edit self, message: Message) -> Effects fails Refusal {
   if message.to != @process { fail :misdelivered(message.to) }
@@ -139,6 +155,10 @@ pub fn Tracker.receive(edit self, message: Message) -> Effects fails Refusal {
       @leaving.swap_remove(reference)
     }
     :inquire(handoff) => @answer_if_settled(handoff, edit effects)
+    :recall(handoff) => {
+      @received.spend(handoff)
+      @answer_if_settled(handoff, edit effects)
+    }
     :settled(handoff) => @stop_protecting(handoff, edit effects)
   }
 
@@ -154,7 +174,7 @@ pub fn Tracker.retry(self) -> Effects {
     @send(reference.owner, :unregister(reference, number), edit effects)
   }
 
-  for handoff in @sent.all() { @send(handoff.to, :inquire(handoff), edit effects) }
+  for handoff in @sent.all() { @ask_about(handoff, edit effects) }
   effects
 }
 

@@ -6,9 +6,13 @@ import ./wire { Handoff, ProcessId, Reference, Serial }
 pub type SentCopies {
   next_numbers: Map<ProcessId, Serial>,
   protected: Map<Reference, Set<Handoff>>,
+  // The protected copies that the user has given up on.
+  recalled: Set<Handoff>,
 }
 
-pub fn SentCopies.new() -> SentCopies { SentCopies { next_numbers: Map(), protected: Map() } }
+pub fn SentCopies.new() -> SentCopies {
+  SentCopies { next_numbers: Map(), protected: Map(), recalled: Set() }
+}
 
 // Numbers a new copy, and starts to protect it.
 pub fn SentCopies.add(edit self, reference: Reference, from: ProcessId, to: ProcessId) -> Handoff {
@@ -23,7 +27,16 @@ pub fn SentCopies.add(edit self, reference: Reference, from: ProcessId, to: Proc
 pub fn SentCopies.remove(edit self, handoff: Handoff) {
   edit copies = @protected.get(handoff.reference) else return
   copies.swap_remove(handoff)
+  @recalled.swap_remove(handoff)
   if copies.is_empty() { @protected.swap_remove(handoff.reference) }
+}
+
+pub fn SentCopies.mark_recalled(edit self, handoff: Handoff) { @recalled.add(handoff) }
+
+pub fn SentCopies.is_recalled(self, handoff: Handoff) -> Bool { @recalled.has(handoff) }
+
+pub fn SentCopies.has(self, handoff: Handoff) -> Bool {
+  @protected.get(handoff.reference) is some(copies) and copies.has(handoff)
 }
 
 pub fn SentCopies.has_copy_of(self, reference: Reference) -> Bool { @protected.has(reference) }

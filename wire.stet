@@ -34,6 +34,8 @@ pub type Body =
   // A holder asks the owner to end the registration with this number.
   | unregister(Reference, Serial)
   | unregistered(Reference, Serial)
-  // A sender asks whether it may stop protecting a copy. The recipient also answers unasked.
+  // A sender asks whether it may stop protecting a copy. The recipient also answers unasked. A
+  // recall adds that the copy is to be refused if it hasn't arrived yet.
   | inquire(Handoff)
+  | recall(Handoff)
   | settled(Handoff)

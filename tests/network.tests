@@ -47,6 +47,10 @@ pub fn Network.receive_copy(edit self, handoff: Handoff) {
   @apply(@trackers[handoff.to].receive_copy(handoff))
 }
 
+pub fn Network.recall_copy(edit self, handoff: Handoff) {
+  @apply(@trackers[handoff.from].recall_copy(handoff))
+}
+
 // Sends a copy that arrives at once.
 pub fn Network.pass(edit self, from: ProcessId, to: ProcessId) {
   @receive_copy(@send_copy(from, to))
