@@ -1,5 +1,6 @@
 // The owner's side of the protocol, for one object.
 
+import ./deaths { Deaths }
 import ./wire { ProcessId, Serial }
 
 // The processes that have registered for an object, and haven't unregistered since.
@@ -52,4 +53,10 @@ pub fn HolderList.unregister(edit self, process: ProcessId, number: Serial) {
 
   if not @has_ended(process, number) { @ended[process] = number }
   if @active.get(process) is some(newest) and newest <= number { @active.swap_remove(process) }
+}
+
+// Removes all trace of the dead. Their late messages are ignored, so `ended` can forget them too.
+pub fn HolderList.forget(edit self, deaths: Deaths) {
+  @active.retain((process, _) => not deaths.has(process))
+  @ended.retain((process, _) => not deaths.has(process))
 }

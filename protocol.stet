@@ -3,7 +3,7 @@
 part of remoterefs
 
 fn Tracker.send(self, to: ProcessId, body: Body, edit effects: Effects) {
-  effects.messages.push(Message { from: @process, to, body })
+  if not @deaths.has(to) { effects.messages.push(Message { from: @process, to, body }) }
 }
 
 // As a holder.
@@ -92,8 +92,51 @@ fn Tracker.remove_holder(
 ) {
   edit list = @objects.get(reference) else return
   list.unregister(holder, number)
-  if list.is_empty() {
+  @release_if_unheld(reference, edit effects)
+}
+
+fn Tracker.release_if_unheld(edit self, reference: Reference, edit effects: Effects) {
+  if @objects.get(reference) is some(list) and list.is_empty() {
     @objects.swap_remove(reference)
     effects.released.push(reference)
+  }
+}
+
+// As a survivor.
+
+fn Tracker.give_up_on_dead_owners(edit self, edit effects: Effects) {
+  for reference in @received.registering() {
+    if @deaths.has(reference.owner) { @finish_registering(reference, edit effects) }
+  }
+
+  @leaving.retain((reference, _) => not @deaths.has(reference.owner))
+}
+
+fn Tracker.has_fenced(self, dead: ProcessId) -> Bool {
+  @deaths.has(dead) and not @received.relies_on(dead)
+}
+
+fn Tracker.request_fences(edit self, edit effects: Effects) {
+  for fence in @deaths.awaited_fences() {
+    if fence.survivor != @process {
+      @send(fence.survivor, :fence(fence.dead), edit effects)
+    } else if @has_fenced(fence.dead) {
+      @confirm_fence(fence, edit effects)
+    }
+  }
+}
+
+fn Tracker.confirm_fence(edit self, fence: Fence, edit effects: Effects) {
+  if @deaths.confirm(fence) { @write_off_the_dead(edit effects) }
+}
+
+fn Tracker.write_off_the_dead(edit self, edit effects: Effects) {
+  for handoff in @sent.all() {
+    if @deaths.has(handoff.to) { @stop_protecting(handoff, edit effects) }
+  }
+
+  for reference in @objects.keys() {
+    if edit @objects.get(reference) is some(list) { list.forget(@deaths) }
+    @release_if_unheld(reference, edit effects)
   }
 }

@@ -40,3 +40,11 @@ pub fn ReceivedCopies.finish_registering(edit self, reference: Reference) -> Lis
 pub fn ReceivedCopies.is_settled(self, handoff: Handoff) -> Bool {
   @is_spent(handoff) and not @is_registering(handoff.reference)
 }
+
+// Whether any accepted copy still depends on this sender's protection.
+pub fn ReceivedCopies.relies_on(self, sender: ProcessId) -> Bool {
+  @waiting.any((_, copies) => copies.any(handoff => handoff.from == sender))
+}
+
+// Frees the numbers of a sender whose copies will all be refused from now on.
+pub fn ReceivedCopies.forget_sender(edit self, sender: ProcessId) { @spent.swap_remove(sender) }

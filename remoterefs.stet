@@ -8,6 +8,7 @@ pub module
 
 part protocol
 
+import ./deaths { Deaths, Fence }
 import ./holder_list { HolderList }
 import ./received_copies { ReceivedCopies }
 import ./sent_copies { SentCopies }
@@ -35,6 +36,8 @@ pub type Refusal =
   | not_sender(Handoff)
   | misdelivered(to: ProcessId)
   | spent_copy(Handoff)
+  | dead_process(ProcessId)
+  | own_death
 
 pub Refusal is Shown {
   fn text(self) -> Text {
@@ -44,6 +47,8 @@ pub Refusal is Shown {
       :not_sender(handoff) => "only process {handoff.from} can recall the copy that it sent"
       :misdelivered(to) => "this was meant for process {to}"
       :spent_copy(handoff) => "this copy of {handoff.reference} was already received or recalled"
+      :dead_process(process) => "process {process} was reported dead"
+      :own_death => "a process can't be told of its own death"
     }
   }
 }
@@ -64,6 +69,7 @@ pub type Tracker {
   leaving: Map<Reference, Serial> = Map(),
   sent: SentCopies = SentCopies(),
   received: ReceivedCopies = ReceivedCopies(),
+  deaths: Deaths = Deaths(),
 }
 
 pub fn Tracker.new(process: ProcessId) -> Tracker { Tracker { process } }
@@ -98,6 +104,7 @@ pub fn Tracker.drop(edit self, reference: Reference) -> Effects fails Refusal {
 // since the copy is protected until its recipient has registered.
 pub fn Tracker.send_copy(edit self, reference: Reference, to: ProcessId) -> Handoff fails Refusal {
   if @hold_count(reference) == 0 { fail :not_held(reference) }
+  if @deaths.has(to) { fail :dead_process(to) }
   @sent.add(reference, @process, to)
 }
 
@@ -105,10 +112,13 @@ pub fn Tracker.send_copy(edit self, reference: Reference, to: ProcessId) -> Hand
 // drop that straight away. If the copy is refused, the object may be gone, so don't use it.
 pub fn Tracker.receive_copy(edit self, handoff: Handoff) -> Effects fails Refusal {
   if handoff.to != @process { fail :misdelivered(handoff.to) }
+  if @deaths.has(handoff.from) { fail :dead_process(handoff.from) }
   if @received.is_spent(handoff) { fail :spent_copy(handoff) }
 
   reference = handoff.reference
-  must_register = reference.owner != @process and not @holdings.has(reference)
+  must_register = reference.owner != @process
+    and not @deaths.has(reference.owner)
+    and not @holdings.has(reference)
   @received.spend(handoff)
   @add_hold(reference)
 
@@ -142,6 +152,7 @@ pub fn Tracker.receive(edit self, message: Message) -> Effects fails Refusal {
   if message.to != @process { fail :misdelivered(message.to) }
 
   var effects = Effects {}
+  if @deaths.has(message.from) { return effects }
   match message.body {
     :register(reference, number) => @add_holder(reference, message.from, number, edit effects)
     :registered(reference, number) => if @holdings.get(reference)?.registration == number {
@@ -160,14 +171,36 @@ pub fn Tracker.receive(edit self, message: Message) -> Effects fails Refusal {
       @answer_if_settled(handoff, edit effects)
     }
     :settled(handoff) => @stop_protecting(handoff, edit effects)
+    :fence(dead) => if @has_fenced(dead) { @send(message.from, :fenced(dead), edit effects) }
+    :fenced(dead) => @confirm_fence(Fence { survivor: message.from, dead }, edit effects)
   }
 
   effects
 }
 
+// Reports that some processes have died, so that they stop keeping objects alive. Tell every
+// survivor, since nothing is freed until they've all answered.
+//
+// Between them, the two lists have to name every process that this tracker doesn't already know to
+// be dead. One that's left out may be holding a copy that only a dead process was protecting.
+pub fn Tracker.report_deaths(edit self, dead: [ProcessId], survivors: [ProcessId]) -> Effects
+    fails Refusal {
+  if dead.has(@process) { fail :own_death }
+
+  for process in dead {
+    @deaths.add(process, survivors + [@process])
+    @received.forget_sender(process)
+  }
+
+  var effects = Effects {}
+  @give_up_on_dead_owners(edit effects)
+  @request_fences(edit effects)
+  effects
+}
+
 // Asks again all that hasn't been answered. Call it on a timer, to make up for lost messages. It
 // returns no messages once this process is waiting for nothing.
-pub fn Tracker.retry(self) -> Effects {
+pub fn Tracker.retry(edit self) -> Effects {
   var effects = Effects {}
   for reference in @received.registering() { @request_registration(reference, edit effects) }
   for reference, number in @leaving {
@@ -175,6 +208,7 @@ pub fn Tracker.retry(self) -> Effects {
   }
 
   for handoff in @sent.all() { @ask_about(handoff, edit effects) }
+  @request_fences(edit effects)
   effects
 }
 

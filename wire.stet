@@ -39,3 +39,6 @@ pub type Body =
   | inquire(Handoff)
   | recall(Handoff)
   | settled(Handoff)
+  // One survivor asks another to say when it no longer depends on this dead process's protection.
+  | fence(ProcessId)
+  | fenced(ProcessId)

@@ -60,7 +60,9 @@ pub fn Network.pass(edit self, from: ProcessId, to: ProcessId) {
 pub fn Network.intercept(edit self) -> List<Message> { replace(edit @in_flight, []) }
 
 pub fn Network.deliver(edit self, messages: [Message]) {
-  for message in messages { @apply(@trackers[message.to].receive(message)) }
+  for message in messages {
+    if @trackers.has(message.to) { @apply(@trackers[message.to].receive(message)) }
+  }
 }
 
 // Delivers what's in flight, and all the answers to it.
@@ -75,4 +77,11 @@ pub fn Network.retry(edit self) -> ignorable Bool {
   was_waiting = not @in_flight.is_empty()
   @deliver_all()
   was_waiting
+}
+
+// Stops some processes, and tells all the others.
+pub fn Network.kill(edit self, dead: [ProcessId]) {
+  @trackers.retain((process, _) => not dead.has(process))
+  survivors = @trackers.keys()
+  for process in survivors { @apply(@trackers[process].report_deaths(dead, survivors)) }
 }

@@ -1,0 +1,32 @@
+// What a process knows about those that have died.
+//
+// A dead process's holds can't just be canceled, since it may have been protecting a copy whose
+// recipient hasn't registered yet. So each survivor first has to *fence it off*: refuse its copies
+// from now on, and finish registering for those already accepted.
+
+import ./wire { ProcessId }
+
+pub data Fence { survivor: ProcessId, dead: ProcessId }
+
+pub type Deaths { dead: Set<ProcessId>, awaited: Set<Fence> }
+
+pub fn Deaths.new() -> Deaths { Deaths { dead: Set(), awaited: Set() } }
+
+pub fn Deaths.has(self, process: ProcessId) -> Bool { @dead.has(process) }
+
+// Starts to wait for each survivor's fence, and stops waiting for any of the dead process's own.
+pub fn Deaths.add(edit self, dead: ProcessId, survivors: [ProcessId]) {
+  if not @dead.add(dead) { return }
+  @awaited.retain(fence => fence.survivor != dead)
+  for survivor in survivors {
+    if not @dead.has(survivor) { @awaited.add(Fence { survivor, dead }) }
+  }
+}
+
+pub fn Deaths.awaited_fences(self) -> List<Fence> { @awaited.keys() }
+
+// Returns true if that was the last fence awaited. One death's fences aren't enough, since a copy
+// may have reached a survivor by way of another dead process.
+pub fn Deaths.confirm(edit self, fence: Fence) -> Bool {
+  @awaited.swap_remove(fence) and @awaited.is_empty()
+}

@@ -1,0 +1,85 @@
+// Processes that die, at the worst moments.
+
+import ./network { Network, ann, bob, cal, owner }
+
+test "an object is released when its only holder dies" {
+  var network = Network.lent_to_ann()
+  network.kill([ann])
+  if each(false, true) { _ = network.intercept() }
+  network.retry()
+  expect network.release_count == 1
+  expect not network.retry()
+}
+
+test "a sole survivor releases at once" {
+  var network = Network.lent_to_ann()
+  network.kill([ann, bob, cal])
+  expect network.release_count == 1 and network.in_flight == []
+}
+
+test "a dead sender stays a holder until its recipient has registered" {
+  var network = Network.lent_to_ann()
+  network.pass(ann, bob)
+  slow_registration = network.intercept()
+  network.kill([ann])
+  network.deliver_all()
+  expect network.holders() == [ann]
+  network.deliver(slow_registration)
+  network.retry()
+  expect network.holders() == [bob]
+}
+
+test "a copy is safe when the processes that relayed it die unregistered" {
+  var network = Network()
+  for (from, to) in [(owner, ann), (ann, bob), (bob, cal)] { network.pass(from, to) }
+  network.drop(owner)
+  _ = network.intercept()
+  for relay in each([ann, bob], [bob, ann]) {
+    network.kill([relay])
+    network.deliver_all()
+    expect network.holders() == [owner]
+  }
+
+  network.retry()
+  network.retry()
+  expect network.holders() == [cal]
+}
+
+test "copies to and from a dead process are refused" {
+  var network = Network.lent_to_ann()
+  network.pass(ann, cal)
+  handoff = network.send_copy(ann, bob)
+  network.kill([ann])
+  expect network.receive_copy(handoff) fails :dead_process(_)
+  expect network.send_copy(cal, ann) fails :dead_process(_)
+}
+
+test "a dead process's late registration is ignored" {
+  var network = Network.lent_to_ann()
+  network.pass(ann, bob)
+  slow_registration = network.intercept()
+  network.kill([bob])
+  network.deliver_all()
+  network.deliver(slow_registration)
+  expect network.holders() == [ann]
+}
+
+test "nobody waits for a dead owner" {
+  var network = Network.lent_to_ann()
+  network.pass(ann, bob)
+  network.drop(ann)
+  network.kill([owner])
+  network.pass(bob, cal)
+  network.drop(cal)
+  expect not network.retry()
+  expect network.trackers[bob].hold_count(network.reference) == 1
+}
+
+test "a death can be reported twice, but not to the dead" {
+  var network = Network.lent_to_ann()
+  network.kill([bob])
+  network.deliver_all()
+  network.kill([bob])
+  expect network.in_flight == []
+  expect network.trackers[ann].report_deaths([ann], []) fails :own_death
+}
