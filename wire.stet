@@ -1,5 +1,8 @@
 // The values that travel between processes.
 
+import bytes { Bytes }
+import json { Json }
+
 // Names one run of one process. A process that restarts needs a new id, since its numbers start
 // again and its peers remember the old ones.
 pub type ProcessId = distinct Int
@@ -9,6 +12,8 @@ pub type Serial = Int where it >= 1
 
 // Names one exported object. It's only a name: storing one doesn't keep the object alive.
 pub data Reference { owner: ProcessId, object: Serial }
+
+pub Reference is Json, Bytes
 
 pub Reference is Shown {
   fn text(self) -> Text { "object {@object} of process {@owner}" }
@@ -23,8 +28,12 @@ pub data Handoff {
   number: Serial,
 }
 
+pub Handoff is Json, Bytes
+
 // Control traffic. Deliver it to the tracker of the process `to`.
 pub data Message { from: ProcessId, to: ProcessId, body: Body }
+
+pub Message is Json, Bytes
 
 // Each question has one answer, and is asked again until that arrives.
 pub type Body =

@@ -1,0 +1,80 @@
+// Times the package on large workloads, and panics if one doesn't release all of its objects.
+
+import remoterefs { Effects, Handoff, Message, ProcessId, Reference, Tracker }
+
+type Cluster { trackers: List<Tracker>, network: Deque<Message> = Deque(), release_count: Int = 0 }
+
+fn Cluster.new(size: Int) -> Cluster {
+  Cluster { trackers: List.filled_by(size, index => Tracker(ProcessId(index))) }
+}
+
+fn Cluster.apply(edit self, effects: Effects) {
+  for message in effects.messages { @network.push_back(message) }
+  @release_count += effects.released.size
+}
+
+fn Cluster.deliver_all(edit self) {
+  while @network.pop_front() is some(message) {
+    @apply(@trackers[Int(message.to)].receive(message))
+  }
+}
+
+fn Cluster.receive_copy(edit self, handoff: Handoff) {
+  @apply(@trackers[Int(handoff.to)].receive_copy(handoff))
+}
+
+fn Cluster.drop(edit self, reference: Reference, process: Int) {
+  @apply(@trackers[process].drop(reference))
+}
+
+fn Cluster.give_away(edit self, reference: Reference, from: Int, to: Int) {
+  @receive_copy(@trackers[from].send_copy(reference, ProcessId(to)))
+  @drop(reference, from)
+}
+
+// Each object goes from process 0 to 2 by way of 1, and then process 2 dies holding them all.
+fn many_objects(count: Int) {
+  var cluster = Cluster(3)
+  for _ in 0..count {
+    reference = cluster.trackers[0].export()
+    cluster.give_away(reference, 0, 1)
+    cluster.give_away(reference, 1, 2)
+    cluster.deliver_all()
+  }
+
+  survivors = [ProcessId(0), ProcessId(1)]
+  for process in survivors {
+    cluster.apply(cluster.trackers[Int(process)].report_deaths([ProcessId(2)], survivors))
+  }
+
+  cluster.deliver_all()
+  if cluster.release_count != count { panic("an object wasn't released exactly once") }
+}
+
+// One object's copies are all in transit at once, and arrive in the opposite order.
+fn many_copies(count: Int, recipients: Int) {
+  var cluster = Cluster(recipients + 1)
+  reference = cluster.trackers[0].export()
+  copies = List.filled_by(
+    count,
+    index => cluster.trackers[0].send_copy(reference, ProcessId(1 + index % recipients)),
+  )
+  cluster.drop(reference, 0)
+  for handoff in reverse copies { cluster.receive_copy(handoff) }
+  cluster.deliver_all()
+  for handoff in copies { cluster.drop(reference, Int(handoff.to)) }
+  cluster.deliver_all()
+  if cluster.release_count != 1 { panic("the object wasn't released exactly once") }
+}
+
+fn timed<E>(name: Str, work: fn() fails E) fails E {
+  start = Clock.monotonic()
+  work()
+  Console.print("{name}: {(Clock.monotonic() - start).ms()} ms")
+}
+
+fn main() {
+  timed("1,000,000 objects, each copied twice", () => many_objects(1_000_000))
+  timed("1,000,000 copies to one process", () => many_copies(1_000_000, 1))
+  timed("100,000 holders of one object", () => many_copies(100_000, 100_000))
+}
