@@ -38,6 +38,7 @@ pub type Refusal =
   | spent_copy(Handoff)
   | dead_process(ProcessId)
   | own_death
+  | released(Reference)
 
 pub Refusal is Shown {
   fn text(self) -> Text {
@@ -49,6 +50,7 @@ pub Refusal is Shown {
       :spent_copy(handoff) => "this copy of {handoff.reference} was already received or recalled"
       :dead_process(process) => "process {process} was reported dead"
       :own_death => "a process can't be told of its own death"
+      :released(reference) => "{reference} has been released, or never existed"
     }
   }
 }
@@ -115,7 +117,10 @@ pub fn Tracker.receive_copy(edit self, handoff: Handoff) -> Effects fails Refusa
   if @deaths.has(handoff.from) { fail :dead_process(handoff.from) }
   if @received.is_spent(handoff) { fail :spent_copy(handoff) }
 
+  // This takes a forged copy, or a report of deaths that left a process out.
   reference = handoff.reference
+  if reference.owner == @process and not @objects.has(reference) { fail :released(reference) }
+
   must_register = reference.owner != @process
     and not @deaths.has(reference.owner)
     and not @holdings.has(reference)
@@ -150,6 +155,9 @@ pub fn Tracker.recall_copy(edit self, handoff: Handoff) -> Effects fails Refusal
 // Handles a control message. One that's late or repeated does no harm.
 pub fn Tracker.receive(edit self, message: Message) -> Effects fails Refusal {
   if message.to != @process { fail :misdelivered(message.to) }
+  if message.body is :inquire(handoff) | :recall(handoff) and handoff.to != @process {
+    fail :misdelivered(handoff.to)
+  }
 
   var effects = Effects {}
   if @deaths.has(message.from) { return effects }

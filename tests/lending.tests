@@ -1,5 +1,6 @@
 // The races that a copy can run into when messages are late, repeated or out of order.
 
+import remoterefs { Handoff, Message }
 import ./network { Network, ann, bob, cal, owner }
 
 test "a loan takes a registration, its confirmation and word to the sender" {
@@ -128,4 +129,18 @@ test "a copy or a message for another process is refused" {
   expect network.trackers[bob].receive_copy(handoff) fails :misdelivered(_)
   network.receive_copy(handoff)
   expect network.trackers[bob].receive(network.in_flight[0]) fails :misdelivered(_)
+}
+
+test "a process never answers for another's copy" {
+  var network = Network()
+  handoff = network.send_copy(owner, ann)
+  question = Message { from: owner, to: bob, body: each(:inquire(handoff), :recall(handoff)) }
+  expect network.trackers[bob].receive(question) fails :misdelivered(_)
+}
+
+test "an owner refuses a copy of an object that it has released" {
+  var network = Network()
+  network.drop(owner)
+  forged = Handoff { reference: network.reference, from: ann, to: owner, number: 1 }
+  expect network.receive_copy(forged) fails :released(_)
 }
