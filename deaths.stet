@@ -14,8 +14,20 @@ pub fn Deaths.new() -> Deaths { Deaths { dead: Set(), awaited: Set() } }
 
 pub fn Deaths.has(self, process: ProcessId) -> Bool { @dead.has(process) }
 
+// Whether this process has stopped waiting for a fence that it needs.
+pub spec fn Deaths.counts_on(self, fence: Fence) -> Bool {
+  @has(fence.dead) and not @has(fence.survivor) and not @awaited.has(fence)
+}
+
+pub spec fn Deaths.has_all_fences(self) -> Bool { @awaited.is_empty() }
+
 // Starts to wait for each survivor's fence, and stops waiting for any of the dead process's own.
 pub fn Deaths.add(edit self, dead: ProcessId, survivors: [ProcessId]) {
+  claim every other: ProcessId { @has(other) == (other == dead or (old self).has(other)) }
+  claim every fence: Fence {
+    if @counts_on(fence) and survivors.has(fence.survivor) { (old self).counts_on(fence) }
+  }
+
   if not @dead.add(dead) { return }
   @awaited.retain(fence => fence.survivor != dead)
   for survivor in survivors {
@@ -28,5 +40,11 @@ pub fn Deaths.awaited_fences(self) -> List<Fence> { @awaited.keys() }
 // Returns true if that was the last fence awaited. One death's fences aren't enough, since a copy
 // may have reached a survivor by way of another dead process.
 pub fn Deaths.confirm(edit self, fence: Fence) -> Bool {
+  claim identical(@dead, old @dead)
+  claim if result or (old self).has_all_fences() { @has_all_fences() }
+  claim every other: Fence {
+    other == fence or @counts_on(other) == (old self).counts_on(other)
+  }
+
   @awaited.swap_remove(fence) and @awaited.is_empty()
 }

@@ -36,6 +36,13 @@ pub fn HolderList.register(edit self, process: ProcessId, number: Serial) {
     @lists(process, number)
   }
 
+  claim every holder: ProcessId {
+    every other: Serial {
+      @has_ended(holder, other) == (old self).has_ended(holder, other)
+        and if (old self).lists(holder, other) { @lists(holder, other) }
+    }
+  }
+
   if @has_ended(process, number) or @lists(process, number) { return }
   @active[process] = number
 }
@@ -51,12 +58,26 @@ pub fn HolderList.unregister(edit self, process: ProcessId, number: Serial) {
     }
   }
 
+  claim every holder: ProcessId {
+    every other: Serial {
+      @has_ended(holder, other)
+        == ((old self).has_ended(holder, other) or (holder == process and other <= number))
+    }
+  }
+
   if not @has_ended(process, number) { @ended[process] = number }
   if @active.get(process) is some(newest) and newest <= number { @active.swap_remove(process) }
 }
 
 // Removes all trace of the dead. Their late messages are ignored, so `ended` can forget them too.
 pub fn HolderList.forget(edit self, deaths: Deaths) {
+  claim every holder: ProcessId {
+    every number: Serial {
+      @lists(holder, number) == ((old self).lists(holder, number) and not deaths.has(holder))
+        and if @has_ended(holder, number) { (old self).has_ended(holder, number) }
+    }
+  }
+
   @active.retain((process, _) => not deaths.has(process))
   @ended.retain((process, _) => not deaths.has(process))
 }

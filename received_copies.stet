@@ -11,6 +11,9 @@ pub type ReceivedCopies {
   // The accepted copies whose senders have to wait until the owner confirms a registration.
   waiting: Map<Reference, List<Handoff>>,
 }
+  claim every reference, copies in @waiting {
+    not copies.is_empty() and every handoff in copies { handoff.reference == reference }
+  }
 
 pub fn ReceivedCopies.new() -> ReceivedCopies { ReceivedCopies { spent: Map(), waiting: Map() } }
 
@@ -19,6 +22,13 @@ pub fn ReceivedCopies.is_spent(self, handoff: Handoff) -> Bool {
 }
 
 pub fn ReceivedCopies.spend(edit self, handoff: Handoff) {
+  claim identical(@waiting, old @waiting)
+  claim every other: Handoff {
+    @is_spent(other)
+      == ((old self).is_spent(other)
+        or (other.from == handoff.from and other.number == handoff.number))
+  }
+
   @spent.get_or_insert(handoff.from, SeenNumbers()).add(handoff.number)
 }
 
@@ -27,12 +37,47 @@ pub fn ReceivedCopies.is_registering(self, reference: Reference) -> Bool { @wait
 
 pub fn ReceivedCopies.registering(self) -> List<Reference> { @waiting.keys() }
 
+pub spec fn ReceivedCopies.is_waiting(self, handoff: Handoff) -> Bool {
+  @waiting.get(handoff.reference) is some(copies) and copies.has(handoff)
+}
+
+// The copy that began a registration, until the owner confirms that.
+pub spec fn ReceivedCopies.first_waiting(self, reference: Reference) -> Handoff? {
+  (try @waiting.get(reference)).first()
+}
+
 pub fn ReceivedCopies.add_waiting(edit self, handoff: Handoff) {
+  claim identical(@spent, old @spent)
+  claim every other: Handoff {
+    @is_waiting(other) == (other == handoff or (old self).is_waiting(other))
+  }
+
+  claim every reference: Reference {
+    if reference == handoff.reference and not (old self).is_registering(reference) {
+      @first_waiting(reference) == handoff
+    } else {
+      @first_waiting(reference) == (old self).first_waiting(reference)
+    }
+  }
+
   @waiting.get_or_insert(handoff.reference, []).push(handoff)
 }
 
 // Returns the copies that were waiting for the registration.
 pub fn ReceivedCopies.finish_registering(edit self, reference: Reference) -> List<Handoff> {
+  claim identical(@spent, old @spent)
+  claim every handoff in result {
+    handoff.reference == reference and (old self).is_waiting(handoff)
+  }
+
+  claim every other: Handoff {
+    @is_waiting(other) == (other.reference != reference and (old self).is_waiting(other))
+  }
+
+  claim every other: Reference {
+    @first_waiting(other) == if other == reference { none } else { (old self).first_waiting(other) }
+  }
+
   @waiting.swap_remove(reference) else []
 }
 
@@ -43,8 +88,19 @@ pub fn ReceivedCopies.is_settled(self, handoff: Handoff) -> Bool {
 
 // Whether any accepted copy still depends on this sender's protection.
 pub fn ReceivedCopies.relies_on(self, sender: ProcessId) -> Bool {
+  claim result or every handoff: Handoff {
+    if @is_waiting(handoff) { handoff.from != sender }
+  }
+
   @waiting.any((_, copies) => copies.any(handoff => handoff.from == sender))
 }
 
 // Frees the numbers of a sender whose copies will all be refused from now on.
-pub fn ReceivedCopies.forget_sender(edit self, sender: ProcessId) { @spent.swap_remove(sender) }
+pub fn ReceivedCopies.forget_sender(edit self, sender: ProcessId) {
+  claim identical(@waiting, old @waiting)
+  claim every other: Handoff {
+    other.from == sender or @is_spent(other) == (old self).is_spent(other)
+  }
+
+  @spent.swap_remove(sender)
+}

@@ -16,6 +16,12 @@ pub fn SentCopies.new() -> SentCopies {
 
 // Numbers a new copy, and starts to protect it.
 pub fn SentCopies.add(edit self, reference: Reference, from: ProcessId, to: ProcessId) -> Handoff {
+  claim result.reference == reference and result.from == from and result.to == to
+  claim every other: Handoff { @has(other) == (other == result or (old self).has(other)) }
+  claim every other: Reference {
+    @has_copy_of(other) == (other == reference or (old self).has_copy_of(other))
+  }
+
   number = @next_numbers.get(to) else 1
   @next_numbers[to] = number + 1
   handoff = Handoff { reference, from, to, number }
@@ -25,6 +31,11 @@ pub fn SentCopies.add(edit self, reference: Reference, from: ProcessId, to: Proc
 
 // Stops protecting a copy, if it's still protected.
 pub fn SentCopies.remove(edit self, handoff: Handoff) {
+  claim every other: Handoff { @has(other) == (other != handoff and (old self).has(other)) }
+  claim every other: Reference {
+    if @has_copy_of(other) { (old self).has_copy_of(other) }
+  }
+
   edit copies = @protected.get(handoff.reference) else return
   copies.swap_remove(handoff)
   @recalled.swap_remove(handoff)
