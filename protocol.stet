@@ -9,6 +9,8 @@ fn Tracker.send(self, to: ProcessId, body: Body, edit effects: Effects) {
 // As a holder.
 
 fn Tracker.add_hold(edit self, reference: Reference) {
+  proved require reference.owner != @process or @is_alive(reference)
+
   if edit @holdings.get(reference) is some(holding) {
     holding.count += 1
     return
@@ -30,7 +32,13 @@ fn Tracker.request_registration(self, reference: Reference, edit effects: Effect
 }
 
 fn Tracker.finish_registering(edit self, reference: Reference, edit effects: Effects) {
+  claim if (old self).knows_dead(reference.owner) {
+    is_safe_step(old self, self, old effects, effects)
+  }
+
   for handoff in @received.finish_registering(reference) {
+    invariant is_safe_step(self, self, old effects, effects)
+
     @send(handoff.from, :settled(handoff), edit effects)
   }
 
@@ -53,6 +61,8 @@ fn Tracker.stop_protecting(edit self, handoff: Handoff, edit effects: Effects) {
 
 // Ends this process's registration, if it no longer needs one.
 fn Tracker.leave_if_unused(edit self, reference: Reference, edit effects: Effects) {
+  claim is_safe_step(old self, self, old effects, effects)
+
   if @hold_count(reference) > 0
       or @sent.has_copy_of(reference)
       or @received.is_registering(reference) {
@@ -65,6 +75,28 @@ fn Tracker.leave_if_unused(edit self, reference: Reference, edit effects: Effect
   } else {
     @leaving[reference] = holding.registration
     @send(reference.owner, :unregister(reference, holding.registration), edit effects)
+  }
+}
+
+fn Tracker.repeat_questions(self, edit effects: Effects) {
+  claim is_safe_step(self, self, old effects, effects)
+
+  for reference in @received.registering() {
+    invariant is_safe_step(self, self, old effects, effects)
+
+    @request_registration(reference, edit effects)
+  }
+
+  for reference, number in @leaving {
+    invariant is_safe_step(self, self, old effects, effects)
+
+    @send(reference.owner, :unregister(reference, number), edit effects)
+  }
+
+  for handoff in @sent.all() {
+    invariant is_safe_step(self, self, old effects, effects)
+
+    @ask_about(handoff, edit effects)
   }
 }
 
@@ -90,12 +122,16 @@ fn Tracker.remove_holder(
   number: Serial,
   edit effects: Effects,
 ) {
+  proved require holder != @process or @has_left(reference, number)
+
   edit list = @objects.get(reference) else return
   list.unregister(holder, number)
   @release_if_unheld(reference, edit effects)
 }
 
 fn Tracker.release_if_unheld(edit self, reference: Reference, edit effects: Effects) {
+  claim is_safe_step(old self, self, old effects, effects)
+
   if @objects.get(reference) is some(list) and list.is_empty() {
     @objects.swap_remove(reference)
     effects.released.push(reference)
@@ -104,8 +140,27 @@ fn Tracker.release_if_unheld(edit self, reference: Reference, edit effects: Effe
 
 // As a survivor.
 
+fn Tracker.record_deaths(edit self, dead: [ProcessId], survivors: [ProcessId]) {
+  proved require not dead.has(@process)
+  claim keeps_promises(old self, self, :deaths, Effects {})
+  claim learns_of_deaths(old self, self, dead, survivors) and keeps_holds(old self, self)
+
+  for at, process in dead {
+    invariant identical(self, Tracker { ..old self, deaths: @deaths, received: @received })
+    invariant keeps_promises(old self, self, :deaths, Effects {})
+    invariant learns_of_deaths(old self, self, dead[..at], survivors)
+
+    @deaths.add(process, survivors + [@process])
+    @received.forget_sender(process)
+  }
+}
+
 fn Tracker.give_up_on_dead_owners(edit self, edit effects: Effects) {
+  claim is_safe_step(old self, self, old effects, effects)
+
   for reference in @received.registering() {
+    invariant is_safe_step(old self, self, old effects, effects)
+
     if @deaths.has(reference.owner) { @finish_registering(reference, edit effects) }
   }
 
@@ -117,7 +172,11 @@ fn Tracker.has_fenced(self, dead: ProcessId) -> Bool {
 }
 
 fn Tracker.request_fences(edit self, edit effects: Effects) {
+  claim is_safe_step(old self, self, old effects, effects)
+
   for fence in @deaths.awaited_fences() {
+    invariant is_safe_step(old self, self, old effects, effects)
+
     if fence.survivor != @process {
       @send(fence.survivor, :fence(fence.dead), edit effects)
     } else if @has_fenced(fence.dead) {
@@ -131,11 +190,18 @@ fn Tracker.confirm_fence(edit self, fence: Fence, edit effects: Effects) {
 }
 
 fn Tracker.write_off_the_dead(edit self, edit effects: Effects) {
+  proved require @deaths.has_all_fences()
+  claim is_safe_step(old self, self, old effects, effects)
+
   for handoff in @sent.all() {
+    invariant is_safe_step(old self, self, old effects, effects)
+
     if @deaths.has(handoff.to) { @stop_protecting(handoff, edit effects) }
   }
 
   for reference in @objects.keys() {
+    invariant is_safe_step(old self, self, old effects, effects)
+
     if edit @objects.get(reference) is some(list) { list.forget(@deaths) }
     @release_if_unheld(reference, edit effects)
   }

@@ -6,7 +6,7 @@
 
 pub module
 
-part protocol
+part promises, protocol
 
 import ./deaths { Deaths, Fence }
 import ./holder_list { HolderList }
@@ -73,12 +73,43 @@ pub type Tracker {
   received: ReceivedCopies = ReceivedCopies(),
   deaths: Deaths = Deaths(),
 }
+  claim not @deaths.has(@process)
+  // No number is used before its time.
+  claim every reference, list in @objects {
+    reference.owner == @process
+      and reference.object < @next_object
+      and not list.has_ended(@process, @next_registration)
+  }
+  claim every _, holding in @holdings { holding.registration < @next_registration }
+  claim every reference, number in @leaving {
+    number < @next_registration and not @holdings.has(reference)
+  }
+  // An owner lists itself for as long as it needs its own object.
+  claim every reference, holding in @holdings {
+    if reference.owner == @process {
+      @objects.get(reference) is some(list) and list.lists(@process, holding.registration)
+    }
+  }
+  // A process stays registered while it protects a copy.
+  claim every reference: Reference {
+    if @sent.has_copy_of(reference) { @holdings.has(reference) }
+  }
+  claim every handoff: Handoff {
+    if @received.is_waiting(handoff) {
+      handoff.to == @process
+        and @holdings.has(handoff.reference)
+        and (@deaths.has(handoff.from) or @received.is_spent(handoff))
+    }
+  }
 
 pub fn Tracker.new(process: ProcessId) -> Tracker { Tracker { process } }
 
 // Starts tracking a new object that this process owns. The process holds it once, and has to `drop`
 // it like any other holder.
 pub fn Tracker.export(edit self) -> Reference {
+  claim keeps_promises(old self, self, :nothing, Effects {})
+  claim result.owner == @process and changes_holds(old self, self, result, 1)
+
   reference = Reference { owner: @process, object: @next_object }
   @next_object += 1
   @objects[reference] = HolderList()
@@ -89,12 +120,24 @@ pub fn Tracker.export(edit self) -> Reference {
 // Takes one more hold on a reference that this process holds, for another user in the same process.
 // An owner can also take back an object that it has dropped, until that's released.
 pub fn Tracker.hold(edit self, reference: Reference) fails Refusal {
+  claim succeeds == ((old self).hold_count(reference) > 0 or (old self).is_alive(reference))
+
+  claim if fails { identical(self, old self) }
+  claim keeps_promises(old self, self, :nothing, Effects {})
+  claim if succeeds { changes_holds(old self, self, reference, 1) }
+
   if @hold_count(reference) == 0 and not @objects.has(reference) { fail :not_held(reference) }
   @add_hold(reference)
 }
 
 // Gives up one hold.
 pub fn Tracker.drop(edit self, reference: Reference) -> Effects fails Refusal {
+  claim succeeds == ((old self).hold_count(reference) > 0)
+
+  claim if fails { identical(self, old self) }
+  claim if succeeds { keeps_promises(old self, self, :nothing, result) }
+  claim if succeeds { changes_holds(old self, self, reference, -1) }
+
   if @hold_count(reference) == 0 { fail :not_held(reference) }
   @holdings[reference].count -= 1
   var effects = Effects {}
@@ -105,6 +148,19 @@ pub fn Tracker.drop(edit self, reference: Reference) -> Effects fails Refusal {
 // Makes a copy of a held reference, for you to send. This process may drop its own hold at once,
 // since the copy is protected until its recipient has registered.
 pub fn Tracker.send_copy(edit self, reference: Reference, to: ProcessId) -> Handoff fails Refusal {
+  claim succeeds == ((old self).hold_count(reference) > 0 and not (old self).knows_dead(to))
+
+  claim if fails { identical(self, old self) }
+  claim if succeeds {
+    result.reference == reference
+      and result.from == @process
+      and result.to == to
+      and @protects(result)
+  }
+
+  claim keeps_promises(old self, self, :nothing, Effects {})
+  claim keeps_holds(old self, self)
+
   if @hold_count(reference) == 0 { fail :not_held(reference) }
   if @deaths.has(to) { fail :dead_process(to) }
   @sent.add(reference, @process, to)
@@ -113,6 +169,17 @@ pub fn Tracker.send_copy(edit self, reference: Reference, to: ProcessId) -> Hand
 // Accepts a copy, which gives this process one hold on `handoff.reference`. It can use, copy or
 // drop that straight away. If the copy is refused, the object may be gone, so don't use it.
 pub fn Tracker.receive_copy(edit self, handoff: Handoff) -> Effects fails Refusal {
+  claim succeeds
+    == (handoff.to == @process
+      and not (old self).refuses(handoff)
+      and (handoff.reference.owner != @process or (old self).is_alive(handoff.reference)))
+
+  claim if fails { identical(self, old self) }
+  claim if succeeds { keeps_promises(old self, self, :handoff(handoff), result) }
+  claim if succeeds {
+    changes_holds(old self, self, handoff.reference, 1) and @refuses(handoff)
+  }
+
   if handoff.to != @process { fail :misdelivered(handoff.to) }
   if @deaths.has(handoff.from) { fail :dead_process(handoff.from) }
   if @received.is_spent(handoff) { fail :spent_copy(handoff) }
@@ -141,6 +208,12 @@ pub fn Tracker.receive_copy(edit self, handoff: Handoff) -> Effects fails Refusa
 // Gives up on a copy that may have been lost, which would otherwise keep its object alive for good.
 // That's safe at any time. The recipient keeps the copy if it has arrived, and else will refuse it.
 pub fn Tracker.recall_copy(edit self, handoff: Handoff) -> Effects fails Refusal {
+  claim succeeds == (handoff.from == @process)
+
+  claim if fails { identical(self, old self) }
+  claim if succeeds { keeps_promises(old self, self, :nothing, result) }
+  claim keeps_holds(old self, self)
+
   if handoff.from != @process { fail :not_sender(handoff) }
 
   var effects = Effects {}
@@ -154,6 +227,10 @@ pub fn Tracker.recall_copy(edit self, handoff: Handoff) -> Effects fails Refusal
 
 // Handles a control message. One that's late or repeated does no harm.
 pub fn Tracker.receive(edit self, message: Message) -> Effects fails Refusal {
+  claim if fails { identical(self, old self) }
+  claim if succeeds { keeps_promises(old self, self, :message(message), result) }
+  claim keeps_holds(old self, self)
+
   if message.to != @process { fail :misdelivered(message.to) }
   if message.body is :inquire(handoff) | :recall(handoff) and handoff.to != @process {
     fail :misdelivered(handoff.to)
@@ -162,6 +239,8 @@ pub fn Tracker.receive(edit self, message: Message) -> Effects fails Refusal {
   var effects = Effects {}
   if @deaths.has(message.from) { return effects }
   match message.body {
+    // An owner changes its own place in a list directly, and never by a message.
+    :register(_, _) | :unregister(_, _) if message.from == @process => {}
     :register(reference, number) => @add_holder(reference, message.from, number, edit effects)
     :registered(reference, number) => if @holdings.get(reference)?.registration == number {
       @finish_registering(reference, edit effects)
@@ -193,14 +272,17 @@ pub fn Tracker.receive(edit self, message: Message) -> Effects fails Refusal {
 // be dead. One that's left out may be holding a copy that only a dead process was protecting.
 pub fn Tracker.report_deaths(edit self, dead: [ProcessId], survivors: [ProcessId]) -> Effects
     fails Refusal {
+  claim fails == dead.has(@process)
+
+  claim if fails { identical(self, old self) }
+  claim if succeeds { keeps_promises(old self, self, :deaths, result) }
+  claim keeps_holds(old self, self)
+  claim if succeeds { learns_of_deaths(old self, self, dead, survivors) }
+
   if dead.has(@process) { fail :own_death }
 
-  for process in dead {
-    @deaths.add(process, survivors + [@process])
-    @received.forget_sender(process)
-  }
-
   var effects = Effects {}
+  @record_deaths(dead, survivors)
   @give_up_on_dead_owners(edit effects)
   @request_fences(edit effects)
   effects
@@ -209,13 +291,11 @@ pub fn Tracker.report_deaths(edit self, dead: [ProcessId], survivors: [ProcessId
 // Asks again all that hasn't been answered. Call it on a timer, to make up for lost messages. It
 // returns no messages once this process is waiting for nothing.
 pub fn Tracker.retry(edit self) -> Effects {
-  var effects = Effects {}
-  for reference in @received.registering() { @request_registration(reference, edit effects) }
-  for reference, number in @leaving {
-    @send(reference.owner, :unregister(reference, number), edit effects)
-  }
+  claim keeps_promises(old self, self, :nothing, result)
+  claim keeps_holds(old self, self)
 
-  for handoff in @sent.all() { @ask_about(handoff, edit effects) }
+  var effects = Effects {}
+  @repeat_questions(edit effects)
   @request_fences(edit effects)
   effects
 }

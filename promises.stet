@@ -1,0 +1,240 @@
+// What each call of a Tracker promises the other processes. None of this is compiled. proved.stet
+// shows that these promises add up to the rules in SPEC.md.
+
+part of remoterefs
+
+// What a tracker was told, which decides the changes that it may make.
+internal type Cause = nothing | handoff(Handoff) | message(Message) | deaths
+
+// A whole call's promises.
+internal spec fn keeps_promises(
+  was: Tracker,
+  now: Tracker,
+  cause: Cause,
+  effects: Effects,
+) -> Bool {
+  changes_safely(was, now, cause)
+    and (every message in effects.messages { now.may_say(message, cause) })
+    and every reference: Reference {
+      effects.released.count_of(reference)
+        == now.release_count(reference) - was.release_count(reference)
+    }
+}
+
+// The promises of a step within a call, which adds to the effects so far.
+spec fn is_safe_step(was: Tracker, now: Tracker, earlier: Effects, effects: Effects) -> Bool {
+  changes_safely(was, now, :nothing)
+    and keeps_holds(was, now)
+    and (every message in effects.messages {
+      earlier.messages.has(message) or now.may_say(message, :nothing)
+    })
+    and every reference: Reference {
+      effects.released.count_of(reference) - earlier.released.count_of(reference)
+        == now.release_count(reference) - was.release_count(reference)
+    }
+}
+
+// Only the user takes and drops holds.
+internal spec fn keeps_holds(was: Tracker, now: Tracker) -> Bool {
+  every reference: Reference { now.hold_count(reference) == was.hold_count(reference) }
+}
+
+internal spec fn changes_holds(
+  was: Tracker,
+  now: Tracker,
+  changed: Reference,
+  change: Int,
+) -> Bool {
+  now.hold_count(changed) == was.hold_count(changed) + change and every other: Reference {
+    other == changed or now.hold_count(other) == was.hold_count(other)
+  }
+}
+
+// What each message tells its reader. Questions promise nothing.
+internal spec fn Tracker.may_say(self, message: Message, cause: Cause) -> Bool {
+  message.from == @process and match message.body {
+    :registered(reference, number) => cause is :message(_) and @lists(reference, message.to, number)
+    :unregister(reference, number) => @has_left(reference, number)
+    :settled(handoff) => handoff.to == @process and @has_settled(handoff)
+    :fenced(dead) => @is_clear_of(dead)
+    :register(_, _) | :unregistered(_, _) | :inquire(_) | :recall(_) | :fence(_) => true
+  }
+}
+
+internal spec fn changes_safely(was: Tracker, now: Tracker, cause: Cause) -> Bool {
+  now.process == was.process
+    and keeps_its_word(was, now)
+    and keeps_protecting(was, now, cause)
+    and keeps_holders(was, now, cause)
+    and waits_for_owner(was, now, cause)
+    and waits_for_fences(was, now, cause)
+}
+
+// What a process has said stays true, which is why a late message does no harm.
+internal spec fn keeps_its_word(was: Tracker, now: Tracker) -> Bool {
+  (every reference: Reference {
+    every number: Serial {
+      if was.has_left(reference, number) { now.has_left(reference, number) }
+    }
+  })
+    and (every handoff: Handoff {
+      if was.has_settled(handoff) { now.has_settled(handoff) }
+    })
+    and (every dead: ProcessId {
+      if was.is_clear_of(dead) { now.is_clear_of(dead) }
+    })
+}
+
+// A sender protects a copy until it's settled, or its recipient is written off.
+internal spec fn keeps_protecting(was: Tracker, now: Tracker, cause: Cause) -> Bool {
+  every handoff: Handoff {
+    if was.protects(handoff) and not now.protects(handoff) {
+      now.writes_off(handoff.to)
+        or (cause is :message(message) and message.body == :settled(handoff))
+    }
+  }
+}
+
+// An owner lists a registration until a drop arrives that's at least as new, or its holder is
+// written off.
+internal spec fn keeps_holders(was: Tracker, now: Tracker, cause: Cause) -> Bool {
+  every reference: Reference {
+    every holder: ProcessId {
+      every number: Serial {
+        if was.lists(reference, holder, number) and not now.lists(reference, holder, number) {
+          holder == now.process
+            or now.writes_off(holder)
+            or is_drop_of(cause, reference, holder, number)
+        }
+      }
+    }
+  }
+}
+
+internal spec fn is_drop_of(
+  cause: Cause,
+  reference: Reference,
+  holder: ProcessId,
+  number: Serial,
+) -> Bool {
+  cause is :message(message)
+    and message.from == holder
+    and message.body is :unregister(dropped, ended)
+    and dropped == reference
+    and ended >= number
+}
+
+// A recipient relies on the copy that began its registration, until the owner confirms that.
+internal spec fn waits_for_owner(was: Tracker, now: Tracker, cause: Cause) -> Bool {
+  (every reference: Reference {
+    if now.confirmed(reference) is some(number) and was.confirmed(reference) != number {
+      reference.owner == now.process
+        or now.knows_dead(reference.owner)
+        or (cause is :message(message) and message.body == :registered(reference, number))
+    }
+  })
+    and (every reference: Reference {
+      if now.source(reference) is some(handoff) and was.source(reference) != handoff {
+        cause == :handoff(handoff) and not was.needs(reference)
+      }
+    })
+}
+
+// A survivor only counts on a fence that it has been told of, or has put up itself.
+internal spec fn waits_for_fences(was: Tracker, now: Tracker, cause: Cause) -> Bool {
+  cause is :deaths
+    or ((every process: ProcessId { now.knows_dead(process) == was.knows_dead(process) })
+      and (if was.deaths.has_all_fences() { now.deaths.has_all_fences() })
+      and every fence: Fence {
+        if now.counts_on(fence) and not was.counts_on(fence) {
+          now.has_put_up(fence)
+            or (cause is :message(message)
+              and message.from == fence.survivor
+              and message.body == :fenced(fence.dead))
+        }
+      })
+}
+
+// A report of deaths makes a process wait for a fence from each survivor that the report names.
+internal spec fn learns_of_deaths(
+  was: Tracker,
+  now: Tracker,
+  dead: [ProcessId],
+  survivors: [ProcessId],
+) -> Bool {
+  (every process: ProcessId {
+    now.knows_dead(process) == (was.knows_dead(process) or dead.has(process))
+  })
+    and every fence: Fence {
+      if now.counts_on(fence) and survivors.has(fence.survivor) {
+        was.counts_on(fence) or now.has_put_up(fence)
+      }
+    }
+}
+
+// The terms that the promises use.
+
+internal spec fn Tracker.is_alive(self, reference: Reference) -> Bool { @objects.has(reference) }
+
+// This is 1 for an object that this process has exported and released, and 0 for any other.
+internal spec fn Tracker.release_count(self, reference: Reference) -> Int {
+  was_exported = reference.owner == @process and reference.object < @next_object
+  if was_exported and not @is_alive(reference) { 1 } else { 0 }
+}
+
+internal spec fn Tracker.lists(
+  self,
+  reference: Reference,
+  holder: ProcessId,
+  number: Serial,
+) -> Bool {
+  @objects.get(reference) is some(list) and list.lists(holder, number)
+}
+
+// Whether this process has begun a registration, and not ended it.
+internal spec fn Tracker.needs(self, reference: Reference) -> Bool { @holdings.has(reference) }
+
+// The copy whose sender covers for this process while it registers.
+internal spec fn Tracker.source(self, reference: Reference) -> Handoff? {
+  @received.first_waiting(reference)
+}
+
+// The number of this process's registration, once nobody has to cover for it.
+internal spec fn Tracker.confirmed(self, reference: Reference) -> Serial? {
+  if @source(reference) is none { @holdings.get(reference)?.registration } else { none }
+}
+
+internal spec fn Tracker.has_left(self, reference: Reference, number: Serial) -> Bool {
+  number < @next_registration
+    and if @holdings.get(reference) is some(holding) { holding.registration > number }
+}
+
+internal spec fn Tracker.protects(self, handoff: Handoff) -> Bool { @sent.has(handoff) }
+
+internal spec fn Tracker.refuses(self, handoff: Handoff) -> Bool {
+  @knows_dead(handoff.from) or @received.is_spent(handoff)
+}
+
+internal spec fn Tracker.waits_on(self, handoff: Handoff) -> Bool { @received.is_waiting(handoff) }
+
+internal spec fn Tracker.has_settled(self, handoff: Handoff) -> Bool {
+  @refuses(handoff) and not @waits_on(handoff)
+}
+
+internal spec fn Tracker.knows_dead(self, process: ProcessId) -> Bool { @deaths.has(process) }
+
+internal spec fn Tracker.is_clear_of(self, dead: ProcessId) -> Bool {
+  @knows_dead(dead) and every handoff: Handoff {
+    if @waits_on(handoff) { handoff.from != dead }
+  }
+}
+
+internal spec fn Tracker.has_put_up(self, fence: Fence) -> Bool {
+  fence.survivor == @process and @is_clear_of(fence.dead)
+}
+
+internal spec fn Tracker.counts_on(self, fence: Fence) -> Bool { @deaths.counts_on(fence) }
+
+internal spec fn Tracker.writes_off(self, process: ProcessId) -> Bool {
+  @knows_dead(process) and @deaths.has_all_fences()
+}
