@@ -221,8 +221,6 @@ internal spec fn Tracker.has_settled(self, handoff: Handoff) -> Bool {
   @refuses(handoff) and not @waits_on(handoff)
 }
 
-internal spec fn Tracker.knows_dead(self, process: ProcessId) -> Bool { @deaths.has(process) }
-
 internal spec fn Tracker.is_clear_of(self, dead: ProcessId) -> Bool {
   @knows_dead(dead) and every handoff: Handoff {
     if @waits_on(handoff) { handoff.from != dead }
@@ -237,4 +235,12 @@ internal spec fn Tracker.counts_on(self, fence: Fence) -> Bool { @deaths.counts_
 
 internal spec fn Tracker.writes_off(self, process: ProcessId) -> Bool {
   @knows_dead(process) and @deaths.has_all_fences()
+}
+
+internal spec fn Tracker.is_new(self, process: ProcessId) -> Bool {
+  @process == process
+    and (every other: ProcessId { not @knows_dead(other) })
+    and every reference: Reference {
+      not @needs(reference) and @source(reference) is none and @release_count(reference) == 0
+    }
 }

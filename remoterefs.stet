@@ -102,7 +102,11 @@ pub type Tracker {
     }
   }
 
-pub fn Tracker.new(process: ProcessId) -> Tracker { Tracker { process } }
+pub fn Tracker.new(process: ProcessId) -> Tracker {
+  claim result.is_new(process)
+
+  Tracker { process }
+}
 
 // Starts tracking a new object that this process owns. The process holds it once, and has to `drop`
 // it like any other holder.
@@ -227,6 +231,10 @@ pub fn Tracker.recall_copy(edit self, handoff: Handoff) -> Effects fails Refusal
 
 // Handles a control message. One that's late or repeated does no harm.
 pub fn Tracker.receive(edit self, message: Message) -> Effects fails Refusal {
+  claim fails
+    == (message.to != @process
+      or (message.body is :inquire(handoff) | :recall(handoff) and handoff.to != @process))
+
   claim if fails { identical(self, old self) }
   claim if succeeds { keeps_promises(old self, self, :message(message), result) }
   claim keeps_holds(old self, self)
@@ -324,3 +332,6 @@ pub fn Tracker.holders(self, reference: Reference) -> List<ProcessId> fails Refu
 pub fn Tracker.protected_copies(self, reference: Reference) -> List<Handoff> {
   @sent.copies_of(reference)
 }
+
+// Whether this tracker has been told that a process died.
+pub fn Tracker.knows_dead(self, process: ProcessId) -> Bool { @deaths.has(process) }

@@ -1,0 +1,149 @@
+// The package's rules, proved for whole runs of real trackers. Users can't import this file.
+
+part proofs/invariant
+
+import ./deaths { Fence }
+import ./remoterefs { Cause, Effects, Handoff, Message, ProcessId, Reference, Serial, Tracker }
+
+// One call of one process's tracker.
+pub data Step { process: ProcessId, call: Call }
+
+pub type Call =
+  | export
+  | hold(Reference)
+  | drop(Reference)
+  | send_copy(Reference, to: ProcessId)
+  | receive_copy(Handoff)
+  | recall_copy(Handoff)
+  | receive(Message)
+  | report_deaths(dead: List<ProcessId>, survivors: List<ProcessId>)
+  | retry
+
+pub type World {
+  trackers: Map<ProcessId, Tracker>,
+  // All that was ever sent. Nothing is taken out, so it can arrive late, often or never.
+  messages: List<Message> = [],
+  copies: List<Handoff> = [],
+  released: List<Reference> = [],
+  // Every process that anyone was told is dead. It can still take steps, as if that were a mistake.
+  reported_dead: List<ProcessId> = [],
+  // The rest is only for the proof.
+  written_off: ProofOnly<SpecSet<ProcessId>> = proof_only(SpecSet<ProcessId>()),
+  accepted_at: Map<Handoff, Size> = Map(),
+  accepted_count: Size = 0,
+}
+
+// Any number of processes make any calls, in any order.
+pub fn run(processes: [ProcessId], steps: [Step]) -> World {
+  // An object is never released while a live process holds it.
+  claim every process, tracker in result.trackers {
+    every reference in result.released {
+      result.reported_dead.has(process)
+        or result.reported_dead.has(reference.owner)
+        or tracker.hold_count(reference) == 0
+    }
+  }
+
+  // Nor is it released while a copy is in transit, which it is for as long as it could be accepted.
+  claim every handoff in result.copies {
+    if result.trackers.get(handoff.to) is some(recipient)
+        and result.released.has(handoff.reference) {
+      result.reported_dead.has(handoff.to)
+        or result.reported_dead.has(handoff.reference.owner)
+        or recipient.refuses(handoff)
+    }
+  }
+
+  // No object is released twice.
+  claim every reference: Reference { result.released.count_of(reference) <= 1 }
+
+  var world = World(processes)
+  for step in steps {
+    invariant world.is_consistent()
+
+    if world.allows(step) { world.take_step(step) }
+  }
+
+  proof nothing_is_released_early(world)
+  world
+}
+
+// All that the proof assumes: nothing is forged, and a report of deaths leaves no process out.
+fn World.allows(self, step: Step) -> Bool {
+  @trackers.has(step.process) and match step.call {
+    :receive_copy(handoff) => @copies.has(handoff)
+    :receive(message) => @messages.has(message)
+    :report_deaths(dead, survivors) => @trackers.all(
+      (process, _) => dead.has(process)
+        or survivors.has(process)
+        or @trackers[step.process].knows_dead(process)
+    )
+    else => true
+  }
+}
+
+fn World.new(processes: [ProcessId]) -> World {
+  claim result.is_consistent()
+
+  var trackers = Map<ProcessId, Tracker>()
+  for process in processes {
+    invariant every id, tracker in trackers { tracker.is_new(id) }
+
+    trackers[process] = Tracker(process)
+  }
+
+  World { trackers }
+}
+
+fn World.take_step(edit self, step: Step) {
+  proved require @is_consistent() and @allows(step)
+  claim @is_consistent()
+
+  var tracker = copy @trackers[step.process]
+  (effects, sent) = make_call(edit tracker, step.call) catch _ { return }
+  @record(step, tracker, effects, sent)
+  proof stays_consistent(old self, self, step)
+}
+
+fn make_call(edit tracker: Tracker, call: Call) -> (Effects, Handoff?) {
+  claim if fails { identical(tracker, old tracker) }
+  claim if succeeds {
+    remoterefs.keeps_promises(old tracker, tracker, cause_of(call), result.0)
+  }
+
+  claim if succeeds { fits_call(old tracker, tracker, call) }
+  claim if succeeds and result.1 is some(handoff) {
+    handoff.from == tracker.process and tracker.protects(handoff)
+  }
+
+  var effects = Effects {}
+  match call {
+    :export => _ = tracker.export()
+    :hold(reference) => tracker.hold(reference)
+    :drop(reference) => effects = tracker.drop(reference)
+    :send_copy(reference, to) => return (effects, tracker.send_copy(reference, to))
+    :receive_copy(handoff) => effects = tracker.receive_copy(handoff)
+    :recall_copy(handoff) => effects = tracker.recall_copy(handoff)
+    :receive(message) => effects = tracker.receive(message)
+    :report_deaths(dead, survivors) => effects = tracker.report_deaths(dead, survivors)
+    :retry => effects = tracker.retry()
+  }
+
+  (effects, none)
+}
+
+fn World.record(edit self, step: Step, tracker: Tracker, effects: Effects, sent: Handoff?) {
+  @trackers[step.process] = tracker
+  @messages.extend(effects.messages)
+  @released.extend(effects.released)
+  if sent is some(handoff) { @copies.push(handoff) }
+  if step.call is :report_deaths(dead, _) { @reported_dead.extend(dead) }
+  if step.call is :receive_copy(handoff) {
+    @accepted_count += 1
+    @accepted_at[handoff] = @accepted_count
+  }
+
+  @written_off = proof_only(
+    @written_off.union(SpecSet.of(@reported_dead).filter(dead => tracker.writes_off(dead)))
+  )
+}
