@@ -200,6 +200,7 @@ fn Tracker.write_off_the_dead(edit self, edit effects: Effects) {
   }
 
   for reference in @objects.keys() {
+    // Unlisting the dead is only a safe step because all the fences are up.
     invariant is_safe_step(old self, self, old effects, effects)
 
     if edit @objects.get(reference) is some(list) { list.forget(@deaths) }

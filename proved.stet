@@ -59,6 +59,7 @@ pub fn run(processes: [ProcessId], steps: [Step]) -> World {
 
   var world = World(processes)
   for step in steps {
+    // The rules all follow from this, which proofs/invariant.stet defines.
     invariant world.is_consistent()
 
     if world.allows(step) { world.take_step(step) }

@@ -134,7 +134,6 @@ proof fn sender_needs_reference(world: World, handoff: Handoff) {
   require world.trackers.get(handoff.to) is some(recipient) and not recipient.has_settled(handoff)
   claim world.needs(handoff.from, handoff.reference)
 
-  prove world.is_covered(handoff)
   prove not world.is_up(Fence { survivor: handoff.to, dead: handoff.from })
 }
 
@@ -145,9 +144,7 @@ proof fn source_needs_reference(world: World, process: ProcessId, reference: Ref
   }
 
   if world.source(process, reference) is some(handoff) {
-    prove world.has_ordered_source(process, reference)
     prove handoff.reference == reference and world.trackers[process].waits_on(handoff)
-    prove handoff.to == process
     sender_needs_reference(world, handoff)
   }
 }
@@ -163,6 +160,7 @@ proof fn needed_object_is_alive(world: World, process: ProcessId, reference: Ref
   }
 
   if world.source(process, reference) is some(handoff) {
+    // The sender got the reference earlier, which is why the recursion ends.
     prove world.has_ordered_source(process, reference)
     source_needs_reference(world, process, reference)
     needed_object_is_alive(world, handoff.from, reference)
@@ -298,9 +296,6 @@ proof fn holder_is_listed(
 proof fn copy_is_covered(was: World, now: World, step: Step, handoff: Handoff) {
   require is_step(was, now, step) and now.copies.has(handoff)
   claim now.is_covered(handoff)
-
-  if was.copies.has(handoff) { prove was.is_covered(handoff) }
-  if step.call is :receive(message) { prove was.is_true(message) }
 }
 
 proof fn source_is_ordered(
