@@ -17,7 +17,7 @@ fn Tracker.add_hold(edit self, reference: Reference) {
   }
 
   registration = @next_registration
-  @next_registration += 1
+  @next_registration = wire.serial_after(registration)
   @holdings[reference] = Holding { count: 1, registration }
 
   // The new registration replaces the old one at the owner, even if the old one's end was lost.
@@ -28,6 +28,8 @@ fn Tracker.add_hold(edit self, reference: Reference) {
 }
 
 fn Tracker.request_registration(self, reference: Reference, edit effects: Effects) {
+  proved require @needs(reference)
+
   @send(reference.owner, :register(reference, @holdings[reference].registration), edit effects)
 }
 

@@ -35,7 +35,15 @@ pub fn ReceivedCopies.spend(edit self, handoff: Handoff) {
 // Whether the owner has yet to confirm this process's registration.
 pub fn ReceivedCopies.is_registering(self, reference: Reference) -> Bool { @waiting.has(reference) }
 
-pub fn ReceivedCopies.registering(self) -> List<Reference> { @waiting.keys() }
+pub fn ReceivedCopies.registering(self) -> List<Reference> {
+  claim every reference in result {
+    @first_waiting(reference) is some(handoff)
+      and handoff.reference == reference
+      and @is_waiting(handoff)
+  }
+
+  @waiting.keys()
+}
 
 pub spec fn ReceivedCopies.is_waiting(self, handoff: Handoff) -> Bool {
   @waiting.get(handoff.reference) is some(copies) and copies.has(handoff)

@@ -6,6 +6,8 @@
 
 pub module
 
+must only panic explicitly
+
 part promises, protocol
 
 import ./deaths { Deaths, Fence }
@@ -115,7 +117,7 @@ pub fn Tracker.export(edit self) -> Reference {
   claim result.owner == @process and changes_holds(old self, self, result, 1)
 
   reference = Reference { owner: @process, object: @next_object }
-  @next_object += 1
+  @next_object = wire.serial_after(@next_object)
   @objects[reference] = HolderList()
   @add_hold(reference)
   reference
@@ -322,6 +324,11 @@ pub fn Tracker.live_objects(self) -> List<Reference> {
 // it's released. Until a recipient has registered, the process that protects its copy stands for
 // it.
 pub fn Tracker.holders(self, reference: Reference) -> List<ProcessId> fails Refusal {
+  claim fails == (reference.owner != @process)
+  claim if succeeds {
+    every process: ProcessId { result.has(process) == @lists(reference, process, 1) }
+  }
+
   if reference.owner != @process { fail :not_owner(reference) }
   list = @objects.get(reference) else return []
   list.processes()

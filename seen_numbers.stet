@@ -15,5 +15,5 @@ pub fn SeenNumbers.add(edit self, number: Serial) {
 
   if @has(number) { return }
   @ahead.add(number)
-  while @ahead.swap_remove(@first_missing) { @first_missing += 1 }
+  while @ahead.swap_remove(@first_missing) { @first_missing = wire.serial_after(@first_missing) }
 }

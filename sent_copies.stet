@@ -23,7 +23,7 @@ pub fn SentCopies.add(edit self, reference: Reference, from: ProcessId, to: Proc
   }
 
   number = @next_numbers.get(to) else 1
-  @next_numbers[to] = number + 1
+  @next_numbers[to] = wire.serial_after(number)
   handoff = Handoff { reference, from, to, number }
   @protected.get_or_insert(reference, Set()).add(handoff)
   handoff

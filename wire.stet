@@ -10,6 +10,11 @@ pub type ProcessId = distinct Int
 // A process numbers its objects, its registrations and its copies, and never reuses a number.
 pub type Serial = Int where it >= 1
 
+// At a billion numbers a second, they last for 292 years.
+pub fn serial_after(number: Serial) -> Serial {
+  number.checked_add(1) else panic("a process has used 2^63 serial numbers")
+}
+
 // Names one exported object. It's only a name: storing one doesn't keep the object alive.
 pub data Reference { owner: ProcessId, object: Serial }
 
