@@ -48,3 +48,13 @@ test "only the highest numbers count, in whatever order they arrive" (arrivals: 
     expect list.processes().has(ann) == (highest_begun > highest_ended)
   }
 }
+
+test "the dead leave no trace" {
+  var list = HolderList(), deaths = Deaths()
+  list.unregister(ann, 1)
+  list.register(ann, 2)
+  list.register(bob, 1)
+  deaths.add(ann, [])
+  list.forget(deaths)
+  expect list.processes() == [bob] and list.ended.is_empty()
+}

@@ -18,3 +18,11 @@ test "each copy is protected separately, however often another is removed" {
   sent.remove(second)
   expect not sent.has_copy_of(reference)
 }
+
+test "a recall is forgotten with its copy" {
+  var sent = SentCopies()
+  handoff = sent.add(reference, ann, bob)
+  sent.mark_recalled(handoff)
+  sent.remove(handoff)
+  expect sent.recalled.is_empty()
+}
