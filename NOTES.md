@@ -11,3 +11,13 @@
 3. Once every holder has dropped an object and the messages have settled, it is released.
 4. No object is released twice.
 5. A stale drop never cancels a newer registration, and a stale registration never undoes a drop.
+
+## Other rules
+- An owner is among an object's holders while it holds the object or protects a copy of it. It can `hold` an object again after dropping it, until that's released.
+- A recipient that hasn't registered yet isn't in `holders`. The process that protects its copy is.
+- Only the owner can ask for `holders`. A released object has none, and its reference is never used again.
+- A process may send a copy to itself. The messages about that copy are then addressed to itself too.
+- Recalling a copy that has already been accepted does nothing to its recipient's hold.
+- A report of a death is final. From then on that process's messages are ignored, and copies to and from it are refused.
+- While any survivor hasn't answered, nothing that a dead process was keeping alive is released. Other objects are released as usual.
+- When an owner dies, its objects are never reported released. References to them can still be copied and dropped.

@@ -1,2 +1,83 @@
 # remoterefs
 Tracks who holds references to remote objects as they are copied among processes, so that an owner knows when each object can safely be released.
+
+Each process has one `Tracker`, which does no input or output. You tell it what happened, and it returns `Effects`: control `messages` to send, and objects that are now `released`. The network may lose, repeat, delay and reorder anything.
+
+## Using it
+Add it to your project with `stet add PATH/TO/THIS/FOLDER local/remoterefs`.
+
+```stet
+import local/remoterefs { ProcessId, Tracker }
+
+fn main() {
+  var owner = Tracker(ProcessId(1)), client = Tracker(ProcessId(2))
+
+  // The owner lends an object, and drops its own hold. The copy in transit keeps the object alive.
+  file = owner.export()
+  handoff = owner.send_copy(file, client.process)
+  var to_do = Deque<remoterefs.Effects>()
+  to_do.push_back(owner.drop(file))
+
+  // The client gets the handoff in a message of yours, uses the object, and drops it.
+  to_do.push_back(client.receive_copy(handoff))
+  to_do.push_back(client.drop(handoff.reference))
+
+  // Carry out the effects of every call. This loop stands in for the network.
+  while to_do.pop_front() is some(effects) {
+    for reference in effects.released { Console.print("release {reference}") }
+    for message in effects.messages {
+      edit recipient = if message.to == owner.process { owner } else { client }
+      to_do.push_back(recipient.receive(message))
+    }
+  }
+}
+```
+That prints `release object 1 of process 1`. [demo/main.stet](demo/main.stet) adds a third process and a lost message. Build it with `stet build demo/main.stet -o tmp/demo`, and run `tmp/demo`.
+
+| Call | What it does |
+|-|-|
+| `export()` | Returns the `Reference` for a new object, which this process owns and holds once. |
+| `send_copy(reference, to)` | Returns a `Handoff`, for you to send to that process. |
+| `receive_copy(handoff)` | Takes one hold on `handoff.reference`, which can be used or handed on at once. |
+| `hold(reference)`, `drop(reference)` | Take one more hold, or give one up. |
+| `receive(message)` | Handles a control message. |
+| `retry()` | Repeats whatever hasn't been answered. |
+| `recall_copy(handoff)` | Gives up on a copy that may have been lost. |
+| `report_deaths(dead, survivors)` | Stops dead processes from keeping objects alive. |
+| `live_objects()`, `holders(reference)` | List an owner's unreleased objects, and the processes that keep one alive. |
+| `hold_count(reference)`, `protected_copies(reference)` | Say why this process is keeping an object alive. |
+| `knows_dead(process)` | Says whether that death was reported here. |
+
+A call that's refused fails with a `Refusal`. `Handoff`, `Message` and `Reference` can be written as JSON or bytes.
+
+### Your part
+- **Give each run of a process its own id.** A restart is a death and a new process.
+- **Pass references only by `send_copy`,** and don't use a copy that `receive_copy` refuses. It's safe to send the same handoff again, since it's only accepted once.
+- **Call `retry` on a timer,** and recall any copy that you give up delivering.
+- **Report each death to every live process,** even one that starts later. A process that exits counts as dead. Between them, `dead` and `survivors` have to name every process that the tracker doesn't already know to be dead.
+- **Authenticate your peers.** A tracker believes what it's sent.
+
+## How it works
+This is reference listing, after Birrell and others' Network Objects. A recipient registers with the owner, and only then tells the sender, which stays registered until it hears. Each registration has a new number, and a drop only ends those up to its own. When a process dies, what it was keeping alive is kept until every survivor has registered for the copies that came from it, and promised to refuse any more.
+
+A first loan and its drop take five control messages. Taking a million objects through three trackers took about a second and 350 MB. `retry` takes time for what's unanswered, and a death for all of a tracker's objects. An owner remembers a number for each past holder of a live object, and each tracker remembers a little about every peer, even a dead one.
+
+## What's proved
+[proved.stet](proved.stet) runs real trackers through any calls in any order, with any loss, repetition or delay. It assumes that nothing is forged, and that no report of deaths leaves a process out. A process is *live* if nobody has reported it dead.
+- A live owner never releases an object that a live process holds.
+- A live owner never releases an object while a copy is on its way to a live process that would accept it.
+- No object is released twice.
+
+These are proved of each call:
+- A drop never cancels a newer registration, or another process's.
+- Holds are counted exactly, and no message changes a count.
+- A refused call changes nothing.
+- Whatever it's given, the package's own code only panics if a counter overflows, which is checked at run time.
+
+## What's only tested
+- Once all holders have dropped an object and the messages have settled, it is released, and the traffic stops.
+- Once the messages have settled, `holders` names exactly the processes that hold the object.
+- A copy that reaches its recipient is only refused if it's a repeat, was recalled or comes from a dead process.
+- Copies and messages read back as they were written.
+
+The first three are tried in 2,000 random runs with losses, repeats and deaths. The proof and those runs both have a fixed set of processes, so neither covers one that starts after a death.
