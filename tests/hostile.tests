@@ -12,7 +12,8 @@ type Cluster {
   // Only live processes have trackers.
   trackers: Map<ProcessId, Tracker>,
   messages: List<Message> = [],
-  // Every copy ever sent, since any of them may arrive again.
+  // Every message and copy ever sent, since any of them may arrive again.
+  past_messages: Set<Message> = Set(),
   copies: List<Handoff> = [],
   // Each survivor hears of a death in its own time.
   untold: List<(ProcessId, ProcessId)> = [],
@@ -43,6 +44,7 @@ fn Cluster.is_in_transit(self, handoff: Handoff) -> Bool {
 
 fn Cluster.apply(edit self, effects: Effects) {
   @messages.extend(effects.messages)
+  @past_messages.extend(effects.messages)
   for reference in effects.released {
     expect not @holds.any(hold => hold.reference == reference)
     expect not @copies.any(handoff => handoff.reference == reference and @is_in_transit(handoff))
@@ -82,9 +84,12 @@ fn Cluster.send_copy(edit self) {
   @copies.push(handoff)
 }
 
-fn Cluster.receive_copy(edit self) {
-  handoff =
-    @rng.choice(@copies.last_items(if @rng.below(4) == 0 { @copies.size } else { 3 })) else return
+// It's usually a recent one, since the others have mostly arrived.
+fn Cluster.choose_copy(edit self) -> Handoff? {
+  @rng.choice(@copies.last_items(if @rng.below(4) == 0 { @copies.size } else { 3 }))
+}
+
+fn Cluster.receive_copy(edit self, handoff: Handoff) {
   if not @is_alive(handoff.to) { return }
   effects = @trackers[handoff.to].receive_copy(handoff) catch _ {
     expect not @is_in_transit(handoff)
@@ -131,7 +136,7 @@ fn Cluster.take_any_step(edit self) {
     2 => @take_back()
     3..=14 => @drop()
     15..=29 => @send_copy()
-    30..=47 => @receive_copy()
+    30..=47 => if @choose_copy() is some(handoff) { @receive_copy(handoff) }
     48..=49 => if @rng.choice(@copies) is some(handoff) { @recall_copy(handoff) }
     50..=54 => _ = @take_message()
     55..=62 => if @rng.choice(@messages) is some(repeated) { @deliver(repeated) }
@@ -142,25 +147,49 @@ fn Cluster.take_any_step(edit self) {
   }
 }
 
-// The network heals, everyone hears of the deaths, and the senders give up on their lost copies.
+fn Cluster.deliver_all(edit self) {
+  while @take_message() is some(message) { @deliver(message) }
+}
+
+// The network heals, and everyone hears of the deaths. Only `retry` makes up for what was lost.
 fn Cluster.settle(edit self) {
   while not @untold.is_empty() { @tell_of_death() }
-  for handoff in copy @copies { @recall_copy(handoff) }
 
   // One round finishes the registrations, and the next one the fences that waited for them.
   for _ in 0..2 {
     for process in @trackers.keys() { @apply(@trackers[process].retry()) }
-    while @take_message() is some(message) { @deliver(message) }
+    @deliver_all()
   }
 
-  for process in @trackers.keys() { expect @trackers[process].retry() == Effects {} }
+  // All that's left to ask about is the copies that haven't arrived.
+  for process in @trackers.keys() {
+    inquiries = @copies_in_transit(process)
+      .map(handoff => Message { from: process, to: handoff.to, body: :inquire(handoff) })
+    effects = @trackers[process].retry()
+    expect effects.released == [] and effects.messages.size == inquiries.size
+    expect Set.of(effects.messages) == Set.of(inquiries)
+  }
+
+  @expect_exact_books()
 }
 
-fn Cluster.expect_exact_holders(self) {
+fn Cluster.copies_in_transit(self, from: ProcessId) -> List<Handoff> {
+  @copies.filter(handoff => handoff.from == from and @is_in_transit(handoff))
+}
+
+fn Cluster.expect_exact_books(self) {
   for reference in @exported {
+    var holders = List<ProcessId>()
+    for process, tracker in @trackers {
+      hold_count = @holds.count(hold => hold == Hold { process, reference })
+      in_transit = @copies_in_transit(process).filter(handoff => handoff.reference == reference)
+      expect tracker.hold_count(reference) == hold_count
+      expect tracker.protected_copies(reference) == in_transit.sorted_by(handoff => handoff.to)
+      if hold_count > 0 or not in_transit.is_empty() { holders.push(process) }
+    }
+
     owner = @trackers.get(reference.owner) else continue
-    holders = @members.filter(process => @holds.has(Hold { process, reference }))
-    expect owner.holders(reference) == holders
+    expect owner.holders(reference) == holders.sorted()
     expect @released.has(reference) == holders.is_empty()
   }
 }
@@ -170,9 +199,27 @@ test "nothing is released early, and in the end everything is released once" {
   var cluster = Cluster(u64(seed), 2 + seed % 4)
   for _ in 0..seed % 500 { cluster.take_any_step() }
   cluster.settle()
-  cluster.expect_exact_holders()
+
+  // Each copy that's still in transit turns up at last, or else its sender gives up on it.
+  may_recall = cluster.rng.below(2) == 0
+  for handoff in cluster.copies.filter(sent => cluster.is_in_transit(sent)) {
+    if may_recall and cluster.rng.below(2) == 0 {
+      cluster.recall_copy(handoff)
+    } else {
+      cluster.receive_copy(handoff)
+    }
+  }
+
+  cluster.messages.clear()
+  cluster.settle()
+
+  // Every message of the whole run arrives again, which has to change nothing.
+  cluster.messages = cluster.past_messages.keys()
+  cluster.deliver_all()
+  cluster.expect_exact_books()
 
   while not cluster.holds.is_empty() { cluster.drop() }
+  cluster.messages.clear()
   cluster.settle()
-  cluster.expect_exact_holders()
+  expect cluster.trackers.all((_, tracker) => tracker.live_objects().is_empty())
 }
