@@ -4,6 +4,7 @@
 - SPEC.md doesn't say what the network may do. The package assumes the worst: copies and control messages may be lost, repeated, delayed and reordered, though not forged.
 - SPEC.md speaks of a "live process", but doesn't say who finds out that one has died. The package never guesses: the user reports deaths, and until then a dead process keeps its objects alive.
 - Is a copy still "in transit" when it can no longer be accepted? The package says no. A copy that was recalled, or whose sender was reported dead, stops keeping its object alive, but only once its recipient is sure to refuse it. So does a copy whose recipient was reported dead.
+- SPEC.md doesn't say how a process joins. One that starts after a death may be sent a copy that only the dead process knew of, so no tracker can protect it or know to refuse it. Rules 1 and 2 therefore rest on the user, who either names that process in every report of the death, or tells it of the death before its first `receive_copy`. The alternative is that no copy can be used until its owner has answered, which would cost each first copy a round trip.
 
 ## Rules that must always hold
 1. An object is never released while a live process holds it.
@@ -19,5 +20,5 @@
 - A process may send a copy to itself. The messages about that copy are then addressed to itself too.
 - Recalling a copy that has already been accepted does nothing to its recipient's hold.
 - A report of a death is final. From then on that process's messages are ignored, and copies to and from it are refused.
-- While any survivor hasn't answered, nothing that a dead process was keeping alive is released. Other objects are released as usual.
+- While any survivor hasn't answered, nothing that a dead process was keeping alive is released. Other objects are released as usual. A survivor that's named before it starts is waited for too, until it answers or is reported dead.
 - When an owner dies, its objects are never reported released. References to them can still be copied and dropped.

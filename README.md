@@ -54,7 +54,9 @@ A call that's refused fails with a `Refusal`. `Handoff`, `Message` and `Referenc
 - **Give each run of a process its own id.** A restart is a death and a new process.
 - **Pass references only by `send_copy`,** and don't use a copy that `receive_copy` refuses. It's safe to send the same handoff again, since it's only accepted once.
 - **Call `retry` on a timer,** and recall any copy that you give up delivering.
-- **Report each death to every live process,** even one that starts later. A process that exits counts as dead. Between them, `dead` and `survivors` have to name every process that the tracker doesn't already know to be dead.
+- **Report each death to every live process,** even one that starts later. A process that exits counts as dead.
+- **Name every process in each report,** as `dead` or among the `survivors`. You may only leave out one that the tracker already knows to be dead, or a *latecomer*, which hadn't started when that death was first reported to anyone.
+- **Tell a latecomer before you give it a copy.** If any report of a death leaves a latecomer out, even a report that's still to be made, call its `report_deaths` for that death before its first `receive_copy`. Otherwise it may accept a dead process's copy of an object that's been released, and no tracker can detect that. The simple way is to report all the deaths so far right after `Tracker(id)`, and to name the process in the reports of all other deaths.
 - **Authenticate your peers.** A tracker believes what it's sent.
 
 ## How it works

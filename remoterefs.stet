@@ -104,6 +104,8 @@ pub type Tracker {
     }
   }
 
+// If any process has been reported dead, follow this with `report_deaths`, before any
+// `receive_copy`. The objects that the dead were keeping alive may be gone already.
 pub fn Tracker.new(process: ProcessId) -> Tracker {
   claim result.is_new(process)
 
@@ -280,6 +282,9 @@ pub fn Tracker.receive(edit self, message: Message) -> Effects fails Refusal {
 //
 // Between them, the two lists have to name every process that this tracker doesn't already know to
 // be dead. One that's left out may be holding a copy that only a dead process was protecting.
+//
+// The exception is a process that hadn't started when the death was first reported to anyone. It
+// may be left out, but then it has to be told of that death before its first `receive_copy`.
 pub fn Tracker.report_deaths(edit self, dead: [ProcessId], survivors: [ProcessId]) -> Effects
     fails Refusal {
   claim fails == dead.has(@process)

@@ -5,18 +5,21 @@ import random
 import remoterefs { Effects, Handoff, Message, ProcessId, Reference, Tracker }
 
 data Hold { process: ProcessId, reference: Reference }
+data Death { dead: ProcessId, survivors: List<ProcessId> }
 
 type Cluster {
   rng: random.Rng,
   members: List<ProcessId>,
-  // Only live processes have trackers.
+  // These can be sent copies already.
+  unstarted: List<ProcessId>,
+  // Only running processes have trackers.
   trackers: Map<ProcessId, Tracker>,
   messages: List<Message> = [],
   // Every message and copy ever sent, since any of them may arrive again.
   past_messages: Set<Message> = Set(),
   copies: List<Handoff> = [],
   // Each survivor hears of a death in its own time.
-  untold: List<(ProcessId, ProcessId)> = [],
+  untold: List<(ProcessId, Death)> = [],
   exported: List<Reference> = [],
   holds: List<Hold> = [],
   accepted: Set<Handoff> = Set(),
@@ -24,16 +27,21 @@ type Cluster {
   released: Set<Reference> = Set(),
 }
 
-fn Cluster.new(seed: u64, size: Int) -> Cluster {
-  members = List.filled_by(size, index => ProcessId(index))
+fn Cluster.new(seed: u64, founders: Int, latecomers: Int) -> Cluster {
+  members = List.filled_by(founders + latecomers, index => ProcessId(index))
   Cluster {
     rng: random.new(seed),
     members,
-    trackers: Map.of(members, process => (process, Tracker(process))),
+    unstarted: members[founders..],
+    trackers: Map.of(members[..founders], process => (process, Tracker(process))),
   }
 }
 
-fn Cluster.is_alive(self, process: ProcessId) -> Bool { @trackers.has(process) }
+fn Cluster.is_running(self, process: ProcessId) -> Bool { @trackers.has(process) }
+
+fn Cluster.is_alive(self, process: ProcessId) -> Bool {
+  @is_running(process) or @unstarted.has(process)
+}
 
 fn Cluster.is_in_transit(self, handoff: Handoff) -> Bool {
   @is_alive(handoff.from)
@@ -90,7 +98,8 @@ fn Cluster.choose_copy(edit self) -> Handoff? {
 }
 
 fn Cluster.receive_copy(edit self, handoff: Handoff) {
-  if not @is_alive(handoff.to) { return }
+  if not @is_running(handoff.to) { return }
+  @tell_of_deaths_that_left_out(handoff.to)
   effects = @trackers[handoff.to].receive_copy(handoff) catch _ {
     expect not @is_in_transit(handoff)
     return
@@ -113,21 +122,51 @@ fn Cluster.take_message(edit self) -> Message? {
 }
 
 fn Cluster.deliver(edit self, message: Message) {
-  if @is_alive(message.to) { @apply(@trackers[message.to].receive(message)) }
+  if @is_running(message.to) { @apply(@trackers[message.to].receive(message)) }
+}
+
+fn Cluster.start(edit self) {
+  process = @unstarted.pop() else return
+  @trackers[process] = Tracker(process)
 }
 
 fn Cluster.kill(edit self) {
-  if @trackers.size == 1 { return }
-  dead = @trackers.key_at(@rng.below(@trackers.size))
+  dead = @members[@rng.below(@members.size)]
+  if not @is_alive(dead) or @trackers.keys() == [dead] { return }
   @trackers.swap_remove(dead)
+  @unstarted.retain(process => process != dead)
   @holds.retain(hold => hold.process != dead)
-  for survivor in @trackers.keys() { @untold.push((survivor, dead)) }
+
+  // The reports may or may not name a process that hasn't started.
+  var survivors = List<ProcessId>()
+  for process in @members {
+    if not @unstarted.has(process) or @rng.below(3) == 0 { survivors.push(process) }
+  }
+
+  @untold.retain(((process, _)) => process != dead)
+  for process in @trackers.keys() + @unstarted {
+    @untold.push((process, Death { dead, survivors }))
+  }
+}
+
+fn Cluster.tell(edit self, at: Int) {
+  (process, death) = @untold.swap_remove(at)
+  @apply(@trackers[process].report_deaths([death.dead], death.survivors))
 }
 
 fn Cluster.tell_of_death(edit self) {
   if @untold.is_empty() { return }
-  (survivor, dead) = @untold.swap_remove(@rng.below(@untold.size))
-  if @is_alive(survivor) { @apply(@trackers[survivor].report_deaths([dead], @members)) }
+  at = @rng.below(@untold.size)
+  if @is_running(@untold[at].0) { @tell(at) }
+}
+
+// README.md asks for this before a process is given a copy, so it's put off until just then.
+fn Cluster.tell_of_deaths_that_left_out(edit self, latecomer: ProcessId) {
+  while @untold.find_where(
+    ((process, death)) => process == latecomer and not death.survivors.has(process)
+  ) is some(at) {
+    @tell(at)
+  }
 }
 
 fn Cluster.take_any_step(edit self) {
@@ -143,6 +182,7 @@ fn Cluster.take_any_step(edit self) {
     63..=67 => @apply(@trackers.value_at(@rng.below(@trackers.size)).retry())
     68 => if @rng.below(3) == 0 { @kill() }
     69..=73 => @tell_of_death()
+    74 => if @rng.below(2) == 0 { @start() }
     else => if @take_message() is some(message) { @deliver(message) }
   }
 }
@@ -151,15 +191,30 @@ fn Cluster.deliver_all(edit self) {
   while @take_message() is some(message) { @deliver(message) }
 }
 
-// The network heals, and everyone hears of the deaths. Only `retry` makes up for what was lost.
-fn Cluster.settle(edit self) {
-  while not @untold.is_empty() { @tell_of_death() }
+// The network heals, and all who are running hear of the deaths. Only `retry` makes up for what was
+// lost.
+fn Cluster.catch_up(edit self) {
+  while @untold.any(((process, _)) => @is_running(process)) { @tell_of_death() }
 
   // One round finishes the registrations, and the next one the fences that waited for them.
   for _ in 0..2 {
     for process in @trackers.keys() { @apply(@trackers[process].retry()) }
     @deliver_all()
   }
+}
+
+// Each starts at the worst moment, when the others have released all that they can, and is given
+// the copies that were waiting for it.
+fn Cluster.start_the_rest(edit self) {
+  while @unstarted.last() is some(latecomer) {
+    @catch_up()
+    @start()
+    for handoff in @copies.filter(sent => sent.to == latecomer) { @receive_copy(handoff) }
+  }
+}
+
+fn Cluster.settle(edit self) {
+  @catch_up()
 
   // All that's left to ask about is the copies that haven't arrived.
   for process in @trackers.keys() {
@@ -196,8 +251,9 @@ fn Cluster.expect_exact_books(self) {
 
 test "nothing is released early, and in the end everything is released once" {
   seed = each(0..2000)
-  var cluster = Cluster(u64(seed), 2 + seed % 4)
+  var cluster = Cluster(u64(seed), founders: 2 + seed % 4, latecomers: each(0, 1, 3))
   for _ in 0..seed % 500 { cluster.take_any_step() }
+  cluster.start_the_rest()
   cluster.settle()
 
   // Each copy that's still in transit turns up at last, or else its sender gives up on it.

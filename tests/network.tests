@@ -79,9 +79,11 @@ pub fn Network.retry(edit self) -> ignorable Bool {
   was_waiting
 }
 
-// Stops some processes, and tells all the others.
-pub fn Network.kill(edit self, dead: [ProcessId]) {
+// Stops some processes, and tells all the others. The reports may also name some that start later.
+pub fn Network.kill(edit self, dead: [ProcessId], unstarted: [ProcessId] = []) {
   @trackers.retain((process, _) => not dead.has(process))
-  survivors = @trackers.keys()
-  for process in survivors { @apply(@trackers[process].report_deaths(dead, survivors)) }
+  running = @trackers.keys()
+  for process in running {
+    @apply(@trackers[process].report_deaths(dead, running + unstarted))
+  }
 }
