@@ -65,9 +65,9 @@ This is reference listing, after Birrell and others' Network Objects. A recipien
 A first loan and its drop take five control messages. Taking a million objects through three trackers took about a second and 350 MB. `retry` takes time for what's unanswered, and a death for all of a tracker's objects. An owner remembers a number for each past holder of a live object, and each tracker remembers a little about every peer, even a dead one.
 
 ## What's proved
-[proved.stet](proved.stet) runs real trackers through any calls in any order, with any loss, repetition or delay. It assumes that nothing is forged, and that no report of deaths leaves a process out. A process is *live* if nobody has reported it dead.
+[proved.stet](proved.stet) runs real trackers through any calls in any order, with any loss, repetition or delay. Processes start at any time. It assumes that nothing is forged, that no id is used twice, and that a process which a report leaves out is given none of the dead one's copies until it's been told. A process is *live* if nobody has reported it dead.
 - A live owner never releases an object that a live process holds.
-- A live owner never releases an object while a copy is on its way to a live process that would accept it.
+- A live owner never releases an object while a copy is on its way to a live process that could accept it, even one that hasn't started.
 - No object is released twice.
 
 These are proved of each call:
@@ -82,4 +82,4 @@ These are proved of each call:
 - A copy that reaches its recipient is only refused if it's a repeat, was recalled or comes from a dead process.
 - Copies and messages read back as they were written.
 
-The first three are tried in 2,000 random runs with losses, repeats and deaths. The proof and those runs both have a fixed set of processes, so neither covers one that starts after a death.
+The first three are tried in 6,000 random runs with losses, repeats, deaths and latecomers.

@@ -25,7 +25,9 @@ pub spec fn Deaths.has_all_fences(self) -> Bool { @awaited.is_empty() }
 pub fn Deaths.add(edit self, dead: ProcessId, survivors: [ProcessId]) {
   claim every other: ProcessId { @has(other) == (other == dead or (old self).has(other)) }
   claim every fence: Fence {
-    if @counts_on(fence) and survivors.has(fence.survivor) { (old self).counts_on(fence) }
+    if @counts_on(fence) and (fence.dead != dead or survivors.has(fence.survivor)) {
+      (old self).counts_on(fence)
+    }
   }
 
   if not @dead.add(dead) { return }

@@ -155,7 +155,8 @@ internal spec fn waits_for_fences(was: Tracker, now: Tracker, cause: Cause) -> B
       })
 }
 
-// A report of deaths makes a process wait for a fence from each survivor that the report names.
+// A report of deaths makes a process wait for a fence from each survivor that the report names,
+// and for its own.
 internal spec fn learns_of_deaths(
   was: Tracker,
   now: Tracker,
@@ -166,8 +167,12 @@ internal spec fn learns_of_deaths(
     now.knows_dead(process) == (was.knows_dead(process) or dead.has(process))
   })
     and every fence: Fence {
-      if now.counts_on(fence) and survivors.has(fence.survivor) {
-        was.counts_on(fence) or now.has_put_up(fence)
+      if now.counts_on(fence) {
+        was.counts_on(fence)
+          or now.has_put_up(fence)
+          or (dead.has(fence.dead)
+            and not survivors.has(fence.survivor)
+            and fence.survivor != now.process)
       }
     }
 }

@@ -9,6 +9,7 @@ import ./remoterefs { Cause, Effects, Handoff, Message, ProcessId, Reference, Se
 pub data Step { process: ProcessId, call: Call }
 
 pub type Call =
+  | start
   | export
   | hold(Reference)
   | drop(Reference)
@@ -19,22 +20,27 @@ pub type Call =
   | report_deaths(dead: List<ProcessId>, survivors: List<ProcessId>)
   | retry
 
+// One call of `report_deaths`, and the tracker as it was just before.
+type Report { reader: Tracker, dead: List<ProcessId>, survivors: List<ProcessId> }
+
 pub type World {
-  trackers: Map<ProcessId, Tracker>,
+  // The processes that have started.
+  trackers: Map<ProcessId, Tracker> = Map(),
   // All that was ever sent. Nothing is taken out, so it can arrive late, often or never.
   messages: List<Message> = [],
   copies: List<Handoff> = [],
   released: List<Reference> = [],
   // Every process that anyone was told is dead. It can still take steps, as if that were a mistake.
   reported_dead: List<ProcessId> = [],
-  // The rest is only for the proof.
-  written_off: ProofOnly<SpecSet<ProcessId>> = proof_only(SpecSet<ProcessId>()),
+  reports: List<Report> = [],
+  // The copies that were accepted, numbered in that order.
   accepted_at: Map<Handoff, Size> = Map(),
   accepted_count: Size = 0,
+  written_off: ProofOnly<SpecSet<ProcessId>> = proof_only(SpecSet<ProcessId>()),
 }
 
-// Any number of processes make any calls, in any order.
-pub fn run(processes: [ProcessId], steps: [Step]) -> World {
+// Any number of processes start at any time, and make any calls in any order.
+pub fn run(steps: [Step]) -> World {
   // An object is never released while a live process holds it.
   claim every process, tracker in result.trackers {
     every reference in result.released {
@@ -45,19 +51,20 @@ pub fn run(processes: [ProcessId], steps: [Step]) -> World {
   }
 
   // Nor is it released while a copy is in transit, which it is for as long as it could be accepted.
+  // That includes a copy to a process that hasn't started.
   claim every handoff in result.copies {
-    if result.trackers.get(handoff.to) is some(recipient)
-        and result.released.has(handoff.reference) {
+    if result.released.has(handoff.reference) {
       result.reported_dead.has(handoff.to)
         or result.reported_dead.has(handoff.reference.owner)
-        or recipient.refuses(handoff)
+        or result.is_barred(handoff)
+        or (result.trackers.get(handoff.to) is some(recipient) and recipient.refuses(handoff))
     }
   }
 
   // No object is released twice.
   claim every reference: Reference { result.released.count_of(reference) <= 1 }
 
-  var world = World(processes)
+  var world = World {}
   for step in steps {
     // The rules all follow from this, which proofs/invariant.stet defines.
     invariant world.is_consistent()
@@ -69,36 +76,47 @@ pub fn run(processes: [ProcessId], steps: [Step]) -> World {
   world
 }
 
-// All that the proof assumes: nothing is forged, and a report of deaths leaves no process out.
+// All that the proof assumes. Nothing is forged, and no id is used twice. If a report of a death
+// leaves a process out, that process is given none of the dead one's copies until it's been told.
 fn World.allows(self, step: Step) -> Bool {
-  @trackers.has(step.process) and match step.call {
-    :receive_copy(handoff) => @copies.has(handoff)
+  tracker = @trackers.get(step.process) else return step.call is :start
+  match step.call {
+    :start => false
+    :receive_copy(handoff) =>
+      @copies.has(handoff) and (tracker.knows_dead(handoff.from) or not @is_barred(handoff))
     :receive(message) => @messages.has(message)
-    :report_deaths(dead, survivors) => @trackers.all(
-      (process, _) => dead.has(process)
-        or survivors.has(process)
-        or @trackers[step.process].knows_dead(process)
-    )
+    :report_deaths(dead, survivors) => {
+      report = Report { reader: tracker, dead, survivors }
+      not @accepted_at.any((handoff, _) => report.leaves_out(handoff.to, handoff.from))
+    }
     else => true
   }
 }
 
-fn World.new(processes: [ProcessId]) -> World {
-  claim result.is_consistent()
-
-  var trackers = Map<ProcessId, Tracker>()
-  for process in processes {
-    invariant every id, tracker in trackers { tracker.is_new(id) }
-
-    trackers[process] = Tracker(process)
-  }
-
-  World { trackers }
+fn Report.leaves_out(self, process: ProcessId, dead: ProcessId) -> Bool {
+  @dead.has(dead)
+    and not (@dead.has(process)
+      or @survivors.has(process)
+      or process == @reader.process
+      or @reader.knows_dead(process))
 }
+
+fn World.has_left_out(self, process: ProcessId, dead: ProcessId) -> Bool {
+  @reports.any(report => report.leaves_out(process, dead))
+}
+
+// Whether the recipient has to be told of the sender's death before it's given this copy.
+fn World.is_barred(self, handoff: Handoff) -> Bool { @has_left_out(handoff.to, handoff.from) }
 
 fn World.take_step(edit self, step: Step) {
   proved require @is_consistent() and @allows(step)
   claim @is_consistent()
+
+  if step.call is :start {
+    @trackers[step.process] = Tracker(step.process)
+    proof start_is_consistent(old self, self, step.process)
+    return
+  }
 
   var tracker = copy @trackers[step.process]
   (effects, sent) = make_call(edit tracker, step.call) catch _ { return }
@@ -119,6 +137,7 @@ fn make_call(edit tracker: Tracker, call: Call) -> (Effects, Handoff?) {
 
   var effects = Effects {}
   match call {
+    :start => {}
     :export => _ = tracker.export()
     :hold(reference) => tracker.hold(reference)
     :drop(reference) => effects = tracker.drop(reference)
@@ -134,11 +153,15 @@ fn make_call(edit tracker: Tracker, call: Call) -> (Effects, Handoff?) {
 }
 
 fn World.record(edit self, step: Step, tracker: Tracker, effects: Effects, sent: Handoff?) {
+  if step.call is :report_deaths(dead, survivors) {
+    @reported_dead.extend(dead)
+    @reports.push(Report { reader: @trackers[step.process], dead, survivors })
+  }
+
   @trackers[step.process] = tracker
   @messages.extend(effects.messages)
   @released.extend(effects.released)
   if sent is some(handoff) { @copies.push(handoff) }
-  if step.call is :report_deaths(dead, _) { @reported_dead.extend(dead) }
   if step.call is :receive_copy(handoff) {
     @accepted_count += 1
     @accepted_at[handoff] = @accepted_count

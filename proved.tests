@@ -1,24 +1,68 @@
-// The claims would also hold of a world where nothing ever happens, so this shows that things do.
-test "a run can lend an object, and release it after the borrower's drop" {
-  owner = ProcessId(0)
-  ann = ProcessId(1)
-  reference = Reference { owner, object: 1 }
-  handoff = Handoff { reference, from: owner, to: ann, number: 1 }
-  var steps: List<Step> = [
-    Step { process: owner, call: :export },
-    Step { process: owner, call: :send_copy(reference, ann) },
-    Step { process: owner, call: :drop(reference) },
-    Step { process: ann, call: :receive_copy(handoff) },
-    Step { process: ann, call: :drop(reference) },
-  ]
+// The claims would also hold of a world where nothing ever happens, so these show that things do.
 
-  // These are register, registered, settled and unregister.
-  for delivered in 0..4 {
-    world = run([owner, ann], steps)
-    expect world.released == []
-    message = world.messages[delivered]
-    steps.push(Step { process: message.to, call: :receive(message) })
+const owner = ProcessId(0)
+const ann = ProcessId(1)
+const latecomer = ProcessId(9)
+const reference = Reference { owner, object: 1 }
+const loan = Handoff { reference, from: owner, to: ann, number: 1 }
+const late_copy = Handoff { reference, from: ann, to: latecomer, number: 1 }
+
+// A run in which the proof's assumptions rule out no step.
+type Script { steps: List<Step> = [], delivered: Size = 0 }
+
+fn Script.world(self) -> World { run(@steps) }
+
+fn Script.allows(self, process: ProcessId, call: Call) -> Bool {
+  @world().allows(Step { process, call })
+}
+
+fn Script.add(edit self, process: ProcessId, calls: [Call]) {
+  for call in calls {
+    expect @allows(process, call)
+    @steps.push(Step { process, call })
   }
+}
 
-  expect run([owner, ann], steps).released == [reference]
+fn Script.deliver_all(edit self) {
+  while @world().messages.get(@delivered) is some(message) {
+    @add(message.to, [:receive(message)])
+    @delivered += 1
+  }
+}
+
+fn Script.lent_to_ann() -> Script {
+  var script = Script {}
+  script.add(owner, [:start, :export, :send_copy(reference, ann), :drop(reference)])
+  script.add(ann, [:start, :receive_copy(loan)])
+  script.deliver_all()
+  script
+}
+
+test "a run can lend an object, and release it after the borrower's drop" {
+  var script = Script.lent_to_ann()
+  script.add(ann, [:drop(reference)])
+  expect script.world().released == []
+  script.deliver_all()
+  expect script.world().released == [reference]
+}
+
+test "a latecomer that was left out has to be told before it's given the dead process's copy" {
+  var script = Script.lent_to_ann()
+  script.add(ann, [:send_copy(reference, latecomer)])
+  script.add(owner, [:report_deaths([ann], [owner])])
+  expect script.world().released == [reference]
+
+  script.add(latecomer, [:start])
+  expect not script.allows(latecomer, :receive_copy(late_copy))
+  script.add(latecomer, [:report_deaths([ann], [owner]), :receive_copy(late_copy)])
+  expect script.world().trackers[latecomer].hold_count(reference) == 0
+}
+
+test "a latecomer that was named can accept the dead process's copy, and then can't be left out" {
+  var script = Script.lent_to_ann()
+  script.add(ann, [:send_copy(reference, latecomer)])
+  script.add(owner, [:report_deaths([ann], [latecomer])])
+  script.add(latecomer, [:start, :receive_copy(late_copy)])
+  expect script.world().trackers[latecomer].hold_count(reference) == 1
+  expect not script.allows(owner, :report_deaths([ann], []))
 }

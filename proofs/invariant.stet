@@ -12,6 +12,7 @@ spec fn World.is_consistent(self) -> Bool {
     and @lists_confirmed_holders()
     and @protects_unsettled_copies()
     and @has_ordered_sources()
+    and @accepts_no_barred_copy()
     and @counts_on_real_fences()
     and @writes_off_only_the_fenced()
 }
@@ -85,6 +86,7 @@ spec fn World.has_ordered_sources(self) -> Bool {
 spec fn World.has_ordered_source(self, process: ProcessId, reference: Reference) -> Bool {
   if @source(process, reference) is some(handoff) {
     @copies.has(handoff)
+      and @accepted_at.has(handoff)
       and if @source(handoff.from, reference) is some(earlier) {
         @written_off.has(process) or @time_of(earlier) < @time_of(handoff)
       }
@@ -96,6 +98,12 @@ spec fn World.source(self, process: ProcessId, reference: Reference) -> Handoff?
 }
 
 spec fn World.time_of(self, handoff: Handoff) -> Int { @accepted_at.get(handoff) else 0 }
+
+spec fn World.accepts_no_barred_copy(self) -> Bool {
+  every handoff: Handoff {
+    if @accepted_at.has(handoff) { not @is_barred(handoff) }
+  }
+}
 
 spec fn World.counts_on_real_fences(self) -> Bool {
   every _, tracker in @trackers {
@@ -111,8 +119,10 @@ spec fn World.writes_off_only_the_fenced(self) -> Bool {
   }
 }
 
+// A process that was left out needs no fence, since it never accepts a copy from the dead one.
 spec fn World.is_up(self, fence: Fence) -> Bool {
-  if @trackers.get(fence.survivor) is some(survivor) { survivor.is_clear_of(fence.dead) }
+  @has_left_out(fence.survivor, fence.dead)
+    or (@trackers.get(fence.survivor) is some(survivor) and survivor.is_clear_of(fence.dead))
 }
 
 spec fn World.is_alive(self, reference: Reference) -> Bool {
@@ -131,7 +141,11 @@ spec fn World.needs(self, process: ProcessId, reference: Reference) -> Bool {
 proof fn sender_needs_reference(world: World, handoff: Handoff) {
   require world.protects_unsettled_copies() and world.writes_off_only_the_fenced()
   require world.copies.has(handoff) and not world.written_off.has(handoff.to)
-  require world.trackers.get(handoff.to) is some(recipient) and not recipient.has_settled(handoff)
+  require not world.is_barred(handoff)
+  require if world.trackers.get(handoff.to) is some(recipient) {
+    not recipient.has_settled(handoff)
+  }
+
   claim world.needs(handoff.from, handoff.reference)
 
   prove not world.is_up(Fence { survivor: handoff.to, dead: handoff.from })
@@ -185,8 +199,8 @@ proof fn nothing_is_released_early(world: World) {
   }
 
   claim every handoff in world.copies {
-    if world.trackers.get(handoff.to) is some(recipient)
-        and not recipient.refuses(handoff)
+    if not (world.trackers.get(handoff.to) is some(recipient) and recipient.refuses(handoff))
+        and not world.is_barred(handoff)
         and not world.reported_dead.has(handoff.to)
         and not world.reported_dead.has(handoff.reference.owner) {
       not world.released.has(handoff.reference)
@@ -236,6 +250,16 @@ spec fn is_step(was: World, now: World, step: Step) -> Bool {
       was.copies.has(handoff) or (handoff.from == step.process and after.protects(handoff))
     })
     and (every dead in was.reported_dead { now.reported_dead.has(dead) })
+    and (every fence: Fence {
+      now.has_left_out(fence.survivor, fence.dead)
+        == (was.has_left_out(fence.survivor, fence.dead)
+          or (step.call is :report_deaths(dead, survivors)
+            and Report { reader: before, dead, survivors }.leaves_out(fence.survivor, fence.dead)))
+    })
+    and (every handoff: Handoff {
+      now.accepted_at.has(handoff)
+        == (was.accepted_at.has(handoff) or cause_of(step.call) == :handoff(handoff))
+    })
     and (every dead: ProcessId {
       now.written_off.has(dead) == (was.written_off.has(dead) or after.writes_off(dead))
     })
@@ -343,6 +367,17 @@ proof fn source_is_old_or_new(
   }
 }
 
+proof fn accepted_copy_is_not_barred(
+  was: World,
+  now: World,
+  step: Step,
+  handoff: Handoff,
+  fence: Fence,
+) {
+  require is_step(was, now, step) and fence.survivor == handoff.to and fence.dead == handoff.from
+  claim if now.accepted_at.has(handoff) { not now.has_left_out(fence.survivor, fence.dead) }
+}
+
 proof fn fence_is_up(was: World, now: World, step: Step, process: ProcessId, fence: Fence) {
   require is_step(was, now, step) and now.trackers.has(process)
   claim if was.is_up(fence) { now.is_up(fence) }
@@ -379,6 +414,15 @@ proof fn stays_consistent(was: World, now: World, step: Step) {
     source_is_ordered(was, now, step, process, reference)
   }
 
+  prove every handoff: Handoff {
+    if now.accepted_at.has(handoff) { not now.is_barred(handoff) }
+  } by {
+    accepted_copy_is_not_barred(was, now, step, handoff, Fence {
+      survivor: handoff.to,
+      dead: handoff.from,
+    })
+  }
+
   prove every process, tracker in now.trackers {
     every fence: Fence {
       if tracker.counts_on(fence) { now.is_up(fence) }
@@ -392,4 +436,32 @@ proof fn stays_consistent(was: World, now: World, step: Step) {
   } by {
     fence_is_up(was, now, step, step.process, fence)
   }
+}
+
+spec fn is_start(was: World, now: World, process: ProcessId) -> Bool {
+  not was.trackers.has(process)
+    and now.trackers.get(process) is some(tracker)
+    and tracker.is_new(process)
+    and identical(now, World { ..was, trackers: now.trackers })
+    and every other: ProcessId {
+      other == process or identical(now.trackers.get(other), was.trackers.get(other))
+    }
+}
+
+proof fn start_is_consistent(was: World, now: World, process: ProcessId) {
+  require was.is_consistent() and is_start(was, now, process)
+  claim now.is_consistent()
+
+  prove now.has_true_records()
+  prove every message in now.messages { now.is_true(message) } by { prove was.is_true(message) }
+  prove now.lists_confirmed_holders()
+  prove now.protects_unsettled_copies()
+  prove every other: ProcessId {
+    every reference: Reference { now.has_ordered_source(other, reference) }
+  } by {
+    prove was.has_ordered_source(other, reference)
+  }
+
+  prove now.counts_on_real_fences()
+  prove now.writes_off_only_the_fenced()
 }
