@@ -73,6 +73,8 @@ A first loan and its drop take five control messages. Taking a million objects t
 These are proved of each call:
 - A drop never cancels a newer registration, or another process's.
 - Holds are counted exactly, and no message changes a count.
+- `export` never returns a reference that it has returned before.
+- `live_objects`, `holders` and `protected_copies` list exactly what's in the tracker's books, once each and in order.
 - A refused call changes nothing.
 - Whatever it's given, the package's own code only panics if a counter overflows, which is checked at run time.
 

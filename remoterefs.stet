@@ -118,6 +118,11 @@ pub fn Tracker.export(edit self) -> Reference {
   claim keeps_promises(old self, self, :nothing, Effects {})
   claim result.owner == @process and changes_holds(old self, self, result, 1)
 
+  // The reference has never named another object.
+  claim @is_alive(result)
+    and not (old self).is_alive(result)
+    and (old self).release_count(result) == 0
+
   reference = Reference { owner: @process, object: @next_object }
   @next_object = wire.serial_after(@next_object)
   @objects[reference] = HolderList()
@@ -322,6 +327,9 @@ pub fn Tracker.hold_count(self, reference: Reference) -> Size {
 
 // The objects that this process has exported and not yet released, oldest first.
 pub fn Tracker.live_objects(self) -> List<Reference> {
+  claim every reference: Reference { result.has(reference) == @is_alive(reference) }
+  claim every at in 1..result.size { result[at - 1].object < result[at].object }
+
   @objects.keys().sorted_by(reference => reference.object)
 }
 
@@ -334,14 +342,28 @@ pub fn Tracker.holders(self, reference: Reference) -> List<ProcessId> fails Refu
     every process: ProcessId { result.has(process) == @lists(reference, process, 1) }
   }
 
+  claim if succeeds {
+    every at in 1..result.size { result[at - 1] < result[at] }
+  }
+
   if reference.owner != @process { fail :not_owner(reference) }
   list = @objects.get(reference) else return []
   list.processes()
 }
 
-// The copies of a reference that this process has sent and still protects, by recipient. They're
-// why a process that has dropped a reference can still be among its holders.
+// The copies of a reference that this process has sent and still protects, by recipient and then
+// oldest first. They're why a process that has dropped a reference can still be among its holders.
 pub fn Tracker.protected_copies(self, reference: Reference) -> List<Handoff> {
+  claim every handoff: Handoff {
+    result.count_of(handoff)
+      == if handoff.reference == reference and @protects(handoff) { 1 } else { 0 }
+  }
+
+  claim every at in 1..result.size {
+    result[at - 1].to < result[at].to
+      or (result[at - 1].to == result[at].to and result[at - 1].number <= result[at].number)
+  }
+
   @sent.copies_of(reference)
 }
 

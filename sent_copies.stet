@@ -9,6 +9,9 @@ pub type SentCopies {
   // The protected copies that the user has given up on.
   recalled: Set<Handoff>,
 }
+  claim every reference, copies in @protected {
+    not copies.is_empty() and every handoff in copies { handoff.reference == reference }
+  }
 
 pub fn SentCopies.new() -> SentCopies {
   SentCopies { next_numbers: Map(), protected: Map(), recalled: Set() }

@@ -30,6 +30,17 @@ test "a copy in transit keeps an object alive when nobody holds it" {
   expect network.trackers[ann].protected_copies(network.reference) == []
 }
 
+test "protected copies are listed by recipient, and then oldest first" {
+  var network = Network()
+  copies = [ann, cal, bob, cal, bob].map(to => network.send_copy(owner, to))
+  unrelated = network.trackers[owner].export()
+  _ = network.trackers[owner].send_copy(unrelated, bob)
+  network.receive_copy(copies[0])
+  network.deliver_all()
+  expect network.trackers[owner].protected_copies(network.reference)
+    == [2, 4, 1, 3].map(at => copies[at])
+}
+
 test "an object can be handed on twice before its owner hears anything" {
   var network = Network()
   for (from, to) in [(owner, ann), (ann, bob), (bob, cal)] {
