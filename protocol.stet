@@ -74,7 +74,7 @@ fn Tracker.leave_if_unused(edit self, reference: Reference, edit effects: Effect
   holding = @holdings.swap_remove(reference) else return
   if reference.owner == @process {
     @remove_holder(reference, @process, holding.registration, edit effects)
-  } else {
+  } else if not @deaths.has(reference.owner) {
     @leaving[reference] = holding.registration
     @send(reference.owner, :unregister(reference, holding.registration), edit effects)
   }

@@ -26,3 +26,11 @@ test "a dead process's copy numbers and unanswered drops are freed" {
   _ = tracker.report_deaths([owner], [])
   expect tracker.leaving.is_empty() and not tracker.received.is_spent(handoff)
 }
+
+test "a drop after the owner's death leaves nothing behind" {
+  var tracker = Tracker(ann)
+  _ = tracker.receive_copy(handoff)
+  _ = tracker.report_deaths([owner], [])
+  _ = tracker.drop(reference)
+  expect tracker.holdings.is_empty() and tracker.leaving.is_empty()
+}
