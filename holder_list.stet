@@ -11,12 +11,16 @@ pub type HolderList {
   // late duplicate of that registration would list the process again, for good.
   ended: Map<ProcessId, Serial>,
 }
+  // Nobody is listed by a registration that has ended.
+  claim every process, number in @active { number > (@ended.get(process) else 0) }
 
 pub fn HolderList.new() -> HolderList { HolderList { active: Map(), ended: Map() } }
 
 pub fn HolderList.is_empty(self) -> Bool { @active.is_empty() }
 
 pub fn HolderList.processes(self) -> List<ProcessId> { @active.keys().sorted() }
+
+pub spec fn HolderList.number_of(self, process: ProcessId) -> Serial? { @active.get(process) }
 
 // Whether the process is a holder, by this registration or a newer one.
 pub fn HolderList.lists(self, process: ProcessId, number: Serial) -> Bool {
@@ -74,7 +78,8 @@ pub fn HolderList.forget(edit self, deaths: Deaths) {
   claim every holder: ProcessId {
     every number: Serial {
       @lists(holder, number) == ((old self).lists(holder, number) and not deaths.has(holder))
-        and if @has_ended(holder, number) { (old self).has_ended(holder, number) }
+        and @has_ended(holder, number)
+          == ((old self).has_ended(holder, number) and not deaths.has(holder))
     }
   }
 

@@ -181,10 +181,13 @@ internal spec fn learns_of_deaths(
 
 internal spec fn Tracker.is_alive(self, reference: Reference) -> Bool { @objects.has(reference) }
 
+internal spec fn Tracker.has_exported(self, reference: Reference) -> Bool {
+  reference.owner == @process and reference.object < @next_object
+}
+
 // This is 1 for an object that this process has exported and released, and 0 for any other.
 internal spec fn Tracker.release_count(self, reference: Reference) -> Int {
-  was_exported = reference.owner == @process and reference.object < @next_object
-  if was_exported and not @is_alive(reference) { 1 } else { 0 }
+  if @has_exported(reference) and not @is_alive(reference) { 1 } else { 0 }
 }
 
 internal spec fn Tracker.lists(

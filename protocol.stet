@@ -197,6 +197,7 @@ fn Tracker.write_off_the_dead(edit self, edit effects: Effects) {
 
   for handoff in @sent.all() {
     invariant is_safe_step(old self, self, old effects, effects)
+    invariant remembers_drops(old self, self)
 
     if @deaths.has(handoff.to) { @stop_protecting(handoff, edit effects) }
   }
@@ -204,6 +205,7 @@ fn Tracker.write_off_the_dead(edit self, edit effects: Effects) {
   for reference in @objects.keys() {
     // Unlisting the dead is only a safe step because all the fences are up.
     invariant is_safe_step(old self, self, old effects, effects)
+    invariant remembers_drops(old self, self)
 
     if edit @objects.get(reference) is some(list) { list.forget(@deaths) }
     @release_if_unheld(reference, edit effects)

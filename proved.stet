@@ -76,6 +76,35 @@ pub fn run(steps: [Step]) -> World {
   world
 }
 
+// An owner hears of a drop, and then gets any calls at all, even forged ones.
+pub fn run_after_drop(
+  edit owner: Tracker,
+  reference: Reference,
+  holder: ProcessId,
+  dropped: Serial,
+  calls: [Call],
+) {
+  proved require owner.has_exported(reference) and holder != owner.process
+
+  // A stale registration never undoes a drop. Only a newer one can list a live holder again.
+  claim succeeds
+  claim if owner.listed_number(reference, holder) is some(number) {
+    number > dropped or owner.knows_dead(holder)
+  }
+
+  _ = owner.receive(Message {
+    from: holder,
+    to: owner.process,
+    body: :unregister(reference, dropped),
+  })
+
+  for call in calls {
+    invariant owner.is_stale(reference, holder, dropped)
+
+    _ = make_call(edit owner, call) catch _ { continue }
+  }
+}
+
 // All that the proof assumes. Nothing is forged, and no id is used twice. If a report of a death
 // leaves a process out, that process is given none of the dead one's copies until it's been told.
 fn World.allows(self, step: Step) -> Bool {
@@ -130,6 +159,7 @@ fn make_call(edit tracker: Tracker, call: Call) -> (Effects, Handoff?) {
     remoterefs.keeps_promises(old tracker, tracker, cause_of(call), result.0)
   }
 
+  claim remoterefs.remembers_drops(old tracker, tracker)
   claim if succeeds { fits_call(old tracker, tracker, call) }
   claim if succeeds and result.1 is some(handoff) {
     handoff.from == tracker.process and tracker.protects(handoff)

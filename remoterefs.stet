@@ -8,7 +8,7 @@ pub module
 
 must only panic explicitly
 
-part promises, protocol
+part promises, protocol, settling
 
 import ./deaths { Deaths, Fence }
 import ./holder_list { HolderList }
@@ -103,6 +103,7 @@ pub type Tracker {
         and (@deaths.has(handoff.from) or @received.is_spent(handoff))
     }
   }
+  claim every method { remembers_drops(old self, self) }
 
 // If any process has been reported dead, follow this with `report_deaths`, before any
 // `receive_copy`. The objects that the dead were keeping alive may be gone already.
@@ -245,8 +246,26 @@ pub fn Tracker.receive(edit self, message: Message) -> Effects fails Refusal {
       or (message.body is :inquire(handoff) | :recall(handoff) and handoff.to != @process))
 
   claim if fails { identical(self, old self) }
-  claim if succeeds { keeps_promises(old self, self, :message(message), result) }
+  claim if succeeds { keeps_promises(old self, self, :message(message), result) } by {
+    cases message.body
+  }
+
   claim keeps_holds(old self, self)
+
+  // A drop makes its registration stale, even one that hasn't arrived yet.
+  claim if succeeds
+      and message.body is :unregister(reference, number)
+      and message.from != @process
+      and (old self).has_exported(reference) {
+    @is_stale(reference, message.from, number)
+  }
+
+  // A stale registration never undoes a drop, since it does nothing at all.
+  claim if succeeds
+      and message.body is :register(reference, number)
+      and (old self).is_stale(reference, message.from, number) {
+    identical(self, old self)
+  }
 
   if message.to != @process { fail :misdelivered(message.to) }
   if message.body is :inquire(handoff) | :recall(handoff) and handoff.to != @process {

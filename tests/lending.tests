@@ -69,6 +69,20 @@ test "a stale drop doesn't cancel a newer registration" {
   expect network.holders() == [ann] and network.release_count == 0
 }
 
+test "a stale registration doesn't undo a drop" {
+  var network = Network.lent_to_ann()
+  network.pass(ann, bob)
+  stale_registration = network.in_flight
+  network.drop(bob)
+  network.deliver_all()
+
+  // Writing off another process mustn't make the owner forget the drop.
+  if each(false, true) { network.kill([cal]) }
+  network.deliver_all()
+  network.deliver(stale_registration)
+  expect network.holders() == [ann] and network.in_flight == []
+}
+
 test "a stale confirmation isn't taken for that of a newer registration" {
   var network = Network.lent_to_ann()
   network.pass(ann, bob)
