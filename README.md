@@ -73,6 +73,7 @@ A first loan and its drop take five control messages. Taking a million objects t
 These are proved of each call:
 - A drop never cancels a newer registration, or another process's.
 - Once an owner has heard a drop, that registration and the process's older ones do nothing when they arrive, whatever has happened in between.
+- An unreleased object always has a holder, so the call that removes the last one releases it.
 - Holds are counted exactly, and no message changes a count.
 - `export` never returns a reference that it has returned before.
 - `live_objects`, `holders` and `protected_copies` list exactly what's in the tracker's books, once each and in order.

@@ -30,6 +30,12 @@ pub fn Deaths.add(edit self, dead: ProcessId, survivors: [ProcessId]) {
     }
   }
 
+  claim if (old self).has(dead) {
+    identical(self, old self)
+  } else {
+    every survivor in survivors { @has(survivor) or not @has_all_fences() }
+  }
+
   if not @dead.add(dead) { return }
   @awaited.retain(fence => fence.survivor != dead)
   for survivor in survivors {

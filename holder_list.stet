@@ -76,6 +76,10 @@ pub fn HolderList.unregister(edit self, process: ProcessId, number: Serial) {
 // Removes all trace of the dead. Their late messages are ignored, so `ended` can forget them too.
 pub fn HolderList.forget(edit self, deaths: Deaths) {
   claim every holder: ProcessId {
+    @number_of(holder) == if deaths.has(holder) { none } else { (old self).number_of(holder) }
+  }
+
+  claim every holder: ProcessId {
     every number: Serial {
       @lists(holder, number) == ((old self).lists(holder, number) and not deaths.has(holder))
         and @has_ended(holder, number)

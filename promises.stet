@@ -6,6 +6,10 @@ part of remoterefs
 // What a tracker was told, which decides the changes that it may make.
 internal type Cause = nothing | handoff(Handoff) | message(Message) | deaths
 
+spec fn Tracker.hearing(self, from: ProcessId, body: Body) -> Cause {
+  :message(Message { from, to: @process, body })
+}
+
 // A whole call's promises.
 internal spec fn keeps_promises(
   was: Tracker,
@@ -23,10 +27,20 @@ internal spec fn keeps_promises(
 
 // The promises of a step within a call, which adds to the effects so far.
 spec fn is_safe_step(was: Tracker, now: Tracker, earlier: Effects, effects: Effects) -> Bool {
-  changes_safely(was, now, :nothing)
+  is_safe_step_for(:nothing, was, now, earlier, effects)
+}
+
+spec fn is_safe_step_for(
+  cause: Cause,
+  was: Tracker,
+  now: Tracker,
+  earlier: Effects,
+  effects: Effects,
+) -> Bool {
+  changes_safely(was, now, cause)
     and keeps_holds(was, now)
     and (every message in effects.messages {
-      earlier.messages.has(message) or now.may_say(message, :nothing)
+      earlier.messages.has(message) or now.may_say(message, cause)
     })
     and every reference: Reference {
       effects.released.count_of(reference) - earlier.released.count_of(reference)

@@ -34,6 +34,15 @@ fn Tracker.request_registration(self, reference: Reference, edit effects: Effect
 }
 
 fn Tracker.finish_registering(edit self, reference: Reference, edit effects: Effects) {
+  claim every message: Message {
+    if (old @holdings).get(reference) is some(holding)
+        and message.body == :registered(reference, holding.registration) {
+      is_safe_step_for(:message(message), old self, self, old effects, effects)
+    }
+  }
+
+  claim only_lets_go(old self, self) and identical(@deaths, old @deaths)
+  claim not @received.is_registering(reference)
   claim if (old self).knows_dead(reference.owner) {
     is_safe_step(old self, self, old effects, effects)
   }
@@ -57,6 +66,16 @@ fn Tracker.answer_if_settled(self, handoff: Handoff, edit effects: Effects) {
 }
 
 fn Tracker.stop_protecting(edit self, handoff: Handoff, edit effects: Effects) {
+  claim every message: Message {
+    if message.body == :settled(handoff) {
+      is_safe_step_for(:message(message), old self, self, old effects, effects)
+    }
+  }
+
+  claim if (old self).writes_off(handoff.to) { is_safe_step(old self, self, old effects, effects) }
+  claim only_lets_go(old self, self) and identical(@deaths, old @deaths)
+  claim not @protects(handoff)
+
   @sent.remove(handoff)
   @leave_if_unused(handoff.reference, edit effects)
 }
@@ -64,6 +83,8 @@ fn Tracker.stop_protecting(edit self, handoff: Handoff, edit effects: Effects) {
 // Ends this process's registration, if it no longer needs one.
 fn Tracker.leave_if_unused(edit self, reference: Reference, edit effects: Effects) {
   claim is_safe_step(old self, self, old effects, effects)
+  claim only_lets_go(old self, self) and identical(@deaths, old @deaths)
+  claim not @keeps_unused(reference)
 
   if @hold_count(reference) > 0
       or @sent.has_copy_of(reference)
@@ -111,6 +132,17 @@ fn Tracker.add_holder(
   number: Serial,
   edit effects: Effects,
 ) {
+  proved require holder != @process and not @knows_dead(holder)
+  claim is_safe_step_for(
+    @hearing(holder, :register(reference, number)),
+    old self,
+    self,
+    old effects,
+    effects,
+  )
+  claim if (old self).is_tidy() { @is_tidy() }
+  claim if (old self).is_stale(reference, holder, number) { identical(self, old self) }
+
   // If the object is gone or the registration has ended, this is a late repeat that nobody awaits.
   edit list = @objects.get(reference) else return
   list.register(holder, number)
@@ -125,6 +157,16 @@ fn Tracker.remove_holder(
   edit effects: Effects,
 ) {
   proved require holder != @process or @has_left(reference, number)
+  claim is_safe_step_for(
+    @hearing(holder, :unregister(reference, number)),
+    old self,
+    self,
+    old effects,
+    effects,
+  )
+  claim if (old self).has_exported(reference) { @is_stale(reference, holder, number) }
+  claim only_lets_go(old self, self) and identical(@deaths, old @deaths)
+  claim if @listed_number(reference, holder) is some(listed) { listed > number }
 
   edit list = @objects.get(reference) else return
   list.unregister(holder, number)
@@ -133,6 +175,8 @@ fn Tracker.remove_holder(
 
 fn Tracker.release_if_unheld(edit self, reference: Reference, edit effects: Effects) {
   claim is_safe_step(old self, self, old effects, effects)
+  claim only_lets_go(old self, self) and identical(@deaths, old @deaths)
+  claim not @keeps_unheld(reference)
 
   if @objects.get(reference) is some(list) and list.is_empty() {
     @objects.swap_remove(reference)
@@ -146,11 +190,19 @@ fn Tracker.record_deaths(edit self, dead: [ProcessId], survivors: [ProcessId]) {
   proved require not dead.has(@process)
   claim keeps_promises(old self, self, :deaths, Effects {})
   claim learns_of_deaths(old self, self, dead, survivors) and keeps_holds(old self, self)
+  claim if @deaths.has_all_fences() { identical(@deaths, old @deaths) }
+  claim every reference: Reference {
+    @received.is_registering(reference) == (old @received).is_registering(reference)
+  }
 
   for at, process in dead {
     invariant identical(self, Tracker { ..old self, deaths: @deaths, received: @received })
     invariant keeps_promises(old self, self, :deaths, Effects {})
     invariant learns_of_deaths(old self, self, dead[..at], survivors)
+    invariant if @deaths.has_all_fences() { identical(@deaths, old @deaths) }
+    invariant every reference: Reference {
+      @received.is_registering(reference) == (old @received).is_registering(reference)
+    }
 
     @deaths.add(process, survivors + [@process])
     @received.forget_sender(process)
@@ -159,9 +211,18 @@ fn Tracker.record_deaths(edit self, dead: [ProcessId], survivors: [ProcessId]) {
 
 fn Tracker.give_up_on_dead_owners(edit self, edit effects: Effects) {
   claim is_safe_step(old self, self, old effects, effects)
+  claim only_lets_go(old self, self) and identical(@deaths, old @deaths)
+  claim every reference: Reference {
+    if @knows_dead(reference.owner) { not @waits_in_vain(reference) }
+  }
 
-  for reference in @received.registering() {
+  registering = @received.registering()
+  for at, reference in registering {
     invariant is_safe_step(old self, self, old effects, effects)
+    invariant only_lets_go(old self, self) and identical(@deaths, old @deaths)
+    invariant every done in registering[..at] {
+      if @knows_dead(done.owner) { not @received.is_registering(done) }
+    }
 
     if @deaths.has(reference.owner) { @finish_registering(reference, edit effects) }
   }
@@ -175,9 +236,11 @@ fn Tracker.has_fenced(self, dead: ProcessId) -> Bool {
 
 fn Tracker.request_fences(edit self, edit effects: Effects) {
   claim is_safe_step(old self, self, old effects, effects)
+  claim only_lets_go(old self, self) and writes_off_in_time(old self, self)
 
   for fence in @deaths.awaited_fences() {
     invariant is_safe_step(old self, self, old effects, effects)
+    invariant only_lets_go(old self, self) and writes_off_in_time(old self, self)
 
     if fence.survivor != @process {
       @send(fence.survivor, :fence(fence.dead), edit effects)
@@ -188,26 +251,56 @@ fn Tracker.request_fences(edit self, edit effects: Effects) {
 }
 
 fn Tracker.confirm_fence(edit self, fence: Fence, edit effects: Effects) {
+  claim is_safe_step_for(
+    @hearing(fence.survivor, :fenced(fence.dead)),
+    old self,
+    self,
+    old effects,
+    effects,
+  )
+  claim if (old self).has_put_up(fence) { is_safe_step(old self, self, old effects, effects) }
+  claim only_lets_go(old self, self) and writes_off_in_time(old self, self)
+
   if @deaths.confirm(fence) { @write_off_the_dead(edit effects) }
 }
 
 fn Tracker.write_off_the_dead(edit self, edit effects: Effects) {
   proved require @deaths.has_all_fences()
   claim is_safe_step(old self, self, old effects, effects)
+  claim only_lets_go(old self, self) and identical(@deaths, old @deaths)
+  claim @keeps_nothing_for_the_dead()
 
-  for handoff in @sent.all() {
+  copies = @sent.all()
+  for at, handoff in copies {
     invariant is_safe_step(old self, self, old effects, effects)
     invariant remembers_drops(old self, self)
+    invariant only_lets_go(old self, self) and identical(@deaths, old @deaths)
+    invariant every done in copies[..at] {
+      if @knows_dead(done.to) { not @protects(done) }
+    }
 
     if @deaths.has(handoff.to) { @stop_protecting(handoff, edit effects) }
   }
 
-  for reference in @objects.keys() {
-    // Unlisting the dead is only a safe step because all the fences are up.
+  references = @objects.keys()
+  for at, reference in references {
     invariant is_safe_step(old self, self, old effects, effects)
     invariant remembers_drops(old self, self)
+    invariant only_lets_go(old self, self) and identical(@deaths, old @deaths)
+    invariant @protects_no_copy_to_the_dead()
+    invariant every other: Reference { references[at..].has(other) or @lists_no_dead(other) }
 
-    if edit @objects.get(reference) is some(list) { list.forget(@deaths) }
-    @release_if_unheld(reference, edit effects)
+    @unlist_the_dead(reference, edit effects)
   }
+}
+
+fn Tracker.unlist_the_dead(edit self, reference: Reference, edit effects: Effects) {
+  // This is only a safe step because all the fences are up.
+  proved require @deaths.has_all_fences()
+  claim is_safe_step(old self, self, old effects, effects)
+  claim only_lets_go(old self, self) and identical(@deaths, old @deaths)
+  claim @lists_no_dead(reference)
+
+  if edit @objects.get(reference) is some(list) { list.forget(@deaths) }
+  @release_if_unheld(reference, edit effects)
 }

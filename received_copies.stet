@@ -36,6 +36,7 @@ pub fn ReceivedCopies.spend(edit self, handoff: Handoff) {
 pub fn ReceivedCopies.is_registering(self, reference: Reference) -> Bool { @waiting.has(reference) }
 
 pub fn ReceivedCopies.registering(self) -> List<Reference> {
+  claim every reference: Reference { result.has(reference) == @is_registering(reference) }
   claim every reference in result {
     @first_waiting(reference) is some(handoff)
       and handoff.reference == reference

@@ -104,11 +104,14 @@ pub type Tracker {
     }
   }
   claim every method { remembers_drops(old self, self) }
+  claim every pub method {
+    if (old self).is_tidy() { @is_tidy() }
+  }
 
 // If any process has been reported dead, follow this with `report_deaths`, before any
 // `receive_copy`. The objects that the dead were keeping alive may be gone already.
 pub fn Tracker.new(process: ProcessId) -> Tracker {
-  claim result.is_new(process)
+  claim result.is_new(process) and result.is_tidy()
 
   Tracker { process }
 }
@@ -364,6 +367,9 @@ pub fn Tracker.holders(self, reference: Reference) -> List<ProcessId> fails Refu
   claim if succeeds {
     every at in 1..result.size { result[at - 1] < result[at] }
   }
+
+  // An object has a holder until it's released.
+  claim if succeeds and @is_tidy() { result.is_empty() == not @is_alive(reference) }
 
   if reference.owner != @process { fail :not_owner(reference) }
   list = @objects.get(reference) else return []

@@ -61,7 +61,16 @@ pub fn SentCopies.copies_of(self, reference: Reference) -> List<Handoff> {
 }
 
 pub fn SentCopies.all(self) -> List<Handoff> {
+  claim every handoff: Handoff { result.has(handoff) == @has(handoff) }
+
   var all = List<Handoff>()
-  for _, copies in @protected { all.append(copies.keys()) }
+  for _, copies in @protected {
+    invariant every handoff: Handoff {
+      all.has(handoff) == (@has(handoff) and not _rest.has(handoff.reference))
+    }
+
+    all.append(copies.keys())
+  }
+
   all
 }

@@ -3,6 +3,83 @@
 
 part of remoterefs
 
+// Between calls, a tracker keeps nothing without a reason. A new one is tidy, and every call leaves
+// it so, though the steps within a call needn't.
+internal spec fn Tracker.is_tidy(self) -> Bool {
+  (every reference: Reference {
+    not @keeps_unheld(reference)
+      and not @keeps_unused(reference)
+      and not @lists_itself_in_vain(reference)
+      and not @waits_in_vain(reference)
+  }) and if @deaths.has_all_fences() { @keeps_nothing_for_the_dead() }
+}
+
+internal spec fn Tracker.keeps_unheld(self, reference: Reference) -> Bool {
+  @objects.get(reference) is some(list) and list.is_empty()
+}
+
+internal spec fn Tracker.keeps_unused(self, reference: Reference) -> Bool {
+  @needs(reference)
+    and @hold_count(reference) == 0
+    and not @sent.has_copy_of(reference)
+    and not @received.is_registering(reference)
+}
+
+internal spec fn Tracker.lists_itself_in_vain(self, reference: Reference) -> Bool {
+  @listed_number(reference, @process) is some(number)
+    and @holdings.get(reference)?.registration != number
+}
+
+// Whether this process is waiting for an owner that will never answer.
+internal spec fn Tracker.waits_in_vain(self, reference: Reference) -> Bool {
+  (@received.is_registering(reference) or @leaving.has(reference))
+    and (reference.owner == @process or @knows_dead(reference.owner))
+}
+
+internal spec fn Tracker.keeps_nothing_for_the_dead(self) -> Bool {
+  @protects_no_copy_to_the_dead() and every reference: Reference { @lists_no_dead(reference) }
+}
+
+internal spec fn Tracker.protects_no_copy_to_the_dead(self) -> Bool {
+  every handoff: Handoff {
+    if @protects(handoff) { not @knows_dead(handoff.to) }
+  }
+}
+
+internal spec fn Tracker.lists_no_dead(self, reference: Reference) -> Bool {
+  every holder: ProcessId {
+    if @knows_dead(holder) { @listed_number(reference, holder) is none }
+  }
+}
+
+// A step within a call that takes on nothing new, and leaves nothing less tidy than it was.
+spec fn only_lets_go(was: Tracker, now: Tracker) -> Bool {
+  now.process == was.process
+    and (every process: ProcessId { now.knows_dead(process) == was.knows_dead(process) })
+    and (every handoff: Handoff {
+      if now.protects(handoff) { was.protects(handoff) }
+    })
+    and every reference: Reference {
+      (if now.keeps_unheld(reference) { was.keeps_unheld(reference) })
+        and (if now.keeps_unused(reference) { was.keeps_unused(reference) })
+        and (if now.lists_itself_in_vain(reference) { was.lists_itself_in_vain(reference) })
+        and (if now.waits_in_vain(reference) { was.waits_in_vain(reference) })
+        and (if now.received.is_registering(reference) { was.received.is_registering(reference) })
+        and every holder: ProcessId {
+          if now.listed_number(reference, holder) is some(number) {
+            was.listed_number(reference, holder) == number
+          }
+        }
+    }
+}
+
+// The step that gets the last fence writes off the dead.
+spec fn writes_off_in_time(was: Tracker, now: Tracker) -> Bool {
+  if now.deaths.has_all_fences() {
+    was.deaths.has_all_fences() or now.keeps_nothing_for_the_dead()
+  }
+}
+
 // Whether an owner knows that this registration is over.
 internal spec fn Tracker.is_stale(
   self,
