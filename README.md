@@ -74,6 +74,7 @@ These are proved of each call:
 - A drop never cancels a newer registration, or another process's.
 - Once an owner has heard a drop, that registration and the process's older ones do nothing when they arrive, whatever has happened in between.
 - An unreleased object always has a holder, so the call that removes the last one releases it.
+- `retry` asks exactly the questions that are unanswered, and sends nothing just when the tracker is waiting for nothing.
 - Holds are counted exactly, and no message changes a count.
 - `export` never returns a reference that it has returned before.
 - `live_objects`, `holders` and `protected_copies` list exactly what's in the tracker's books, once each and in order.

@@ -9,6 +9,7 @@ import ./wire { ProcessId }
 pub data Fence { survivor: ProcessId, dead: ProcessId }
 
 pub type Deaths { dead: Set<ProcessId>, awaited: Set<Fence> }
+  claim every fence in @awaited { @dead.has(fence.dead) and not @dead.has(fence.survivor) }
 
 pub fn Deaths.new() -> Deaths { Deaths { dead: Set(), awaited: Set() } }
 
@@ -18,6 +19,8 @@ pub fn Deaths.has(self, process: ProcessId) -> Bool { @dead.has(process) }
 pub spec fn Deaths.counts_on(self, fence: Fence) -> Bool {
   @has(fence.dead) and not @has(fence.survivor) and not @awaited.has(fence)
 }
+
+pub spec fn Deaths.awaits(self, fence: Fence) -> Bool { @awaited.has(fence) }
 
 pub spec fn Deaths.has_all_fences(self) -> Bool { @awaited.is_empty() }
 
@@ -49,6 +52,10 @@ pub fn Deaths.awaited_fences(self) -> List<Fence> { @awaited.keys() }
 // may have reached a survivor by way of another dead process.
 pub fn Deaths.confirm(edit self, fence: Fence) -> Bool {
   claim identical(@dead, old @dead)
+  claim every other: Fence {
+    @awaits(other) == (other != fence and (old self).awaits(other))
+  }
+
   claim if result or (old self).has_all_fences() { @has_all_fences() }
   claim every other: Fence {
     other == fence or @counts_on(other) == (old self).counts_on(other)

@@ -74,6 +74,7 @@ fn Tracker.stop_protecting(edit self, handoff: Handoff, edit effects: Effects) {
 
   claim if (old self).writes_off(handoff.to) { is_safe_step(old self, self, old effects, effects) }
   claim only_lets_go(old self, self) and identical(@deaths, old @deaths)
+  claim if @knows_dead(handoff.to) { asks_what_it_opens(old self, self, old effects, effects) }
   claim not @protects(handoff)
 
   @sent.remove(handoff)
@@ -83,6 +84,7 @@ fn Tracker.stop_protecting(edit self, handoff: Handoff, edit effects: Effects) {
 // Ends this process's registration, if it no longer needs one.
 fn Tracker.leave_if_unused(edit self, reference: Reference, edit effects: Effects) {
   claim is_safe_step(old self, self, old effects, effects)
+  claim asks_what_it_opens(old self, self, old effects, effects)
   claim only_lets_go(old self, self) and identical(@deaths, old @deaths)
   claim not @keeps_unused(reference)
 
@@ -103,21 +105,49 @@ fn Tracker.leave_if_unused(edit self, reference: Reference, edit effects: Effect
 
 fn Tracker.repeat_questions(self, edit effects: Effects) {
   claim is_safe_step(self, self, old effects, effects)
+  claim every message: Message {
+    effects.messages.has(message)
+      == ((old effects).messages.has(message)
+        or (@awaits(message) and message.body is not :fence(_)))
+  }
 
-  for reference in @received.registering() {
+  registering = @received.registering()
+  for at, reference in registering {
     invariant is_safe_step(self, self, old effects, effects)
+    invariant every message: Message {
+      effects.messages.has(message)
+        == ((old effects).messages.has(message)
+          or (@awaits(message)
+            and message.body is :register(asked, _)
+            and registering[..at].has(asked)))
+    }
 
     @request_registration(reference, edit effects)
   }
 
+  spec before_drops = effects.messages
   for reference, number in @leaving {
     invariant is_safe_step(self, self, old effects, effects)
+    invariant every message: Message {
+      effects.messages.has(message)
+        == (before_drops.has(message)
+          or (@awaits(message) and message.body is :unregister(asked, _) and not _rest.has(asked)))
+    }
 
     @send(reference.owner, :unregister(reference, number), edit effects)
   }
 
-  for handoff in @sent.all() {
+  spec before_copies = effects.messages
+  copies = @sent.all()
+  for at, handoff in copies {
     invariant is_safe_step(self, self, old effects, effects)
+    invariant every message: Message {
+      effects.messages.has(message)
+        == (before_copies.has(message)
+          or (@awaits(message)
+            and message.body is :inquire(asked) | :recall(asked)
+            and copies[..at].has(asked)))
+    }
 
     @ask_about(handoff, edit effects)
   }
@@ -166,6 +196,7 @@ fn Tracker.remove_holder(
   )
   claim if (old self).has_exported(reference) { @is_stale(reference, holder, number) }
   claim only_lets_go(old self, self) and identical(@deaths, old @deaths)
+  claim asks_what_it_opens(old self, self, old effects, effects)
   claim if @listed_number(reference, holder) is some(listed) { listed > number }
 
   edit list = @objects.get(reference) else return
@@ -175,6 +206,7 @@ fn Tracker.remove_holder(
 
 fn Tracker.release_if_unheld(edit self, reference: Reference, edit effects: Effects) {
   claim is_safe_step(old self, self, old effects, effects)
+  claim asks_what_it_opens(old self, self, old effects, effects)
   claim only_lets_go(old self, self) and identical(@deaths, old @deaths)
   claim not @keeps_unheld(reference)
 
@@ -237,10 +269,32 @@ fn Tracker.has_fenced(self, dead: ProcessId) -> Bool {
 fn Tracker.request_fences(edit self, edit effects: Effects) {
   claim is_safe_step(old self, self, old effects, effects)
   claim only_lets_go(old self, self) and writes_off_in_time(old self, self)
+  claim @has_taken_own_fences()
+  claim every message: Message {
+    (if (old self).awaits(message) { @awaits(message) })
+      and effects.messages.has(message)
+        == ((old effects).messages.has(message)
+          or (@awaits(message) and (message.body is :fence(_) or not (old self).awaits(message))))
+  }
 
-  for fence in @deaths.awaited_fences() {
+  fences = @deaths.awaited_fences()
+  for at, fence in fences {
     invariant is_safe_step(old self, self, old effects, effects)
     invariant only_lets_go(old self, self) and writes_off_in_time(old self, self)
+    invariant every other: Fence {
+      if @deaths.awaits(other) { fences.has(other) }
+    }
+
+    invariant every done in fences[..at] { not @could_take_own(done) }
+    invariant every message: Message {
+      (if (old self).awaits(message) { @awaits(message) })
+        and effects.messages.has(message)
+          == ((old effects).messages.has(message)
+            or (@awaits(message)
+              and ((message.body is :fence(dead)
+                  and fences[..at].has(Fence { survivor: message.to, dead }))
+                or not (old self).awaits(message))))
+    }
 
     if fence.survivor != @process {
       @send(fence.survivor, :fence(fence.dead), edit effects)
@@ -260,6 +314,10 @@ fn Tracker.confirm_fence(edit self, fence: Fence, edit effects: Effects) {
   )
   claim if (old self).has_put_up(fence) { is_safe_step(old self, self, old effects, effects) }
   claim only_lets_go(old self, self) and writes_off_in_time(old self, self)
+  claim if fence.survivor == @process { asks_what_it_opens(old self, self, old effects, effects) }
+  claim every other: Fence {
+    @deaths.awaits(other) == (other != fence and (old @deaths).awaits(other))
+  }
 
   if @deaths.confirm(fence) { @write_off_the_dead(edit effects) }
 }
@@ -267,6 +325,7 @@ fn Tracker.confirm_fence(edit self, fence: Fence, edit effects: Effects) {
 fn Tracker.write_off_the_dead(edit self, edit effects: Effects) {
   proved require @deaths.has_all_fences()
   claim is_safe_step(old self, self, old effects, effects)
+  claim asks_what_it_opens(old self, self, old effects, effects)
   claim only_lets_go(old self, self) and identical(@deaths, old @deaths)
   claim @keeps_nothing_for_the_dead()
 
@@ -275,6 +334,7 @@ fn Tracker.write_off_the_dead(edit self, edit effects: Effects) {
     invariant is_safe_step(old self, self, old effects, effects)
     invariant remembers_drops(old self, self)
     invariant only_lets_go(old self, self) and identical(@deaths, old @deaths)
+    invariant asks_what_it_opens(old self, self, old effects, effects)
     invariant every done in copies[..at] {
       if @knows_dead(done.to) { not @protects(done) }
     }
@@ -287,6 +347,7 @@ fn Tracker.write_off_the_dead(edit self, edit effects: Effects) {
     invariant is_safe_step(old self, self, old effects, effects)
     invariant remembers_drops(old self, self)
     invariant only_lets_go(old self, self) and identical(@deaths, old @deaths)
+    invariant asks_what_it_opens(old self, self, old effects, effects)
     invariant @protects_no_copy_to_the_dead()
     invariant every other: Reference { references[at..].has(other) or @lists_no_dead(other) }
 
@@ -299,6 +360,7 @@ fn Tracker.unlist_the_dead(edit self, reference: Reference, edit effects: Effect
   proved require @deaths.has_all_fences()
   claim is_safe_step(old self, self, old effects, effects)
   claim only_lets_go(old self, self) and identical(@deaths, old @deaths)
+  claim asks_what_it_opens(old self, self, old effects, effects)
   claim @lists_no_dead(reference)
 
   if edit @objects.get(reference) is some(list) { list.forget(@deaths) }

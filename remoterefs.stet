@@ -8,7 +8,7 @@ pub module
 
 must only panic explicitly
 
-part promises, protocol, settling
+part promises, protocol, settling, proofs/questions
 
 import ./deaths { Deaths, Fence }
 import ./holder_list { HolderList }
@@ -336,9 +336,14 @@ pub fn Tracker.retry(edit self) -> Effects {
   claim keeps_promises(old self, self, :nothing, result)
   claim keeps_holds(old self, self)
 
+  // It asks exactly the open questions, and its silence means that there's nothing to wait for.
+  claim every message: Message { result.messages.has(message) == @awaits(message) }
+  claim if (old self).is_tidy() { result.messages.is_empty() == @is_quiet() }
+
   var effects = Effects {}
   @repeat_questions(edit effects)
   @request_fences(edit effects)
+  proof if (old self).is_tidy() { is_quiet_if_silent(self, effects.messages) }
   effects
 }
 

@@ -73,11 +73,57 @@ spec fn only_lets_go(was: Tracker, now: Tracker) -> Bool {
     }
 }
 
+spec fn Tracker.has_taken_own_fences(self) -> Bool {
+  every fence: Fence { not @could_take_own(fence) }
+}
+
+spec fn Tracker.could_take_own(self, fence: Fence) -> Bool {
+  @deaths.awaits(fence) and fence.survivor == @process and @has_fenced(fence.dead)
+}
+
+// A step that closes no question, and sends exactly those that it opens.
+spec fn asks_what_it_opens(was: Tracker, now: Tracker, earlier: Effects, effects: Effects) -> Bool {
+  every message: Message {
+    (if was.awaits(message) { now.awaits(message) })
+      and effects.messages.has(message)
+        == (earlier.messages.has(message) or (now.awaits(message) and not was.awaits(message)))
+  }
+}
+
 // The step that gets the last fence writes off the dead.
 spec fn writes_off_in_time(was: Tracker, now: Tracker) -> Bool {
   if now.deaths.has_all_fences() {
     was.deaths.has_all_fences() or now.keeps_nothing_for_the_dead()
   }
+}
+
+// Whether this is one of the tracker's own questions, and it's still waiting for the answer.
+internal spec fn Tracker.awaits(self, question: Message) -> Bool {
+  question.from == @process and not @knows_dead(question.to) and match question.body {
+    :register(reference, number) => question.to == reference.owner
+      and @received.is_registering(reference)
+      and @holdings.get(reference)?.registration == number
+    :unregister(reference, number) =>
+      question.to == reference.owner and @leaving.get(reference) == number
+    :inquire(handoff) =>
+      question.to == handoff.to and @protects(handoff) and not @sent.is_recalled(handoff)
+    :recall(handoff) =>
+      question.to == handoff.to and @protects(handoff) and @sent.is_recalled(handoff)
+    :fence(dead) =>
+      question.to != @process and @deaths.awaits(Fence { survivor: question.to, dead })
+    :registered(_, _) | :unregistered(_, _) | :settled(_) | :fenced(_) => false
+  }
+}
+
+// Whether this process has no registration, drop or copy of a reference that's still open.
+internal spec fn Tracker.is_quiet_about(self, reference: Reference) -> Bool {
+  not @received.is_registering(reference)
+    and not @leaving.has(reference)
+    and not @sent.has_copy_of(reference)
+}
+
+internal spec fn Tracker.is_quiet(self) -> Bool {
+  @deaths.has_all_fences() and every reference: Reference { @is_quiet_about(reference) }
 }
 
 // Whether an owner knows that this registration is over.
