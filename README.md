@@ -75,6 +75,7 @@ These are proved of each call:
 - Once an owner has heard a drop, that registration and the process's older ones do nothing when they arrive, whatever has happened in between.
 - An unreleased object always has a holder, so the call that removes the last one releases it.
 - `retry` asks exactly the questions that are unanswered, and sends nothing just when the tracker is waiting for nothing.
+- A tracker answers a live peer's drop or current registration at once. It answers about a copy that has arrived or is recalled, or a death that it knows of, unless it's still registering on account of that. Each answer closes its question.
 - Holds are counted exactly, and no message changes a count.
 - `export` never returns a reference that it has returned before.
 - `live_objects`, `holders` and `protected_copies` list exactly what's in the tracker's books, once each and in order.

@@ -97,9 +97,7 @@ pub fn ReceivedCopies.is_settled(self, handoff: Handoff) -> Bool {
 
 // Whether any accepted copy still depends on this sender's protection.
 pub fn ReceivedCopies.relies_on(self, sender: ProcessId) -> Bool {
-  claim result or every handoff: Handoff {
-    if @is_waiting(handoff) { handoff.from != sender }
-  }
+  claim result == any handoff: Handoff { @is_waiting(handoff) and handoff.from == sender }
 
   @waiting.any((_, copies) => copies.any(handoff => handoff.from == sender))
 }

@@ -230,6 +230,9 @@ pub fn Tracker.recall_copy(edit self, handoff: Handoff) -> Effects fails Refusal
   claim if fails { identical(self, old self) }
   claim if succeeds { keeps_promises(old self, self, :nothing, result) }
   claim keeps_holds(old self, self)
+  claim if succeeds and @protects(handoff) and not @knows_dead(handoff.to) {
+    result.messages is [recall] and recall.body == :recall(handoff) and @awaits(recall)
+  }
 
   if handoff.from != @process { fail :not_sender(handoff) }
 
@@ -254,6 +257,17 @@ pub fn Tracker.receive(edit self, message: Message) -> Effects fails Refusal {
   }
 
   claim keeps_holds(old self, self)
+
+  // A question is answered as soon as it can be, and its answer closes it.
+  claim if succeeds and (old self).must_answer(message) {
+    answer_to(message) is some(answer) and result.messages.has(answer)
+  }
+
+  claim every question: Message {
+    if succeeds and answer_to(question) == message and (old self).awaits(question) {
+      not @awaits(question)
+    }
+  }
 
   // A drop makes its registration stale, even one that hasn't arrived yet.
   claim if succeeds

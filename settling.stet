@@ -115,6 +115,34 @@ internal spec fn Tracker.awaits(self, question: Message) -> Bool {
   }
 }
 
+internal spec fn answer_to(question: Message) -> Message? {
+  body: Body = match question.body {
+    :register(reference, number) => :registered(reference, number)
+    :unregister(reference, number) => :unregistered(reference, number)
+    :inquire(handoff) | :recall(handoff) => :settled(handoff)
+    :fence(dead) => :fenced(dead)
+    :registered(_, _) | :unregistered(_, _) | :settled(_) | :fenced(_) => return none
+  }
+
+  Message { from: question.to, to: question.from, body }
+}
+
+// The questions that a tracker has to answer as soon as it's asked.
+internal spec fn Tracker.must_answer(self, question: Message) -> Bool {
+  question.to == @process and not @knows_dead(question.from) and match question.body {
+    :register(reference, number) => question.from != @process
+      and @is_alive(reference)
+      and not @is_stale(reference, question.from, number)
+    :unregister(_, _) => question.from != @process
+    :inquire(handoff) | :recall(handoff) => handoff.from == question.from
+      and handoff.to == @process
+      and (@refuses(handoff) or question.body is :recall(_))
+      and not @received.is_registering(handoff.reference)
+    :fence(dead) => @is_clear_of(dead)
+    :registered(_, _) | :unregistered(_, _) | :settled(_) | :fenced(_) => false
+  }
+}
+
 // Whether this process has no registration, drop or copy of a reference that's still open.
 internal spec fn Tracker.is_quiet_about(self, reference: Reference) -> Bool {
   not @received.is_registering(reference)
