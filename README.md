@@ -69,6 +69,8 @@ A first loan and its drop take five control messages. Taking a million objects t
 - A live owner never releases an object that a live process holds.
 - A live owner never releases an object while a copy is on its way to a live process that could accept it, even one that hasn't started.
 - No object is released twice.
+- Once the messages have settled, a live owner has released every object that no live process holds, and `holders` names exactly the live processes that hold each of the others. They have *settled* when the owner has been told of every death, and no live process's `retry` has anything to send.
+- A live owner would answer any registration that a live process is waiting on.
 
 These are proved of each call:
 - A drop never cancels a newer registration, or another process's.
@@ -83,9 +85,8 @@ These are proved of each call:
 - Whatever it's given, the package's own code only panics if a counter overflows, which is checked at run time.
 
 ## What's only tested
-- Once all holders have dropped an object and the messages have settled, it is released, and the traffic stops.
-- Once the messages have settled, `holders` names exactly the processes that hold the object.
+- The messages do settle. Once the network heals, every copy has arrived or been recalled, and everyone has heard of the deaths, that takes two rounds of `retry`. Each step of that is proved above, but not that the steps come to an end.
 - A copy that reaches its recipient is only refused if it's a repeat, was recalled or comes from a dead process.
 - Copies and messages read back as they were written.
 
-The first three are tried in 6,000 random runs with losses, repeats, deaths and latecomers.
+The first two are tried in 6,000 random runs with losses, repeats, deaths and latecomers.

@@ -18,7 +18,10 @@ internal spec fn keeps_promises(
   effects: Effects,
 ) -> Bool {
   changes_safely(was, now, cause)
-    and (every message in effects.messages { now.may_say(message, cause) })
+    and accounts_for_drops(was, now, cause)
+    and (every message in effects.messages {
+      now.may_say(message, cause) and now.stands_by(message, cause)
+    })
     and every reference: Reference {
       effects.released.count_of(reference)
         == now.release_count(reference) - was.release_count(reference)
@@ -38,9 +41,11 @@ spec fn is_safe_step_for(
   effects: Effects,
 ) -> Bool {
   changes_safely(was, now, cause)
+    and accounts_for_drops(was, now, cause)
     and keeps_holds(was, now)
     and (every message in effects.messages {
-      earlier.messages.has(message) or now.may_say(message, cause)
+      earlier.messages.has(message)
+        or (now.may_say(message, cause) and now.stands_by(message, cause))
     })
     and every reference: Reference {
       effects.released.count_of(reference) - earlier.released.count_of(reference)
@@ -263,6 +268,6 @@ internal spec fn Tracker.is_new(self, process: ProcessId) -> Bool {
   @process == process
     and (every other: ProcessId { not @knows_dead(other) })
     and every reference: Reference {
-      not @needs(reference) and @source(reference) is none and @release_count(reference) == 0
+      not @owes_drop(reference, 1) and @source(reference) is none and not @has_exported(reference)
     }
 }

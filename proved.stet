@@ -1,6 +1,6 @@
 // The package's rules, proved for whole runs of real trackers. Users can't import this file.
 
-part proofs/invariant
+part proofs/invariant, proofs/release
 
 import ./deaths { Fence }
 import ./remoterefs { Cause, Effects, Handoff, Message, ProcessId, Reference, Serial, Tracker }
@@ -64,16 +64,79 @@ pub fn run(steps: [Step]) -> World {
   // No object is released twice.
   claim every reference: Reference { result.released.count_of(reference) <= 1 }
 
+  // Once the messages about an object have settled, it has been released unless it's still held.
+  claim every reference: Reference {
+    if result.has_settled(reference) and not result.released.has(reference) {
+      any process: ProcessId { result.is_held_by(process, reference) }
+    }
+  } by {
+    unreleased_object_is_held(result, reference)
+  }
+
+  // Its owner then lists exactly the live processes that hold it.
+  claim every reference: Reference {
+    every process: ProcessId {
+      if result.has_settled(reference) {
+        result.trackers[reference.owner].lists(reference, process, 1)
+          == result.is_held_by(process, reference)
+      }
+    }
+  } by {
+    settled_list_is_exact(result, process, reference)
+  }
+
+  // A live process never waits on a registration that its live owner would ignore.
+  claim every process, tracker in result.trackers {
+    every question: Message {
+      if tracker.awaits(question)
+          and question.body is :register(_, _)
+          and not result.reported_dead.has(process)
+          and not result.reported_dead.has(question.to) {
+        result.trackers.get(question.to) is some(owner) and owner.must_answer(question)
+      }
+    }
+  } by {
+    registration_is_answered(result, process, question)
+  }
+
   var world = World {}
   for step in steps {
-    // The rules all follow from this, which proofs/invariant.stet defines.
-    invariant world.is_consistent()
+    // The rules all follow from these, which proofs/invariant.stet and proofs/release.stet define.
+    invariant world.is_consistent() and world.is_accounted_for()
 
     if world.allows(step) { world.take_step(step) }
   }
 
   proof nothing_is_released_early(world)
   world
+}
+
+spec fn World.is_held_by(self, process: ProcessId, reference: Reference) -> Bool {
+  not @reported_dead.has(process)
+    and @trackers.get(process) is some(tracker)
+    and tracker.hold_count(reference) > 0
+}
+
+// The owner has written off all the dead, and no live process is waiting to hear about this object.
+spec fn World.has_settled(self, reference: Reference) -> Bool {
+  @trackers.get(reference.owner) is some(owner)
+    and owner.has_exported(reference)
+    and (every dead in @reported_dead { owner.writes_off(dead) })
+    and every process, tracker in @trackers {
+      @reported_dead.has(process) or tracker.is_quiet_about(reference)
+    }
+}
+
+// A tracker is quiet when its `retry` has nothing to send, so that's how a user can tell.
+pub proof fn quiet_world_has_settled(world: World, reference: Reference) {
+  require every process, tracker in world.trackers {
+    world.reported_dead.has(process) or tracker.is_quiet()
+  }
+
+  require world.trackers.get(reference.owner) is some(owner)
+    and owner.has_exported(reference)
+    and every dead in world.reported_dead { owner.knows_dead(dead) }
+  claim world.has_settled(reference)
 }
 
 // An owner hears of a drop, and then gets any calls at all, even forged ones.
@@ -138,12 +201,13 @@ fn World.has_left_out(self, process: ProcessId, dead: ProcessId) -> Bool {
 fn World.is_barred(self, handoff: Handoff) -> Bool { @has_left_out(handoff.to, handoff.from) }
 
 fn World.take_step(edit self, step: Step) {
-  proved require @is_consistent() and @allows(step)
-  claim @is_consistent()
+  proved require @is_consistent() and @is_accounted_for() and @allows(step)
+  claim @is_consistent() and @is_accounted_for()
 
   if step.call is :start {
     @trackers[step.process] = Tracker(step.process)
     proof start_is_consistent(old self, self, step.process)
+    proof start_is_accounted_for(old self, self, step.process)
     return
   }
 
@@ -151,6 +215,7 @@ fn World.take_step(edit self, step: Step) {
   (effects, sent) = make_call(edit tracker, step.call) catch _ { return }
   @record(step, tracker, effects, sent)
   proof stays_consistent(old self, self, step)
+  proof stays_accounted_for(old self, self, step)
 }
 
 fn make_call(edit tracker: Tracker, call: Call) -> (Effects, Handoff?) {
@@ -160,6 +225,7 @@ fn make_call(edit tracker: Tracker, call: Call) -> (Effects, Handoff?) {
   }
 
   claim remoterefs.remembers_drops(old tracker, tracker)
+  claim if (old tracker).is_tidy() { tracker.is_tidy() }
   claim if succeeds { fits_call(old tracker, tracker, call) }
   claim if succeeds and result.1 is some(handoff) {
     handoff.from == tracker.process and tracker.protects(handoff)

@@ -33,7 +33,7 @@ internal spec fn Tracker.lists_itself_in_vain(self, reference: Reference) -> Boo
 // Whether this process is waiting for an owner that will never answer.
 internal spec fn Tracker.waits_in_vain(self, reference: Reference) -> Bool {
   (@received.is_registering(reference) or @leaving.has(reference))
-    and (reference.owner == @process or @knows_dead(reference.owner))
+    and not @reports_to_owner(reference)
 }
 
 internal spec fn Tracker.keeps_nothing_for_the_dead(self) -> Bool {
@@ -161,9 +161,16 @@ internal spec fn Tracker.is_stale(
   holder: ProcessId,
   number: Serial,
 ) -> Bool {
-  @knows_dead(holder)
-    or @release_count(reference) == 1
-    or (@objects.get(reference) is some(list) and list.has_ended(holder, number))
+  @knows_dead(holder) or @release_count(reference) == 1 or @has_ended(reference, holder, number)
+}
+
+internal spec fn Tracker.has_ended(
+  self,
+  reference: Reference,
+  holder: ProcessId,
+  number: Serial,
+) -> Bool {
+  @objects.get(reference) is some(list) and list.has_ended(holder, number)
 }
 
 internal spec fn remembers_drops(was: Tracker, now: Tracker) -> Bool {
@@ -178,4 +185,77 @@ internal spec fn remembers_drops(was: Tracker, now: Tracker) -> Bool {
 
 internal spec fn Tracker.listed_number(self, reference: Reference, holder: ProcessId) -> Serial? {
   (try @objects.get(reference)).number_of(holder)
+}
+
+// Whether this process has yet to get a drop through that would end this registration.
+internal spec fn Tracker.owes_drop(self, reference: Reference, number: Serial) -> Bool {
+  (@holdings.get(reference) is some(holding) and holding.registration >= number)
+    or (@leaving.get(reference) is some(ended) and ended >= number)
+}
+
+internal spec fn Tracker.reports_to_owner(self, reference: Reference) -> Bool {
+  reference.owner != @process and not @knows_dead(reference.owner)
+}
+
+internal spec fn accounts_for_drops(was: Tracker, now: Tracker, cause: Cause) -> Bool {
+  (every reference: Reference {
+    if was.has_exported(reference) { now.has_exported(reference) }
+  })
+    and owes_until_answered(was, now, cause)
+    and lists_only_as_asked(was, now, cause)
+}
+
+// A process owes a drop from when it accepts a copy until the owner confirms that drop.
+internal spec fn owes_until_answered(was: Tracker, now: Tracker, cause: Cause) -> Bool {
+  (every reference: Reference {
+    if now.owes_drop(reference, 1) and not was.owes_drop(reference, 1) {
+      reference.owner == now.process or (cause is :handoff(_) and now.needs(reference))
+    }
+  })
+    and every reference: Reference {
+      every number: Serial {
+        if was.owes_drop(reference, number)
+            and not now.owes_drop(reference, number)
+            and now.reports_to_owner(reference) {
+          cause is :message(message)
+            and message.body is :unregistered(dropped, ended)
+            and dropped == reference
+            and ended >= number
+        }
+      }
+    }
+}
+
+// An owner only begins or ends another process's registration when that process asks.
+internal spec fn lists_only_as_asked(was: Tracker, now: Tracker, cause: Cause) -> Bool {
+  (every reference: Reference {
+    every holder: ProcessId {
+      if now.listed_number(reference, holder) is some(number)
+          and was.listed_number(reference, holder) != number {
+        holder == now.process or cause == now.hearing(holder, :register(reference, number))
+      }
+    }
+  })
+    and every reference: Reference {
+      every holder: ProcessId {
+        every number: Serial {
+          if now.has_ended(reference, holder, number)
+              and not was.has_ended(reference, holder, number) {
+            holder == now.process or is_drop_of(cause, reference, holder, number)
+          }
+        }
+      }
+    }
+}
+
+// What's true of a message about a registration at the time that it's sent.
+internal spec fn Tracker.stands_by(self, message: Message, cause: Cause) -> Bool {
+  match message.body {
+    :register(reference, number) | :unregister(reference, number) => message.to == reference.owner
+      and if @reports_to_owner(reference) { @owes_drop(reference, number) }
+    :unregistered(reference, number) => cause
+        == @hearing(message.to, :unregister(reference, number))
+      and if @has_exported(reference) { @is_stale(reference, message.to, number) }
+    :registered(_, _) | :inquire(_) | :recall(_) | :settled(_) | :fence(_) | :fenced(_) => true
+  }
 }

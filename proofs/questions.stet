@@ -1,4 +1,4 @@
-// Why a tracker that has nothing to ask is waiting for nothing.
+// What follows from being tidy, mainly that a tracker with nothing to ask is waiting for nothing.
 
 part of remoterefs
 
@@ -69,4 +69,13 @@ proof fn asks_about_copies(tracker: Tracker, reference: Reference) {
     prove not tracker.asks(handoff.to, :inquire(handoff))
       and not tracker.asks(handoff.to, :recall(handoff))
   }
+}
+
+internal proof fn live_object_has_holder(tracker: Tracker, reference: Reference) {
+  require tracker.is_tidy() and tracker.is_alive(reference)
+  claim any holder: ProcessId { tracker.lists(reference, holder, 1) }
+
+  prove not tracker.keeps_unheld(reference)
+  prove tracker.objects[reference].processes().first() is some(holder)
+    and tracker.lists(reference, holder, 1)
 }
