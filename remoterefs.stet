@@ -252,10 +252,7 @@ pub fn Tracker.receive(edit self, message: Message) -> Effects fails Refusal {
       or (message.body is :inquire(handoff) | :recall(handoff) and handoff.to != @process))
 
   claim if fails { identical(self, old self) }
-  claim if succeeds { keeps_promises(old self, self, :message(message), result) } by {
-    cases message.body
-  }
-
+  claim if succeeds { keeps_promises(old self, self, :message(message), result) }
   claim keeps_holds(old self, self)
 
   // A question is answered as soon as it can be, and its answer closes it.

@@ -148,6 +148,7 @@ proof fn sender_needs_reference(world: World, handoff: Handoff) {
 
   claim world.needs(handoff.from, handoff.reference)
 
+  // The recipient hasn't fenced the sender off, so nobody can have written the sender off.
   prove not world.is_up(Fence { survivor: handoff.to, dead: handoff.from })
 }
 

@@ -7,16 +7,12 @@ proof fn is_quiet_if_silent(tracker: Tracker, questions: [Message]) {
   require every message: Message { questions.has(message) == tracker.awaits(message) }
   claim questions.is_empty() == tracker.is_quiet()
 
-  if questions.first() is some(question) {
-    prove tracker.awaits(question)
-  } else {
+  if questions.is_empty() {
     prove every reference: Reference { tracker.is_quiet_about(reference) } by {
       asks_about_own_place(tracker, reference)
       asks_for_fences(tracker)
       asks_about_copies(tracker, reference)
     }
-
-    asks_for_fences(tracker)
   }
 }
 
@@ -65,7 +61,6 @@ proof fn asks_about_copies(tracker: Tracker, reference: Reference) {
   claim not tracker.sent.has_copy_of(reference)
 
   if tracker.sent.copies_of(reference).first() is some(handoff) {
-    prove tracker.protects(handoff)
     prove not tracker.asks(handoff.to, :inquire(handoff))
       and not tracker.asks(handoff.to, :recall(handoff))
   }
@@ -76,6 +71,4 @@ internal proof fn live_object_has_holder(tracker: Tracker, reference: Reference)
   claim any holder: ProcessId { tracker.lists(reference, holder, 1) }
 
   prove not tracker.keeps_unheld(reference)
-  prove tracker.objects[reference].processes().first() is some(holder)
-    and tracker.lists(reference, holder, 1)
 }

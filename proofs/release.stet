@@ -109,7 +109,6 @@ proof fn registration_is_answered(world: World, process: ProcessId, question: Me
   }
 
   if question.body is :register(reference, _) {
-    prove not world.trackers[process].waits_in_vain(reference)
     prove world.accounts_for_borrower(process, reference)
     needed_object_is_alive(world, process, reference)
   }
@@ -169,10 +168,6 @@ proof fn old_message_is_accounted_for(was: World, now: World, step: Step, messag
 
   if message.body is :register(reference, number) {
     debt_is_kept(was, now, step, message.from, reference, number)
-  }
-
-  if message.body is :unregistered(reference, number) {
-    debt_is_kept(was, now, step, message.to, reference, number)
   }
 }
 
@@ -240,13 +235,7 @@ proof fn start_is_accounted_for(was: World, now: World, process: ProcessId) {
   require was.is_accounted_for() and is_start(was, now, process) and now.trackers[process].is_tidy()
   claim now.is_accounted_for()
 
-  prove every message in now.messages { now.accounts_for_message(message) } by {
-    prove was.accounts_for_message(message)
-  }
-
   prove every reference: Reference {
     every other: ProcessId { now.accounts_for_borrower(other, reference) }
-  } by {
-    prove was.accounts_for_borrower(other, reference)
   }
 }
