@@ -41,7 +41,7 @@ fn Tracker.finish_registering(edit self, reference: Reference, edit effects: Eff
     }
   }
 
-  claim only_lets_go(old self, self) and identical(@deaths, old @deaths)
+  claim tidies_up(old self, self)
   claim not @received.is_registering(reference)
   claim if (old self).knows_dead(reference.owner) {
     is_safe_step(old self, self, old effects, effects)
@@ -73,7 +73,7 @@ fn Tracker.stop_protecting(edit self, handoff: Handoff, edit effects: Effects) {
   }
 
   claim if (old self).writes_off(handoff.to) { is_safe_step(old self, self, old effects, effects) }
-  claim only_lets_go(old self, self) and identical(@deaths, old @deaths)
+  claim tidies_up(old self, self)
   claim if @knows_dead(handoff.to) { asks_what_it_opens(old self, self, old effects, effects) }
   claim not @protects(handoff)
 
@@ -83,9 +83,7 @@ fn Tracker.stop_protecting(edit self, handoff: Handoff, edit effects: Effects) {
 
 // Ends this process's registration, if it no longer needs one.
 fn Tracker.leave_if_unused(edit self, reference: Reference, edit effects: Effects) {
-  claim is_safe_step(old self, self, old effects, effects)
-  claim asks_what_it_opens(old self, self, old effects, effects)
-  claim only_lets_go(old self, self) and identical(@deaths, old @deaths)
+  claim is_cleanup(old self, self, old effects, effects)
   claim not @keeps_unused(reference)
 
   if @hold_count(reference) > 0
@@ -114,13 +112,7 @@ fn Tracker.repeat_questions(self, edit effects: Effects) {
   registering = @received.registering()
   for at, reference in registering {
     invariant is_safe_step(self, self, old effects, effects)
-    invariant every message: Message {
-      effects.messages.has(message)
-        == ((old effects).messages.has(message)
-          or (@awaits(message)
-            and message.body is :register(asked, _)
-            and registering[..at].has(asked)))
-    }
+    invariant @has_asked_to_register(registering[..at], old effects, effects)
 
     @request_registration(reference, edit effects)
   }
@@ -137,17 +129,11 @@ fn Tracker.repeat_questions(self, edit effects: Effects) {
     @send(reference.owner, :unregister(reference, number), edit effects)
   }
 
-  spec before_copies = effects.messages
+  spec before_copies = effects
   copies = @sent.all()
   for at, handoff in copies {
     invariant is_safe_step(self, self, old effects, effects)
-    invariant every message: Message {
-      effects.messages.has(message)
-        == (before_copies.has(message)
-          or (@awaits(message)
-            and message.body is :inquire(asked) | :recall(asked)
-            and copies[..at].has(asked)))
-    }
+    invariant @has_asked_about(copies[..at], before_copies, effects)
 
     @ask_about(handoff, edit effects)
   }
@@ -195,7 +181,7 @@ fn Tracker.remove_holder(
     effects,
   )
   claim if (old self).has_exported(reference) { @is_stale(reference, holder, number) }
-  claim only_lets_go(old self, self) and identical(@deaths, old @deaths)
+  claim tidies_up(old self, self)
   claim asks_what_it_opens(old self, self, old effects, effects)
   claim if @listed_number(reference, holder) is some(listed) { listed > number }
 
@@ -205,9 +191,7 @@ fn Tracker.remove_holder(
 }
 
 fn Tracker.release_if_unheld(edit self, reference: Reference, edit effects: Effects) {
-  claim is_safe_step(old self, self, old effects, effects)
-  claim asks_what_it_opens(old self, self, old effects, effects)
-  claim only_lets_go(old self, self) and identical(@deaths, old @deaths)
+  claim is_cleanup(old self, self, old effects, effects)
   claim not @keeps_unheld(reference)
 
   if @objects.get(reference) is some(list) and list.is_empty() {
@@ -243,7 +227,7 @@ fn Tracker.record_deaths(edit self, dead: [ProcessId], survivors: [ProcessId]) {
 
 fn Tracker.give_up_on_dead_owners(edit self, edit effects: Effects) {
   claim is_safe_step(old self, self, old effects, effects)
-  claim only_lets_go(old self, self) and identical(@deaths, old @deaths)
+  claim tidies_up(old self, self)
   claim every reference: Reference {
     if @knows_dead(reference.owner) { not @waits_in_vain(reference) }
   }
@@ -251,7 +235,7 @@ fn Tracker.give_up_on_dead_owners(edit self, edit effects: Effects) {
   registering = @received.registering()
   for at, reference in registering {
     invariant is_safe_step(old self, self, old effects, effects)
-    invariant only_lets_go(old self, self) and identical(@deaths, old @deaths)
+    invariant tidies_up(old self, self)
     invariant every done in registering[..at] {
       if @knows_dead(done.owner) { not @received.is_registering(done) }
     }
@@ -286,15 +270,7 @@ fn Tracker.request_fences(edit self, edit effects: Effects) {
     }
 
     invariant every done in fences[..at] { not @could_take_own(done) }
-    invariant every message: Message {
-      (if (old self).awaits(message) { @awaits(message) })
-        and effects.messages.has(message)
-          == ((old effects).messages.has(message)
-            or (@awaits(message)
-              and ((message.body is :fence(dead)
-                  and fences[..at].has(Fence { survivor: message.to, dead }))
-                or not (old self).awaits(message))))
-    }
+    invariant has_asked_for(fences[..at], old self, self, old effects, effects)
 
     if fence.survivor != @process {
       @send(fence.survivor, :fence(fence.dead), edit effects)
@@ -324,17 +300,13 @@ fn Tracker.confirm_fence(edit self, fence: Fence, edit effects: Effects) {
 
 fn Tracker.write_off_the_dead(edit self, edit effects: Effects) {
   proved require @deaths.has_all_fences()
-  claim is_safe_step(old self, self, old effects, effects)
-  claim asks_what_it_opens(old self, self, old effects, effects)
-  claim only_lets_go(old self, self) and identical(@deaths, old @deaths)
+  claim is_cleanup(old self, self, old effects, effects)
   claim @keeps_nothing_for_the_dead()
 
   copies = @sent.all()
   for at, handoff in copies {
-    invariant is_safe_step(old self, self, old effects, effects)
+    invariant is_cleanup(old self, self, old effects, effects)
     invariant remembers_drops(old self, self)
-    invariant only_lets_go(old self, self) and identical(@deaths, old @deaths)
-    invariant asks_what_it_opens(old self, self, old effects, effects)
     invariant every done in copies[..at] {
       if @knows_dead(done.to) { not @protects(done) }
     }
@@ -344,10 +316,8 @@ fn Tracker.write_off_the_dead(edit self, edit effects: Effects) {
 
   references = @objects.keys()
   for at, reference in references {
-    invariant is_safe_step(old self, self, old effects, effects)
+    invariant is_cleanup(old self, self, old effects, effects)
     invariant remembers_drops(old self, self)
-    invariant only_lets_go(old self, self) and identical(@deaths, old @deaths)
-    invariant asks_what_it_opens(old self, self, old effects, effects)
     invariant @protects_no_copy_to_the_dead()
     invariant every other: Reference { references[at..].has(other) or @lists_no_dead(other) }
 
@@ -358,9 +328,7 @@ fn Tracker.write_off_the_dead(edit self, edit effects: Effects) {
 fn Tracker.unlist_the_dead(edit self, reference: Reference, edit effects: Effects) {
   // This is only a safe step because all the fences are up.
   proved require @deaths.has_all_fences()
-  claim is_safe_step(old self, self, old effects, effects)
-  claim only_lets_go(old self, self) and identical(@deaths, old @deaths)
-  claim asks_what_it_opens(old self, self, old effects, effects)
+  claim is_cleanup(old self, self, old effects, effects)
   claim @lists_no_dead(reference)
 
   if edit @objects.get(reference) is some(list) { list.forget(@deaths) }

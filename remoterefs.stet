@@ -8,7 +8,7 @@ pub module
 
 must only panic explicitly
 
-part promises, protocol, settling, proofs/questions
+part promises, protocol, settling, proofs/questions, proofs/steps
 
 import ./deaths { Deaths, Fence }
 import ./holder_list { HolderList }

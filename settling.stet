@@ -3,6 +3,8 @@
 
 part of remoterefs
 
+// What a tracker may keep.
+
 // Between calls, a tracker keeps nothing without a reason. A new one is tidy, and every call leaves
 // it so, though the steps within a call needn't.
 internal spec fn Tracker.is_tidy(self) -> Bool {
@@ -52,50 +54,7 @@ internal spec fn Tracker.lists_no_dead(self, reference: Reference) -> Bool {
   }
 }
 
-// A step within a call that takes on nothing new, and leaves nothing less tidy than it was.
-spec fn only_lets_go(was: Tracker, now: Tracker) -> Bool {
-  now.process == was.process
-    and (every process: ProcessId { now.knows_dead(process) == was.knows_dead(process) })
-    and (every handoff: Handoff {
-      if now.protects(handoff) { was.protects(handoff) }
-    })
-    and every reference: Reference {
-      (if now.keeps_unheld(reference) { was.keeps_unheld(reference) })
-        and (if now.keeps_unused(reference) { was.keeps_unused(reference) })
-        and (if now.lists_itself_in_vain(reference) { was.lists_itself_in_vain(reference) })
-        and (if now.waits_in_vain(reference) { was.waits_in_vain(reference) })
-        and (if now.received.is_registering(reference) { was.received.is_registering(reference) })
-        and every holder: ProcessId {
-          if now.listed_number(reference, holder) is some(number) {
-            was.listed_number(reference, holder) == number
-          }
-        }
-    }
-}
-
-spec fn Tracker.has_taken_own_fences(self) -> Bool {
-  every fence: Fence { not @could_take_own(fence) }
-}
-
-spec fn Tracker.could_take_own(self, fence: Fence) -> Bool {
-  @deaths.awaits(fence) and fence.survivor == @process and @has_fenced(fence.dead)
-}
-
-// A step that closes no question, and sends exactly those that it opens.
-spec fn asks_what_it_opens(was: Tracker, now: Tracker, earlier: Effects, effects: Effects) -> Bool {
-  every message: Message {
-    (if was.awaits(message) { now.awaits(message) })
-      and effects.messages.has(message)
-        == (earlier.messages.has(message) or (now.awaits(message) and not was.awaits(message)))
-  }
-}
-
-// The step that gets the last fence writes off the dead.
-spec fn writes_off_in_time(was: Tracker, now: Tracker) -> Bool {
-  if now.deaths.has_all_fences() {
-    was.deaths.has_all_fences() or now.keeps_nothing_for_the_dead()
-  }
-}
+// Questions and answers.
 
 // Whether this is one of the tracker's own questions, and it's still waiting for the answer.
 internal spec fn Tracker.awaits(self, question: Message) -> Bool {
@@ -154,24 +113,7 @@ internal spec fn Tracker.is_quiet(self) -> Bool {
   @deaths.has_all_fences() and every reference: Reference { @is_quiet_about(reference) }
 }
 
-// Whether an owner knows that this registration is over.
-internal spec fn Tracker.is_stale(
-  self,
-  reference: Reference,
-  holder: ProcessId,
-  number: Serial,
-) -> Bool {
-  @knows_dead(holder) or @release_count(reference) == 1 or @has_ended(reference, holder, number)
-}
-
-internal spec fn Tracker.has_ended(
-  self,
-  reference: Reference,
-  holder: ProcessId,
-  number: Serial,
-) -> Bool {
-  @objects.get(reference) is some(list) and list.has_ended(holder, number)
-}
+// What each call promises about drops.
 
 internal spec fn remembers_drops(was: Tracker, now: Tracker) -> Bool {
   every reference: Reference {
@@ -181,20 +123,6 @@ internal spec fn remembers_drops(was: Tracker, now: Tracker) -> Bool {
       }
     }
   }
-}
-
-internal spec fn Tracker.listed_number(self, reference: Reference, holder: ProcessId) -> Serial? {
-  (try @objects.get(reference)).number_of(holder)
-}
-
-// Whether this process has yet to get a drop through that would end this registration.
-internal spec fn Tracker.owes_drop(self, reference: Reference, number: Serial) -> Bool {
-  (@holdings.get(reference) is some(holding) and holding.registration >= number)
-    or (@leaving.get(reference) is some(ended) and ended >= number)
-}
-
-internal spec fn Tracker.reports_to_owner(self, reference: Reference) -> Bool {
-  reference.owner != @process and not @knows_dead(reference.owner)
 }
 
 internal spec fn accounts_for_drops(was: Tracker, now: Tracker, cause: Cause) -> Bool {
@@ -258,4 +186,39 @@ internal spec fn Tracker.stands_by(self, message: Message, cause: Cause) -> Bool
       and if @has_exported(reference) { @is_stale(reference, message.to, number) }
     :registered(_, _) | :inquire(_) | :recall(_) | :settled(_) | :fence(_) | :fenced(_) => true
   }
+}
+
+// The terms that these use.
+
+// Whether an owner knows that this registration is over.
+internal spec fn Tracker.is_stale(
+  self,
+  reference: Reference,
+  holder: ProcessId,
+  number: Serial,
+) -> Bool {
+  @knows_dead(holder) or @release_count(reference) == 1 or @has_ended(reference, holder, number)
+}
+
+internal spec fn Tracker.has_ended(
+  self,
+  reference: Reference,
+  holder: ProcessId,
+  number: Serial,
+) -> Bool {
+  @objects.get(reference) is some(list) and list.has_ended(holder, number)
+}
+
+internal spec fn Tracker.listed_number(self, reference: Reference, holder: ProcessId) -> Serial? {
+  (try @objects.get(reference)).number_of(holder)
+}
+
+// Whether this process has yet to get a drop through that would end this registration.
+internal spec fn Tracker.owes_drop(self, reference: Reference, number: Serial) -> Bool {
+  (@holdings.get(reference) is some(holding) and holding.registration >= number)
+    or (@leaving.get(reference) is some(ended) and ended >= number)
+}
+
+internal spec fn Tracker.reports_to_owner(self, reference: Reference) -> Bool {
+  reference.owner != @process and not @knows_dead(reference.owner)
 }

@@ -1,0 +1,98 @@
+// What the steps within a call promise, so that the call can keep the claims in settling.stet.
+
+part of remoterefs
+
+// A step that gives up what's no longer needed, of the tracker's own accord.
+spec fn is_cleanup(was: Tracker, now: Tracker, earlier: Effects, effects: Effects) -> Bool {
+  is_safe_step(was, now, earlier, effects)
+    and tidies_up(was, now)
+    and asks_what_it_opens(was, now, earlier, effects)
+}
+
+spec fn tidies_up(was: Tracker, now: Tracker) -> Bool {
+  only_lets_go(was, now) and identical(now.deaths, was.deaths)
+}
+
+// A step within a call that takes on nothing new, and leaves nothing less tidy than it was.
+spec fn only_lets_go(was: Tracker, now: Tracker) -> Bool {
+  now.process == was.process
+    and (every process: ProcessId { now.knows_dead(process) == was.knows_dead(process) })
+    and (every handoff: Handoff {
+      if now.protects(handoff) { was.protects(handoff) }
+    })
+    and every reference: Reference {
+      (if now.keeps_unheld(reference) { was.keeps_unheld(reference) })
+        and (if now.keeps_unused(reference) { was.keeps_unused(reference) })
+        and (if now.lists_itself_in_vain(reference) { was.lists_itself_in_vain(reference) })
+        and (if now.waits_in_vain(reference) { was.waits_in_vain(reference) })
+        and (if now.received.is_registering(reference) { was.received.is_registering(reference) })
+        and every holder: ProcessId {
+          if now.listed_number(reference, holder) is some(number) {
+            was.listed_number(reference, holder) == number
+          }
+        }
+    }
+}
+
+// The step that gets the last fence writes off the dead.
+spec fn writes_off_in_time(was: Tracker, now: Tracker) -> Bool {
+  if now.deaths.has_all_fences() {
+    was.deaths.has_all_fences() or now.keeps_nothing_for_the_dead()
+  }
+}
+
+spec fn Tracker.has_taken_own_fences(self) -> Bool {
+  every fence: Fence { not @could_take_own(fence) }
+}
+
+spec fn Tracker.could_take_own(self, fence: Fence) -> Bool {
+  @deaths.awaits(fence) and fence.survivor == @process and @has_fenced(fence.dead)
+}
+
+// A step that closes no question, and sends exactly those that it opens.
+spec fn asks_what_it_opens(was: Tracker, now: Tracker, earlier: Effects, effects: Effects) -> Bool {
+  every message: Message {
+    (if was.awaits(message) { now.awaits(message) })
+      and effects.messages.has(message)
+        == (earlier.messages.has(message) or (now.awaits(message) and not was.awaits(message)))
+  }
+}
+
+// How far a retry has got. Each says that it has added just the open questions about what's `done`.
+
+spec fn Tracker.has_asked_to_register(
+  self,
+  done: [Reference],
+  earlier: Effects,
+  effects: Effects,
+) -> Bool {
+  every message: Message {
+    is_done = message.body is :register(reference, _) and done.has(reference)
+    effects.messages.has(message)
+      == (earlier.messages.has(message) or (@awaits(message) and is_done))
+  }
+}
+
+spec fn Tracker.has_asked_about(self, done: [Handoff], earlier: Effects, effects: Effects) -> Bool {
+  every message: Message {
+    is_done = message.body is :inquire(handoff) | :recall(handoff) and done.has(handoff)
+    effects.messages.has(message)
+      == (earlier.messages.has(message) or (@awaits(message) and is_done))
+  }
+}
+
+// A tracker's own fence may be the last, and then writing off the dead can open more questions.
+spec fn has_asked_for(
+  done: [Fence],
+  was: Tracker,
+  now: Tracker,
+  earlier: Effects,
+  effects: Effects,
+) -> Bool {
+  every message: Message {
+    is_done = message.body is :fence(dead) and done.has(Fence { survivor: message.to, dead })
+    is_added = now.awaits(message) and (is_done or not was.awaits(message))
+    (if was.awaits(message) { now.awaits(message) })
+      and effects.messages.has(message) == (earlier.messages.has(message) or is_added)
+  }
+}
