@@ -19,6 +19,6 @@
 - Only the owner can ask for `holders`. A released object has none, and its reference is never used again.
 - A process may send a copy to itself. The messages about that copy are then addressed to itself too.
 - Recalling a copy that has already been accepted does nothing to its recipient's hold.
-- A report of a death is final. From then on that process's messages are ignored, and copies to and from it are refused.
+- A report of a death is final. From then on that process's messages are ignored, and copies to and from it are refused. Reporting it to the same tracker again adds no survivors to wait for.
 - While any survivor hasn't answered, nothing that a dead process was keeping alive is released. Other objects are released as usual. A survivor that's named before it starts is waited for too, until it answers or is reported dead.
 - When an owner dies, its objects are never reported released. References to them can still be copied and dropped.

@@ -1,5 +1,6 @@
 // Processes that die, at the worst moments.
 
+import remoterefs { ProcessId }
 import ./network { Network, ann, bob, cal, owner }
 
 test "an object is released when its only holder dies" {
@@ -82,4 +83,31 @@ test "a death can be reported twice, but not to the dead" {
   network.kill([bob])
   expect network.in_flight == []
   expect network.trackers[ann].report_deaths([ann], []) fails :own_death
+}
+
+test "a second report of a death adds no survivors to wait for" {
+  var network = Network.lent_to_ann()
+  network.kill([ann])
+  network.kill([ann], unstarted: [ProcessId(9)])
+  expect not network.retry() and network.release_count == 1
+}
+
+test "a silent survivor only holds up what the dead were keeping alive" {
+  var network = Network.lent_to_ann()
+  network.kill([bob])
+  _ = network.intercept()
+  network.drop(ann)
+  network.deliver_all()
+  expect network.release_count == 1
+}
+
+test "a process that was wrongly reported dead is ignored" {
+  var network = Network.lent_to_ann()
+  network.pass(ann, bob)
+  network.deliver_all()
+  var outcast = copy network.trackers[bob]
+  network.kill([bob])
+  _ = network.intercept()
+  network.deliver(outcast.drop(network.reference).messages)
+  expect network.in_flight == [] and network.holders() == [ann, bob]
 }
