@@ -56,6 +56,7 @@ pub fn Deaths.confirm(edit self, fence: Fence) -> Bool {
     @awaits(other) == (other != fence and (old self).awaits(other))
   }
 
+  claim result == ((old self).awaits(fence) and @has_all_fences())
   claim if result or (old self).has_all_fences() { @has_all_fences() }
   claim every other: Fence {
     other == fence or @counts_on(other) == (old self).counts_on(other)

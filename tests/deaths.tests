@@ -18,6 +18,15 @@ test "a sole survivor releases at once" {
   expect network.release_count == 1 and network.in_flight == []
 }
 
+test "a sole survivor releases at once, even while it's registering with one of the dead" {
+  var network = Network.lent_to_ann()
+  anns_object = network.trackers[ann].export()
+  handoff = network.trackers[ann].send_copy(anns_object, owner)
+  network.receive_copy(handoff)
+  network.kill([ann, bob, cal])
+  expect network.release_count == 1
+}
+
 test "a dead sender stays a holder until its recipient has registered" {
   var network = Network.lent_to_ann()
   network.pass(ann, bob)
@@ -51,8 +60,8 @@ test "copies to and from a dead process are refused" {
   network.pass(ann, cal)
   handoff = network.send_copy(ann, bob)
   network.kill([ann])
-  expect network.receive_copy(handoff) fails :dead_process(_)
-  expect network.send_copy(cal, ann) fails :dead_process(_)
+  expect network.receive_copy(handoff) fails :dead_process(ann)
+  expect network.send_copy(cal, ann) fails :dead_process(ann)
 }
 
 test "a dead process's late registration is ignored" {

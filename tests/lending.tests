@@ -151,16 +151,16 @@ test "a process that only protects a copy can't use the reference" {
 test "a copy or a message for another process is refused" {
   var network = Network()
   handoff = network.send_copy(owner, ann)
-  expect network.trackers[bob].receive_copy(handoff) fails :misdelivered(_)
+  expect network.trackers[bob].receive_copy(handoff) fails :misdelivered(ann)
   network.receive_copy(handoff)
-  expect network.trackers[bob].receive(network.in_flight[0]) fails :misdelivered(_)
+  expect network.trackers[bob].receive(network.in_flight[0]) fails :misdelivered(owner)
 }
 
 test "a process never answers for another's copy" {
   var network = Network()
   handoff = network.send_copy(owner, ann)
   question = Message { from: owner, to: bob, body: each(:inquire(handoff), :recall(handoff)) }
-  expect network.trackers[bob].receive(question) fails :misdelivered(_)
+  expect network.trackers[bob].receive(question) fails :misdelivered(ann)
 }
 
 test "an owner refuses a copy of an object that it has released" {
