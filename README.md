@@ -65,28 +65,32 @@ This is reference listing, after Birrell and others' Network Objects. A recipien
 A first loan and its drop take five control messages. Taking a million objects through three trackers took about a second and 350 MB. `retry` takes time for what's unanswered, and a death for all of a tracker's objects. An owner remembers a number for each past holder of a live object, and each tracker remembers a little about every peer, even a dead one.
 
 ## What's proved
-[proved.stet](proved.stet) runs real trackers through any calls in any order, with any loss, repetition or delay. Processes start at any time. It assumes that nothing is forged, that no id is used twice, and that a process which a report leaves out is given none of the dead one's copies until it's been told. A process is *live* if nobody has reported it dead.
+[proved.stet](proved.stet) runs real trackers that start at any time, through any calls in any order, with any loss, repetition or delay. A process is *live* if nobody has reported it dead.
 - A live owner never releases an object that a live process holds.
-- A live owner never releases an object while a copy is on its way to a live process that could accept it, even one that hasn't started.
+- A live owner never releases an object while a copy is on its way to a live process, even one that hasn't started. A copy doesn't count if its recipient would refuse it, or has to be told of its sender's death first.
 - No object is released twice.
-- Once the messages have settled, a live owner has released every object that no live process holds, and `holders` names exactly the live processes that hold each of the others. They have *settled* when the owner has been told of every death, and no live process's `retry` has anything to send.
+- Once the messages have settled, a live owner has released every object that no live process holds, and `holders` names exactly the live processes that hold each of the others. They have *settled* when the owner has been told of every death, and each live process's last call was a `retry` that sent nothing.
 - A live owner would answer any registration that a live process is waiting on.
 
-These are proved of each call:
+Those proofs stop at your part. They assume that nothing is forged, that no id is used twice, and that a process which a report of a death leaves out is given none of the dead one's copies until it's been told. Nothing checks those at run time.
+
+These are proved of one tracker, whatever it's given:
 - A drop never cancels a newer registration, or another process's.
-- Once an owner has heard a drop, that registration and the process's older ones do nothing when they arrive, whatever has happened in between.
+- Once an owner has heard a drop of an object that it exported, that registration and the process's older ones change nothing when they arrive, whatever has happened in between.
 - An unreleased object always has a holder, so the call that removes the last one releases it.
-- `retry` asks exactly the questions that are unanswered, and sends nothing just when the tracker is waiting for nothing.
-- A tracker answers a live peer's drop or current registration at once. It answers about a copy that has arrived or is recalled, or a death that it knows of, unless it's still registering on account of that. Each answer closes its question.
+- `retry` asks exactly the questions that the tracker has open, and sends nothing just when it's waiting for no registration, drop, copy or survivor.
+- A tracker answers at once when a live peer sends a drop, or a registration for an unreleased object that isn't stale. It answers about a copy that has arrived or is recalled, unless it's still registering for that reference. It answers about a death that it knows of, unless it's still registering for a copy from that process. Each answer closes its question.
 - Holds are counted exactly, and no message changes a count.
 - `export` never returns a reference that it has returned before.
 - `live_objects`, `holders` and `protected_copies` list exactly what's in the tracker's books, once each and in order.
 - A refused call changes nothing.
-- Whatever it's given, the package's own code only panics if a counter overflows, which is checked at run time.
+- The package's own code only panics if a counter overflows, which is checked at run time.
 
 ## What's only tested
-- The messages do settle. Once the network heals, every copy has arrived or been recalled, and everyone has heard of the deaths, that takes two rounds of `retry`. Each step of that is proved above, but not that the steps come to an end.
+- The messages do settle. Once the network has healed, every copy has arrived or been recalled, and everyone has heard of the deaths, two rounds of `retry` are enough.
 - A copy that reaches its recipient is only refused if it's a repeat, was recalled or comes from a dead process.
+- If nothing is lost and nobody dies, a loan and its drop need no `retry`.
+- A refusal gives the right reason.
 - Copies and messages read back as they were written.
 
 The first two are tried in 6,000 random runs with losses, repeats, deaths and latecomers.
