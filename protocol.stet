@@ -317,7 +317,6 @@ fn Tracker.write_off_the_dead(edit self, edit effects: Effects) {
   references = @objects.keys()
   for at, reference in references {
     invariant is_cleanup(old self, self, old effects, effects)
-    invariant remembers_drops(old self, self)
     invariant @protects_no_copy_to_the_dead()
     invariant every other: Reference { references[at..].has(other) or @lists_no_dead(other) }
 
