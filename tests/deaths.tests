@@ -101,6 +101,12 @@ test "a second report of a death adds no survivors to wait for" {
   expect not network.retry() and network.release_count == 1
 }
 
+test "deaths that are reported one by one each take one question for each survivor" {
+  var network = Network.lent_to_ann()
+  for number in 100..200 { network.kill([ProcessId(number)]) }
+  expect network.in_flight.size == 100 * 4 * 3
+}
+
 test "a silent survivor only holds up what the dead were keeping alive" {
   var network = Network.lent_to_ann()
   network.kill([bob])
