@@ -332,6 +332,13 @@ pub fn Tracker.report_deaths(edit self, dead: [ProcessId], survivors: [ProcessId
   claim keeps_holds(old self, self)
   claim if succeeds { learns_of_deaths(old self, self, dead, survivors) }
 
+  // It asks for each new fence, and leaves it to `retry` to ask again.
+  claim every message: Message {
+    if succeeds and message.body is :fence(_) {
+      result.messages.has(message) == (@awaits(message) and not (old self).awaits(message))
+    }
+  }
+
   if dead.has(@process) { fail :own_death }
 
   var effects = Effects {}

@@ -50,7 +50,17 @@ fn Cluster.is_in_transit(self, handoff: Handoff) -> Bool {
     and not @recalled.has(handoff)
 }
 
+// Only a retry or a recall may repeat a question, or a backlog would multiply the traffic.
 fn Cluster.apply(edit self, effects: Effects) {
+  expect not effects.messages.any(message => is_question(message) and @past_messages.has(message))
+  @apply_with_repeats(effects)
+}
+
+fn is_question(message: Message) -> Bool {
+  message.body is not :registered(_, _) | :unregistered(_, _) | :settled(_) | :fenced(_)
+}
+
+fn Cluster.apply_with_repeats(edit self, effects: Effects) {
   @messages.extend(effects.messages)
   @past_messages.extend(effects.messages)
   for reference in effects.released {
@@ -114,8 +124,10 @@ fn Cluster.receive_copy(edit self, handoff: Handoff) {
 fn Cluster.recall_copy(edit self, handoff: Handoff) {
   if not @is_alive(handoff.from) { return }
   @recalled.add(handoff)
-  @apply(@trackers[handoff.from].recall_copy(handoff))
+  @apply_with_repeats(@trackers[handoff.from].recall_copy(handoff))
 }
+
+fn Cluster.retry(edit self, process: ProcessId) { @apply_with_repeats(@trackers[process].retry()) }
 
 fn Cluster.take_message(edit self) -> Message? {
   if @messages.is_empty() { none } else { @messages.swap_remove(@rng.below(@messages.size)) }
@@ -179,7 +191,7 @@ fn Cluster.take_any_step(edit self) {
     48..=49 => if @rng.choice(@copies) is some(handoff) { @recall_copy(handoff) }
     50..=54 => _ = @take_message()
     55..=62 => if @rng.choice(@messages) is some(repeated) { @deliver(repeated) }
-    63..=67 => @apply(@trackers.value_at(@rng.below(@trackers.size)).retry())
+    63..=67 => @retry(@trackers.key_at(@rng.below(@trackers.size)))
     68 => if @rng.below(3) == 0 { @kill() }
     69..=73 => @tell_of_death()
     74 => if @rng.below(2) == 0 { @start() }
@@ -198,7 +210,7 @@ fn Cluster.catch_up(edit self) {
 
   // One round finishes the registrations, and the next one the fences that waited for them.
   for _ in 0..2 {
-    for process in @trackers.keys() { @apply(@trackers[process].retry()) }
+    for process in @trackers.keys() { @retry(process) }
     @deliver_all()
   }
 }
