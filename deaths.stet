@@ -25,7 +25,8 @@ pub spec fn Deaths.awaits(self, fence: Fence) -> Bool { @awaited.has(fence) }
 pub spec fn Deaths.has_all_fences(self) -> Bool { @awaited.is_empty() }
 
 // Starts to wait for each survivor's fence, and stops waiting for any of the dead process's own.
-pub fn Deaths.add(edit self, dead: ProcessId, survivors: [ProcessId]) {
+// Returns the fences that it has started to wait for.
+pub fn Deaths.add(edit self, dead: ProcessId, survivors: [ProcessId]) -> List<Fence> {
   claim every other: ProcessId { @has(other) == (other == dead or (old self).has(other)) }
   claim every fence: Fence {
     if @counts_on(fence) and (fence.dead != dead or survivors.has(fence.survivor)) {
@@ -39,11 +40,20 @@ pub fn Deaths.add(edit self, dead: ProcessId, survivors: [ProcessId]) {
     every survivor in survivors { @has(survivor) or not @has_all_fences() }
   }
 
-  if not @dead.add(dead) { return }
-  @awaited.retain(fence => fence.survivor != dead)
-  for survivor in survivors {
-    if not @dead.has(survivor) { @awaited.add(Fence { survivor, dead }) }
+  claim every fence: Fence {
+    result.has(fence) == (@awaits(fence) and not (old self).awaits(fence))
+      and if (old self).awaits(fence) { @awaits(fence) == (fence.survivor != dead) }
   }
+
+  if not @dead.add(dead) { return [] }
+  @awaited.retain(fence => fence.survivor != dead)
+  var added = List<Fence>()
+  for survivor in survivors {
+    fence = Fence { survivor, dead }
+    if not @dead.has(survivor) and @awaited.add(fence) { added.push(fence) }
+  }
+
+  added
 }
 
 pub fn Deaths.awaited_fences(self) -> List<Fence> { @awaited.keys() }

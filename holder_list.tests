@@ -54,7 +54,7 @@ test "the dead leave no trace" {
   list.unregister(ann, 1)
   list.register(ann, 2)
   list.register(bob, 1)
-  deaths.add(ann, [])
+  _ = deaths.add(ann, [])
   list.forget(deaths)
   expect list.processes() == [bob] and list.ended.is_empty()
 }

@@ -41,7 +41,7 @@ fn Tracker.finish_registering(edit self, reference: Reference, edit effects: Eff
     }
   }
 
-  claim tidies_up(old self, self)
+  claim tidies_up(old self, self) and asks_for_no_fence(old effects, effects)
   claim not @received.is_registering(reference)
   claim if (old self).knows_dead(reference.owner) {
     is_safe_step(old self, self, old effects, effects)
@@ -49,6 +49,7 @@ fn Tracker.finish_registering(edit self, reference: Reference, edit effects: Eff
 
   for handoff in @received.finish_registering(reference) {
     invariant is_safe_step(self, self, old effects, effects)
+    invariant asks_for_no_fence(old effects, effects)
 
     @send(handoff.from, :settled(handoff), edit effects)
   }
@@ -202,7 +203,8 @@ fn Tracker.release_if_unheld(edit self, reference: Reference, edit effects: Effe
 
 // As a survivor.
 
-fn Tracker.record_deaths(edit self, dead: [ProcessId], survivors: [ProcessId]) {
+// Returns the fences that this process has started to wait for.
+fn Tracker.record_deaths(edit self, dead: [ProcessId], survivors: [ProcessId]) -> List<Fence> {
   proved require not dead.has(@process)
   claim keeps_promises(old self, self, :deaths, Effects {})
   claim learns_of_deaths(old self, self, dead, survivors) and keeps_holds(old self, self)
@@ -211,7 +213,11 @@ fn Tracker.record_deaths(edit self, dead: [ProcessId], survivors: [ProcessId]) {
     @received.is_registering(reference) == (old @received).is_registering(reference)
   }
 
+  claim are_new_fences(result, old @deaths, @deaths)
+
+  var fences = List<Fence>()
   for at, process in dead {
+    invariant are_new_fences(fences, old @deaths, @deaths)
     invariant identical(self, Tracker { ..old self, deaths: @deaths, received: @received })
     invariant keeps_promises(old self, self, :deaths, Effects {})
     invariant learns_of_deaths(old self, self, dead[..at], survivors)
@@ -220,14 +226,16 @@ fn Tracker.record_deaths(edit self, dead: [ProcessId], survivors: [ProcessId]) {
       @received.is_registering(reference) == (old @received).is_registering(reference)
     }
 
-    @deaths.add(process, survivors + [@process])
+    fences.append(@deaths.add(process, survivors + [@process]))
     @received.forget_sender(process)
   }
+
+  fences
 }
 
 fn Tracker.give_up_on_dead_owners(edit self, edit effects: Effects) {
   claim is_safe_step(old self, self, old effects, effects)
-  claim tidies_up(old self, self)
+  claim tidies_up(old self, self) and asks_for_no_fence(old effects, effects)
   claim every reference: Reference {
     if @knows_dead(reference.owner) { not @waits_in_vain(reference) }
   }
@@ -235,7 +243,7 @@ fn Tracker.give_up_on_dead_owners(edit self, edit effects: Effects) {
   registering = @received.registering()
   for at, reference in registering {
     invariant is_safe_step(old self, self, old effects, effects)
-    invariant tidies_up(old self, self)
+    invariant tidies_up(old self, self) and asks_for_no_fence(old effects, effects)
     invariant every done in registering[..at] {
       if @knows_dead(done.owner) { not @received.is_registering(done) }
     }
@@ -250,31 +258,28 @@ fn Tracker.has_fenced(self, dead: ProcessId) -> Bool {
   @deaths.has(dead) and not @received.relies_on(dead)
 }
 
-fn Tracker.request_fences(edit self, edit effects: Effects) {
-  claim is_safe_step(old self, self, old effects, effects)
-  claim only_lets_go(old self, self) and writes_off_in_time(old self, self)
-  claim @has_taken_own_fences()
-  claim every message: Message {
-    (if (old self).awaits(message) { @awaits(message) })
-      and effects.messages.has(message)
-        == ((old effects).messages.has(message)
-          or (@awaits(message) and (message.body is :fence(_) or not (old self).awaits(message))))
+fn Tracker.request_fences(self, fences: [Fence], edit effects: Effects) {
+  claim is_safe_step(self, self, old effects, effects)
+  claim @has_asked_for(fences, old effects, effects)
+
+  for at, fence in fences {
+    invariant is_safe_step(self, self, old effects, effects)
+    invariant @has_asked_for(fences[..at], old effects, effects)
+
+    if fence.survivor != @process { @send(fence.survivor, :fence(fence.dead), edit effects) }
   }
+}
+
+fn Tracker.take_own_fences(edit self, edit effects: Effects) {
+  claim takes_only_own_fences(old self, self, old effects, effects)
+  claim @has_taken_own_fences()
 
   fences = @deaths.awaited_fences()
   for at, fence in fences {
-    invariant is_safe_step(old self, self, old effects, effects)
-    invariant only_lets_go(old self, self) and writes_off_in_time(old self, self)
-    invariant every other: Fence {
-      if @deaths.awaits(other) { fences.has(other) }
-    }
-
+    invariant takes_only_own_fences(old self, self, old effects, effects)
     invariant every done in fences[..at] { not @could_take_own(done) }
-    invariant has_asked_for(fences[..at], old self, self, old effects, effects)
 
-    if fence.survivor != @process {
-      @send(fence.survivor, :fence(fence.dead), edit effects)
-    } else if @has_fenced(fence.dead) {
+    if fence.survivor == @process and @has_fenced(fence.dead) {
       @confirm_fence(fence, edit effects)
     }
   }

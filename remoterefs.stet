@@ -342,9 +342,10 @@ pub fn Tracker.report_deaths(edit self, dead: [ProcessId], survivors: [ProcessId
   if dead.has(@process) { fail :own_death }
 
   var effects = Effects {}
-  @record_deaths(dead, survivors)
+  fences = @record_deaths(dead, survivors)
+  @request_fences(fences, edit effects)
   @give_up_on_dead_owners(edit effects)
-  @request_fences(edit effects)
+  @take_own_fences(edit effects)
   effects
 }
 
@@ -360,7 +361,8 @@ pub fn Tracker.retry(edit self) -> Effects {
 
   var effects = Effects {}
   @repeat_questions(edit effects)
-  @request_fences(edit effects)
+  @request_fences(@deaths.awaited_fences(), edit effects)
+  @take_own_fences(edit effects)
   proof if (old self).is_tidy() { is_quiet_if_silent(self, effects.messages) }
   effects
 }

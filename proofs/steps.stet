@@ -41,6 +41,31 @@ spec fn writes_off_in_time(was: Tracker, now: Tracker) -> Bool {
   }
 }
 
+// A report also stops the wait for any fence whose survivor it names as dead.
+spec fn are_new_fences(fences: [Fence], was: Deaths, now: Deaths) -> Bool {
+  every fence: Fence {
+    now.has(fence.survivor)
+      or (now.awaits(fence) == (was.awaits(fence) or fences.has(fence))
+        and not (was.awaits(fence) and fences.has(fence)))
+  }
+}
+
+// A tracker's own fence may be the last, and then writing off the dead can open more questions.
+spec fn takes_only_own_fences(
+  was: Tracker,
+  now: Tracker,
+  earlier: Effects,
+  effects: Effects,
+) -> Bool {
+  is_safe_step(was, now, earlier, effects)
+    and only_lets_go(was, now)
+    and writes_off_in_time(was, now)
+    and asks_what_it_opens(was, now, earlier, effects)
+    and every fence: Fence {
+      if now.deaths.awaits(fence) { was.deaths.awaits(fence) }
+    }
+}
+
 spec fn Tracker.has_taken_own_fences(self) -> Bool {
   every fence: Fence { not @could_take_own(fence) }
 }
@@ -55,6 +80,14 @@ spec fn asks_what_it_opens(was: Tracker, now: Tracker, earlier: Effects, effects
     (if was.awaits(message) { now.awaits(message) })
       and effects.messages.has(message)
         == (earlier.messages.has(message) or (now.awaits(message) and not was.awaits(message)))
+  }
+}
+
+spec fn asks_for_no_fence(earlier: Effects, effects: Effects) -> Bool {
+  every message: Message {
+    if message.body is :fence(_) {
+      effects.messages.has(message) == earlier.messages.has(message)
+    }
   }
 }
 
@@ -81,18 +114,10 @@ spec fn Tracker.has_asked_about(self, done: [Handoff], earlier: Effects, effects
   }
 }
 
-// A tracker's own fence may be the last, and then writing off the dead can open more questions.
-spec fn has_asked_for(
-  done: [Fence],
-  was: Tracker,
-  now: Tracker,
-  earlier: Effects,
-  effects: Effects,
-) -> Bool {
+spec fn Tracker.has_asked_for(self, done: [Fence], earlier: Effects, effects: Effects) -> Bool {
   every message: Message {
     is_done = message.body is :fence(dead) and done.has(Fence { survivor: message.to, dead })
-    is_added = now.awaits(message) and (is_done or not was.awaits(message))
-    (if was.awaits(message) { now.awaits(message) })
-      and effects.messages.has(message) == (earlier.messages.has(message) or is_added)
+    is_sent = message.from == @process and message.to != @process and not @knows_dead(message.to)
+    effects.messages.has(message) == (earlier.messages.has(message) or (is_sent and is_done))
   }
 }
