@@ -1,0 +1,21 @@
+// Calls that have to stay quick however much a tracker is waiting for. Each test takes about a
+// second, and would run past Stet's limit on a test's steps if its time grew with the square.
+
+import remoterefs { ProcessId, Tracker }
+
+const me = ProcessId(0)
+
+fn processes(first: Int, count: Int) -> List<ProcessId> {
+  List.filled_by(count, index => ProcessId(first + index))
+}
+
+test "a latecomer can be told of 100,000 earlier deaths, at once or one by one" {
+  var tracker = Tracker(me), question_count = 0
+  dead = processes(1000, 100_000)
+  survivors = processes(1, 10)
+  for report in dead.chunks(each(dead.size, 1)) {
+    question_count += tracker.report_deaths(report, survivors).messages.size
+  }
+
+  expect question_count == dead.size * survivors.size
+}
