@@ -10,6 +10,7 @@ must only panic explicitly
 
 part promises, protocol, settling, proofs/questions, proofs/steps
 
+import cost
 import ./deaths { Deaths, Fence }
 import ./holder_list { HolderList }
 import ./received_copies { ReceivedCopies }
