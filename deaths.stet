@@ -8,21 +8,37 @@ import ./wire { ProcessId }
 
 pub data Fence { survivor: ProcessId, dead: ProcessId }
 
-pub type Deaths { dead: Set<ProcessId>, awaited: Set<Fence> }
-  claim every fence in @awaited { @dead.has(fence.dead) and not @dead.has(fence.survivor) }
+pub type Deaths {
+  dead: Set<ProcessId>,
+  // These are kept by survivor, so that a death needn't go through the fences of all the others.
+  awaited: Map<ProcessId, Set<Fence>>,
+}
+  claim every survivor, fences in @awaited {
+    not @dead.has(survivor)
+      and not fences.is_empty()
+      and every fence in fences { fence.survivor == survivor and @dead.has(fence.dead) }
+  }
 
-pub fn Deaths.new() -> Deaths { Deaths { dead: Set(), awaited: Set() } }
+pub fn Deaths.new() -> Deaths { Deaths { dead: Set(), awaited: Map() } }
 
 pub fn Deaths.has(self, process: ProcessId) -> Bool { @dead.has(process) }
 
 // Whether this process has stopped waiting for a fence that it needs.
 pub spec fn Deaths.counts_on(self, fence: Fence) -> Bool {
-  @has(fence.dead) and not @has(fence.survivor) and not @awaited.has(fence)
+  @has(fence.dead) and not @has(fence.survivor) and not @awaits(fence)
 }
 
-pub spec fn Deaths.awaits(self, fence: Fence) -> Bool { @awaited.has(fence) }
+pub spec fn Deaths.awaits(self, fence: Fence) -> Bool {
+  @awaited.get(fence.survivor) is some(fences) and fences.has(fence)
+}
 
 pub spec fn Deaths.has_all_fences(self) -> Bool { @awaited.is_empty() }
+
+pub spec fn Deaths.first_awaited(self) -> Fence? {
+  claim if result is some(fence) { @awaits(fence) } else { @has_all_fences() }
+
+  (try @awaited.values().first()).keys().first()
+}
 
 // Starts to wait for each survivor's fence, and stops waiting for any of the dead process's own.
 // Returns the fences that it has started to wait for.
@@ -46,17 +62,41 @@ pub fn Deaths.add(edit self, dead: ProcessId, survivors: [ProcessId]) -> List<Fe
   }
 
   if not @dead.add(dead) { return [] }
-  @awaited.retain(fence => fence.survivor != dead)
+  @awaited.swap_remove(dead)
   var added = List<Fence>()
   for survivor in survivors {
     fence = Fence { survivor, dead }
-    if not @dead.has(survivor) and @awaited.add(fence) { added.push(fence) }
+    if not @dead.has(survivor) and @awaited.get_or_insert(survivor, Set()).add(fence) {
+      added.push(fence)
+    }
   }
 
   added
 }
 
-pub fn Deaths.awaited_fences(self) -> List<Fence> { @awaited.keys() }
+pub fn Deaths.awaited_from(self, survivor: ProcessId) -> List<Fence> {
+  claim every fence: Fence {
+    result.has(fence) == (fence.survivor == survivor and @awaits(fence))
+  }
+
+  fences = @awaited.get(survivor) else return []
+  fences.keys()
+}
+
+pub fn Deaths.awaited_fences(self) -> List<Fence> {
+  claim every fence: Fence { result.has(fence) == @awaits(fence) }
+
+  var all = List<Fence>()
+  for _, fences in @awaited {
+    invariant every fence: Fence {
+      all.has(fence) == (@awaits(fence) and not _rest.has(fence.survivor))
+    }
+
+    all.append(fences.keys())
+  }
+
+  all
+}
 
 // Returns true if that was the last fence awaited. One death's fences aren't enough, since a copy
 // may have reached a survivor by way of another dead process.
@@ -72,5 +112,8 @@ pub fn Deaths.confirm(edit self, fence: Fence) -> Bool {
     other == fence or @counts_on(other) == (old self).counts_on(other)
   }
 
-  @awaited.swap_remove(fence) and @awaited.is_empty()
+  edit fences = @awaited.get(fence.survivor) else return false
+  fences.swap_remove(fence)
+  if fences.is_empty() { @awaited.swap_remove(fence.survivor) }
+  @awaited.is_empty()
 }

@@ -277,14 +277,12 @@ fn Tracker.take_own_fences(edit self, edit effects: Effects) {
   claim takes_only_own_fences(old self, self, old effects, effects)
   claim @has_taken_own_fences()
 
-  fences = @deaths.awaited_fences()
+  fences = @deaths.awaited_from(@process)
   for at, fence in fences {
     invariant takes_only_own_fences(old self, self, old effects, effects)
     invariant every done in fences[..at] { not @could_take_own(done) }
 
-    if fence.survivor == @process and @has_fenced(fence.dead) {
-      @confirm_fence(fence, edit effects)
-    }
+    if @has_fenced(fence.dead) { @confirm_fence(fence, edit effects) }
   }
 }
 

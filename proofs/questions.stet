@@ -51,7 +51,7 @@ proof fn asks_for_fences(tracker: Tracker) {
     asks_about_own_place(tracker, reference)
   }
 
-  if tracker.deaths.awaited_fences().first() is some(fence) {
+  if tracker.deaths.first_awaited() is some(fence) {
     prove not tracker.asks(fence.survivor, :fence(fence.dead))
   }
 }
