@@ -1,7 +1,7 @@
 // Calls that have to stay quick however much a tracker is waiting for. Each test takes about a
 // second, and would run past Stet's limit on a test's steps if its time grew with the square.
 
-import remoterefs { ProcessId, Tracker }
+import remoterefs { Message, ProcessId, Tracker }
 
 const me = ProcessId(0)
 
@@ -18,4 +18,20 @@ test "a latecomer can be told of 100,000 earlier deaths, at once or one by one" 
   }
 
   expect question_count == dead.size * survivors.size
+}
+
+test "questions about deaths are answered while 100,000 registrations are unconfirmed" {
+  var tracker = Tracker(me), slow_owner = Tracker(ProcessId(1))
+  for _ in 0..100_000 {
+    _ = tracker.receive_copy(slow_owner.send_copy(slow_owner.export(), me))
+  }
+
+  dead = processes(1000, 100_000)
+  _ = tracker.report_deaths(dead, [slow_owner.process])
+
+  latecomer = ProcessId(2)
+  for process in dead {
+    effects = tracker.receive(Message { from: latecomer, to: me, body: :fence(process) })
+    expect effects.messages == [Message { from: me, to: latecomer, body: :fenced(process) }]
+  }
 }
