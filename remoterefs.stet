@@ -108,6 +108,16 @@ pub type Tracker {
   claim every pub method {
     if (old self).is_tidy() { @is_tidy() }
   }
+  // Any other call takes a fixed amount of work, however much the tracker has gathered.
+  claim every pub method except [
+    receive_copy,
+    receive,
+    report_deaths,
+    retry,
+    live_objects,
+    holders,
+    protected_copies,
+  ] { cost.steps() <= 100 }
 
 // If any process has been reported dead, follow this with `report_deaths`, before any
 // `receive_copy`. The objects that the dead were keeping alive may be gone already.
@@ -281,6 +291,9 @@ pub fn Tracker.receive(edit self, message: Message) -> Effects fails Refusal {
       and (old self).is_stale(reference, message.from, number) {
     identical(self, old self)
   }
+
+  // Only these three may take longer, when they clear away what was waiting for them.
+  claim if message.body is not :registered(_, _) | :recall(_) | :fenced(_) { cost.steps() <= 100 }
 
   if message.to != @process { fail :misdelivered(message.to) }
   if message.body is :inquire(handoff) | :recall(handoff) and handoff.to != @process {

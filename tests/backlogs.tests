@@ -2,6 +2,7 @@
 // second, and would run past Stet's limit on a test's steps if its time grew with the square.
 
 import remoterefs { Message, ProcessId, Tracker }
+import ./network { Network, ann, bob, cal, owner }
 
 const me = ProcessId(0)
 
@@ -33,5 +34,50 @@ test "questions about deaths are answered while 100,000 registrations are unconf
   for process in dead {
     effects = tracker.receive(Message { from: latecomer, to: me, body: :fence(process) })
     expect effects.messages == [Message { from: me, to: latecomer, body: :fenced(process) }]
+  }
+}
+
+// Cal is unreachable, so each of the others is left waiting for him in every way that it can.
+fn network_with_backlogs(size: Int) -> Network {
+  var network = Network()
+  for process in [owner, ann, bob] {
+    for _ in 0..size {
+      network.reference = network.trackers[cal].export()
+      network.pass(cal, process)
+      network.drop(process)
+    }
+  }
+
+  network.deliver(network.intercept())
+  network.deliver(network.intercept())
+  for process in [owner, ann, bob] {
+    for _ in 0..size {
+      network.reference = network.trackers[cal].export()
+      network.pass(cal, process)
+      _ = network.send_copy(process, cal)
+      _ = network.trackers[process].export()
+    }
+
+    _ = network.trackers[process].report_deaths(processes(1000, size), [owner, ann, bob, cal])
+  }
+
+  _ = network.intercept()
+  network
+}
+
+test "no step of a loan is slowed by what's waiting for an unreachable process" {
+  count = 50_000
+  var network = network_with_backlogs(count)
+  for dead in processes(1000, count) {
+    network.reference = network.trackers[owner].export()
+    network.pass(owner, ann)
+    network.pass(ann, bob)
+    network.deliver_all()
+    network.recall_copy(network.send_copy(ann, bob))
+    expect network.trackers[ann].protected_copies(network.reference).size == 1
+    for process in [owner, ann, bob] { network.drop(process) }
+    network.in_flight.push(Message { from: owner, to: ann, body: :fence(dead) })
+    network.deliver_all()
+    expect network.holders() == []
   }
 }
