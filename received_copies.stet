@@ -10,12 +10,36 @@ pub type ReceivedCopies {
   spent: Map<ProcessId, SeenNumbers>,
   // The accepted copies whose senders have to wait until the owner confirms a registration.
   waiting: Map<Reference, List<Handoff>>,
+  // The references that each sender has a copy waiting for, so that a question about a death
+  // needn't go through all the copies.
+  waiting_from: Map<ProcessId, Set<Reference>>,
 }
   claim every reference, copies in @waiting {
     not copies.is_empty() and every handoff in copies { handoff.reference == reference }
   }
+  claim every _, references in @waiting_from { not references.is_empty() }
+  claim every sender: ProcessId {
+    every reference: Reference {
+      is_indexed(@waiting_from, sender, reference)
+        == (@waiting.get(reference) is some(copies) and has_sender(copies, sender))
+    }
+  }
 
-pub fn ReceivedCopies.new() -> ReceivedCopies { ReceivedCopies { spent: Map(), waiting: Map() } }
+spec fn is_indexed(
+  index: Map<ProcessId, Set<Reference>>,
+  sender: ProcessId,
+  reference: Reference,
+) -> Bool {
+  index.get(sender) is some(references) and references.has(reference)
+}
+
+spec fn has_sender(copies: [Handoff], sender: ProcessId) -> Bool {
+  copies.any(handoff => handoff.from == sender)
+}
+
+pub fn ReceivedCopies.new() -> ReceivedCopies {
+  ReceivedCopies { spent: Map(), waiting: Map(), waiting_from: Map() }
+}
 
 pub fn ReceivedCopies.is_spent(self, handoff: Handoff) -> Bool {
   @spent.get(handoff.from) is some(numbers) and numbers.has(handoff.number)
@@ -70,6 +94,7 @@ pub fn ReceivedCopies.add_waiting(edit self, handoff: Handoff) {
   }
 
   @waiting.get_or_insert(handoff.reference, []).push(handoff)
+  @waiting_from.get_or_insert(handoff.from, Set()).add(handoff.reference)
 }
 
 // Returns the copies that were waiting for the registration.
@@ -87,7 +112,24 @@ pub fn ReceivedCopies.finish_registering(edit self, reference: Reference) -> Lis
     @first_waiting(other) == if other == reference { none } else { (old self).first_waiting(other) }
   }
 
-  @waiting.swap_remove(reference) else []
+  copies = @waiting.swap_remove(reference) else return []
+  for at, handoff in copies {
+    invariant every _, references in @waiting_from { not references.is_empty() }
+    invariant every sender: ProcessId {
+      every other: Reference {
+        is_indexed(@waiting_from, sender, other)
+          == (is_indexed(old @waiting_from, sender, other)
+            and not (other == reference and has_sender(copies[..at], sender)))
+      }
+    }
+
+    // A sender's earlier copy may have emptied its entry already.
+    edit references = @waiting_from.get(handoff.from) else continue
+    references.swap_remove(reference)
+    if references.is_empty() { @waiting_from.swap_remove(handoff.from) }
+  }
+
+  copies
 }
 
 // Whether a copy's sender may stop protecting it.
@@ -99,7 +141,14 @@ pub fn ReceivedCopies.is_settled(self, handoff: Handoff) -> Bool {
 pub fn ReceivedCopies.relies_on(self, sender: ProcessId) -> Bool {
   claim result == any handoff: Handoff { @is_waiting(handoff) and handoff.from == sender }
 
-  @waiting.any((_, copies) => copies.any(handoff => handoff.from == sender))
+  proof if @waiting_from.get(sender) is some(references)
+      and references.keys().first() is some(reference) {
+    prove is_indexed(@waiting_from, sender, reference)
+    prove @waiting[reference].first_where(handoff => handoff.from == sender) is some(first)
+      and @is_waiting(first)
+  }
+
+  @waiting_from.has(sender)
 }
 
 // Frees the numbers of a sender whose copies will all be refused from now on.
