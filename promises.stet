@@ -4,7 +4,14 @@
 part of remoterefs
 
 // What a tracker was told, which decides the changes that it may make.
-internal type Cause = nothing | handoff(Handoff) | message(Message) | deaths
+internal type Cause =
+  | nothing
+  | sending
+  | recalling(Handoff)
+  | retrying
+  | handoff(Handoff)
+  | message(Message)
+  | deaths
 
 spec fn Tracker.hearing(self, from: ProcessId, body: Body) -> Cause {
   :message(Message { from, to: @process, body })
@@ -19,6 +26,7 @@ internal spec fn keeps_promises(
 ) -> Bool {
   changes_safely(was, now, cause)
     and accounts_for_drops(was, now, cause)
+    and voids_copies_as_asked(was, now, cause)
     and (every message in effects.messages {
       now.may_say(message, cause) and now.stands_by(message, cause)
     })
@@ -42,6 +50,7 @@ spec fn is_safe_step_for(
 ) -> Bool {
   changes_safely(was, now, cause)
     and accounts_for_drops(was, now, cause)
+    and voids_copies_as_asked(was, now, cause)
     and keeps_holds(was, now)
     and (every message in effects.messages {
       earlier.messages.has(message)
@@ -174,6 +183,31 @@ internal spec fn waits_for_fences(was: Tracker, now: Tracker, cause: Cause) -> B
       })
 }
 
+// A copy's number stays its own, and only its arrival or its sender's recall uses that up.
+internal spec fn voids_copies_as_asked(was: Tracker, now: Tracker, cause: Cause) -> Bool {
+  every handoff: Handoff {
+    (if was.has_numbered(handoff) { now.has_numbered(handoff) })
+      and (if now.protects(handoff) { was.protects(handoff) or cause is :sending })
+      and (if now.has_recalled(handoff) {
+        was.has_recalled(handoff) or cause == :recalling(handoff)
+      })
+      and if now.has_spent(handoff) and not was.has_spent(handoff) {
+        copy_voided_by(cause) is some(voided)
+          and voided.to == now.process
+          and voided.from == handoff.from
+          and voided.number == handoff.number
+      }
+  }
+}
+
+internal spec fn copy_voided_by(cause: Cause) -> Handoff? {
+  match cause {
+    :handoff(handoff) => handoff
+    :message(message) => if message.body is :recall(handoff) { handoff } else { none }
+    else => none
+  }
+}
+
 // A report of deaths makes a process wait for a fence from each survivor that the report names,
 // and for its own.
 internal spec fn learns_of_deaths(
@@ -238,8 +272,22 @@ internal spec fn Tracker.has_left(self, reference: Reference, number: Serial) ->
 
 internal spec fn Tracker.protects(self, handoff: Handoff) -> Bool { @sent.has(handoff) }
 
+internal spec fn Tracker.has_numbered(self, handoff: Handoff) -> Bool {
+  @sent.has_numbered(handoff)
+}
+
+internal spec fn Tracker.has_recalled(self, handoff: Handoff) -> Bool { @sent.is_recalled(handoff) }
+
+internal spec fn Tracker.has_spent(self, handoff: Handoff) -> Bool { @received.is_spent(handoff) }
+
 internal spec fn Tracker.refuses(self, handoff: Handoff) -> Bool {
-  @knows_dead(handoff.from) or @received.is_spent(handoff)
+  @knows_dead(handoff.from) or @has_spent(handoff)
+}
+
+internal spec fn Tracker.accepts(self, handoff: Handoff) -> Bool {
+  handoff.to == @process
+    and not @refuses(handoff)
+    and (handoff.reference.owner != @process or @is_alive(handoff.reference))
 }
 
 internal spec fn Tracker.waits_on(self, handoff: Handoff) -> Bool { @received.is_waiting(handoff) }

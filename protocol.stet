@@ -103,7 +103,7 @@ fn Tracker.leave_if_unused(edit self, reference: Reference, edit effects: Effect
 }
 
 fn Tracker.repeat_questions(self, edit effects: Effects) {
-  claim is_safe_step(self, self, old effects, effects)
+  claim is_safe_step_for(:retrying, self, self, old effects, effects)
   claim every message: Message {
     effects.messages.has(message)
       == ((old effects).messages.has(message)
@@ -112,7 +112,7 @@ fn Tracker.repeat_questions(self, edit effects: Effects) {
 
   registering = @received.registering()
   for at, reference in registering {
-    invariant is_safe_step(self, self, old effects, effects)
+    invariant is_safe_step_for(:retrying, self, self, old effects, effects)
     invariant @has_asked_to_register(registering[..at], old effects, effects)
 
     @request_registration(reference, edit effects)
@@ -120,7 +120,7 @@ fn Tracker.repeat_questions(self, edit effects: Effects) {
 
   spec before_drops = effects.messages
   for reference, number in @leaving {
-    invariant is_safe_step(self, self, old effects, effects)
+    invariant is_safe_step_for(:retrying, self, self, old effects, effects)
     invariant every message: Message {
       effects.messages.has(message)
         == (before_drops.has(message)
@@ -133,7 +133,7 @@ fn Tracker.repeat_questions(self, edit effects: Effects) {
   spec before_copies = effects
   copies = @sent.all()
   for at, handoff in copies {
-    invariant is_safe_step(self, self, old effects, effects)
+    invariant is_safe_step_for(:retrying, self, self, old effects, effects)
     invariant @has_asked_about(copies[..at], before_copies, effects)
 
     @ask_about(handoff, edit effects)

@@ -155,7 +155,7 @@ pub fn ReceivedCopies.relies_on(self, sender: ProcessId) -> Bool {
 pub fn ReceivedCopies.forget_sender(edit self, sender: ProcessId) {
   claim identical(@waiting, old @waiting)
   claim every other: Handoff {
-    other.from == sender or @is_spent(other) == (old self).is_spent(other)
+    @is_spent(other) == (other.from != sender and (old self).is_spent(other))
   }
 
   @spent.swap_remove(sender)

@@ -183,10 +183,14 @@ pub fn Tracker.send_copy(edit self, reference: Reference, to: ProcessId) -> Hand
     result.reference == reference
       and result.from == @process
       and result.to == to
-      and @protects(result)
+      and @has_numbered(result)
+      and not (old self).has_numbered(result)
+      and every other: Handoff {
+        @protects(other) == (other == result or (old self).protects(other))
+      }
   }
 
-  claim keeps_promises(old self, self, :nothing, Effects {})
+  claim keeps_promises(old self, self, :sending, Effects {})
   claim keeps_holds(old self, self)
 
   if @hold_count(reference) == 0 { fail :not_held(reference) }
@@ -197,10 +201,7 @@ pub fn Tracker.send_copy(edit self, reference: Reference, to: ProcessId) -> Hand
 // Accepts a copy, which gives this process one hold on `handoff.reference`. It can use, copy or
 // drop that straight away. If the copy is refused, the object may be gone, so don't use it.
 pub fn Tracker.receive_copy(edit self, handoff: Handoff) -> Effects fails Refusal {
-  claim succeeds
-    == (handoff.to == @process
-      and not (old self).refuses(handoff)
-      and (handoff.reference.owner != @process or (old self).is_alive(handoff.reference)))
+  claim succeeds == (old self).accepts(handoff)
 
   claim if fails { identical(self, old self) }
   claim if succeeds { keeps_promises(old self, self, :handoff(handoff), result) }
@@ -239,8 +240,9 @@ pub fn Tracker.recall_copy(edit self, handoff: Handoff) -> Effects fails Refusal
   claim succeeds == (handoff.from == @process)
 
   claim if fails { identical(self, old self) }
-  claim if succeeds { keeps_promises(old self, self, :nothing, result) }
+  claim if succeeds { keeps_promises(old self, self, :recalling(handoff), result) }
   claim keeps_holds(old self, self)
+  claim if succeeds and not @protects(handoff) { result.messages.is_empty() }
   claim if succeeds and @protects(handoff) and not @knows_dead(handoff.to) {
     result.messages is [recall] and recall.body == :recall(handoff) and @awaits(recall)
   }
@@ -366,7 +368,7 @@ pub fn Tracker.report_deaths(edit self, dead: [ProcessId], survivors: [ProcessId
 // Asks again all that hasn't been answered. Call it on a timer, to make up for lost messages. It
 // returns no messages once this process is waiting for nothing.
 pub fn Tracker.retry(edit self) -> Effects {
-  claim keeps_promises(old self, self, :nothing, result)
+  claim keeps_promises(old self, self, :retrying, result)
   claim keeps_holds(old self, self)
 
   // It asks exactly the open questions, and its silence means that there's nothing to wait for.

@@ -17,9 +17,20 @@ pub fn SentCopies.new() -> SentCopies {
   SentCopies { next_numbers: Map(), protected: Map(), recalled: Set() }
 }
 
+// Whether this number has been given to a copy for the same recipient.
+pub spec fn SentCopies.has_numbered(self, handoff: Handoff) -> Bool {
+  handoff.number < (@next_numbers.get(handoff.to) else 1)
+}
+
 // Numbers a new copy, and starts to protect it.
 pub fn SentCopies.add(edit self, reference: Reference, from: ProcessId, to: ProcessId) -> Handoff {
   claim result.reference == reference and result.from == from and result.to == to
+  claim @has_numbered(result) and not (old self).has_numbered(result)
+  claim every other: Handoff {
+    @is_recalled(other) == (old self).is_recalled(other)
+      and if (old self).has_numbered(other) { @has_numbered(other) }
+  }
+
   claim every other: Handoff { @has(other) == (other == result or (old self).has(other)) }
   claim every other: Reference {
     @has_copy_of(other) == (other == reference or (old self).has_copy_of(other))
@@ -35,6 +46,11 @@ pub fn SentCopies.add(edit self, reference: Reference, from: ProcessId, to: Proc
 // Stops protecting a copy, if it's still protected.
 pub fn SentCopies.remove(edit self, handoff: Handoff) {
   claim every other: Handoff { @has(other) == (other != handoff and (old self).has(other)) }
+  claim every other: Handoff {
+    @has_numbered(other) == (old self).has_numbered(other)
+      and if @is_recalled(other) { (old self).is_recalled(other) }
+  }
+
   claim every other: Reference {
     if @has_copy_of(other) { (old self).has_copy_of(other) }
   }

@@ -176,7 +176,7 @@ internal spec fn lists_only_as_asked(was: Tracker, now: Tracker, cause: Cause) -
     }
 }
 
-// What's true of a message about a registration at the time that it's sent.
+// What's true of a message at the time that it's sent.
 internal spec fn Tracker.stands_by(self, message: Message, cause: Cause) -> Bool {
   match message.body {
     :register(reference, number) | :unregister(reference, number) => message.to == reference.owner
@@ -184,7 +184,8 @@ internal spec fn Tracker.stands_by(self, message: Message, cause: Cause) -> Bool
     :unregistered(reference, number) => cause
         == @hearing(message.to, :unregister(reference, number))
       and if @has_exported(reference) { @is_stale(reference, message.to, number) }
-    :registered(_, _) | :inquire(_) | :recall(_) | :settled(_) | :fence(_) | :fenced(_) => true
+    :recall(handoff) => cause is :retrying or cause == :recalling(handoff)
+    :registered(_, _) | :inquire(_) | :settled(_) | :fence(_) | :fenced(_) => true
   }
 }
 

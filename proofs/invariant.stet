@@ -216,6 +216,9 @@ proof fn nothing_is_released_early(world: World) {
 
 spec fn cause_of(call: Call) -> Cause {
   match call {
+    :send_copy(_, _) => :sending
+    :recall_copy(handoff) => :recalling(handoff)
+    :retry => :retrying
     :receive_copy(handoff) => :handoff(handoff)
     :receive(message) => :message(message)
     :report_deaths(_, _) => :deaths
