@@ -315,6 +315,9 @@ internal spec fn Tracker.writes_off(self, process: ProcessId) -> Bool {
 internal spec fn Tracker.is_new(self, process: ProcessId) -> Bool {
   @process == process
     and (every other: ProcessId { not @knows_dead(other) })
+    and (every handoff: Handoff {
+      not (@protects(handoff) or @has_recalled(handoff) or @has_spent(handoff))
+    })
     and every reference: Reference {
       not @owes_drop(reference, 1) and @source(reference) is none and not @has_exported(reference)
     }

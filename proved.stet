@@ -1,6 +1,6 @@
 // The package's rules, proved for whole runs of real trackers. Users can't import this file.
 
-part proofs/invariant, proofs/release
+part proofs/copies, proofs/invariant, proofs/release
 
 import ./deaths { Fence }
 import ./remoterefs { Cause, Effects, Handoff, Message, ProcessId, Reference, Serial, Tracker }
@@ -30,6 +30,8 @@ pub type World {
   messages: List<Message> = [],
   copies: List<Handoff> = [],
   released: List<Reference> = [],
+  // The copies that their senders gave up on.
+  recalled: List<Handoff> = [],
   // Every process that anyone was told is dead. It can still take steps, as if that were a mistake.
   reported_dead: List<ProcessId> = [],
   reports: List<Report> = [],
@@ -50,8 +52,19 @@ pub fn run(steps: [Step]) -> World {
     }
   }
 
-  // Nor is it released while a copy is in transit, which it is for as long as it could be accepted.
-  // That includes a copy to a process that hasn't started.
+  // Nor is it released while a copy is in transit, even to a process that hasn't started. That copy
+  // is accepted whenever it arrives.
+  claim every handoff: Handoff {
+    if result.is_in_transit(handoff) {
+      (result.reported_dead.has(handoff.reference.owner)
+          or not result.released.has(handoff.reference))
+        and if result.trackers.get(handoff.to) is some(recipient) { recipient.accepts(handoff) }
+    }
+  } by {
+    copy_in_transit_is_good(result, handoff)
+  }
+
+  // Even a recalled copy, or a dead sender's, is safe for as long as it could be accepted.
   claim every handoff in result.copies {
     if result.released.has(handoff.reference) {
       result.reported_dead.has(handoff.to)
@@ -101,8 +114,8 @@ pub fn run(steps: [Step]) -> World {
 
   var world = World {}
   for step in steps {
-    // The rules all follow from these, which proofs/invariant.stet and proofs/release.stet define.
-    invariant world.is_consistent() and world.is_accounted_for()
+    // The rules all follow from these, which the parts in proofs/ define.
+    invariant world.is_consistent() and world.is_accounted_for() and world.keeps_copies_good()
 
     if world.allows(step) { world.take_step(step) }
   }
@@ -115,6 +128,15 @@ spec fn World.is_held_by(self, process: ProcessId, reference: Reference) -> Bool
   not @reported_dead.has(process)
     and @trackers.get(process) is some(tracker)
     and tracker.hold_count(reference) > 0
+}
+
+// This goes by what happened, and not by what any tracker believes.
+fn World.is_in_transit(self, handoff: Handoff) -> Bool {
+  @copies.has(handoff)
+    and not @accepted_at.has(handoff)
+    and not @recalled.has(handoff)
+    and not @reported_dead.has(handoff.from)
+    and not @reported_dead.has(handoff.to)
 }
 
 // The owner has written off all the dead, and no live process is waiting to hear about this object.
@@ -201,13 +223,14 @@ fn World.has_left_out(self, process: ProcessId, dead: ProcessId) -> Bool {
 fn World.is_barred(self, handoff: Handoff) -> Bool { @has_left_out(handoff.to, handoff.from) }
 
 fn World.take_step(edit self, step: Step) {
-  proved require @is_consistent() and @is_accounted_for() and @allows(step)
-  claim @is_consistent() and @is_accounted_for()
+  proved require @is_consistent() and @is_accounted_for() and @keeps_copies_good() and @allows(step)
+  claim @is_consistent() and @is_accounted_for() and @keeps_copies_good()
 
   if step.call is :start {
     @trackers[step.process] = Tracker(step.process)
     proof start_is_consistent(old self, self, step.process)
     proof start_is_accounted_for(old self, self, step.process)
+    proof start_keeps_copies_good(old self, self, step.process)
     return
   }
 
@@ -216,6 +239,7 @@ fn World.take_step(edit self, step: Step) {
   @record(step, tracker, effects, sent)
   proof stays_consistent(old self, self, step)
   proof stays_accounted_for(old self, self, step)
+  proof copies_stay_good(old self, self, step, effects, sent)
 }
 
 fn make_call(edit tracker: Tracker, call: Call) -> (Effects, Handoff?) {
@@ -227,6 +251,7 @@ fn make_call(edit tracker: Tracker, call: Call) -> (Effects, Handoff?) {
   claim remoterefs.remembers_drops(old tracker, tracker)
   claim if (old tracker).is_tidy() { tracker.is_tidy() }
   claim if succeeds { fits_call(old tracker, tracker, call) }
+  claim if succeeds { fits_copies(old tracker, tracker, call, result.0, result.1) }
   claim if succeeds and result.1 is some(handoff) {
     handoff.from == tracker.process and tracker.protects(handoff)
   }
@@ -258,6 +283,7 @@ fn World.record(edit self, step: Step, tracker: Tracker, effects: Effects, sent:
   @messages.extend(effects.messages)
   @released.extend(effects.released)
   if sent is some(handoff) { @copies.push(handoff) }
+  if step.call is :recall_copy(handoff) { @recalled.push(handoff) }
   if step.call is :receive_copy(handoff) {
     @accepted_count += 1
     @accepted_at[handoff] = @accepted_count

@@ -46,6 +46,22 @@ test "a run can lend an object, and release it after the borrower's drop" {
   expect script.world().released == [reference]
 }
 
+test "a copy is in transit until it arrives, is recalled or loses its sender" {
+  var script = Script.lent_to_ann()
+  script.add(ann, [:send_copy(reference, latecomer), :drop(reference), :retry])
+  script.add(latecomer, [:start])
+  script.deliver_all()
+  expect script.world().is_in_transit(late_copy)
+
+  step = each(
+    Step { process: latecomer, call: :receive_copy(late_copy) },
+    Step { process: ann, call: :recall_copy(late_copy) },
+    Step { process: owner, call: :report_deaths([ann], [latecomer]) },
+  )
+  script.add(step.process, [step.call])
+  expect not script.world().is_in_transit(late_copy)
+}
+
 test "a latecomer that was left out has to be told before it's given the dead process's copy" {
   var script = Script.lent_to_ann()
   script.add(ann, [:send_copy(reference, latecomer)])

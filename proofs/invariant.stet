@@ -26,6 +26,9 @@ spec fn World.has_true_records(self) -> Bool {
     and (every dead: ProcessId {
       if @written_off.has(dead) { @reported_dead.has(dead) }
     })
+    and (every report in @reports {
+      every dead in report.dead { @reported_dead.has(dead) }
+    })
     and (every handoff: Handoff { @time_of(handoff) <= @accepted_count })
     and every reference: Reference {
       @released.count_of(reference)
