@@ -291,3 +291,24 @@ test "nothing is released early, and in the end everything is released once" {
   cluster.settle()
   expect cluster.trackers.all((_, tracker) => tracker.live_objects().is_empty())
 }
+
+test "if nothing is lost and nobody dies, everything is released without a retry" {
+  seed = each(0..500)
+  var cluster = Cluster(u64(seed), founders: 2 + seed % 4, latecomers: 0)
+  for _ in 0..seed {
+    match cluster.rng.below(100) {
+      0..=1 => cluster.export()
+      2 => cluster.take_back()
+      3..=19 => cluster.drop()
+      20..=39 => cluster.send_copy()
+      40..=59 => if cluster.choose_copy() is some(handoff) { cluster.receive_copy(handoff) }
+      else => if cluster.take_message() is some(message) { cluster.deliver(message) }
+    }
+  }
+
+  for handoff in copy cluster.copies { cluster.receive_copy(handoff) }
+  while not cluster.holds.is_empty() { cluster.drop() }
+  cluster.deliver_all()
+  expect cluster.released == Set.of(cluster.exported)
+  for process in cluster.members { expect cluster.trackers[process].retry().messages == [] }
+}
