@@ -108,16 +108,10 @@ pub type Tracker {
   claim every pub method {
     if (old self).is_tidy() { @is_tidy() }
   }
-  // Any other call takes a fixed amount of work, however much the tracker has gathered.
-  claim every pub method except [
-    receive_copy,
-    receive,
-    report_deaths,
-    retry,
-    live_objects,
-    holders,
-    protected_copies,
-  ] { cost.steps() <= 100 }
+  // Any other change takes a fixed amount of work, however much the tracker has gathered.
+  claim every pub method except [receive_copy, receive, report_deaths, retry] {
+    cost.steps() <= 100
+  }
 
 // If any process has been reported dead, follow this with `report_deaths`, before any
 // `receive_copy`. The objects that the dead were keeping alive may be gone already.
@@ -332,7 +326,8 @@ pub fn Tracker.receive(edit self, message: Message) -> Effects fails Refusal {
 }
 
 // Reports that some processes have died, so that they stop keeping objects alive. Tell every
-// survivor, since nothing is freed until they've all answered.
+// survivor, since nothing is freed until they've all answered. Each is asked once, and `retry` asks
+// again those that weren't ready.
 //
 // Between them, the two lists have to name every process that this tracker doesn't already know to
 // be dead. One that's left out may be holding a copy that only a dead process was protecting.

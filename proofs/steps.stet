@@ -91,7 +91,7 @@ spec fn asks_for_no_fence(earlier: Effects, effects: Effects) -> Bool {
   }
 }
 
-// How far a retry has got. Each says that it has added just the open questions about what's `done`.
+// How far a call has got. Each says that it has added just the questions about what's `done`.
 
 spec fn Tracker.has_asked_to_register(
   self,

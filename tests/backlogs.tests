@@ -1,5 +1,5 @@
-// Calls that have to stay quick however much a tracker is waiting for. Each test takes about a
-// second, and would run past Stet's limit on a test's steps if its time grew with the square.
+// Calls that have to stay quick however much a tracker is waiting for. Each test would run past
+// Stet's limit on a test's steps if its time grew with the square of its size.
 
 import remoterefs { Message, ProcessId, Tracker }
 import ./network { Network, ann, bob, cal, owner }
