@@ -143,7 +143,6 @@ pub fn ReceivedCopies.relies_on(self, sender: ProcessId) -> Bool {
 
   proof if @waiting_from.get(sender) is some(references)
       and references.keys().first() is some(reference) {
-    prove is_indexed(@waiting_from, sender, reference)
     prove @waiting[reference].first_where(handoff => handoff.from == sender) is some(first)
       and @is_waiting(first)
   }
