@@ -282,7 +282,12 @@ fn Tracker.take_own_fences(edit self, edit effects: Effects) {
     invariant takes_only_own_fences(old self, self, old effects, effects)
     invariant every done in fences[..at] { not @could_take_own(done) }
 
+    spec before = self
+    spec earlier = effects
     if @has_fenced(fence.dead) { @confirm_fence(fence, edit effects) }
+
+    // This keeps the proof quick.
+    proof own_fences_add_up(old self, before, self, old effects, earlier, effects)
   }
 }
 

@@ -66,6 +66,19 @@ spec fn takes_only_own_fences(
     }
 }
 
+proof fn own_fences_add_up(
+  was: Tracker,
+  before: Tracker,
+  now: Tracker,
+  first: Effects,
+  earlier: Effects,
+  effects: Effects,
+) {
+  require takes_only_own_fences(was, before, first, earlier)
+  require takes_only_own_fences(before, now, earlier, effects)
+  claim takes_only_own_fences(was, now, first, effects)
+}
+
 spec fn Tracker.has_taken_own_fences(self) -> Bool {
   every fence: Fence { not @could_take_own(fence) }
 }
