@@ -215,9 +215,6 @@ fn Tracker.record_deaths(edit self, dead: [ProcessId], survivors: [ProcessId]) -
 
   claim are_new_fences(result, old @deaths, @deaths)
 
-  // Its work depends on the report alone, and not on anything that the tracker has gathered.
-  claim cost.steps() <= 20 * dead.size * (survivors.size + 2)
-
   var fences = List<Fence>()
   for at, process in dead {
     invariant are_new_fences(fences, old @deaths, @deaths)

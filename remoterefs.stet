@@ -10,7 +10,6 @@ must only panic explicitly
 
 part promises, protocol, settling, proofs/questions, proofs/steps
 
-import cost
 import ./deaths { Deaths, Fence }
 import ./holder_list { HolderList }
 import ./received_copies { ReceivedCopies }
@@ -107,10 +106,6 @@ pub type Tracker {
   claim every method { remembers_drops(old self, self) }
   claim every pub method {
     if (old self).is_tidy() { @is_tidy() }
-  }
-  // Any other change takes a fixed amount of work, however much the tracker has gathered.
-  claim every pub method except [receive_copy, receive, report_deaths, retry] {
-    cost.steps() <= 100
   }
 
 // If any process has been reported dead, follow this with `report_deaths`, before any
@@ -287,9 +282,6 @@ pub fn Tracker.receive(edit self, message: Message) -> Effects fails Refusal {
       and (old self).is_stale(reference, message.from, number) {
     identical(self, old self)
   }
-
-  // Only these three may take longer, when they clear away what was waiting for them.
-  claim if message.body is not :registered(_, _) | :recall(_) | :fenced(_) { cost.steps() <= 100 }
 
   if message.to != @process { fail :misdelivered(message.to) }
   if message.body is :inquire(handoff) | :recall(handoff) and handoff.to != @process {

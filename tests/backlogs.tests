@@ -71,11 +71,14 @@ test "no step of a loan is slowed by what's waiting for an unreachable process" 
   for dead in processes(1000, count) {
     network.reference = network.trackers[owner].export()
     network.pass(owner, ann)
-    network.pass(ann, bob)
+    handoff = network.send_copy(ann, bob)
+    network.in_flight.push(Message { from: ann, to: bob, body: :inquire(handoff) })
+    network.receive_copy(handoff)
+    network.trackers[bob].hold(network.reference)
     network.deliver_all()
     network.recall_copy(network.send_copy(ann, bob))
     expect network.trackers[ann].protected_copies(network.reference).size == 1
-    for process in [owner, ann, bob] { network.drop(process) }
+    for process in [owner, ann, bob, bob] { network.drop(process) }
     network.in_flight.push(Message { from: owner, to: ann, body: :fence(dead) })
     network.deliver_all()
     expect network.holders() == []
