@@ -56,18 +56,21 @@ A call that's refused fails with a `Refusal`. `Handoff`, `Message` and `Referenc
 - **Call `retry` on a timer,** and recall any copy that you give up delivering.
 - **Report each death to every live process,** even one that starts later. A process that exits counts as dead.
 - **Name every process in each report,** as `dead` or among the `survivors`. You may only leave out one that the tracker already knows to be dead, or a *latecomer*, which hadn't started when that death was first reported to anyone.
-- **Tell a latecomer before you give it a copy.** If any report of a death leaves a latecomer out, even a report that's still to be made, call its `report_deaths` for that death before its first `receive_copy`. Otherwise it may accept a dead process's copy of an object that's been released, and no tracker can detect that. The simple way is to report all the deaths so far right after `Tracker(id)`, and to name the process in the reports of all other deaths.
-- **Authenticate your peers.** A tracker believes what it's sent.
+- **Tell a latecomer before you give it a copy.** If any report of a death leaves a latecomer out, even a report that's still to be made, call its `report_deaths` for that death before its first `receive_copy`. Otherwise it may accept a dead process's copy of an object that's been released. No tracker detects that, and it can stop every later death from freeing anything. The simple way is to report all the deaths so far right after `Tracker(id)`, and to name the process in the reports of all other deaths.
+- **Authenticate your peers, and only admit those that you trust.** A tracker believes what it's sent, so any peer could have an object released early.
 
 ## How it works
 This is reference listing, after Birrell and others' Network Objects. A recipient registers with the owner, and only then tells the sender, which stays registered until it hears. Each registration has a new number, and a drop only ends those up to its own. When a process dies, what it was keeping alive is kept until every survivor has registered for the copies that came from it, and promised to refuse any more.
 
-A first loan and its drop take five control messages. Taking a million objects through three trackers took about a second and 350 MB. `retry` takes time for what's unanswered, and a death for all of a tracker's objects. An owner remembers a number for each past holder of a live object, and each tracker remembers a little about every peer, even a dead one.
+A first loan and its drop take five control messages. A death takes a question and an answer from each survivor to each other one, and a `retry` if a question comes before its answer is ready. Taking a million objects through three trackers took about a second and 350 MB. `retry` takes time for what's unanswered, and a report of deaths for all of a tracker's objects, so report several together when you can. An owner remembers a number for each past holder of a live object, and each tracker remembers a little about every peer, even a dead one.
+
+What the dead were keeping alive is only freed at a moment when the questions about every death have been answered. If processes exit faster than that, it waits for a lull.
 
 ## What's proved
 [proved.stet](proved.stet) runs real trackers that start at any time, through any calls in any order, with any loss, repetition or delay. A process is *live* if nobody has reported it dead.
 - A live owner never releases an object that a live process holds.
-- A live owner never releases an object while a copy is on its way to a live process, even one that hasn't started. A copy doesn't count if its recipient would refuse it, or has to be told of its sender's death first.
+- A live owner never releases an object while a copy is in transit, even to a process that hasn't started, and that copy is accepted whenever it arrives. A copy is *in transit* until it's accepted or recalled, as long as its sender and recipient are live.
+- If a copy was recalled or its sender has died, a live owner only releases the object once its live recipient would refuse it, or has to be told of that death first.
 - No object is released twice.
 - Once the messages have settled, a live owner has released every object that no live process holds, and `holders` names exactly the live processes that hold each of the others. They have *settled* when the owner has been told of every death, and each live process's last call was a `retry` that sent nothing.
 - A live owner would answer any registration that a live process is waiting on.
@@ -79,6 +82,7 @@ These are proved of one tracker, whatever it's given:
 - Once an owner has heard a drop of an object that it exported, that registration and the process's older ones change nothing when they arrive, whatever has happened in between.
 - An unreleased object always has a holder, so the call that removes the last one releases it.
 - `retry` asks exactly the questions that the tracker has open, and sends nothing just when it's waiting for no registration, drop, copy or survivor.
+- `report_deaths` sends each question about a death that it opens, and repeats none.
 - A tracker answers at once when a live peer sends a drop, or a registration for an unreleased object that isn't stale. It answers about a copy that has arrived or is recalled, unless it's still registering for that reference. It answers about a death that it knows of, unless it's still registering for a copy from that process. Each answer closes its question.
 - Holds are counted exactly, and no message changes a count.
 - `export` never returns a reference that it has returned before.
@@ -88,9 +92,10 @@ These are proved of one tracker, whatever it's given:
 
 ## What's only tested
 - The messages do settle. Once the network has healed, every copy has arrived or been recalled, and everyone has heard of the deaths, two rounds of `retry` are enough.
-- A copy that reaches its recipient is only refused if it's a repeat, was recalled or comes from a dead process.
-- If nothing is lost and nobody dies, a loan and its drop need no `retry`.
+- Only `retry` and `recall_copy` repeat a question.
+- If nothing is lost or recalled and nobody dies, everything is released without a `retry`.
+- A backlog of unanswered questions doesn't slow a loan or an answer about a death, and a long history of deaths doesn't slow the next report.
 - A refusal gives the right reason.
 - Copies and messages read back as they were written.
 
-The first two are tried in 6,000 random runs with losses, repeats, deaths and latecomers.
+The first two are tried in 6,000 random runs with losses, repeats, deaths and latecomers, and the third in 500 that reorder everything.
