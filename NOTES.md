@@ -1,12 +1,7 @@
 # Notes
 
 ## Open questions
-- SPEC.md doesn't say what the network may do. The package assumes the worst: copies and control messages may be lost, repeated, delayed and reordered, though not forged.
-- SPEC.md speaks of a "live process", but doesn't say who finds out that one has died. The package never guesses: the user reports deaths, and until then a dead process keeps its objects alive.
-- Is a copy still "in transit" when it can no longer be accepted? The package says no. A copy that was recalled, or whose sender was reported dead, stops keeping its object alive, but only once its recipient is sure to refuse it. So does a copy whose recipient was reported dead.
-- SPEC.md doesn't say how a process joins. One that starts after a death may be sent a copy that only the dead process knew of, so no tracker can protect it or know to refuse it. Rules 1 and 2 therefore rest on the user, who either names that process in every report of the death, or tells it of the death before its first `receive_copy`. The alternative is that no copy can be used until its owner has answered, which would cost each first copy a round trip.
 - Should a broken rule about joining be reported? Today it isn't, and it spreads. The owner ignores a registration for a released object, so the process that took the copy asks for good, as does any that it hands the copy on to. If the first then dies, the second never answers for that death, and no death frees anything while it lives. The alternative is a new message by which an owner says "released", and a new effect that tells the user that a hold is void.
-- Does rule 3 have to hold while processes keep dying? Today what the dead were keeping alive is only freed at a moment when the questions about every death have been answered. If a new death is always reported before then, nothing of theirs is freed until a lull, even with no message lost. The alternative is to free each death's share once it and all that it depends on have been answered for, which needs more state and a new proof.
 
 ## Rules that must always hold
 1. An object is never released while a live process holds it.
@@ -14,6 +9,13 @@
 3. Once every holder has dropped an object and the messages have settled, it is released.
 4. No object is released twice.
 5. A stale drop never cancels a newer registration, and a stale registration never undoes a drop.
+
+They hold on these terms:
+- The network may lose, repeat, delay and reorder copies and control messages, though not forge them.
+- The user reports deaths. The package never guesses, so a dead process keeps its objects alive until then.
+- A copy that's sure to be refused isn't in transit. One that was recalled, or whose sender was reported dead, stops keeping its object alive once its recipient is sure to refuse it. So does a copy whose recipient was reported dead.
+- A copy can be used without a round trip. So rules 1 and 2 rest on the user, who either names a latecomer in every report of a death, or tells it of the death before its first `receive_copy`.
+- While deaths keep overlapping, what the dead held may wait for a lull before rule 3 frees it.
 
 ## Other rules
 - An owner is among an object's holders while it holds the object or protects a copy of it. It can `hold` an object again after dropping it, until that's released.
