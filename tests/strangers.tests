@@ -1,0 +1,81 @@
+// Messages from a process with no say in the matter, honestly marked as its own.
+
+import remoterefs { Body, Handoff, Message, ProcessId }
+import ./network { Network, ann, bob, owner }
+
+const stranger = ProcessId(7)
+
+fn intrude(edit network: Network, to: ProcessId, body: Body) {
+  network.deliver([Message { from: stranger, to, body }]) catch _ {}
+}
+
+// The owner has dropped the object, so only its copy to Ann keeps that alive.
+fn copy_in_transit() -> (Network, Handoff) {
+  var network = Network()
+  handoff = network.send_copy(owner, ann)
+  network.drop(owner)
+  (network, handoff)
+}
+
+// Ann has handed the object on to Bob and dropped it, and his registration was lost.
+fn bob_registering() -> Network {
+  var network = Network.lent_to_ann()
+  network.pass(ann, bob)
+  network.drop(ann)
+  expect network.intercept().map(message => message.body) == [:register(network.reference, 1)]
+  network
+}
+
+test "a stranger can't settle, recall or ask about a copy" {
+  var (network, handoff) = copy_in_transit()
+  intrude(edit network, owner, :settled(handoff))
+  intrude(edit network, ann, :recall(handoff))
+  intrude(edit network, ann, :inquire(handoff))
+  expect network.release_count == 0 and network.in_flight == []
+  expect network.trackers[owner].protected_copies(network.reference) == [handoff]
+
+  network.receive_copy(handoff)
+  network.deliver_all()
+  expect network.release_count == 0
+  network.drop(ann)
+  network.deliver_all()
+  expect network.release_count == 1
+}
+
+test "a stranger can't confirm a registration" {
+  var network = bob_registering()
+  intrude(edit network, bob, :registered(network.reference, 1))
+  network.deliver_all()
+  expect network.holders() == [ann]
+  network.retry()
+  expect network.holders() == [bob]
+}
+
+test "a stranger can't confirm a drop" {
+  var network = bob_registering()
+  network.retry()
+  network.drop(bob)
+  drop = network.intercept()
+  intrude(edit network, bob, :unregistered(network.reference, 1))
+  expect network.trackers[bob].retry().messages == drop
+  network.deliver(drop)
+  expect network.release_count == 1
+}
+
+test "a stranger's message for another process is refused as misdelivered" {
+  var (network, handoff) = copy_in_transit()
+  settled = Message { from: stranger, to: owner, body: :settled(handoff) }
+  expect network.trackers[ann].receive(settled) fails :misdelivered(owner)
+
+  question = Message { from: stranger, to: bob, body: each(:inquire(handoff), :recall(handoff)) }
+  expect network.trackers[bob].receive(question) fails :misdelivered(ann)
+}
+
+test "a stranger that's known to be dead is ignored" {
+  var (network, handoff) = copy_in_transit()
+  network.kill([stranger])
+  network.deliver_all()
+  network.deliver([Message { from: stranger, to: owner, body: :settled(handoff) }])
+  expect network.release_count == 0 and network.in_flight == []
+  expect network.trackers[owner].protected_copies(network.reference) == [handoff]
+}
