@@ -113,12 +113,11 @@ internal spec fn keeps_its_word(was: Tracker, now: Tracker) -> Bool {
     })
 }
 
-// A sender protects a copy until it's settled, or its recipient is written off.
+// A sender protects a copy until its recipient says that it's settled, or is written off.
 internal spec fn keeps_protecting(was: Tracker, now: Tracker, cause: Cause) -> Bool {
   every handoff: Handoff {
     if was.protects(handoff) and not now.protects(handoff) {
-      now.writes_off(handoff.to)
-        or (cause is :message(message) and message.body == :settled(handoff))
+      now.writes_off(handoff.to) or cause == now.hearing(handoff.to, :settled(handoff))
     }
   }
 }
@@ -158,7 +157,7 @@ internal spec fn waits_for_owner(was: Tracker, now: Tracker, cause: Cause) -> Bo
     if now.confirmed(reference) is some(number) and was.confirmed(reference) != number {
       reference.owner == now.process
         or now.knows_dead(reference.owner)
-        or (cause is :message(message) and message.body == :registered(reference, number))
+        or cause == now.hearing(reference.owner, :registered(reference, number))
     }
   })
     and (every reference: Reference {
@@ -203,7 +202,11 @@ internal spec fn voids_copies_as_asked(was: Tracker, now: Tracker, cause: Cause)
 internal spec fn copy_voided_by(cause: Cause) -> Handoff? {
   match cause {
     :handoff(handoff) => handoff
-    :message(message) => if message.body is :recall(handoff) { handoff } else { none }
+    :message(message) => if message.body is :recall(handoff) and message.from == handoff.from {
+      handoff
+    } else {
+      none
+    }
     else => none
   }
 }

@@ -34,11 +34,9 @@ fn Tracker.request_registration(self, reference: Reference, edit effects: Effect
 }
 
 fn Tracker.finish_registering(edit self, reference: Reference, edit effects: Effects) {
-  claim every message: Message {
-    if (old @holdings).get(reference) is some(holding)
-        and message.body == :registered(reference, holding.registration) {
-      is_safe_step_for(:message(message), old self, self, old effects, effects)
-    }
+  claim if (old @holdings).get(reference) is some(holding) {
+    cause = @hearing(reference.owner, :registered(reference, holding.registration))
+    is_safe_step_for(cause, old self, self, old effects, effects)
   }
 
   claim tidies_up(old self, self) and asks_for_no_fence(old effects, effects)
@@ -67,12 +65,13 @@ fn Tracker.answer_if_settled(self, handoff: Handoff, edit effects: Effects) {
 }
 
 fn Tracker.stop_protecting(edit self, handoff: Handoff, edit effects: Effects) {
-  claim every message: Message {
-    if message.body == :settled(handoff) {
-      is_safe_step_for(:message(message), old self, self, old effects, effects)
-    }
-  }
-
+  claim is_safe_step_for(
+    @hearing(handoff.to, :settled(handoff)),
+    old self,
+    self,
+    old effects,
+    effects,
+  )
   claim if (old self).writes_off(handoff.to) { is_safe_step(old self, self, old effects, effects) }
   claim tidies_up(old self, self)
   claim if @knows_dead(handoff.to) { asks_what_it_opens(old self, self, old effects, effects) }

@@ -146,6 +146,7 @@ internal spec fn owes_until_answered(was: Tracker, now: Tracker, cause: Cause) -
             and not now.owes_drop(reference, number)
             and now.reports_to_owner(reference) {
           cause is :message(message)
+            and message.from == reference.owner
             and message.body is :unregistered(dropped, ended)
             and dropped == reference
             and ended >= number

@@ -2,7 +2,7 @@
 // test keeps its own books of who holds what, and checks each release against those.
 
 import random
-import remoterefs { Effects, Handoff, Message, ProcessId, Reference, Tracker }
+import remoterefs { Body, Effects, Handoff, Message, ProcessId, Reference, Tracker }
 
 data Hold { process: ProcessId, reference: Reference }
 data Death { dead: ProcessId, survivors: List<ProcessId> }
@@ -137,6 +137,26 @@ fn Cluster.deliver(edit self, message: Message) {
   if @is_running(message.to) { @apply(@trackers[message.to].receive(message)) }
 }
 
+// Another process says what one has said, or might be about to. Only one has a say in each of
+// these.
+fn Cluster.meddle(edit self) {
+  handoff = @choose_copy() else return
+  reference = handoff.reference
+  number = 1 + @rng.below(3)
+  (speaker, to, body): (ProcessId, ProcessId, Body) = match @rng.below(5) {
+    0 => (reference.owner, handoff.to, :registered(reference, number))
+    1 => (reference.owner, handoff.to, :unregistered(reference, number))
+    2 => (handoff.to, handoff.from, :settled(handoff))
+    3 => (handoff.from, handoff.to, :inquire(handoff))
+    else => (handoff.from, handoff.to, :recall(handoff))
+  }
+
+  from = ProcessId(@rng.below(@members.size + 1))
+  if from == speaker or not @is_running(to) { return }
+  effects = @trackers[to].receive(Message { from, to, body }) catch _ { return }
+  expect effects == Effects {} and @trackers[to].knows_dead(from)
+}
+
 fn Cluster.start(edit self) {
   process = @unstarted.pop() else return
   @trackers[process] = Tracker(process)
@@ -182,6 +202,7 @@ fn Cluster.tell_of_deaths_that_left_out(edit self, latecomer: ProcessId) {
 }
 
 fn Cluster.take_any_step(edit self) {
+  if @rng.below(10) == 0 { @meddle() }
   match @rng.below(100) {
     0..=1 => @export()
     2 => @take_back()
