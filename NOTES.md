@@ -9,6 +9,7 @@
 3. Once every holder has dropped an object and the messages have settled, it is released.
 4. No object is released twice.
 5. A stale drop never cancels a newer registration, and a stale registration never undoes a drop.
+6. A message from a process with no say in the matter changes nothing.
 
 They hold on these terms:
 - The network may lose, repeat, delay and reorder copies and control messages, though not forge them.
@@ -21,6 +22,7 @@ They hold on these terms:
 - An owner is among an object's holders while it holds the object or protects a copy of it. It can `hold` an object again after dropping it, until that's released.
 - A recipient that hasn't registered yet isn't in `holders`. The process that protects its copy is.
 - Only the owner can ask for `holders`. A released object has none, and its reference is never used again.
+- A misdelivered message is refused as that, whoever sent it. Otherwise one from a process that's known to be dead is ignored, even if that had no say.
 - A process may send a copy to itself. The messages about that copy are then addressed to itself too.
 - Recalling a copy that has already been accepted does nothing to its recipient's hold.
 - A recall that reaches its recipient while that is still registering for the same reference is only answered after a `retry`, unless the copy had arrived.

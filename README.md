@@ -57,7 +57,8 @@ A call that's refused fails with a `Refusal`. `Handoff`, `Message` and `Referenc
 - **Report each death to every live process,** even one that starts later. A process that exits counts as dead.
 - **Name every process in each report,** as `dead` or among the `survivors`. You may only leave out one that the tracker already knows to be dead, or a *latecomer*, which hadn't started when that death was first reported to anyone.
 - **Tell a latecomer before you give it a copy.** If any report of a death leaves a latecomer out, even a report that's still to be made, call its `report_deaths` for that death before its first `receive_copy`. Otherwise it may accept a dead process's copy of an object that's been released. No tracker detects that, and it can stop every later death from freeing anything. The simple way is to report all the deaths so far right after `Tracker(id)`, and to name the process in the reports of all other deaths.
-- **Authenticate your peers, and only admit those that you trust.** A tracker believes what it's sent, so any peer could have an object released early.
+- **Authenticate your peers.** Check that each message and copy really came from its `from`. A tracker then refuses, as `no_say`, a message that only another process may send: the owner's answers about a reference, the recipient's about a copy, and the sender's questions about one.
+- **Only admit peers that you trust to speak for themselves.** A peer that lies about its own part is still believed. It can keep any object alive by registering for it, and stop deaths from freeing anything by not answering. It can hand on a copy that it made up or doesn't protect, or answer about a copy or a death before it has registered, and the object may then be released under it and those that it hands copies to. An owner is believed about its own objects.
 
 ## How it works
 This is reference listing, after Birrell and others' Network Objects. A recipient registers with the owner, and only then tells the sender, which stays registered until it hears. Each registration has a new number, and a drop only ends those up to its own. When a process dies, what it was keeping alive is kept until every survivor has registered for the copies that came from it, and promised to refuse any more.

@@ -6,6 +6,17 @@ fn Tracker.send(self, to: ProcessId, body: Body, edit effects: Effects) {
   if not @deaths.has(to) { effects.messages.push(Message { from: @process, to, body }) }
 }
 
+// Whether a message comes from a process that may say what it says.
+internal fn has_say(message: Message) -> Bool {
+  match message.body {
+    :registered(reference, _) | :unregistered(reference, _) => message.from == reference.owner
+    :inquire(handoff) | :recall(handoff) => message.from == handoff.from
+    :settled(handoff) => message.from == handoff.to
+    // In these a process only speaks for itself.
+    :register(_, _) | :unregister(_, _) | :fence(_) | :fenced(_) => true
+  }
+}
+
 // As a holder.
 
 fn Tracker.add_hold(edit self, reference: Reference) {

@@ -41,6 +41,7 @@ pub type Refusal =
   | dead_process(ProcessId)
   | own_death
   | released(Reference)
+  | no_say(from: ProcessId)
 
 pub Refusal is Shown {
   fn text(self) -> Text {
@@ -53,6 +54,7 @@ pub Refusal is Shown {
       :dead_process(process) => "process {process} was reported dead"
       :own_death => "a process can't be told of its own death"
       :released(reference) => "{reference} has been released, or never existed"
+      :no_say(from) => "process {from} has no say in what its message is about"
     }
   }
 }
@@ -250,22 +252,24 @@ pub fn Tracker.recall_copy(edit self, handoff: Handoff) -> Effects fails Refusal
 // Handles a control message. One that's late or repeated does no harm.
 pub fn Tracker.receive(edit self, message: Message) -> Effects fails Refusal {
   claim fails
-    == (message.to != @process
-      or (message.body is :inquire(handoff) | :recall(handoff) and handoff.to != @process))
+    == (@is_misdelivered(message) or not (has_say(message) or (old self).knows_dead(message.from)))
+
+  // A message from a process with no say in the matter changes nothing.
+  claim if not has_say(message) {
+    identical(self, old self) and (fails or result == Effects {})
+  }
 
   claim if fails { identical(self, old self) }
   claim if succeeds { keeps_promises(old self, self, :message(message), result) }
   claim keeps_holds(old self, self)
 
   // A question is answered as soon as it can be, and its answer closes it.
-  claim if succeeds and (old self).must_answer(message) {
-    answer_to(message) is some(answer) and result.messages.has(answer)
+  claim if (old self).must_answer(message) {
+    succeeds and answer_to(message) is some(answer) and result.messages.has(answer)
   }
 
   claim every question: Message {
-    if succeeds and answer_to(question) == message and (old self).awaits(question) {
-      not @awaits(question)
-    }
+    if answer_to(question) == message and (old self).awaits(question) { not @awaits(question) }
   }
 
   // A drop makes its registration stale, even one that hasn't arrived yet.
@@ -290,6 +294,7 @@ pub fn Tracker.receive(edit self, message: Message) -> Effects fails Refusal {
 
   var effects = Effects {}
   if @deaths.has(message.from) { return effects }
+  if not has_say(message) { fail :no_say(message.from) }
   match message.body {
     // An owner changes its own place in a list directly, and never by a message.
     :register(_, _) | :unregister(_, _) if message.from == @process => {}

@@ -86,6 +86,11 @@ internal spec fn answer_to(question: Message) -> Message? {
   Message { from: question.to, to: question.from, body }
 }
 
+internal spec fn Tracker.is_misdelivered(self, message: Message) -> Bool {
+  message.to != @process
+    or (message.body is :inquire(handoff) | :recall(handoff) and handoff.to != @process)
+}
+
 // The questions that a tracker has to answer as soon as it's asked.
 internal spec fn Tracker.must_answer(self, question: Message) -> Bool {
   question.to == @process and not @knows_dead(question.from) and match question.body {

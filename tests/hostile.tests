@@ -153,7 +153,11 @@ fn Cluster.meddle(edit self) {
 
   from = ProcessId(@rng.below(@members.size + 1))
   if from == speaker or not @is_running(to) { return }
-  effects = @trackers[to].receive(Message { from, to, body }) catch _ { return }
+  effects = @trackers[to].receive(Message { from, to, body }) catch :no_say(named) {
+    expect named == from and not @trackers[to].knows_dead(from)
+    return
+  }
+
   expect effects == Effects {} and @trackers[to].knows_dead(from)
 }
 

@@ -5,8 +5,8 @@ import ./network { Network, ann, bob, owner }
 
 const stranger = ProcessId(7)
 
-fn intrude(edit network: Network, to: ProcessId, body: Body) {
-  network.deliver([Message { from: stranger, to, body }]) catch _ {}
+fn expect_refused(edit network: Network, to: ProcessId, body: Body) {
+  expect network.deliver([Message { from: stranger, to, body }]) fails :no_say(stranger)
 }
 
 // The owner has dropped the object, so only its copy to Ann keeps that alive.
@@ -28,9 +28,9 @@ fn bob_registering() -> Network {
 
 test "a stranger can't settle, recall or ask about a copy" {
   var (network, handoff) = copy_in_transit()
-  intrude(edit network, owner, :settled(handoff))
-  intrude(edit network, ann, :recall(handoff))
-  intrude(edit network, ann, :inquire(handoff))
+  expect_refused(edit network, owner, :settled(handoff))
+  expect_refused(edit network, ann, :recall(handoff))
+  expect_refused(edit network, ann, :inquire(handoff))
   expect network.release_count == 0 and network.in_flight == []
   expect network.trackers[owner].protected_copies(network.reference) == [handoff]
 
@@ -44,7 +44,7 @@ test "a stranger can't settle, recall or ask about a copy" {
 
 test "a stranger can't confirm a registration" {
   var network = bob_registering()
-  intrude(edit network, bob, :registered(network.reference, 1))
+  expect_refused(edit network, bob, :registered(network.reference, 1))
   network.deliver_all()
   expect network.holders() == [ann]
   network.retry()
@@ -56,7 +56,7 @@ test "a stranger can't confirm a drop" {
   network.retry()
   network.drop(bob)
   drop = network.intercept()
-  intrude(edit network, bob, :unregistered(network.reference, 1))
+  expect_refused(edit network, bob, :unregistered(network.reference, 1))
   expect network.trackers[bob].retry().messages == drop
   network.deliver(drop)
   expect network.release_count == 1
