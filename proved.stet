@@ -46,7 +46,8 @@ pub fn run(steps: [Step]) -> World {
   // An object is never released while a live process holds it.
   claim every process, tracker in result.trackers {
     every reference in result.released {
-      result.reported_dead.has(process)
+      result.is_at_risk(reference)
+        or result.reported_dead.has(process)
         or result.reported_dead.has(reference.owner)
         or tracker.hold_count(reference) == 0
     }
@@ -55,7 +56,7 @@ pub fn run(steps: [Step]) -> World {
   // Nor is it released while a copy is in transit, even to a process that hasn't started. That copy
   // is accepted whenever it arrives.
   claim every handoff: Handoff {
-    if result.is_in_transit(handoff) {
+    if result.is_in_transit(handoff) and not result.is_at_risk(handoff.reference) {
       (result.reported_dead.has(handoff.reference.owner)
           or not result.released.has(handoff.reference))
         and if result.trackers.get(handoff.to) is some(recipient) { recipient.accepts(handoff) }
@@ -66,7 +67,7 @@ pub fn run(steps: [Step]) -> World {
 
   // Even a recalled copy, or a dead sender's, is safe for as long as it could be accepted.
   claim every handoff in result.copies {
-    if result.released.has(handoff.reference) {
+    if result.released.has(handoff.reference) and not result.is_at_risk(handoff.reference) {
       result.reported_dead.has(handoff.to)
         or result.reported_dead.has(handoff.reference.owner)
         or result.is_barred(handoff)
@@ -74,7 +75,7 @@ pub fn run(steps: [Step]) -> World {
     }
   }
 
-  // No object is released twice.
+  // The rest hold however a process joined. No object is released twice.
   claim every reference: Reference { result.released.count_of(reference) <= 1 }
 
   // Once the messages about an object have settled, it has been released unless it's still held.
@@ -86,12 +87,12 @@ pub fn run(steps: [Step]) -> World {
     unreleased_object_is_held(result, reference)
   }
 
-  // Its owner then lists exactly the live processes that hold it.
+  // Its owner then lists exactly the live processes that hold it, unless it was released early.
   claim every reference: Reference {
     every process: ProcessId {
       if result.has_settled(reference) {
         result.trackers[reference.owner].lists(reference, process, 1)
-          == result.is_held_by(process, reference)
+          == (result.is_held_by(process, reference) and not result.released.has(reference))
       }
     }
   } by {
@@ -190,21 +191,21 @@ pub fn run_after_drop(
   }
 }
 
-// All that the proof assumes. Nothing is forged, and no id is used twice. If a report of a death
-// leaves a process out, that process is given none of the dead one's copies until it's been told.
+// All that the proof assumes. Nothing is forged, and no id is used twice.
 fn World.allows(self, step: Step) -> Bool {
-  tracker = @trackers.get(step.process) else return step.call is :start
+  if not @trackers.has(step.process) { return step.call is :start }
   match step.call {
     :start => false
-    :receive_copy(handoff) =>
-      @copies.has(handoff) and (tracker.knows_dead(handoff.from) or not @is_barred(handoff))
+    :receive_copy(handoff) => @copies.has(handoff)
     :receive(message) => @messages.has(message)
-    :report_deaths(dead, survivors) => {
-      report = Report { reader: tracker, dead, survivors }
-      not @accepted_at.any((handoff, _) => report.leaves_out(handoff.to, handoff.from))
-    }
     else => true
   }
+}
+
+// Whether README.md's terms about joining were broken for this object. A process accepted a copy of
+// it from one that has died, though a report of that death, before or since, left the process out.
+fn World.is_at_risk(self, reference: Reference) -> Bool {
+  @accepted_at.any((handoff, _) => handoff.reference == reference and @is_barred(handoff))
 }
 
 fn Report.leaves_out(self, process: ProcessId, dead: ProcessId) -> Bool {

@@ -12,13 +12,9 @@ type Script { steps: List<Step> = [], delivered: Size = 0 }
 
 fn Script.world(self) -> World { run(@steps) }
 
-fn Script.allows(self, process: ProcessId, call: Call) -> Bool {
-  @world().allows(Step { process, call })
-}
-
 fn Script.add(edit self, process: ProcessId, calls: [Call]) {
   for call in calls {
-    expect @allows(process, call)
+    expect @world().allows(Step { process, call })
     @steps.push(Step { process, call })
   }
 }
@@ -68,10 +64,13 @@ test "a latecomer that was left out has to be told before it's given the dead pr
   script.add(owner, [:report_deaths([ann], [owner])])
   expect script.world().released == [reference]
 
+  is_told = each(true, false)
   script.add(latecomer, [:start])
-  expect not script.allows(latecomer, :receive_copy(late_copy))
-  script.add(latecomer, [:report_deaths([ann], [owner]), :receive_copy(late_copy)])
-  expect script.world().trackers[latecomer].hold_count(reference) == 0
+  if is_told { script.add(latecomer, [:report_deaths([ann], [owner])]) }
+  script.add(latecomer, [:receive_copy(late_copy)])
+  expect script.world().trackers[latecomer].hold_count(reference) == if is_told { 0 } else { 1 }
+  expect script.world().is_at_risk(reference) == not is_told
+  expect not script.world().is_at_risk(Reference { owner, object: 2 })
 }
 
 test "a latecomer that was named can accept the dead process's copy, and then can't be left out" {
@@ -80,5 +79,7 @@ test "a latecomer that was named can accept the dead process's copy, and then ca
   script.add(owner, [:report_deaths([ann], [latecomer])])
   script.add(latecomer, [:start, :receive_copy(late_copy)])
   expect script.world().trackers[latecomer].hold_count(reference) == 1
-  expect not script.allows(owner, :report_deaths([ann], []))
+  expect not script.world().is_at_risk(reference)
+  script.add(owner, [:report_deaths([ann], [])])
+  expect script.world().is_at_risk(reference)
 }

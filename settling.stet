@@ -142,7 +142,7 @@ internal spec fn accounts_for_drops(was: Tracker, now: Tracker, cause: Cause) ->
 internal spec fn owes_until_answered(was: Tracker, now: Tracker, cause: Cause) -> Bool {
   (every reference: Reference {
     if now.owes_drop(reference, 1) and not was.owes_drop(reference, 1) {
-      reference.owner == now.process or (cause is :handoff(_) and now.needs(reference))
+      now.has_exported(reference) or (cause is :handoff(handoff) and handoff.reference == reference)
     }
   })
     and every reference: Reference {

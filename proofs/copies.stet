@@ -42,6 +42,7 @@ spec fn World.explains(self, tracker: Tracker, handoff: Handoff) -> Bool {
 
 proof fn copy_in_transit_is_good(world: World, handoff: Handoff) {
   require world.is_consistent() and world.keeps_copies_good() and world.is_in_transit(handoff)
+  require not world.is_at_risk(handoff.reference)
   claim if world.trackers.get(handoff.to) is some(recipient) { recipient.accepts(handoff) }
   claim world.reported_dead.has(handoff.reference.owner) or world.is_alive(handoff.reference)
 

@@ -12,7 +12,6 @@ spec fn World.is_consistent(self) -> Bool {
     and @lists_confirmed_holders()
     and @protects_unsettled_copies()
     and @has_ordered_sources()
-    and @accepts_no_barred_copy()
     and @counts_on_real_fences()
     and @writes_off_only_the_fenced()
 }
@@ -91,7 +90,7 @@ spec fn World.has_ordered_source(self, process: ProcessId, reference: Reference)
     @copies.has(handoff)
       and @accepted_at.has(handoff)
       and if @source(handoff.from, reference) is some(earlier) {
-        @written_off.has(process) or @time_of(earlier) < @time_of(handoff)
+        @is_at_risk(reference) or @written_off.has(process) or @time_of(earlier) < @time_of(handoff)
       }
   }
 }
@@ -101,12 +100,6 @@ spec fn World.source(self, process: ProcessId, reference: Reference) -> Handoff?
 }
 
 spec fn World.time_of(self, handoff: Handoff) -> Int { @accepted_at.get(handoff) else 0 }
-
-spec fn World.accepts_no_barred_copy(self) -> Bool {
-  every handoff: Handoff {
-    if @accepted_at.has(handoff) { not @is_barred(handoff) }
-  }
-}
 
 spec fn World.counts_on_real_fences(self) -> Bool {
   every _, tracker in @trackers {
@@ -122,7 +115,7 @@ spec fn World.writes_off_only_the_fenced(self) -> Bool {
   }
 }
 
-// A process that was left out needs no fence, since it never accepts a copy from the dead one.
+// A process that was left out needs no fence. If it accepts the dead one's copy, that's at risk.
 spec fn World.is_up(self, fence: Fence) -> Bool {
   @has_left_out(fence.survivor, fence.dead)
     or (@trackers.get(fence.survivor) is some(survivor) and survivor.is_clear_of(fence.dead))
@@ -157,6 +150,7 @@ proof fn sender_needs_reference(world: World, handoff: Handoff) {
 
 proof fn source_needs_reference(world: World, process: ProcessId, reference: Reference) {
   require world.is_consistent() and not world.written_off.has(process)
+  require not world.is_at_risk(reference)
   claim if world.source(process, reference) is some(handoff) {
     world.needs(handoff.from, reference)
   }
@@ -169,7 +163,7 @@ proof fn source_needs_reference(world: World, process: ProcessId, reference: Ref
 
 proof fn needed_object_is_alive(world: World, process: ProcessId, reference: Reference) {
   require world.is_consistent() and world.needs(process, reference)
-  require not world.reported_dead.has(reference.owner)
+  require not world.reported_dead.has(reference.owner) and not world.is_at_risk(reference)
   claim world.is_alive(reference)
   decreases if world.source(process, reference) is some(handoff) {
     world.time_of(handoff) + 1
@@ -192,12 +186,15 @@ proof fn nothing_is_released_early(world: World) {
   require world.is_consistent()
   claim every process, tracker in world.trackers {
     every reference in world.released {
-      world.reported_dead.has(process)
+      world.is_at_risk(reference)
+        or world.reported_dead.has(process)
         or world.reported_dead.has(reference.owner)
         or tracker.hold_count(reference) == 0
     }
   } by {
-    if world.needs(process, reference) and not world.reported_dead.has(reference.owner) {
+    if world.needs(process, reference)
+        and not world.reported_dead.has(reference.owner)
+        and not world.is_at_risk(reference) {
       needed_object_is_alive(world, process, reference)
     }
   }
@@ -205,6 +202,7 @@ proof fn nothing_is_released_early(world: World) {
   claim every handoff in world.copies {
     if not (world.trackers.get(handoff.to) is some(recipient) and recipient.refuses(handoff))
         and not world.is_barred(handoff)
+        and not world.is_at_risk(handoff.reference)
         and not world.reported_dead.has(handoff.to)
         and not world.reported_dead.has(handoff.reference.owner) {
       not world.released.has(handoff.reference)
@@ -341,13 +339,19 @@ proof fn source_is_ordered(
 
   prove was.has_ordered_source(process, reference)
 
-  if not was.written_off.has(process) { source_needs_reference(was, process, reference) }
+  risk_remains(was, now, step, reference)
+  if not was.written_off.has(process) and not was.is_at_risk(reference) {
+    source_needs_reference(was, process, reference)
+  }
+
   source_is_old_or_new(was, now, step, process, reference)
   if now.source(process, reference) is some(handoff) {
     source_is_old_or_new(was, now, step, handoff.from, reference)
   }
 
-  if step.call is :receive_copy(handoff) and not was.written_off.has(handoff.to) {
+  if step.call is :receive_copy(handoff)
+      and not was.written_off.has(handoff.to)
+      and not was.is_barred(handoff) {
     sender_needs_reference(was, handoff)
   }
 }
@@ -374,15 +378,25 @@ proof fn source_is_old_or_new(
   }
 }
 
-proof fn accepted_copy_is_not_barred(
-  was: World,
-  now: World,
-  step: Step,
-  handoff: Handoff,
-  fence: Fence,
-) {
-  require is_step(was, now, step) and fence.survivor == handoff.to and fence.dead == handoff.from
-  claim if now.accepted_at.has(handoff) { not now.has_left_out(fence.survivor, fence.dead) }
+proof fn risk_remains(was: World, now: World, step: Step, reference: Reference) {
+  require is_step(was, now, step)
+  claim if was.is_at_risk(reference) { now.is_at_risk(reference) }
+  claim if step.call is :receive_copy(handoff) and was.is_barred(handoff) {
+    now.is_at_risk(handoff.reference)
+  }
+
+  prove every handoff: Handoff {
+    if was.is_barred(handoff) { now.is_barred(handoff) }
+  } by {
+    stays_left_out(was, now, step, Fence { survivor: handoff.to, dead: handoff.from })
+  }
+}
+
+proof fn stays_left_out(was: World, now: World, step: Step, fence: Fence) {
+  require is_step(was, now, step)
+  claim if was.has_left_out(fence.survivor, fence.dead) {
+    now.has_left_out(fence.survivor, fence.dead)
+  }
 }
 
 proof fn fence_is_up(was: World, now: World, step: Step, process: ProcessId, fence: Fence) {
@@ -419,15 +433,6 @@ proof fn stays_consistent(was: World, now: World, step: Step) {
     every reference: Reference { now.has_ordered_source(process, reference) }
   } by {
     source_is_ordered(was, now, step, process, reference)
-  }
-
-  prove every handoff: Handoff {
-    if now.accepted_at.has(handoff) { not now.is_barred(handoff) }
-  } by {
-    accepted_copy_is_not_barred(was, now, step, handoff, Fence {
-      survivor: handoff.to,
-      dead: handoff.from,
-    })
   }
 
   prove every process, tracker in now.trackers {

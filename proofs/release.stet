@@ -9,6 +9,7 @@ part of proved
 spec fn World.is_accounted_for(self) -> Bool {
   (every _, tracker in @trackers { tracker.is_tidy() })
     and (every message in @messages { @accounts_for_message(message) })
+    and (every handoff in @copies { @has_exported(handoff.reference) })
     and every reference: Reference {
       every process: ProcessId { @accounts_for_borrower(process, reference) }
     }
@@ -29,9 +30,8 @@ spec fn World.accounts_for_message(self, message: Message) -> Bool {
 }
 
 spec fn World.accounts_for_borrower(self, process: ProcessId, reference: Reference) -> Bool {
-  if not @may_borrow(process, reference) { return true }
   (if @owes_drop(process, reference, 1) { @has_exported(reference) })
-    and if @trackers.get(reference.owner) is some(owner) {
+    and if @may_borrow(process, reference) and @trackers.get(reference.owner) is some(owner) {
       (if owner.listed_number(reference, process) is some(number) {
         @owes_drop(process, reference, number)
       })
@@ -67,7 +67,7 @@ spec fn World.is_stale(self, process: ProcessId, reference: Reference, number: S
 proof fn settled_list_is_exact(world: World, process: ProcessId, reference: Reference) {
   require world.is_consistent() and world.is_accounted_for() and world.has_settled(reference)
   claim world.trackers[reference.owner].lists(reference, process, 1)
-    == world.is_held_by(process, reference)
+    == (world.is_held_by(process, reference) and not world.released.has(reference))
 
   prove not world.reported_dead.has(reference.owner)
   prove world.accounts_for_borrower(process, reference)
@@ -110,7 +110,6 @@ proof fn registration_is_answered(world: World, process: ProcessId, question: Me
 
   if question.body is :register(reference, _) {
     prove world.accounts_for_borrower(process, reference)
-    needed_object_is_alive(world, process, reference)
   }
 }
 
@@ -179,18 +178,9 @@ proof fn debt_is_for_real_object(
   reference: Reference,
 ) {
   require is_accounted_step(was, now, step)
-  claim if now.may_borrow(process, reference) and now.owes_drop(process, reference, 1) {
-    now.has_exported(reference)
-  }
+  claim if now.owes_drop(process, reference, 1) { now.has_exported(reference) }
 
   prove was.accounts_for_borrower(process, reference)
-
-  if now.may_borrow(process, reference) and now.needs(process, reference) {
-    prove now.is_alive(reference) by {
-      stays_consistent(was, now, step)
-      needed_object_is_alive(now, process, reference)
-    }
-  }
 }
 
 proof fn borrower_is_accounted_for(
@@ -222,6 +212,10 @@ proof fn stays_accounted_for(was: World, now: World, step: Step) {
 
   prove every message in now.messages { now.accounts_for_message(message) } by {
     message_is_accounted_for(was, now, step, message)
+  }
+
+  prove every handoff in now.copies { now.has_exported(handoff.reference) } by {
+    debt_is_for_real_object(was, now, step, handoff.from, handoff.reference)
   }
 
   prove every reference: Reference {

@@ -12,6 +12,10 @@ type Cluster {
   members: List<ProcessId>,
   // These can be sent copies already.
   unstarted: List<ProcessId>,
+  // These may be left out of any report of a death, and are given copies without being told.
+  careless: List<ProcessId> = [],
+  // Each process that the reports of a death left out, and the process that died.
+  left_out: Set<(ProcessId, ProcessId)> = Set(),
   // Only running processes have trackers.
   trackers: Map<ProcessId, Tracker>,
   messages: List<Message> = [],
@@ -50,6 +54,15 @@ fn Cluster.is_in_transit(self, handoff: Handoff) -> Bool {
     and not @recalled.has(handoff)
 }
 
+// Only an object that a careless process has taken from the dead may be released early.
+fn Cluster.is_at_risk(self, reference: Reference) -> Bool {
+  @accepted.any(
+    handoff => handoff.reference == reference
+      and @careless.has(handoff.to)
+      and @left_out.has((handoff.to, handoff.from))
+  )
+}
+
 // Only a retry or a recall may repeat a question, or a backlog would multiply the traffic.
 fn Cluster.apply(edit self, effects: Effects) {
   expect not effects.messages.any(message => is_question(message) and @past_messages.has(message))
@@ -64,10 +77,11 @@ fn Cluster.apply_with_repeats(edit self, effects: Effects) {
   @messages.extend(effects.messages)
   @past_messages.extend(effects.messages)
   for reference in effects.released {
-    expect not @holds.any(hold => hold.reference == reference)
-    expect not @copies.any(handoff => handoff.reference == reference and @is_in_transit(handoff))
     expect not @released.has(reference)
     @released.add(reference)
+    if @is_at_risk(reference) { continue }
+    expect not @holds.any(hold => hold.reference == reference)
+    expect not @copies.any(handoff => handoff.reference == reference and @is_in_transit(handoff))
   }
 }
 
@@ -109,14 +123,19 @@ fn Cluster.choose_copy(edit self) -> Handoff? {
 
 fn Cluster.receive_copy(edit self, handoff: Handoff) {
   if not @is_running(handoff.to) { return }
-  @tell_of_deaths_that_left_out(handoff.to)
-  effects = @trackers[handoff.to].receive_copy(handoff) catch _ {
-    expect not @is_in_transit(handoff)
+  if not @careless.has(handoff.to) { @tell_of_deaths_that_left_out(handoff.to) }
+  effects = @trackers[handoff.to].receive_copy(handoff) catch refusal {
+    if @is_in_transit(handoff) {
+      expect refusal == :released(handoff.reference) and @is_at_risk(handoff.reference)
+      @recall_copy(handoff)
+    }
+
     return
   }
 
-  expect not @released.has(handoff.reference) and not @accepted.has(handoff)
+  expect not @accepted.has(handoff)
   @accepted.add(handoff)
+  expect not @released.has(handoff.reference) or @is_at_risk(handoff.reference)
   @holds.push(Hold { process: handoff.to, reference: handoff.reference })
   @apply(effects)
 }
@@ -176,7 +195,11 @@ fn Cluster.kill(edit self) {
   // The reports may or may not name a process that hasn't started.
   var survivors = List<ProcessId>()
   for process in @members {
-    if not @unstarted.has(process) or @rng.below(3) == 0 { survivors.push(process) }
+    if not (@unstarted.has(process) or @careless.has(process)) or @rng.below(3) == 0 {
+      survivors.push(process)
+    } else {
+      @left_out.add((process, dead))
+    }
   }
 
   @untold.retain(((process, _)) => process != dead)
@@ -281,40 +304,60 @@ fn Cluster.expect_exact_books(self) {
     }
 
     owner = @trackers.get(reference.owner) else continue
-    expect owner.holders(reference) == holders.sorted()
-    expect @released.has(reference) == holders.is_empty()
+    if @released.has(reference) and @is_at_risk(reference) {
+      expect owner.holders(reference) == []
+    } else {
+      expect owner.holders(reference) == holders.sorted()
+      expect @released.has(reference) == holders.is_empty()
+    }
   }
+}
+
+// Brings a run to its end, and checks the books at each stage.
+fn Cluster.wind_down(edit self) {
+  @start_the_rest()
+  @settle()
+
+  // Each copy that's still in transit turns up at last, or else its sender gives up on it.
+  may_recall = @rng.below(2) == 0
+  for handoff in @copies.filter(sent => @is_in_transit(sent)) {
+    if may_recall and @rng.below(2) == 0 { @recall_copy(handoff) } else { @receive_copy(handoff) }
+  }
+
+  @messages.clear()
+  @settle()
+
+  // Every message of the whole run arrives again, which has to change nothing.
+  @messages = @past_messages.keys()
+  @deliver_all()
+  @expect_exact_books()
+
+  while not @holds.is_empty() { @drop() }
+  @messages.clear()
+  @settle()
+  expect @trackers.all((_, tracker) => tracker.live_objects().is_empty())
 }
 
 test "nothing is released early, and in the end everything is released once" {
   seed = each(0..2000)
   var cluster = Cluster(u64(seed), founders: 2 + seed % 4, latecomers: each(0, 1, 3))
   for _ in 0..seed % 500 { cluster.take_any_step() }
-  cluster.start_the_rest()
-  cluster.settle()
+  cluster.wind_down()
+}
 
-  // Each copy that's still in transit turns up at last, or else its sender gives up on it.
-  may_recall = cluster.rng.below(2) == 0
-  for handoff in cluster.copies.filter(sent => cluster.is_in_transit(sent)) {
-    if may_recall and cluster.rng.below(2) == 0 {
-      cluster.recall_copy(handoff)
-    } else {
-      cluster.receive_copy(handoff)
-    }
+test "however processes join, the messages settle, and other objects don't suffer" {
+  seed = each(0..2000)
+  var cluster = Cluster(u64(seed), founders: 3 + seed % 3, latecomers: each(1, 3))
+  cluster.careless = cluster.unstarted
+
+  // It takes a death at the right moment to do any harm, so these runs have more of them.
+  for _ in 0..3 {
+    for _ in 0..seed % 200 { cluster.take_any_step() }
+    cluster.kill()
+    if cluster.rng.below(2) == 0 { cluster.start_the_rest() }
   }
 
-  cluster.messages.clear()
-  cluster.settle()
-
-  // Every message of the whole run arrives again, which has to change nothing.
-  cluster.messages = cluster.past_messages.keys()
-  cluster.deliver_all()
-  cluster.expect_exact_books()
-
-  while not cluster.holds.is_empty() { cluster.drop() }
-  cluster.messages.clear()
-  cluster.settle()
-  expect cluster.trackers.all((_, tracker) => tracker.live_objects().is_empty())
+  cluster.wind_down()
 }
 
 test "if nothing is lost and nobody dies, everything is released without a retry" {
