@@ -1,7 +1,7 @@
 # Notes
 
 ## Open questions
-- Should a broken rule about joining be reported? Today it isn't, and it spreads. The owner ignores a registration for a released object, so the process that took the copy asks for good, as does any that it hands the copy on to. If the first then dies, the second never answers for that death, and no death frees anything while it lives. The alternative is a new message by which an owner says "released", and a new effect that tells the user that a hold is void.
+None.
 
 ## Rules that must always hold
 1. An object is never released while a live process holds it.
@@ -10,6 +10,8 @@
 4. No object is released twice.
 5. A stale drop never cancels a newer registration, and a stale registration never undoes a drop.
 6. A message from a process with no say in the matter changes nothing.
+7. A reference is only called void if its object has been released, and never in a run that keeps README.md's terms.
+8. However a process joined, once the messages have settled, every live holder of an object that a live owner released has been told, and that owner has released whatever no live process holds. They do settle, once each copy has been accepted or recalled.
 
 They hold on these terms:
 - The network may lose, repeat, delay and reorder copies and control messages, though not forge them.
@@ -24,6 +26,9 @@ They hold on these terms:
 - Only the owner can ask for `holders`. A released object has none, and its reference is never used again.
 - A misdelivered message is refused as that, whoever sent it. Otherwise one from a process that's known to be dead is ignored, even if that had no say.
 - A process may send a copy to itself. The messages about that copy are then addressed to itself too.
+- An owner only says that an object is gone if it exported and released it. A registration for any other unknown reference gets no answer.
+- The answer that an object is gone ends whichever registration is open for it, even if it was meant for an older one.
+- A process that's told of an owner's death stops registering with it, and never learns that one of its references is void.
 - Recalling a copy that has already been accepted does nothing to its recipient's hold.
 - A recall that reaches its recipient while that is still registering for the same reference is only answered after a `retry`, unless the copy had arrived.
 - A report of a death is final. From then on that process's messages are ignored, and copies to and from it are refused. Reporting it to the same tracker again adds no survivors to wait for, and repeats no question.

@@ -1,7 +1,7 @@
 # remoterefs
 Tracks who holds references to remote objects as they are copied among processes, so that an owner knows when each object can safely be released.
 
-Each process has one `Tracker`, which does no input or output. You tell it what happened, and it returns `Effects`: control `messages` to send, and objects that are now `released`. The network may lose, repeat, delay and reorder anything.
+Each process has one `Tracker`, which does no input or output. You tell it what happened, and it returns `Effects`: control `messages` to send, objects that are now `released`, and any references that turn out to be `void`. The network may lose, repeat, delay and reorder anything.
 
 ## Using it
 Add it to your project with `stet add PATH/TO/THIS/FOLDER local/remoterefs`.
@@ -25,6 +25,7 @@ fn main() {
   // Carry out the effects of every call. This loop stands in for the network.
   while to_do.pop_front() is some(effects) {
     for reference in effects.released { Console.print("release {reference}") }
+    for reference in effects.void { Console.print("stop using {reference}") }
     for message in effects.messages {
       edit recipient = if message.to == owner.process { owner } else { client }
       to_do.push_back(recipient.receive(message))
@@ -56,12 +57,13 @@ A call that's refused fails with a `Refusal`. `Handoff`, `Message` and `Referenc
 - **Call `retry` on a timer,** and recall any copy that you give up delivering.
 - **Report each death to every live process,** even one that starts later. A process that exits counts as dead.
 - **Name every process in each report,** as `dead` or among the `survivors`. You may only leave out one that the tracker already knows to be dead, or a *latecomer*, which hadn't started when that death was first reported to anyone.
-- **Tell a latecomer before you give it a copy.** If any report of a death leaves a latecomer out, even a report that's still to be made, call its `report_deaths` for that death before its first `receive_copy`. Otherwise it may accept a dead process's copy of an object that's been released. No tracker detects that, and it can stop every later death from freeing anything. The simple way is to report all the deaths so far right after `Tracker(id)`, and to name the process in the reports of all other deaths.
+- **Tell a latecomer before you give it a copy.** If any report of a death leaves a latecomer out, even a report that's still to be made, call its `report_deaths` for that death before its first `receive_copy`. Otherwise it may accept a dead process's copy of an object that's been released. That object can't be saved, and the reference is listed as `void`. The simple way is to report all the deaths so far right after `Tracker(id)`, and to name the process in the reports of all other deaths.
+- **Stop using a reference that's listed as `void`.** Its owner has released the object, which only happens after a mistake in joining. It's listed once, when the owner answers this process's registration, even if you've dropped it by then. Remember it, since a further copy is only listed if it takes a new registration. You can still hold, copy and drop it, and each process that registers for it is told in its turn. The owner refuses a copy of it as `released`, so recall that one.
 - **Authenticate your peers.** Check that each message and copy really came from its `from`. A tracker then refuses, as `no_say`, a message that only another process may send: the owner's answers about a reference, the recipient's about a copy, and the sender's questions about one.
 - **Only admit peers that you trust to speak for themselves.** A peer that lies about its own part is still believed. It can keep any object alive by registering for it, and stop deaths from freeing anything by not answering. It can hand on a copy that it made up or doesn't protect, or answer about a copy or a death before it has registered, and the object may then be released under it and those that it hands copies to. An owner is believed about its own objects.
 
 ## How it works
-This is reference listing, after Birrell and others' Network Objects. A recipient registers with the owner, and only then tells the sender, which stays registered until it hears. Each registration has a new number, and a drop only ends those up to its own. When a process dies, what it was keeping alive is kept until every survivor has registered for the copies that came from it, and promised to refuse any more.
+This is reference listing, after Birrell and others' Network Objects. A recipient registers with the owner, and only then tells the sender, which stays registered until it hears. Each registration has a new number, and a drop only ends those up to its own. When a process dies, what it was keeping alive is kept until every survivor has registered for the copies that came from it, and promised to refuse any more. An owner answers a registration for a released object with `gone`, which ends the wait as a confirmation would. A version from before `gone` can't read that message, and should discard it.
 
 A first loan and its drop take five control messages. A death takes a question and an answer from each survivor to each other one, and a `retry` if a question comes before its answer is ready. Taking a million objects through three trackers took about a second and 350 MB. `retry` takes time for what's unanswered, and a report of deaths for all of a tracker's objects, so report several together when you can. An owner remembers a number for each past holder of a live object, and each tracker remembers a little about every peer, even a dead one.
 

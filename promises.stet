@@ -27,6 +27,7 @@ internal spec fn keeps_promises(
   changes_safely(was, now, cause)
     and accounts_for_drops(was, now, cause)
     and voids_copies_as_asked(was, now, cause)
+    and lists_void_as_told(was, cause, effects)
     and (every message in effects.messages {
       now.may_say(message, cause) and now.stands_by(message, cause)
     })
@@ -52,6 +53,7 @@ spec fn is_safe_step_for(
     and accounts_for_drops(was, now, cause)
     and voids_copies_as_asked(was, now, cause)
     and keeps_holds(was, now)
+    and effects.void == earlier.void
     and (every message in effects.messages {
       earlier.messages.has(message)
         or (now.may_say(message, cause) and now.stands_by(message, cause))
@@ -60,6 +62,20 @@ spec fn is_safe_step_for(
       effects.released.count_of(reference) - earlier.released.count_of(reference)
         == now.release_count(reference) - was.release_count(reference)
     }
+}
+
+internal spec fn lists_void_as_told(was: Tracker, cause: Cause, effects: Effects) -> Bool {
+  every reference: Reference {
+    effects.void.count_of(reference) == if was.learns_is_void(reference, cause) { 1 } else { 0 }
+  }
+}
+
+// Whether this is a live owner's word that an object is gone, to a process that's still
+// registering.
+internal spec fn Tracker.learns_is_void(self, reference: Reference, cause: Cause) -> Bool {
+  cause == @hearing(reference.owner, :gone(reference))
+    and not @knows_dead(reference.owner)
+    and @source(reference) is not none
 }
 
 // Only the user takes and drops holds.
@@ -82,6 +98,7 @@ internal spec fn changes_holds(
 internal spec fn Tracker.may_say(self, message: Message, cause: Cause) -> Bool {
   message.from == @process and match message.body {
     :registered(reference, number) => cause is :message(_) and @lists(reference, message.to, number)
+    :gone(reference) => @has_released(reference)
     :unregister(reference, number) => @has_left(reference, number)
     :settled(handoff) => handoff.to == @process and @has_settled(handoff)
     :fenced(dead) => @is_clear_of(dead)
@@ -110,6 +127,9 @@ internal spec fn keeps_its_word(was: Tracker, now: Tracker) -> Bool {
     })
     and (every dead: ProcessId {
       if was.is_clear_of(dead) { now.is_clear_of(dead) }
+    })
+    and (every reference: Reference {
+      if was.has_released(reference) { now.has_released(reference) }
     })
 }
 
@@ -151,13 +171,14 @@ internal spec fn is_drop_of(
     and ended >= number
 }
 
-// A recipient relies on the copy that began its registration, until the owner confirms that.
+// A recipient relies on the copy that began its registration, until the owner answers.
 internal spec fn waits_for_owner(was: Tracker, now: Tracker, cause: Cause) -> Bool {
   (every reference: Reference {
     if now.confirmed(reference) is some(number) and was.confirmed(reference) != number {
       reference.owner == now.process
         or now.knows_dead(reference.owner)
         or cause == now.hearing(reference.owner, :registered(reference, number))
+        or was.learns_is_void(reference, cause)
     }
   })
     and (every reference: Reference {
@@ -241,9 +262,12 @@ internal spec fn Tracker.has_exported(self, reference: Reference) -> Bool {
   reference.owner == @process and reference.object < @next_object
 }
 
-// This is 1 for an object that this process has exported and released, and 0 for any other.
+internal spec fn Tracker.has_released(self, reference: Reference) -> Bool {
+  @has_exported(reference) and not @is_alive(reference)
+}
+
 internal spec fn Tracker.release_count(self, reference: Reference) -> Int {
-  if @has_exported(reference) and not @is_alive(reference) { 1 } else { 0 }
+  if @has_released(reference) { 1 } else { 0 }
 }
 
 internal spec fn Tracker.lists(
@@ -263,7 +287,7 @@ internal spec fn Tracker.source(self, reference: Reference) -> Handoff? {
   @received.first_waiting(reference)
 }
 
-// The number of this process's registration, once nobody has to cover for it.
+// The number of this process's registration, once nobody has to cover for it. It may be void.
 internal spec fn Tracker.confirmed(self, reference: Reference) -> Serial? {
   if @source(reference) is none { @holdings.get(reference)?.registration } else { none }
 }

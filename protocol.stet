@@ -9,7 +9,8 @@ fn Tracker.send(self, to: ProcessId, body: Body, edit effects: Effects) {
 // Whether a message comes from a process that may say what it says.
 internal fn has_say(message: Message) -> Bool {
   match message.body {
-    :registered(reference, _) | :unregistered(reference, _) => message.from == reference.owner
+    :registered(reference, _) | :gone(reference) | :unregistered(reference, _) =>
+      message.from == reference.owner
     :inquire(handoff) | :recall(handoff) => message.from == handoff.from
     :settled(handoff) => message.from == handoff.to
     // In these a process only speaks for itself.
@@ -50,6 +51,13 @@ fn Tracker.finish_registering(edit self, reference: Reference, edit effects: Eff
     is_safe_step_for(cause, old self, self, old effects, effects)
   }
 
+  claim is_safe_step_for(
+    @hearing(reference.owner, :gone(reference)),
+    old self,
+    self,
+    old effects,
+    effects,
+  )
   claim tidies_up(old self, self) and asks_for_no_fence(old effects, effects)
   claim not @received.is_registering(reference)
   claim if (old self).knows_dead(reference.owner) {
@@ -170,8 +178,14 @@ fn Tracker.add_holder(
   claim if (old self).is_tidy() { @is_tidy() }
   claim if (old self).is_stale(reference, holder, number) { identical(self, old self) }
 
-  // If the object is gone or the registration has ended, this is a late repeat that nobody awaits.
-  edit list = @objects.get(reference) else return
+  edit list = @objects.get(reference) else {
+    // This is usually a late repeat, but a process that joined wrongly would wait for good.
+    was_exported = reference.owner == @process and reference.object < @next_object
+    if was_exported { @send(holder, :gone(reference), edit effects) }
+    return
+  }
+
+  // If the registration has ended, this is a late repeat that nobody awaits.
   list.register(holder, number)
   if list.lists(holder, number) { @send(holder, :registered(reference, number), edit effects) }
 }

@@ -23,6 +23,9 @@ pub type Call =
 // One call of `report_deaths`, and the tracker as it was just before.
 type Report { reader: Tracker, dead: List<ProcessId>, survivors: List<ProcessId> }
 
+// A process was told that a reference is void.
+type Notice { process: ProcessId, reference: Reference }
+
 pub type World {
   // The processes that have started.
   trackers: Map<ProcessId, Tracker> = Map(),
@@ -30,6 +33,7 @@ pub type World {
   messages: List<Message> = [],
   copies: List<Handoff> = [],
   released: List<Reference> = [],
+  notices: List<Notice> = [],
   // The copies that their senders gave up on.
   recalled: List<Handoff> = [],
   // Every process that anyone was told is dead. It can still take steps, as if that were a mistake.
@@ -97,6 +101,27 @@ pub fn run(steps: [Step]) -> World {
     }
   } by {
     settled_list_is_exact(result, process, reference)
+  }
+
+  // If it was, each of them has been told.
+  claim every reference in result.released {
+    every process: ProcessId {
+      if result.has_settled(reference) and result.is_held_by(process, reference) {
+        result.notices.has(Notice { process, reference })
+      }
+    }
+  } by {
+    settled_list_is_exact(result, process, reference)
+  }
+
+  // A reference is only called void if its object has been released.
+  claim every notice in result.notices { result.released.has(notice.reference) }
+
+  // That takes a mistake in joining, if the process and the owner are live.
+  claim every notice in result.notices {
+    result.is_at_risk(notice.reference)
+      or result.reported_dead.has(notice.process)
+      or result.reported_dead.has(notice.reference.owner)
   }
 
   // A live process never waits on a registration that its live owner would ignore.
@@ -238,6 +263,18 @@ fn World.take_step(edit self, step: Step) {
   var tracker = copy @trackers[step.process]
   (effects, sent) = make_call(edit tracker, step.call) catch _ { return }
   @record(step, tracker, effects, sent)
+  prove every reference: Reference {
+    effects.void.has(reference)
+      == (old @trackers)[step.process].learns_is_void(reference, cause_of(step.call))
+  }
+
+  prove @has_true_records()
+  prove every notice: Notice {
+    @notices.has(notice)
+      == ((old @notices).has(notice)
+        or (notice.process == step.process and effects.void.has(notice.reference)))
+  }
+
   proof stays_consistent(old self, self, step)
   proof stays_accounted_for(old self, self, step)
   proof copies_stay_good(old self, self, step, effects, sent)
@@ -283,6 +320,7 @@ fn World.record(edit self, step: Step, tracker: Tracker, effects: Effects, sent:
   @trackers[step.process] = tracker
   @messages.extend(effects.messages)
   @released.extend(effects.released)
+  @notices.extend(notices_for(step.process, effects.void))
   if sent is some(handoff) { @copies.push(handoff) }
   if step.call is :recall_copy(handoff) { @recalled.push(handoff) }
   if step.call is :receive_copy(handoff) {
@@ -293,4 +331,12 @@ fn World.record(edit self, step: Step, tracker: Tracker, effects: Effects, sent:
   @written_off = proof_only(
     @written_off.union(SpecSet.of(@reported_dead).filter(dead => tracker.writes_off(dead)))
   )
+}
+
+fn notices_for(process: ProcessId, void: [Reference]) -> List<Notice> {
+  claim every notice: Notice {
+    result.has(notice) == (notice.process == process and void.has(notice.reference))
+  }
+
+  void.map(reference => Notice { process, reference })
 }

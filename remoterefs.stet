@@ -29,6 +29,9 @@ pub data Effects {
   messages: List<Message> = [],
   // Objects of this process that nothing refers to any more. Each is only ever returned once.
   released: List<Reference> = [],
+  // References that this process accepted, though their owners have released the objects. That
+  // takes a mistake in joining. Stop using them, and drop any holds as usual.
+  void: List<Reference> = [],
 }
 
 // Why a call was refused. A refused call changes nothing.
@@ -204,7 +207,7 @@ pub fn Tracker.receive_copy(edit self, handoff: Handoff) -> Effects fails Refusa
   if @deaths.has(handoff.from) { fail :dead_process(handoff.from) }
   if @received.is_spent(handoff) { fail :spent_copy(handoff) }
 
-  // This takes a forged copy, or a report of deaths that left a process out.
+  // This takes a forged copy, or a mistake in joining.
   reference = handoff.reference
   if reference.owner == @process and not @objects.has(reference) { fail :released(reference) }
 
@@ -265,11 +268,11 @@ pub fn Tracker.receive(edit self, message: Message) -> Effects fails Refusal {
 
   // A question is answered as soon as it can be, and its answer closes it.
   claim if (old self).must_answer(message) {
-    succeeds and answer_to(message) is some(answer) and result.messages.has(answer)
+    succeeds and (old self).answer_to(message) is some(answer) and result.messages.has(answer)
   }
 
   claim every question: Message {
-    if answer_to(question) == message and (old self).awaits(question) { not @awaits(question) }
+    if is_answer(message, question) and (old self).awaits(question) { not @awaits(question) }
   }
 
   // A drop makes its registration stale, even one that hasn't arrived yet.
@@ -280,7 +283,7 @@ pub fn Tracker.receive(edit self, message: Message) -> Effects fails Refusal {
     @is_stale(reference, message.from, number)
   }
 
-  // A stale registration never undoes a drop, since it does nothing at all.
+  // A stale registration never undoes a drop, since it changes nothing at all.
   claim if succeeds
       and message.body is :register(reference, number)
       and (old self).is_stale(reference, message.from, number) {
@@ -301,6 +304,10 @@ pub fn Tracker.receive(edit self, message: Message) -> Effects fails Refusal {
     :register(reference, number) => @add_holder(reference, message.from, number, edit effects)
     :registered(reference, number) => if @holdings.get(reference)?.registration == number {
       @finish_registering(reference, edit effects)
+    }
+    :gone(reference) => if @received.is_registering(reference) {
+      @finish_registering(reference, edit effects)
+      effects.void.push(reference)
     }
     :unregister(reference, number) => {
       @remove_holder(reference, message.from, number, edit effects)

@@ -70,17 +70,30 @@ internal spec fn Tracker.awaits(self, question: Message) -> Bool {
       question.to == handoff.to and @protects(handoff) and @sent.is_recalled(handoff)
     :fence(dead) =>
       question.to != @process and @deaths.awaits(Fence { survivor: question.to, dead })
-    :registered(_, _) | :unregistered(_, _) | :settled(_) | :fenced(_) => false
+    :registered(_, _) | :gone(_) | :unregistered(_, _) | :settled(_) | :fenced(_) => false
   }
 }
 
-internal spec fn answer_to(question: Message) -> Message? {
+internal spec fn Tracker.answer_to(self, question: Message) -> Message? {
+  possible_answer(
+    question,
+    is_released: question.body is :register(reference, _) and @has_released(reference),
+  )
+}
+
+internal spec fn is_answer(message: Message, question: Message) -> Bool {
+  possible_answer(question, is_released: false) == message
+    or possible_answer(question, is_released: true) == message
+}
+
+spec fn possible_answer(question: Message, is_released: Bool) -> Message? {
   body: Body = match question.body {
+    :register(reference, _) if is_released => :gone(reference)
     :register(reference, number) => :registered(reference, number)
     :unregister(reference, number) => :unregistered(reference, number)
     :inquire(handoff) | :recall(handoff) => :settled(handoff)
     :fence(dead) => :fenced(dead)
-    :registered(_, _) | :unregistered(_, _) | :settled(_) | :fenced(_) => return none
+    :registered(_, _) | :gone(_) | :unregistered(_, _) | :settled(_) | :fenced(_) => return none
   }
 
   Message { from: question.to, to: question.from, body }
@@ -95,15 +108,15 @@ internal spec fn Tracker.is_misdelivered(self, message: Message) -> Bool {
 internal spec fn Tracker.must_answer(self, question: Message) -> Bool {
   question.to == @process and not @knows_dead(question.from) and match question.body {
     :register(reference, number) => question.from != @process
-      and @is_alive(reference)
-      and not @is_stale(reference, question.from, number)
+      and @has_exported(reference)
+      and not @has_ended(reference, question.from, number)
     :unregister(_, _) => question.from != @process
     :inquire(handoff) | :recall(handoff) => handoff.from == question.from
       and handoff.to == @process
       and (@refuses(handoff) or question.body is :recall(_))
       and not @received.is_registering(handoff.reference)
     :fence(dead) => @is_clear_of(dead)
-    :registered(_, _) | :unregistered(_, _) | :settled(_) | :fenced(_) => false
+    :registered(_, _) | :gone(_) | :unregistered(_, _) | :settled(_) | :fenced(_) => false
   }
 }
 
@@ -191,7 +204,7 @@ internal spec fn Tracker.stands_by(self, message: Message, cause: Cause) -> Bool
         == @hearing(message.to, :unregister(reference, number))
       and if @has_exported(reference) { @is_stale(reference, message.to, number) }
     :recall(handoff) => cause is :retrying or cause == :recalling(handoff)
-    :registered(_, _) | :inquire(_) | :settled(_) | :fence(_) | :fenced(_) => true
+    :registered(_, _) | :gone(_) | :inquire(_) | :settled(_) | :fence(_) | :fenced(_) => true
   }
 }
 
@@ -204,7 +217,7 @@ internal spec fn Tracker.is_stale(
   holder: ProcessId,
   number: Serial,
 ) -> Bool {
-  @knows_dead(holder) or @release_count(reference) == 1 or @has_ended(reference, holder, number)
+  @knows_dead(holder) or @has_released(reference) or @has_ended(reference, holder, number)
 }
 
 internal spec fn Tracker.has_ended(

@@ -45,6 +45,8 @@ pub type Body =
   // A holder asks the owner to list it under this number.
   | register(Reference, Serial)
   | registered(Reference, Serial)
+  // The owner's answer instead, if it has released the object. That's final, so it needs no number.
+  | gone(Reference)
   // A holder asks the owner to end the registration with this number.
   | unregister(Reference, Serial)
   | unregistered(Reference, Serial)

@@ -9,6 +9,7 @@ part of proved
 spec fn World.is_consistent(self) -> Bool {
   @has_true_records()
     and @has_true_messages()
+    and @has_true_notices()
     and @lists_confirmed_holders()
     and @protects_unsettled_copies()
     and @has_ordered_sources()
@@ -50,6 +51,17 @@ spec fn World.is_true(self, message: Message) -> Bool {
   }
 }
 
+spec fn World.has_true_notices(self) -> Bool {
+  every notice in @notices { @warrants(notice) }
+}
+
+spec fn World.warrants(self, notice: Notice) -> Bool {
+  @released.has(notice.reference)
+    and (@is_at_risk(notice.reference)
+      or @written_off.has(notice.process)
+      or @reported_dead.has(notice.reference.owner))
+}
+
 // The owner lists this registration, if it still has to.
 spec fn World.honors(self, reference: Reference, process: ProcessId, number: Serial) -> Bool {
   process == reference.owner
@@ -58,11 +70,16 @@ spec fn World.honors(self, reference: Reference, process: ProcessId, number: Ser
     or (@trackers.get(reference.owner) is some(owner) and owner.lists(reference, process, number))
 }
 
+// Whether a process has had a reason to stop registering, other than being listed.
+spec fn World.is_excused(self, process: ProcessId, reference: Reference) -> Bool {
+  @reported_dead.has(reference.owner) or @notices.has(Notice { process, reference })
+}
+
 spec fn World.lists_confirmed_holders(self) -> Bool {
   every process, tracker in @trackers {
     every reference: Reference {
       if tracker.confirmed(reference) is some(number) {
-        @reported_dead.has(reference.owner) or @honors(reference, process, number)
+        @is_excused(process, reference) or @honors(reference, process, number)
       }
     }
   }
@@ -250,6 +267,12 @@ spec fn is_step(was: World, now: World, step: Step) -> Bool {
     and (every message in now.messages {
       was.messages.has(message) or after.may_say(message, cause_of(step.call))
     })
+    and (every notice: Notice {
+      now.notices.has(notice)
+        == (was.notices.has(notice)
+          or (notice.process == step.process
+            and before.learns_is_void(notice.reference, cause_of(step.call))))
+    })
     and (every handoff in was.copies { now.copies.has(handoff) })
     and (every handoff in now.copies {
       was.copies.has(handoff) or (handoff.from == step.process and after.protects(handoff))
@@ -313,7 +336,7 @@ proof fn holder_is_listed(
 ) {
   require is_step(was, now, step) and now.trackers.has(process)
   claim if now.trackers[process].confirmed(reference) is some(number) {
-    now.reported_dead.has(reference.owner) or now.honors(reference, process, number)
+    now.is_excused(process, reference) or now.honors(reference, process, number)
   }
 
   if step.call is :receive(message) { prove was.is_true(message) }
@@ -407,6 +430,24 @@ proof fn fence_is_up(was: World, now: World, step: Step, process: ProcessId, fen
   if step.call is :receive(message) { prove was.is_true(message) }
 }
 
+proof fn notice_is_true(was: World, now: World, step: Step, notice: Notice) {
+  require is_step(was, now, step) and now.notices.has(notice)
+  claim now.warrants(notice)
+
+  risk_remains(was, now, step, notice.reference)
+  if step.call is :receive(message) { prove was.is_true(message) }
+  prove was.released.has(notice.reference)
+  if was.needs(notice.process, notice.reference)
+      and not was.reported_dead.has(notice.reference.owner)
+      and not was.is_at_risk(notice.reference) {
+    needed_object_is_alive(was, notice.process, notice.reference)
+  }
+
+  if was.source(notice.process, notice.reference) is some(handoff) {
+    prove handoff.reference == notice.reference and was.trackers[notice.process].waits_on(handoff)
+  }
+}
+
 proof fn stays_consistent(was: World, now: World, step: Step) {
   require is_step(was, now, step)
   claim now.is_consistent()
@@ -415,10 +456,14 @@ proof fn stays_consistent(was: World, now: World, step: Step) {
     message_is_true(was, now, step, message)
   }
 
+  prove every notice in now.notices { now.warrants(notice) } by {
+    notice_is_true(was, now, step, notice)
+  }
+
   prove every process, tracker in now.trackers {
     every reference: Reference {
       if tracker.confirmed(reference) is some(number) {
-        now.reported_dead.has(reference.owner) or now.honors(reference, process, number)
+        now.is_excused(process, reference) or now.honors(reference, process, number)
       }
     }
   } by {

@@ -68,6 +68,9 @@ proof fn settled_list_is_exact(world: World, process: ProcessId, reference: Refe
   require world.is_consistent() and world.is_accounted_for() and world.has_settled(reference)
   claim world.trackers[reference.owner].lists(reference, process, 1)
     == (world.is_held_by(process, reference) and not world.released.has(reference))
+  claim if world.is_held_by(process, reference) and world.released.has(reference) {
+    world.notices.has(Notice { process, reference })
+  }
 
   prove not world.reported_dead.has(reference.owner)
   prove world.accounts_for_borrower(process, reference)
@@ -80,7 +83,7 @@ proof fn settled_list_is_exact(world: World, process: ProcessId, reference: Refe
       and not tracker.lists_itself_in_vain(reference)
     if tracker.needs(reference) {
       prove tracker.confirmed(reference) is some(number)
-        and world.honors(reference, process, number)
+        and (world.is_excused(process, reference) or world.honors(reference, process, number))
     }
   }
 }

@@ -29,6 +29,8 @@ type Cluster {
   accepted: Set<Handoff> = Set(),
   recalled: Set<Handoff> = Set(),
   released: Set<Reference> = Set(),
+  // Each process that has been told that a reference is void.
+  void: Set<Hold> = Set(),
 }
 
 fn Cluster.new(seed: u64, founders: Int, latecomers: Int) -> Cluster {
@@ -70,12 +72,13 @@ fn Cluster.apply(edit self, effects: Effects) {
 }
 
 fn is_question(message: Message) -> Bool {
-  message.body is not :registered(_, _) | :unregistered(_, _) | :settled(_) | :fenced(_)
+  message.body is not :registered(_, _) | :gone(_) | :unregistered(_, _) | :settled(_) | :fenced(_)
 }
 
 fn Cluster.apply_with_repeats(edit self, effects: Effects) {
   @messages.extend(effects.messages)
   @past_messages.extend(effects.messages)
+  for reference in effects.void { expect @released.has(reference) and @is_at_risk(reference) }
   for reference in effects.released {
     expect not @released.has(reference)
     @released.add(reference)
@@ -153,7 +156,10 @@ fn Cluster.take_message(edit self) -> Message? {
 }
 
 fn Cluster.deliver(edit self, message: Message) {
-  if @is_running(message.to) { @apply(@trackers[message.to].receive(message)) }
+  if not @is_running(message.to) { return }
+  effects = @trackers[message.to].receive(message)
+  for reference in effects.void { @void.add(Hold { process: message.to, reference }) }
+  @apply(effects)
 }
 
 // Another process says what one has said, or might be about to. Only one has a say in each of
@@ -162,12 +168,13 @@ fn Cluster.meddle(edit self) {
   handoff = @choose_copy() else return
   reference = handoff.reference
   number = 1 + @rng.below(3)
-  (speaker, to, body): (ProcessId, ProcessId, Body) = match @rng.below(5) {
+  (speaker, to, body): (ProcessId, ProcessId, Body) = match @rng.below(6) {
     0 => (reference.owner, handoff.to, :registered(reference, number))
     1 => (reference.owner, handoff.to, :unregistered(reference, number))
     2 => (handoff.to, handoff.from, :settled(handoff))
     3 => (handoff.from, handoff.to, :inquire(handoff))
-    else => (handoff.from, handoff.to, :recall(handoff))
+    4 => (handoff.from, handoff.to, :recall(handoff))
+    else => (reference.owner, handoff.to, :gone(reference))
   }
 
   from = ProcessId(@rng.below(@members.size + 1))
@@ -306,6 +313,7 @@ fn Cluster.expect_exact_books(self) {
     owner = @trackers.get(reference.owner) else continue
     if @released.has(reference) and @is_at_risk(reference) {
       expect owner.holders(reference) == []
+      expect holders.all(process => @void.has(Hold { process, reference }))
     } else {
       expect owner.holders(reference) == holders.sorted()
       expect @released.has(reference) == holders.is_empty()

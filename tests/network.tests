@@ -12,6 +12,7 @@ pub data Network {
   reference: Reference,
   in_flight: List<Message> = [],
   release_count: Int = 0,
+  void: List<Reference> = [],
 }
 
 // The owner has exported the object, and holds it.
@@ -33,6 +34,7 @@ pub fn Network.lent_to_ann() -> Network {
 pub fn Network.apply(edit self, effects: Effects) {
   @in_flight.extend(effects.messages)
   @release_count += effects.released.size
+  @void.extend(effects.void)
 }
 
 pub fn Network.holders(self) -> List<ProcessId> { @trackers[owner].holders(@reference) }

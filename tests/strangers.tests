@@ -42,11 +42,12 @@ test "a stranger can't settle, recall or ask about a copy" {
   expect network.release_count == 1
 }
 
-test "a stranger can't confirm a registration" {
+test "a stranger can't confirm a registration, or say that its object is gone" {
   var network = bob_registering()
   expect_refused(edit network, bob, :registered(network.reference, 1))
+  expect_refused(edit network, bob, :gone(network.reference))
   network.deliver_all()
-  expect network.holders() == [ann]
+  expect network.holders() == [ann] and network.void == []
   network.retry()
   expect network.holders() == [bob]
 }

@@ -1,9 +1,119 @@
 // A latecomer that isn't told of a death in time, and takes a copy of a released object.
 
-import remoterefs { ProcessId, Tracker }
+import remoterefs { Effects, Message, ProcessId, Reference, Tracker }
 import ./network { Network, ann, bob, cal, owner }
 
 const latecomer = ProcessId(9)
+
+// Ann has died, her object has been released, and the latecomer has just accepted her copy of it.
+fn misjoined() -> Network {
+  var network = Network.lent_to_ann()
+  handoff = network.send_copy(ann, latecomer)
+  network.kill([ann, bob, cal])
+  expect network.release_count == 1
+
+  network.trackers[latecomer] = Tracker(latecomer)
+  network.receive_copy(handoff)
+  network
+}
+
+fn tell_latecomer_of_deaths(edit network: Network) {
+  network.apply(network.trackers[latecomer].report_deaths([ann, bob, cal], [owner]))
+}
+
+fn expect_quiet_end(edit network: Network, void_count: Size) {
+  expect not network.retry()
+  expect network.void == List.filled(void_count, network.reference) and network.release_count == 1
+}
+
+test "the owner's answer lists the reference as void, once, and leaves the hold" {
+  var network = misjoined()
+  network.deliver(network.intercept())
+  answer = Message { from: owner, to: latecomer, body: :gone(network.reference) }
+  expect network.intercept() == [answer]
+
+  effects = network.trackers[latecomer].receive(answer)
+  expect effects.void == [network.reference] and effects.released == []
+  network.apply(effects)
+  expect network.trackers[latecomer].hold_count(network.reference) == 1
+  expect network.trackers[latecomer].receive(answer) == Effects {}
+
+  tell_latecomer_of_deaths(edit network)
+  network.drop(latecomer)
+  expect_quiet_end(edit network, void_count: 1)
+}
+
+test "a retry makes up for a lost answer that an object is gone" {
+  var network = misjoined()
+  network.deliver(network.intercept())
+  _ = network.intercept()
+  expect network.void == []
+  expect network.retry() and network.void == [network.reference]
+
+  tell_latecomer_of_deaths(edit network)
+  network.drop(latecomer)
+  expect_quiet_end(edit network, void_count: 1)
+}
+
+test "a reference that was dropped before the answer is still listed as void" {
+  var network = misjoined()
+  network.drop(latecomer)
+  network.deliver_all()
+  expect network.void == [network.reference]
+  tell_latecomer_of_deaths(edit network)
+  expect_quiet_end(edit network, void_count: 1)
+}
+
+test "a void reference can be held and copied, and each process that registers is told" {
+  var network = misjoined()
+  network.deliver_all()
+  network.trackers[latecomer].hold(network.reference)
+  expect network.trackers[latecomer].hold_count(network.reference) == 2
+
+  another = ProcessId(10)
+  network.trackers[another] = Tracker(another)
+  network.pass(latecomer, another)
+  expect_quiet_end(edit network, void_count: 2)
+
+  // A further copy only takes a new registration once the last one has ended.
+  network.pass(another, latecomer)
+  expect_quiet_end(edit network, void_count: 2)
+  for _ in 0..3 { network.drop(latecomer) }
+  network.pass(another, latecomer)
+  expect_quiet_end(edit network, void_count: 3)
+}
+
+test "the owner refuses a copy of a void reference, which its sender then recalls" {
+  var network = misjoined()
+  network.deliver_all()
+  handoff = network.send_copy(latecomer, owner)
+  expect network.receive_copy(handoff) fails :released(_)
+  expect network.retry()
+  network.recall_copy(handoff)
+  expect_quiet_end(edit network, void_count: 1)
+}
+
+test "a late repeat of a registration makes nothing void" {
+  var network = Network()
+  network.pass(owner, ann)
+  registration = network.in_flight
+  network.drop(owner)
+  network.deliver_all()
+  network.drop(ann)
+  network.deliver_all()
+  expect network.release_count == 1
+
+  network.deliver(registration)
+  expect_quiet_end(edit network, void_count: 0)
+}
+
+test "a process only says that an object is gone if it exported that itself" {
+  var tracker = Tracker(owner)
+  _ = tracker.drop(tracker.export())
+  reference = each(Reference { owner, object: 2 }, Reference { owner: bob, object: 1 })
+  expect tracker.receive(Message { from: ann, to: owner, body: :register(reference, 1) })
+    == Effects {}
+}
 
 test "a mistake in joining doesn't stop later deaths from freeing other objects" {
   var network = Network.lent_to_ann()
@@ -30,5 +140,6 @@ test "a mistake in joining doesn't stop later deaths from freeing other objects"
   if each(false, true) { _ = network.in_flight.remove(0) }
   for _ in 0..2 { network.retry() }
   expect network.release_count == 2 and network.trackers[owner].live_objects() == []
+  expect network.void == [lost]
   expect not network.retry()
 }
