@@ -111,6 +111,7 @@ internal spec fn changes_safely(was: Tracker, now: Tracker, cause: Cause) -> Boo
     and keeps_its_word(was, now)
     and keeps_protecting(was, now, cause)
     and keeps_holders(was, now, cause)
+    and needs_only_as_given(was, now, cause)
     and waits_for_owner(was, now, cause)
     and waits_for_fences(was, now, cause)
 }
@@ -169,6 +170,16 @@ internal spec fn is_drop_of(
     and message.body is :unregister(dropped, ended)
     and dropped == reference
     and ended >= number
+}
+
+// It takes a copy to begin a registration for another process's object.
+internal spec fn needs_only_as_given(was: Tracker, now: Tracker, cause: Cause) -> Bool {
+  every reference: Reference {
+    if now.needs(reference) and not was.needs(reference) {
+      reference.owner == now.process
+        or (cause is :handoff(handoff) and handoff.reference == reference)
+    }
+  }
 }
 
 // A recipient relies on the copy that began its registration, until the owner answers.

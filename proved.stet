@@ -1,6 +1,6 @@
 // The package's rules, proved for whole runs of real trackers. Users can't import this file.
 
-part proofs/copies, proofs/invariant, proofs/release
+part proofs/copies, proofs/invariant, proofs/release, proofs/void
 
 import ./deaths { Fence }
 import ./remoterefs { Cause, Effects, Handoff, Message, ProcessId, Reference, Serial, Tracker }
@@ -38,6 +38,8 @@ pub type World {
   recalled: List<Handoff> = [],
   // Every process that anyone was told is dead. It can still take steps, as if that were a mistake.
   reported_dead: List<ProcessId> = [],
+  // Those that did take a step after that.
+  outlived: List<ProcessId> = [],
   reports: List<Report> = [],
   // The copies that were accepted, numbered in that order.
   accepted_at: Map<Handoff, Size> = Map(),
@@ -117,11 +119,11 @@ pub fn run(steps: [Step]) -> World {
   // A reference is only called void if its object has been released.
   claim every notice in result.notices { result.released.has(notice.reference) }
 
-  // That takes a mistake in joining, if the process and the owner are live.
+  // That takes a mistake in joining, or a report of the death of a process that was still running.
   claim every notice in result.notices {
     result.is_at_risk(notice.reference)
-      or result.reported_dead.has(notice.process)
-      or result.reported_dead.has(notice.reference.owner)
+      or result.outlived.has(notice.process)
+      or result.outlived.has(notice.reference.owner)
   }
 
   // A live process never waits on a registration that its live owner would ignore.
@@ -142,6 +144,7 @@ pub fn run(steps: [Step]) -> World {
   for step in steps {
     // The rules all follow from these, which the parts in proofs/ define.
     invariant world.is_consistent() and world.is_accounted_for() and world.keeps_copies_good()
+    invariant world.voids_nothing_good()
 
     if world.allows(step) { world.take_step(step) }
   }
@@ -249,14 +252,16 @@ fn World.has_left_out(self, process: ProcessId, dead: ProcessId) -> Bool {
 fn World.is_barred(self, handoff: Handoff) -> Bool { @has_left_out(handoff.to, handoff.from) }
 
 fn World.take_step(edit self, step: Step) {
-  proved require @is_consistent() and @is_accounted_for() and @keeps_copies_good() and @allows(step)
-  claim @is_consistent() and @is_accounted_for() and @keeps_copies_good()
+  proved require @is_consistent() and @is_accounted_for() and @keeps_copies_good()
+  proved require @voids_nothing_good() and @allows(step)
+  claim @is_consistent() and @is_accounted_for() and @keeps_copies_good() and @voids_nothing_good()
 
   if step.call is :start {
     @trackers[step.process] = Tracker(step.process)
     proof start_is_consistent(old self, self, step.process)
     proof start_is_accounted_for(old self, self, step.process)
     proof start_keeps_copies_good(old self, self, step.process)
+    proof start_voids_nothing_good(old self, self, step.process)
     return
   }
 
@@ -278,6 +283,7 @@ fn World.take_step(edit self, step: Step) {
   proof stays_consistent(old self, self, step)
   proof stays_accounted_for(old self, self, step)
   proof copies_stay_good(old self, self, step, effects, sent)
+  proof nothing_good_is_voided(old self, self, step)
 }
 
 fn make_call(edit tracker: Tracker, call: Call) -> (Effects, Handoff?) {
@@ -317,6 +323,7 @@ fn World.record(edit self, step: Step, tracker: Tracker, effects: Effects, sent:
     @reports.push(Report { reader: @trackers[step.process], dead, survivors })
   }
 
+  if @reported_dead.has(step.process) { @outlived.push(step.process) }
   @trackers[step.process] = tracker
   @messages.extend(effects.messages)
   @released.extend(effects.released)

@@ -73,6 +73,27 @@ test "a latecomer that was left out has to be told before it's given the dead pr
   expect not script.world().is_at_risk(Reference { owner, object: 2 })
 }
 
+test "a run can settle with a latecomer that holds a released object, and has been told" {
+  var script = Script.lent_to_ann()
+  script.add(ann, [:send_copy(reference, latecomer)])
+  script.add(owner, [:report_deaths([ann], [owner])])
+  script.add(latecomer, [:start, :receive_copy(late_copy)])
+  script.deliver_all()
+  expect script.world().notices == [Notice { process: latecomer, reference }]
+
+  var trackers = copy script.world().trackers
+  expect trackers[latecomer].hold_count(reference) == 1
+  for process in [owner, latecomer] { expect trackers[process].retry().messages == [] }
+}
+
+test "a process only outlives its death by acting after that's reported" {
+  var script = Script.lent_to_ann()
+  script.add(owner, [:report_deaths([ann], [owner])])
+  expect script.world().outlived == []
+  script.add(ann, [:retry])
+  expect script.world().outlived == [ann]
+}
+
 test "a latecomer that was named can accept the dead process's copy, and then can't be left out" {
   var script = Script.lent_to_ann()
   script.add(ann, [:send_copy(reference, latecomer)])
