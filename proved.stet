@@ -126,6 +126,12 @@ pub fn run(steps: [Step]) -> World {
       or result.outlived.has(notice.reference.owner)
   }
 
+  // No tracker refuses a message that another has sent it.
+  claim every message in result.messages {
+    remoterefs.has_say(message)
+      and if result.trackers.get(message.to) is some(reader) { not reader.is_misdelivered(message) }
+  }
+
   // A live process never waits on a registration that its live owner would ignore.
   claim every process, tracker in result.trackers {
     every question: Message {

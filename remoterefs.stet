@@ -97,6 +97,9 @@ pub type Tracker {
       @objects.get(reference) is some(list) and list.lists(@process, holding.registration)
     }
   }
+  claim every handoff: Handoff {
+    if @sent.has(handoff) { handoff.from == @process }
+  }
   // A process stays registered while it protects a copy.
   claim every reference: Reference {
     if @sent.has_copy_of(reference) { @holdings.has(reference) }

@@ -203,8 +203,11 @@ internal spec fn Tracker.stands_by(self, message: Message, cause: Cause) -> Bool
     :unregistered(reference, number) => cause
         == @hearing(message.to, :unregister(reference, number))
       and if @has_exported(reference) { @is_stale(reference, message.to, number) }
-    :recall(handoff) => cause is :retrying or cause == :recalling(handoff)
-    :registered(_, _) | :gone(_) | :inquire(_) | :settled(_) | :fence(_) | :fenced(_) => true
+    :inquire(handoff) => handoff.from == @process and handoff.to == message.to
+    :recall(handoff) => handoff.from == @process
+      and handoff.to == message.to
+      and (cause is :retrying or cause == :recalling(handoff))
+    :registered(_, _) | :gone(_) | :settled(_) | :fence(_) | :fenced(_) => true
   }
 }
 

@@ -16,7 +16,8 @@ spec fn World.is_accounted_for(self) -> Bool {
 }
 
 spec fn World.accounts_for_message(self, message: Message) -> Bool {
-  match message.body {
+  remoterefs.has_say(message) and match message.body {
+    :inquire(handoff) | :recall(handoff) => message.to == handoff.to
     :register(reference, number) => if @may_borrow(message.from, reference) {
       @owes_drop(message.from, reference, number) or @is_stale(message.from, reference, number)
     }
