@@ -177,6 +177,16 @@ fn Tracker.add_holder(
   )
   claim if (old self).is_tidy() { @is_tidy() }
   claim if (old self).is_stale(reference, holder, number) { identical(self, old self) }
+  claim if (old self).has_exported(reference)
+      and not (old self).has_ended(reference, holder, number) {
+    body: Body = if @is_alive(reference) {
+      :registered(reference, number)
+    } else {
+      :gone(reference)
+    }
+
+    effects.messages.has(Message { from: @process, to: holder, body })
+  }
 
   edit list = @objects.get(reference) else {
     // This is usually a late repeat, but a process that joined wrongly would wait for good.

@@ -329,6 +329,8 @@ pub fn Tracker.receive(edit self, message: Message) -> Effects fails Refusal {
     :fenced(dead) => @confirm_fence(Fence { survivor: message.from, dead }, edit effects)
   }
 
+  // This keeps the proof quick.
+  prove keeps_promises(old self, self, :message(message), effects) by { cases message.body }
   effects
 }
 
