@@ -2,7 +2,12 @@
 
 import remoterefs { Effects, Handoff, Message, ProcessId, Reference, Tracker }
 
-type Cluster { trackers: List<Tracker>, network: Deque<Message> = Deque(), release_count: Int = 0 }
+type Cluster {
+  trackers: List<Tracker>,
+  network: Deque<Message> = Deque(),
+  release_count: Int = 0,
+  void_count: Int = 0,
+}
 
 fn Cluster.new(size: Int) -> Cluster {
   Cluster { trackers: List.filled_by(size, index => Tracker(ProcessId(index))) }
@@ -11,6 +16,7 @@ fn Cluster.new(size: Int) -> Cluster {
 fn Cluster.apply(edit self, effects: Effects) {
   for message in effects.messages { @network.push_back(message) }
   @release_count += effects.released.size
+  @void_count += effects.void.size
 }
 
 fn Cluster.deliver_all(edit self) {
@@ -67,6 +73,23 @@ fn many_copies(count: Int, recipients: Int) {
   if cluster.release_count != 1 { panic("the object wasn't released exactly once") }
 }
 
+// Process 1 dies with a copy of each object on its way to 2, which is left out and isn't told.
+fn many_void(count: Int) {
+  var cluster = Cluster(3), copies = List<Handoff>()
+  for _ in 0..count {
+    reference = cluster.trackers[0].export()
+    cluster.give_away(reference, 0, 1)
+    copies.push(cluster.trackers[1].send_copy(reference, ProcessId(2)))
+    cluster.deliver_all()
+  }
+
+  cluster.apply(cluster.trackers[0].report_deaths([ProcessId(1)], []))
+  for handoff in copies { cluster.receive_copy(handoff) }
+  cluster.deliver_all()
+  if cluster.release_count != count { panic("an object wasn't released exactly once") }
+  if cluster.void_count != count { panic("a reference wasn't listed as void exactly once") }
+}
+
 fn timed<E>(name: Str, work: fn() fails E) fails E {
   start = Clock.monotonic()
   work()
@@ -77,4 +100,5 @@ fn main() {
   timed("1,000,000 objects, each copied twice", () => many_objects(1_000_000))
   timed("1,000,000 copies to one process", () => many_copies(1_000_000, 1))
   timed("100,000 holders of one object", () => many_copies(100_000, 100_000))
+  timed("1,000,000 void references", () => many_void(1_000_000))
 }
