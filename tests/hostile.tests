@@ -192,8 +192,7 @@ fn Cluster.start(edit self) {
   @trackers[process] = Tracker(process)
 }
 
-fn Cluster.kill(edit self) {
-  dead = @members[@rng.below(@members.size)]
+fn Cluster.kill(edit self, dead: ProcessId) {
   if not @is_alive(dead) or @trackers.keys() == [dead] { return }
   @trackers.swap_remove(dead)
   @unstarted.retain(process => process != dead)
@@ -213,6 +212,23 @@ fn Cluster.kill(edit self) {
   for process in @trackers.keys() + @unstarted {
     @untold.push((process, Death { dead, survivors }))
   }
+}
+
+// A new object's only holder sends a copy to a careless process, and dies. Random steps seldom do.
+fn Cluster.strand_copy(edit self) {
+  var running = @trackers.keys()
+  @rng.shuffle(edit running)
+  [owner, holder, ..] = running else return
+  to = @rng.choice(@careless.filter(process => @is_alive(process))) else return
+
+  reference = @trackers[owner].export()
+  loan = @trackers[owner].send_copy(reference, holder)
+  @exported.push(reference)
+  @copies.push(loan)
+  @apply(@trackers[owner].drop(reference))
+  @receive_copy(loan)
+  @copies.push(@trackers[holder].send_copy(reference, to))
+  @kill(holder)
 }
 
 fn Cluster.tell(edit self, at: Int) {
@@ -247,7 +263,7 @@ fn Cluster.take_any_step(edit self) {
     50..=54 => _ = @take_message()
     55..=62 => if @rng.choice(@messages) is some(repeated) { @deliver(repeated) }
     63..=67 => @retry(@trackers.key_at(@rng.below(@trackers.size)))
-    68 => if @rng.below(3) == 0 { @kill() }
+    68 => if @rng.below(3) == 0 { @kill(@members[@rng.below(@members.size)]) }
     69..=73 => @tell_of_death()
     74 => if @rng.below(2) == 0 { @start() }
     else => if @take_message() is some(message) { @deliver(message) }
@@ -355,14 +371,13 @@ test "nothing is released early, and in the end everything is released once" {
 
 test "however processes join, the messages settle, and other objects don't suffer" {
   seed = each(0..2000)
-  var cluster = Cluster(u64(seed), founders: 3 + seed % 3, latecomers: each(1, 3))
+  var cluster = Cluster(u64(seed), founders: 3 + seed % 4, latecomers: each(1, 3))
   cluster.careless = cluster.unstarted
 
-  // It takes a death at the right moment to do any harm, so these runs have more of them.
   for _ in 0..3 {
-    for _ in 0..seed % 200 { cluster.take_any_step() }
-    cluster.kill()
+    cluster.strand_copy()
     if cluster.rng.below(2) == 0 { cluster.start_the_rest() }
+    for _ in 0..seed % 200 { cluster.take_any_step() }
   }
 
   cluster.wind_down()

@@ -34,6 +34,7 @@ test "the owner's answer lists the reference as void, once, and leaves the hold"
 
   effects = network.trackers[latecomer].receive(answer)
   expect effects.void == [network.reference] and effects.released == []
+  expect effects.messages is [word] and word.to == ann and word.body is :settled(_)
   network.apply(effects)
   expect network.trackers[latecomer].hold_count(network.reference) == 1
   expect network.trackers[latecomer].receive(answer) == Effects {}
