@@ -60,7 +60,10 @@ A call that's refused fails with a `Refusal`. `Handoff`, `Message` and `Referenc
 - **Tell a latecomer before you give it a copy.** If any report of a death leaves a latecomer out, even a report that's still to be made, call its `report_deaths` for that death before its first `receive_copy`. Otherwise it may accept a dead process's copy of an object that's been released. That object can't be saved, and the reference is listed as `void`. The simple way is to report all the deaths so far right after `Tracker(id)`, and to name the process in the reports of all other deaths.
 - **Stop using a reference that's listed as `void`.** Its owner has released the object, which only happens after a mistake in joining. It's listed once, when the owner answers this process's registration, even if you've dropped it by then. Remember it, since a further copy is only listed if it takes a new registration. You can still hold, copy and drop it, and each process that registers for it is told in its turn. The owner refuses a copy of it as `released`, so recall that one.
 - **Authenticate your peers.** Check that each message and copy really came from its `from`. A tracker then refuses, as `no_say`, a message that only another process may send: the owner's answers about a reference, the recipient's about a copy, and the sender's questions about one.
-- **Only admit peers that you trust to speak for themselves.** A peer that lies about its own part is still believed. It can keep any object alive by registering for it, and stop deaths from freeing anything by not answering. It can hand on a copy that it made up or doesn't protect, or answer about a copy or a death before it has registered, and the object may then be released under it and those that it hands copies to. An owner is believed about its own objects.
+- **Only admit peers that you trust to speak for themselves.** One that lies about its own part is still believed, and so is an owner about its own objects.
+  - It can keep any object alive by registering for it.
+  - It can stop deaths from freeing anything, by not answering, or by sending a copy of an object that never existed and then dying.
+  - It can hand on a copy that it doesn't protect, or answer about a copy or a death before it has registered. The object may then be released while it, or a process that got the reference from it, still holds that.
 
 ## How it works
 This is reference listing, after Birrell and others' Network Objects. A recipient registers with the owner, and only then tells the sender, which stays registered until it hears. Each registration has a new number, and a drop only ends those up to its own. When a process dies, what it was keeping alive is kept until every survivor has registered for the copies that came from it, and promised to refuse any more. An owner answers a registration for a released object with `gone`, which ends the wait as a confirmation would. A version from before `gone` can't read that message, and should discard it.
@@ -71,22 +74,32 @@ What the dead were keeping alive is only freed at a moment when the questions ab
 
 ## What's proved
 [proved.stet](proved.stet) runs real trackers that start at any time, through any calls in any order, with any loss, repetition or delay. A process is *live* if nobody has reported it dead.
+
+A mistake in joining puts an object *at risk* if a process accepts a copy of it from one that dies, and a report of that death leaves the process out. These hold of every other object:
 - A live owner never releases an object that a live process holds.
 - A live owner never releases an object while a copy is in transit, even to a process that hasn't started, and that copy is accepted whenever it arrives. A copy is *in transit* until it's accepted or recalled, as long as its sender and recipient are live.
 - If a copy was recalled or its sender has died, a live owner only releases the object once its live recipient would refuse it, or has to be told of that death first.
-- No object is released twice.
-- Once the messages have settled, a live owner has released every object that no live process holds, and `holders` names exactly the live processes that hold each of the others. They have *settled* when the owner has been told of every death, and each live process's last call was a `retry` that sent nothing.
-- A live owner would answer any registration that a live process is waiting on.
+- No process lists it as void, unless that process or the owner has gone on making calls after it was reported dead.
 
-Those proofs stop at your part. They assume that nothing is forged, that no id is used twice, and that a process which a report of a death leaves out is given none of the dead one's copies until it's been told. Nothing checks those at run time.
+These hold however a process joined:
+- No object is released twice.
+- A reference is only listed as void if its object has been released.
+- Once the messages have settled, a live owner has released every object that no live process holds, and `holders` names exactly the live processes that hold each unreleased one. Any live process that holds a released one has had it listed as void. They have *settled* when the owner has been told of every death, and each live process's last call was a `retry` that sent nothing.
+- A live owner would answer any registration that a live process is waiting on.
+- No tracker refuses a message that a tracker addressed to it.
+
+Those proofs stop at your part. They assume that every copy and message was sent by a real tracker, and that no id is used twice. Nothing checks those at run time.
 
 These are proved of one tracker, whatever it's given:
+- A message from a process with no say in the matter changes nothing. It's refused, unless that process is known to be dead.
+- Deaths aside, only the owner's word ends the wait for a registration, and only the recipient's ends a copy's protection. The only message that stops a copy from being accepted is its sender's recall.
+- A call lists a reference as void just when it brings word that the object is gone, from an owner that isn't known to be dead, to a process that's still registering. It lists it once.
 - A drop never cancels a newer registration, or another process's.
 - Once an owner has heard a drop of an object that it exported, that registration and the process's older ones change nothing when they arrive, whatever has happened in between.
 - An unreleased object always has a holder, so the call that removes the last one releases it.
 - `retry` asks exactly the questions that the tracker has open, and sends nothing just when it's waiting for no registration, drop, copy or survivor.
 - `report_deaths` sends each question about a death that it opens, and repeats none.
-- A tracker answers at once when a live peer sends a drop, or a registration for an unreleased object that isn't stale. It answers about a copy that has arrived or is recalled, unless it's still registering for that reference. It answers about a death that it knows of, unless it's still registering for a copy from that process. Each answer closes its question.
+- A tracker answers at once when a live peer sends a drop, or a registration for an object that it has released, or one that isn't stale for an unreleased object. It answers about a copy that has arrived or is recalled, unless it's still registering for that reference. It answers about a death that it knows of, unless it's still registering for a copy from that process. Each answer closes its question.
 - Holds are counted exactly, and no message changes a count.
 - `export` never returns a reference that it has returned before.
 - `live_objects`, `holders` and `protected_copies` list exactly what's in the tracker's books, once each and in order.
@@ -94,11 +107,11 @@ These are proved of one tracker, whatever it's given:
 - The package's own code only panics if a counter overflows, which is checked at run time.
 
 ## What's only tested
-- The messages do settle. Once the network has healed, every copy has arrived or been recalled, and everyone has heard of the deaths, two rounds of `retry` are enough.
+- The messages do settle. Once the network has healed, every copy has arrived or been recalled, and everyone has heard of the deaths, two rounds of `retry` are enough, however a process joined.
 - Only `retry` and `recall_copy` repeat a question.
 - If nothing is lost or recalled and nobody dies, everything is released without a `retry`.
 - A backlog of unanswered questions doesn't slow a loan or an answer about a death, and a long history of deaths doesn't slow the next report.
 - A refusal gives the right reason.
-- Copies and messages read back as they were written.
+- Copies and messages read back as they were written, and so do those that the first version wrote.
 
-The first two are tried in 6,000 random runs with losses, repeats, deaths and latecomers, and the third in 500 that reorder everything.
+The first two are tried in 10,000 random runs with losses, repeats, deaths, latecomers and meddling peers, of which 4,000 allow mistakes in joining. The third is tried in 500 that reorder everything.
