@@ -150,6 +150,8 @@ pub fn run(steps: [Step]) -> World {
   for step in steps {
     // The rules all follow from these, which the parts in proofs/ define.
     invariant world.is_consistent() and world.is_accounted_for() and world.keeps_copies_good()
+
+    // This one is only for the rule that nothing good is called void.
     invariant world.voids_nothing_good()
 
     if world.allows(step) { world.take_step(step) }

@@ -2,7 +2,8 @@
 //
 // A process that needs a reference is either on its owner's list, or is registering because of a
 // copy that its sender still protects. That sender needs the reference too, and got it earlier. So
-// following the senders back has to end at a process that's on the list.
+// following the senders back has to end at a process that's on the list. Only a mistake in
+// joining breaks that chain, and only for the object that it puts at risk.
 
 part of proved
 
@@ -410,15 +411,6 @@ proof fn risk_remains(was: World, now: World, step: Step, reference: Reference) 
 
   prove every handoff: Handoff {
     if was.is_barred(handoff) { now.is_barred(handoff) }
-  } by {
-    stays_left_out(was, now, step, Fence { survivor: handoff.to, dead: handoff.from })
-  }
-}
-
-proof fn stays_left_out(was: World, now: World, step: Step, fence: Fence) {
-  require is_step(was, now, step)
-  claim if was.has_left_out(fence.survivor, fence.dead) {
-    now.has_left_out(fence.survivor, fence.dead)
   }
 }
 
@@ -490,8 +482,6 @@ proof fn stays_consistent(was: World, now: World, step: Step) {
 
   prove every fence: Fence {
     if now.written_off.has(fence.dead) { now.written_off.has(fence.survivor) or now.is_up(fence) }
-  } by {
-    fence_is_up(was, now, step, step.process, fence)
   }
 }
 
