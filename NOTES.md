@@ -1,7 +1,7 @@
 # Notes
 
 ## Open questions
-None.
+- Does reporting a running process as dead break README.md's terms? The package says yes. If an owner is wrongly reported dead to only some processes, it may release an object that they still hold, and another that takes a copy is rightly told that it's void. Rule 7's "never" can't hold in such a run.
 
 ## Rules that must always hold
 1. An object is never released while a live process holds it.

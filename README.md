@@ -55,10 +55,10 @@ A call that's refused fails with a `Refusal`. `Handoff`, `Message` and `Referenc
 - **Give each run of a process its own id.** A restart is a death and a new process.
 - **Pass references only by `send_copy`,** and don't use a copy that `receive_copy` refuses. It's safe to send the same handoff again, since it's only accepted once.
 - **Call `retry` on a timer,** and recall any copy that you give up delivering.
-- **Report each death to every live process,** even one that starts later. A process that exits counts as dead.
+- **Report each death to every live process,** even one that starts later. A process that exits counts as dead. Don't report one that's still running.
 - **Name every process in each report,** as `dead` or among the `survivors`. You may only leave out one that the tracker already knows to be dead, or a *latecomer*, which hadn't started when that death was first reported to anyone.
 - **Tell a latecomer before you give it a copy.** If any report of a death leaves a latecomer out, even a report that's still to be made, call its `report_deaths` for that death before its first `receive_copy`. Otherwise it may accept a dead process's copy of an object that's been released. That object can't be saved, and the reference is listed as `void`. The simple way is to report all the deaths so far right after `Tracker(id)`, and to name the process in the reports of all other deaths.
-- **Stop using a reference that's listed as `void`.** Its owner has released the object, which only happens after a mistake in joining. It's listed once, when the owner answers this process's registration, even if you've dropped it by then. Remember it, since a further copy is only listed if it takes a new registration. You can still hold, copy and drop it, and each process that registers for it is told in its turn. The owner refuses a copy of it as `released`, so recall that one.
+- **Stop using a reference that's listed as `void`.** Its owner has released the object, which only happens after a mistake in joining, or a false report of a death. It's listed once, when the owner answers this process's registration, even if you've dropped it by then. Remember it, since a further copy is only listed if it takes a new registration. You can still hold, copy and drop it, and each process that registers for it is told in its turn. The owner refuses a copy of it as `released`, so recall that one.
 - **Authenticate your peers.** Check that each message and copy really came from its `from`. A tracker then refuses, as `no_say`, a message that only another process may send: the owner's answers about a reference, the recipient's about a copy, and the sender's questions about one.
 - **Only admit peers that you trust to speak for themselves.** One that lies about its own part is still believed, and so is an owner about its own objects.
   - It can keep any object alive by registering for it.
