@@ -92,7 +92,7 @@ Those proofs stop at your part. They assume that every copy and message was sent
 
 These are proved of one tracker, whatever it's given:
 - A message from a process with no say in the matter changes nothing. It's refused, unless that process is known to be dead.
-- Deaths aside, only the owner's word ends the wait for a registration, and only the recipient's ends a copy's protection. The only message that stops a copy from being accepted is its sender's recall.
+- Deaths aside, a tracker only takes the owner's word that a registration or a drop is confirmed, the recipient's that a copy is settled, and the sender's that it's recalled.
 - A call lists a reference as void just when it brings word that the object is gone, from an owner that isn't known to be dead, to a process that's still registering. It lists it once.
 - A drop never cancels a newer registration, or another process's.
 - Once an owner has heard a drop of an object that it exported, that registration and the process's older ones change nothing when they arrive, whatever has happened in between.
