@@ -1,7 +1,7 @@
 # Notes
 
 ## Open questions
-- Does reporting a running process as dead break README.md's terms? The package says yes. If an owner is wrongly reported dead to only some processes, it may release an object that they still hold, and another that takes a copy is rightly told that it's void. Rule 7's "never" can't hold in such a run.
+None.
 
 ## Rules that must always hold
 1. An object is never released while a live process holds it.
@@ -11,13 +11,17 @@
 5. A stale drop never cancels a newer registration, and a stale registration never undoes a drop.
 6. A message from a process with no say in the matter changes nothing.
 7. A reference is only called void if its object has been released, and never in a run that keeps README.md's terms.
-8. However a process joined, once the messages have settled, every live holder of an object that a live owner released has been told, and that owner has released whatever no live process holds. They do settle, once each copy has been accepted or recalled.
+8. However a process joined, once the messages have settled, every live holder of an object that a live owner released has been told, and that owner has released whatever no live process holds. They do settle, once each copy has been accepted or recalled, or its recipient is retiring.
+9. A finished process stays finished, and nothing depends on it. Its exit never gets an object released that's still held or in transit, whatever deaths overlap it.
+10. Once the messages have settled, a retiring process has finished, unless a live process holds one of its objects.
+11. If nobody dies, a retirement never waits for a bystander.
 
 They hold on these terms:
 - The network may lose, repeat, delay and reorder copies and control messages, though not forge them.
 - The user reports deaths. The package never guesses, so a dead process keeps its objects alive until then.
-- A copy that's sure to be refused isn't in transit. One that was recalled, or whose sender was reported dead, stops keeping its object alive once its recipient is sure to refuse it. So does a copy whose recipient was reported dead.
-- A copy can be used without a round trip. So rules 1 and 2 rest on the user, who either names a latecomer in every report of a death, or tells it of the death before its first `receive_copy`.
+- The user never reports a running process as dead, or an unfinished one as retired. A late or missing report of a retirement may delay a release, but never causes an early one.
+- A copy that's sure to be refused isn't in transit. One that was recalled, or whose sender was reported dead, stops keeping its object alive once its recipient is sure to refuse it. So does a copy whose recipient is retiring, or was reported dead.
+- A copy can be used without a round trip. So rules 1 and 2 rest on the user, who either names a latecomer in every report of a death, or tells it of the death before its first `receive_copy`. A report of a death may leave out a process that has finished.
 - While deaths keep overlapping, what the dead held may wait for a lull before rule 3 frees it.
 
 ## Other rules
@@ -25,12 +29,14 @@ They hold on these terms:
 - A recipient that hasn't registered yet isn't in `holders`. The process that protects its copy is.
 - Only the owner can ask for `holders`. A released object has none, and its reference is never used again.
 - A misdelivered message is refused as that, whoever sent it. Otherwise one from a process that's known to be dead is ignored, even if that had no say.
-- A process may send a copy to itself. The messages about that copy are then addressed to itself too.
+- A process may send a copy to itself. The messages about that copy are then addressed to itself too, and it's waiting for itself while it protects the copy.
 - An owner only says that an object is gone if it exported and released it. A registration for any other unknown reference gets no answer.
 - The answer that an object is gone ends whichever registration is open for it, even if it was meant for an older one.
-- A process that's told of an owner's death stops registering with it, and never learns that one of its references is void.
+- A process that's told of an owner's death or retirement stops registering with it, and never learns that one of its references is void.
 - Recalling a copy that has already been accepted does nothing to its recipient's hold.
 - A recall that reaches its recipient while that is still registering for the same reference is only answered after a `retry`, unless the copy had arrived.
-- A report of a death is final. From then on that process's messages are ignored, and copies to and from it are refused. Reporting it to the same tracker again adds no survivors to wait for, and repeats no question.
-- While any survivor hasn't answered, nothing that a dead process was keeping alive is released. Other objects are released as usual. A survivor that's named before it starts is waited for too, until it answers or is reported dead.
+- A retiring process refuses a copy as `retiring` until its sender has asked about it, and as `spent_copy` from then on.
+- A process that retires while it's registering finishes that registration, and then ends it.
+- A report of a death or a retirement is final. From then on that process's messages are ignored, and copies to and from it are refused. At each tracker the first report stands, and a report of either kind that names nobody new changes nothing.
+- While any survivor hasn't answered, nothing that a dead process was keeping alive is released. Other objects are released as usual. A survivor that's named before it starts is waited for too, until it answers or is reported dead or retired.
 - When an owner dies, its objects are never reported released. References to them can still be copied and dropped.
