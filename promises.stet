@@ -267,6 +267,8 @@ internal spec fn learns_of_deaths(
 
 // The terms that the promises use.
 
+internal spec fn Tracker.is_retiring(self) -> Bool { @retiring }
+
 internal spec fn Tracker.is_alive(self, reference: Reference) -> Bool { @objects.has(reference) }
 
 internal spec fn Tracker.has_exported(self, reference: Reference) -> Bool {
@@ -319,7 +321,7 @@ internal spec fn Tracker.has_recalled(self, handoff: Handoff) -> Bool { @sent.is
 internal spec fn Tracker.has_spent(self, handoff: Handoff) -> Bool { @received.is_spent(handoff) }
 
 internal spec fn Tracker.refuses(self, handoff: Handoff) -> Bool {
-  @knows_dead(handoff.from) or @has_spent(handoff)
+  @knows_dead(handoff.from) or @has_spent(handoff) or @is_retiring()
 }
 
 internal spec fn Tracker.accepts(self, handoff: Handoff) -> Bool {

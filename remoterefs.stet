@@ -45,6 +45,7 @@ pub type Refusal =
   | own_death
   | released(Reference)
   | no_say(from: ProcessId)
+  | retiring
 
 pub Refusal is Shown {
   fn text(self) -> Text {
@@ -58,6 +59,7 @@ pub Refusal is Shown {
       :own_death => "a process can't be told of its own death"
       :released(reference) => "{reference} has been released, or never existed"
       :no_say(from) => "process {from} has no say in what its message is about"
+      :retiring => "this process is retiring"
     }
   }
 }
@@ -79,6 +81,7 @@ pub type Tracker {
   sent: SentCopies = SentCopies(),
   received: ReceivedCopies = ReceivedCopies(),
   deaths: Deaths = Deaths(),
+  retiring: Bool = false,
 }
   claim not @deaths.has(@process)
   // No number is used before its time.
@@ -91,6 +94,8 @@ pub type Tracker {
   claim every reference, number in @leaving {
     number < @next_registration and not @holdings.has(reference)
   }
+  // A retiring process holds nothing.
+  claim every _, holding in @holdings { not @retiring or holding.count == 0 }
   // An owner lists itself for as long as it needs its own object.
   claim every reference, holding in @holdings {
     if reference.owner == @process {
@@ -126,15 +131,21 @@ pub fn Tracker.new(process: ProcessId) -> Tracker {
 
 // Starts tracking a new object that this process owns. The process holds it once, and has to `drop`
 // it like any other holder.
-pub fn Tracker.export(edit self) -> Reference {
+pub fn Tracker.export(edit self) -> Reference fails Refusal {
+  claim fails == (old self).is_retiring()
+
+  claim if fails { identical(self, old self) }
   claim keeps_promises(old self, self, :nothing, Effects {})
-  claim result.owner == @process and changes_holds(old self, self, result, 1)
+  claim if succeeds {
+    result.owner == @process and changes_holds(old self, self, result, 1)
+  }
 
   // The reference has never named another object.
-  claim @is_alive(result)
-    and not (old self).is_alive(result)
-    and (old self).release_count(result) == 0
+  claim if succeeds {
+    @is_alive(result) and not (old self).is_alive(result) and (old self).release_count(result) == 0
+  }
 
+  if @retiring { fail :retiring }
   reference = Reference { owner: @process, object: @next_object }
   @next_object = wire.serial_after(@next_object)
   @objects[reference] = HolderList()
@@ -145,13 +156,16 @@ pub fn Tracker.export(edit self) -> Reference {
 // Takes one more hold on a reference that this process holds, for another user in the same process.
 // An owner can also take back an object that it has dropped, until that's released.
 pub fn Tracker.hold(edit self, reference: Reference) fails Refusal {
-  claim succeeds == ((old self).hold_count(reference) > 0 or (old self).is_alive(reference))
+  claim succeeds
+    == (not (old self).is_retiring()
+      and ((old self).hold_count(reference) > 0 or (old self).is_alive(reference)))
 
   claim if fails { identical(self, old self) }
   claim keeps_promises(old self, self, :nothing, Effects {})
   claim if succeeds { changes_holds(old self, self, reference, 1) }
 
   if @hold_count(reference) == 0 and not @objects.has(reference) { fail :not_held(reference) }
+  if @retiring { fail :retiring }
   @add_hold(reference)
 }
 
@@ -213,6 +227,7 @@ pub fn Tracker.receive_copy(edit self, handoff: Handoff) -> Effects fails Refusa
   // This takes a forged copy, or a mistake in joining.
   reference = handoff.reference
   if reference.owner == @process and not @objects.has(reference) { fail :released(reference) }
+  if @retiring { fail :retiring }
 
   must_register = reference.owner != @process
     and not @deaths.has(reference.owner)
@@ -319,8 +334,9 @@ pub fn Tracker.receive(edit self, message: Message) -> Effects fails Refusal {
     :unregistered(reference, number) => if @leaving.get(reference) == number {
       @leaving.swap_remove(reference)
     }
-    :inquire(handoff) => @answer_if_settled(handoff, edit effects)
-    :recall(handoff) => {
+    :inquire(handoff) if not @retiring => @answer_if_settled(handoff, edit effects)
+    // A retiring process would refuse the copy, so nobody has to recall it.
+    :inquire(handoff) | :recall(handoff) => {
       @received.spend(handoff)
       @answer_if_settled(handoff, edit effects)
     }
@@ -367,6 +383,27 @@ pub fn Tracker.report_deaths(edit self, dead: [ProcessId], survivors: [ProcessId
   @give_up_on_dead_owners(edit effects)
   @take_own_fences(edit effects)
   effects
+}
+
+// Gives up all of this process's holds, and refuses any new one from now on. Keep the process
+// running as usual until `has_finished`, since others may still depend on it.
+pub fn Tracker.retire(edit self) -> Effects {
+  var effects = Effects {}
+  if @retiring { return effects }
+
+  for reference in @holdings.keys() {
+    @holdings[reference].count = 0
+    @leave_if_unused(reference, edit effects)
+  }
+
+  @retiring = true
+  effects
+}
+
+// Whether this process is retiring and nothing depends on it any more, so that it may exit.
+pub fn Tracker.has_finished(self) -> Bool {
+  // With no holds, it only keeps a holding for a protected copy or an unanswered registration.
+  @retiring and @objects.is_empty() and @holdings.is_empty() and @leaving.is_empty()
 }
 
 // Asks again all that hasn't been answered. Call it on a timer, to make up for lost messages. It

@@ -73,6 +73,7 @@ test "a refusal names the right object or process" {
     (:own_death, "a process can't be told of its own death"),
     (:released(reference), "object 7 of process 1 has been released, or never existed"),
     (:no_say(handoff.from), "process 2 has no say in what its message is about"),
+    (:retiring, "this process is retiring"),
   ]
 
   for (refusal, text) in cases { expect "{refusal}" == text }

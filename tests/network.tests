@@ -12,6 +12,7 @@ pub data Network {
   reference: Reference,
   in_flight: List<Message> = [],
   release_count: Int = 0,
+  released: List<Reference> = [],
   void: List<Reference> = [],
 }
 
@@ -34,6 +35,7 @@ pub fn Network.lent_to_ann() -> Network {
 pub fn Network.apply(edit self, effects: Effects) {
   @in_flight.extend(effects.messages)
   @release_count += effects.released.size
+  @released.extend(effects.released)
   @void.extend(effects.void)
 }
 
@@ -57,6 +59,19 @@ pub fn Network.recall_copy(edit self, handoff: Handoff) {
 pub fn Network.pass(edit self, from: ProcessId, to: ProcessId) {
   @receive_copy(@send_copy(from, to))
 }
+
+// Makes a new object the shared one, with `to` as its only holder, and delivers all messages.
+pub fn Network.lend(edit self, from: ProcessId, to: ProcessId) -> Reference {
+  @reference = @trackers[from].export()
+  @pass(from, to)
+  @drop(from)
+  @deliver_all()
+  @reference
+}
+
+pub fn Network.retire(edit self, process: ProcessId) { @apply(@trackers[process].retire()) }
+
+pub fn Network.has_finished(self, process: ProcessId) -> Bool { @trackers[process].has_finished() }
 
 // Takes the messages that are in flight, for the test to lose, delay or repeat.
 pub fn Network.intercept(edit self) -> List<Message> { replace(edit @in_flight, []) }

@@ -1,0 +1,122 @@
+// A process that retires, up to the moment when it may exit.
+
+import remoterefs { Effects, Handoff, Message, Reference, Tracker }
+import ./network { Network, ann, bob, cal, owner }
+
+test "an idle process has finished as soon as it retires, and not before" {
+  var tracker = Tracker(ann)
+  expect not tracker.has_finished()
+  expect tracker.retire() == Effects {}
+  expect tracker.has_finished()
+}
+
+test "a retiring process gives up all its holds, and finishes when the drops are answered" {
+  var network = Network.lent_to_ann()
+  x = network.reference
+  y = network.lend(owner, ann)
+  network.trackers[ann].hold(x)
+  network.retire(ann)
+  expect network.intercept().size == 2
+
+  edit tracker = network.trackers[ann]
+  expect tracker.hold_count(x) == 0 and tracker.hold_count(y) == 0
+  expect not tracker.has_finished()
+  expect tracker.retire() == Effects {}
+  expect tracker.export() fails :retiring
+  expect tracker.drop(x) fails :not_held(_)
+
+  network.retry()
+  expect network.released == [x, y] and network.has_finished(ann)
+}
+
+test "a retiring process still protects a copy that's delayed" {
+  var network = Network.lent_to_ann()
+  handoff = network.send_copy(ann, bob)
+  network.retire(ann)
+  network.retry()
+  expect network.holders() == [ann] and not network.has_finished(ann)
+
+  network.receive_copy(handoff)
+  network.deliver_all()
+  expect network.holders() == [bob] and network.has_finished(ann)
+}
+
+test "a retiring owner serves what it has lent, and nobody has to recall a copy that it refuses" {
+  var network = Network()
+  x = network.lend(ann, owner)
+  y = network.trackers[ann].export()
+  expect network.trackers[ann].retire() == Effects { released: [y] }
+  expect network.trackers[ann].hold(x) fails :retiring
+
+  handoff = network.send_copy(owner, ann)
+  network.drop(owner)
+  expect network.receive_copy(handoff) fails :retiring
+  expect not network.has_finished(ann)
+  network.retry()
+  expect network.released == [x] and network.has_finished(ann)
+}
+
+test "a retiring owner lists a new holder" {
+  var network = Network.lent_to_ann()
+  network.retire(owner)
+  network.pass(ann, bob)
+  network.drop(ann)
+  expect not network.retry()
+  expect network.holders() == [bob] and not network.has_finished(owner)
+}
+
+test "a process that retires while it's registering keeps its sender waiting until it's listed" {
+  var network = Network.lent_to_ann()
+  network.pass(ann, bob)
+  network.drop(ann)
+  handoff = network.send_copy(bob, cal)
+  network.retire(bob)
+  _ = network.intercept()
+  network.deliver(network.trackers[ann].retry().messages)
+  expect network.in_flight == [] and not network.has_finished(bob)
+
+  network.retry()
+  expect network.holders() == [bob]
+  network.receive_copy(handoff)
+  network.deliver_all()
+  expect network.holders() == [cal] and network.has_finished(bob)
+}
+
+test "a copy that a retiring process sent to itself doesn't hold it up" {
+  var network = Network.lent_to_ann()
+  handoff = network.send_copy(ann, ann)
+  network.retire(ann)
+  expect network.receive_copy(handoff) fails :retiring
+  network.retry()
+  expect network.release_count == 1 and network.has_finished(ann)
+}
+
+test "an open question about a death doesn't hold up a retirement" {
+  var network = Network()
+  network.kill([cal])
+  network.retire(ann)
+  expect network.has_finished(ann) and network.trackers[ann].retry().messages.size == 2
+}
+
+test "any other reason for a refusal comes before retiring" {
+  var network = Network.lent_to_ann()
+  x = network.reference
+  network.kill([cal])
+  network.retire(ann)
+
+  edit tracker = network.trackers[ann]
+  fresh = Handoff { reference: x, from: owner, to: ann, number: 2 }
+  unknown = Reference { owner: ann, object: 1 }
+  expect tracker.hold(x) fails :not_held(_)
+  expect tracker.send_copy(x, bob) fails :not_held(_)
+  expect tracker.receive_copy(Handoff { ..fresh, to: bob }) fails :misdelivered(_)
+  expect tracker.receive_copy(Handoff { ..fresh, from: cal }) fails :dead_process(_)
+  expect tracker.receive_copy(Handoff { ..fresh, number: 1 }) fails :spent_copy(_)
+  expect tracker.receive_copy(Handoff { ..fresh, reference: unknown }) fails :released(_)
+
+  // Only its sender's question spends the copy, as only its sender's recall would.
+  expect tracker.receive(Message { from: bob, to: ann, body: :inquire(fresh) }) fails :no_say(_)
+  for _ in 0..2 { expect tracker.receive_copy(fresh) fails :retiring }
+  _ = tracker.receive(Message { from: owner, to: ann, body: :inquire(fresh) })
+  expect tracker.receive_copy(fresh) fails :spent_copy(_)
+}
