@@ -406,6 +406,18 @@ pub fn Tracker.has_finished(self) -> Bool {
   @retiring and @objects.is_empty() and @holdings.is_empty() and @leaving.is_empty()
 }
 
+// The other holders of this process's objects, the recipients of the copies that it protects, and
+// the owners that have yet to answer its registrations or drops, in order of id. Some may be dead.
+pub fn Tracker.waiting_for(self) -> List<ProcessId> {
+  var processes = Set<ProcessId>()
+  for _, list in @objects { processes.extend(list.processes()) }
+  processes.swap_remove(@process)
+  for handoff in @sent.all() { processes.add(handoff.to) }
+  for reference in @received.registering() { processes.add(reference.owner) }
+  for reference, _ in @leaving { processes.add(reference.owner) }
+  processes.keys().sorted()
+}
+
 // Asks again all that hasn't been answered. Call it on a timer, to make up for lost messages. It
 // returns no messages once this process is waiting for nothing.
 pub fn Tracker.retry(edit self) -> Effects {

@@ -73,6 +73,10 @@ pub fn Network.retire(edit self, process: ProcessId) { @apply(@trackers[process]
 
 pub fn Network.has_finished(self, process: ProcessId) -> Bool { @trackers[process].has_finished() }
 
+pub fn Network.waiting_for(self, process: ProcessId) -> List<ProcessId> {
+  @trackers[process].waiting_for()
+}
+
 // Takes the messages that are in flight, for the test to lose, delay or repeat.
 pub fn Network.intercept(edit self) -> List<Message> { replace(edit @in_flight, []) }
 

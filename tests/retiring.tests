@@ -20,7 +20,7 @@ test "a retiring process gives up all its holds, and finishes when the drops are
 
   edit tracker = network.trackers[ann]
   expect tracker.hold_count(x) == 0 and tracker.hold_count(y) == 0
-  expect not tracker.has_finished()
+  expect tracker.waiting_for() == [owner] and not tracker.has_finished()
   expect tracker.retire() == Effects {}
   expect tracker.export() fails :retiring
   expect tracker.drop(x) fails :not_held(_)
@@ -34,6 +34,7 @@ test "a retiring process still protects a copy that's delayed" {
   handoff = network.send_copy(ann, bob)
   network.retire(ann)
   network.retry()
+  expect network.waiting_for(ann) == [bob]
   expect network.holders() == [ann] and not network.has_finished(ann)
 
   network.receive_copy(handoff)
@@ -46,6 +47,7 @@ test "a retiring owner serves what it has lent, and nobody has to recall a copy 
   x = network.lend(ann, owner)
   y = network.trackers[ann].export()
   expect network.trackers[ann].retire() == Effects { released: [y] }
+  expect network.waiting_for(ann) == [owner]
   expect network.trackers[ann].hold(x) fails :retiring
 
   handoff = network.send_copy(owner, ann)
@@ -87,6 +89,7 @@ test "a copy that a retiring process sent to itself doesn't hold it up" {
   handoff = network.send_copy(ann, ann)
   network.retire(ann)
   expect network.receive_copy(handoff) fails :retiring
+  expect network.waiting_for(ann) == [ann]
   network.retry()
   expect network.release_count == 1 and network.has_finished(ann)
 }
@@ -95,6 +98,7 @@ test "an open question about a death doesn't hold up a retirement" {
   var network = Network()
   network.kill([cal])
   network.retire(ann)
+  expect network.waiting_for(ann) == []
   expect network.has_finished(ann) and network.trackers[ann].retry().messages.size == 2
 }
 
@@ -119,4 +123,41 @@ test "any other reason for a refusal comes before retiring" {
   for _ in 0..2 { expect tracker.receive_copy(fresh) fails :retiring }
   _ = tracker.receive(Message { from: owner, to: ann, body: :inquire(fresh) })
   expect tracker.receive_copy(fresh) fails :spent_copy(_)
+}
+
+test "any tracker says whom it's waiting for, once each and in order" {
+  var network = Network()
+  expect network.waiting_for(owner) == []
+  for _ in 0..2 { _ = network.lend(owner, cal) }
+  expect network.waiting_for(owner) == [cal] and network.waiting_for(cal) == []
+
+  network.reference = network.trackers[bob].export()
+  network.pass(bob, owner)
+  expect network.waiting_for(owner) == [bob, cal]
+  for to in [cal, ann, ann] { _ = network.send_copy(owner, to) }
+  expect network.waiting_for(owner) == [ann, bob, cal]
+}
+
+test "a dead holder or recipient is waited for until the survivors have answered" {
+  var network = Network()
+  _ = network.send_copy(owner, bob)
+  _ = network.lend(owner, cal)
+  network.kill([bob, cal])
+  expect network.waiting_for(owner) == [bob, cal]
+  network.deliver_all()
+  expect network.waiting_for(owner) == []
+}
+
+test "a retiring process covers for a dead recipient until the next one has registered" {
+  var network = Network.lent_to_ann()
+  network.pass(ann, bob)
+  network.pass(bob, cal)
+  _ = network.intercept()
+  network.retire(ann)
+  network.kill([bob])
+  network.deliver_all()
+  expect network.waiting_for(ann) == [bob] and not network.has_finished(ann)
+
+  for _ in 0..2 { network.retry() }
+  expect network.has_finished(ann) and network.holders() == [cal] and network.released == []
 }
