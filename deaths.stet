@@ -32,7 +32,7 @@ pub spec fn Deaths.awaits(self, fence: Fence) -> Bool {
   @awaited.get(fence.survivor) is some(fences) and fences.has(fence)
 }
 
-pub spec fn Deaths.has_all_fences(self) -> Bool { @awaited.is_empty() }
+pub fn Deaths.has_all_fences(self) -> Bool { @awaited.is_empty() }
 
 pub spec fn Deaths.first_awaited(self) -> Fence? {
   claim if result is some(fence) { @awaits(fence) } else { @has_all_fences() }

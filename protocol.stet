@@ -375,3 +375,23 @@ fn Tracker.unlist_the_dead(edit self, reference: Reference, edit effects: Effect
   if edit @objects.get(reference) is some(list) { list.forget(@deaths) }
   @release_if_unheld(reference, edit effects)
 }
+
+// When others retire.
+
+fn Tracker.is_plainly_unfinished(self, process: ProcessId) -> Bool {
+  @received.relies_on(process) or @objects.any((_, list) => list.lists(process, 1))
+}
+
+fn Tracker.record_retirements(edit self, retired: [ProcessId]) {
+  for process in retired {
+    // Nobody relies on a finished process's protection, so nobody has to fence it off.
+    _ = @deaths.add(process, survivors: [])
+    @received.forget_sender(process)
+  }
+}
+
+fn Tracker.stop_protecting_copies_to(edit self, retired: [ProcessId], edit effects: Effects) {
+  for handoff in @sent.all() {
+    if retired.has(handoff.to) { @stop_protecting(handoff, edit effects) }
+  }
+}

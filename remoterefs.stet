@@ -46,6 +46,7 @@ pub type Refusal =
   | released(Reference)
   | no_say(from: ProcessId)
   | retiring
+  | unfinished(ProcessId)
 
 pub Refusal is Shown {
   fn text(self) -> Text {
@@ -60,6 +61,7 @@ pub Refusal is Shown {
       :released(reference) => "{reference} has been released, or never existed"
       :no_say(from) => "process {from} has no say in what its message is about"
       :retiring => "this process is retiring"
+      :unfinished(process) => "process {process} hasn't finished retiring"
     }
   }
 }
@@ -355,7 +357,8 @@ pub fn Tracker.receive(edit self, message: Message) -> Effects fails Refusal {
 // again those that weren't ready.
 //
 // Between them, the two lists have to name every process that this tracker doesn't already know to
-// be dead. One that's left out may be holding a copy that only a dead process was protecting.
+// be dead, unless it has finished retiring. One that's left out may be holding a copy that only a
+// dead process was protecting.
 //
 // The exception is a process that hadn't started when the death was first reported to anyone. It
 // may be left out, but then it has to be told of that death before its first `receive_copy`.
@@ -378,6 +381,7 @@ pub fn Tracker.report_deaths(edit self, dead: [ProcessId], survivors: [ProcessId
   if dead.has(@process) { fail :own_death }
 
   var effects = Effects {}
+  if dead.all(process => @deaths.has(process)) { return effects }
   fences = @record_deaths(dead, survivors)
   @request_fences(fences, edit effects)
   @give_up_on_dead_owners(edit effects)
@@ -416,6 +420,27 @@ pub fn Tracker.waiting_for(self) -> List<ProcessId> {
   for reference in @received.registering() { processes.add(reference.owner) }
   for reference, _ in @leaving { processes.add(reference.owner) }
   processes.keys().sorted()
+}
+
+// Reports that some processes have finished retiring, and exited. Tell every live process. From
+// then on they count as dead, but nothing depends on them, so no survivor has to be asked.
+pub fn Tracker.report_retirements(edit self, retired: [ProcessId]) -> Effects fails Refusal {
+  if retired.has(@process) { fail :own_death }
+  newly_retired = Set.of(retired).keys().filter(process => not @deaths.has(process))
+  for process in newly_retired {
+    if @is_plainly_unfinished(process) { fail :unfinished(process) }
+  }
+
+  var effects = Effects {}
+  if newly_retired.is_empty() { return effects }
+
+  had_all_fences = @deaths.has_all_fences()
+  @record_retirements(newly_retired)
+  @stop_protecting_copies_to(newly_retired, edit effects)
+  @give_up_on_dead_owners(edit effects)
+  if not had_all_fences and @deaths.has_all_fences() { @write_off_the_dead(edit effects) }
+  @take_own_fences(edit effects)
+  effects
 }
 
 // Asks again all that hasn't been answered. Call it on a timer, to make up for lost messages. It
@@ -486,5 +511,5 @@ pub fn Tracker.protected_copies(self, reference: Reference) -> List<Handoff> {
   @sent.copies_of(reference)
 }
 
-// Whether this tracker has been told that a process died.
+// Whether this tracker has been told that a process died or retired.
 pub fn Tracker.knows_dead(self, process: ProcessId) -> Bool { @deaths.has(process) }

@@ -108,3 +108,14 @@ pub fn Network.kill(edit self, dead: [ProcessId], unstarted: [ProcessId] = []) {
     @apply(@trackers[process].report_deaths(dead, running + unstarted))
   }
 }
+
+// Has a process that's waiting for nobody retire and exit. The others aren't told.
+pub fn Network.exit(edit self, process: ProcessId) {
+  @retire(process)
+  expect @has_finished(process)
+  @trackers.retain((running, _) => running != process)
+}
+
+pub fn Network.report_retirements(edit self, to: ProcessId, retired: [ProcessId]) {
+  @apply(@trackers[to].report_retirements(retired))
+}

@@ -1,0 +1,158 @@
+// Telling the others that a process has retired.
+
+import remoterefs { Effects, Message, ProcessId, Tracker }
+import ./network { Network, ann, bob, cal, owner }
+
+fn report_cals_death(edit network: Network, to: [ProcessId]) {
+  network.trackers.swap_remove(cal)
+  for process in to {
+    network.apply(network.trackers[process].report_deaths([cal], [owner, ann, bob]))
+  }
+}
+
+test "reporting a retirement to 100 processes sends no messages" {
+  var network = Network.lent_to_ann()
+  network.trackers[ann].hold(network.reference)
+  _ = network.lend(owner, ann)
+  network.retire(ann)
+  _ = network.intercept()
+  network.retry()
+  network.exit(ann)
+  expect network.trackers[owner].report_retirements([ann]) == Effects {}
+  for number in 2..=100 {
+    var tracker = Tracker(ProcessId(number))
+    expect tracker.report_retirements([ann]) == Effects {}
+    expect tracker.knows_dead(ann) and tracker.retry() == Effects {}
+  }
+}
+
+test "a report that names a listed holder, or a sender that's relied on, is refused whole" {
+  var network = Network.lent_to_ann()
+  handoff = network.send_copy(ann, bob)
+  network.retire(ann)
+  network.retry()
+  idle = ProcessId(5)
+  expect network.report_retirements(owner, [idle, ann]) fails :unfinished(ann)
+  expect not [idle, ann].any(process => network.trackers[owner].knows_dead(process))
+
+  network.receive_copy(handoff)
+  expect network.report_retirements(bob, [ann]) fails :unfinished(ann)
+  network.deliver_all()
+  expect network.holders() == [bob] and network.has_finished(ann)
+  for process in [owner, bob] { network.report_retirements(process, [ann]) }
+}
+
+test "a refusal names the tracker's own death, or else the first that's new and unfinished" {
+  var network = Network.lent_to_ann()
+  for holder in [bob, cal] { _ = network.lend(owner, holder) }
+  network.kill([cal])
+  expect network.report_retirements(owner, [ann, owner]) fails :own_death
+  expect network.report_retirements(owner, [cal, bob, ann, bob]) fails :unfinished(bob)
+}
+
+test "a report stands in for a retired owner's last answer" {
+  var network = Network.lent_to_ann()
+  x = network.reference
+  y = network.lend(ann, owner)
+  for process in [owner, ann] { network.retire(process) }
+  network.deliver(network.intercept())
+  network.deliver(network.intercept().filter(answer => answer.from != owner))
+  expect network.released == [y, x]
+  expect network.has_finished(owner) and network.waiting_for(ann) == [owner]
+
+  network.report_retirements(ann, [owner])
+  expect network.has_finished(ann)
+}
+
+test "copies to a retired process are given up while a death is unanswered, and no others" {
+  var network = Network()
+  _ = network.send_copy(owner, cal)
+  network.drop(owner)
+  _ = network.lend(owner, cal)
+  network.reference = network.trackers[owner].export()
+  _ = network.send_copy(owner, ann)
+  network.drop(owner)
+  report_cals_death(edit network, to: [owner, ann])
+  network.trackers.swap_remove(bob)
+  network.deliver_all()
+
+  network.exit(ann)
+  network.report_retirements(owner, each([ann, ann], [cal, ann]))
+  expect network.released == [network.reference]
+}
+
+test "a report releases what the dead held, if the retired process's answer was the last" {
+  var network = Network()
+  y = network.lend(owner, cal)
+  report_cals_death(edit network, to: [owner, bob])
+  network.deliver_all()
+  expect network.released == []
+
+  network.exit(ann)
+  expect network.trackers[owner].report_retirements([ann]) == Effects { released: [y] }
+  network.report_retirements(bob, [ann])
+  expect not network.retry()
+}
+
+test "it does so even if the tracker was still registering when it heard of the death" {
+  var network = Network()
+  y = network.lend(owner, cal)
+  _ = network.lend(bob, cal)
+  network.pass(cal, owner)
+  report_cals_death(edit network, to: [owner, bob])
+  network.deliver_all()
+
+  network.exit(ann)
+  expect network.trackers[owner].report_retirements([ann]) == Effects { released: [y] }
+}
+
+test "one process may be told of a retirement and another of a death" {
+  var network = Network()
+  _ = network.send_copy(owner, ann)
+  network.drop(owner)
+  network.exit(ann)
+  network.report_retirements(bob, [ann])
+  network.apply(network.trackers[owner].report_deaths([ann], [owner, bob]))
+
+  expect network.trackers[owner].report_retirements([ann]) == Effects {}
+  expect network.trackers[bob].report_deaths([ann], [owner, bob]) == Effects {}
+  expect network.released == []
+  network.deliver_all()
+  expect network.released == [network.reference]
+}
+
+test "a second report of either kind doesn't even do what the next retry would" {
+  var network = Network()
+  network.exit(ann)
+  network.report_retirements(owner, [ann])
+  y = network.lend(owner, cal)
+  _ = network.lend(bob, cal)
+  network.pass(cal, owner)
+  network.kill([cal])
+  network.deliver_all()
+
+  edit tracker = network.trackers[owner]
+  known = each(ann, cal)
+  expect tracker.report_retirements([known]) == Effects {}
+  expect tracker.report_deaths([known], [owner, bob]) == Effects {}
+  expect tracker.retry() == Effects { released: [y] }
+}
+
+test "a report ends a registration that only a copy to the retired process was keeping" {
+  var network = Network.lent_to_ann()
+  _ = network.send_copy(ann, bob)
+  network.retire(ann)
+  network.exit(bob)
+  network.report_retirements(ann, [bob])
+  network.deliver_all()
+  expect network.release_count == 1 and network.has_finished(ann)
+}
+
+test "a retired process counts as dead" {
+  var network = Network()
+  network.exit(ann)
+  network.report_retirements(owner, [ann])
+  expect network.send_copy(owner, ann) fails :dead_process(ann)
+  network.deliver([Message { from: ann, to: owner, body: :register(network.reference, 1) }])
+  expect network.in_flight == [] and network.holders() == [owner]
+}
