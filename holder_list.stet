@@ -9,7 +9,7 @@ pub type HolderList {
   active: Map<ProcessId, Serial>,
   // The newest registration that each process has ended. It's kept after the process leaves, or a
   // late duplicate of that registration would list the process again, for good.
-  ended: Map<ProcessId, Serial>,
+  pub readonly ended: Map<ProcessId, Serial>,
 }
   // Nobody is listed by a registration that has ended.
   claim every process, number in @active { number > (@ended.get(process) else 0) }
@@ -19,6 +19,11 @@ pub fn HolderList.new() -> HolderList { HolderList { active: Map(), ended: Map()
 pub fn HolderList.is_empty(self) -> Bool { @active.is_empty() }
 
 pub fn HolderList.processes(self) -> List<ProcessId> { @active.keys().sorted() }
+
+// Whether the process is a holder, or has been one.
+pub fn HolderList.remembers(self, process: ProcessId) -> Bool {
+  @active.has(process) or @ended.has(process)
+}
 
 pub spec fn HolderList.number_of(self, process: ProcessId) -> Serial? { @active.get(process) }
 
@@ -90,3 +95,6 @@ pub fn HolderList.forget(edit self, deaths: Deaths) {
   @active.retain((process, _) => not deaths.has(process))
   @ended.retain((process, _) => not deaths.has(process))
 }
+
+// Frees the number of a past holder whose messages will all be ignored from now on.
+pub fn HolderList.forget_drops(edit self, process: ProcessId) { @ended.swap_remove(process) }

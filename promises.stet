@@ -283,15 +283,6 @@ internal spec fn Tracker.release_count(self, reference: Reference) -> Int {
   if @has_released(reference) { 1 } else { 0 }
 }
 
-internal spec fn Tracker.lists(
-  self,
-  reference: Reference,
-  holder: ProcessId,
-  number: Serial,
-) -> Bool {
-  @objects.get(reference) is some(list) and list.lists(holder, number)
-}
-
 // Whether this process has begun a registration, and not ended it.
 internal spec fn Tracker.needs(self, reference: Reference) -> Bool { @holdings.has(reference) }
 

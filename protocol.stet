@@ -160,6 +160,10 @@ fn Tracker.repeat_questions(self, edit effects: Effects) {
 
 // As an owner.
 
+internal fn Tracker.lists(self, reference: Reference, holder: ProcessId, number: Serial) -> Bool {
+  @objects.get(reference) is some(list) and list.lists(holder, number)
+}
+
 fn Tracker.add_holder(
   edit self,
   reference: Reference,
@@ -195,6 +199,8 @@ fn Tracker.add_holder(
     return
   }
 
+  if not list.remembers(holder) { @lent.add(holder, reference) }
+
   // If the registration has ended, this is a late repeat that nobody awaits.
   list.register(holder, number)
   if list.lists(holder, number) { @send(holder, :registered(reference, number), edit effects) }
@@ -221,6 +227,7 @@ fn Tracker.remove_holder(
   claim if @listed_number(reference, holder) is some(listed) { listed > number }
 
   edit list = @objects.get(reference) else return
+  if holder != @process and not list.remembers(holder) { @lent.add(holder, reference) }
   list.unregister(holder, number)
   @release_if_unheld(reference, edit effects)
 }
@@ -230,6 +237,10 @@ fn Tracker.release_if_unheld(edit self, reference: Reference, edit effects: Effe
   claim not @keeps_unheld(reference)
 
   if @objects.get(reference) is some(list) and list.is_empty() {
+    for holder, _ in list.ended {
+      @lent.outdate_one(holder, other => other != reference and @objects.has(other))
+    }
+
     @objects.swap_remove(reference)
     effects.released.push(reference)
   }
@@ -261,6 +272,7 @@ fn Tracker.record_deaths(edit self, dead: [ProcessId], survivors: [ProcessId]) -
     }
 
     fences.append(@deaths.add(process, survivors + [@process]))
+    @lent.forget(process)
     @received.forget_sender(process)
   }
 
@@ -379,7 +391,7 @@ fn Tracker.unlist_the_dead(edit self, reference: Reference, edit effects: Effect
 // When others retire.
 
 fn Tracker.is_plainly_unfinished(self, process: ProcessId) -> Bool {
-  @received.relies_on(process) or @objects.any((_, list) => list.lists(process, 1))
+  @received.relies_on(process) or @lent.of(process).any(reference => @lists(reference, process, 1))
 }
 
 fn Tracker.record_retirements(edit self, retired: [ProcessId]) {
@@ -387,11 +399,18 @@ fn Tracker.record_retirements(edit self, retired: [ProcessId]) {
     // Nobody relies on a finished process's protection, so nobody has to fence it off.
     _ = @deaths.add(process, survivors: [])
     @received.forget_sender(process)
+    @forget_past_holder(process)
   }
 }
 
-fn Tracker.stop_protecting_copies_to(edit self, retired: [ProcessId], edit effects: Effects) {
-  for handoff in @sent.all() {
-    if retired.has(handoff.to) { @stop_protecting(handoff, edit effects) }
+fn Tracker.forget_past_holder(edit self, process: ProcessId) {
+  for reference in @lent.of(process) {
+    if edit @objects.get(reference) is some(list) { list.forget_drops(process) }
   }
+
+  @lent.forget(process)
+}
+
+fn Tracker.stop_protecting_copies_to(edit self, process: ProcessId, edit effects: Effects) {
+  for handoff in @sent.copies_to(process) { @stop_protecting(handoff, edit effects) }
 }

@@ -10,6 +10,7 @@ must only panic explicitly
 
 part promises, protocol, settling, proofs/questions, proofs/steps
 
+import ./by_process { ByProcess }
 import ./deaths { Deaths, Fence }
 import ./holder_list { HolderList }
 import ./received_copies { ReceivedCopies }
@@ -75,6 +76,8 @@ pub type Tracker {
   // The objects that this process has exported and not yet released. While it holds one itself,
   // it's in that object's list like any other process.
   objects: Map<Reference, HolderList> = Map(),
+  // The objects whose lists remember each other live process, for a report of its retirement.
+  lent: ByProcess<Reference> = ByProcess(),
   next_object: Serial = 1,
   holdings: Map<Reference, Holding> = Map(),
   next_registration: Serial = 1,
@@ -436,7 +439,7 @@ pub fn Tracker.report_retirements(edit self, retired: [ProcessId]) -> Effects fa
 
   had_all_fences = @deaths.has_all_fences()
   @record_retirements(newly_retired)
-  @stop_protecting_copies_to(newly_retired, edit effects)
+  for process in newly_retired { @stop_protecting_copies_to(process, edit effects) }
   @give_up_on_dead_owners(edit effects)
   if not had_all_fences and @deaths.has_all_fences() { @write_off_the_dead(edit effects) }
   @take_own_fences(edit effects)

@@ -34,3 +34,32 @@ test "a drop after the owner's death leaves nothing behind" {
   _ = tracker.drop(reference)
   expect tracker.holdings.is_empty() and tracker.leaving.is_empty()
 }
+
+fn owner_after_loans() -> Tracker {
+  var tracker = Tracker(owner)
+  _ = tracker.export()
+  for number in 1..=3 {
+    _ = tracker.receive(Message { from: ann, to: owner, body: :register(reference, number) })
+    _ = tracker.receive(Message { from: ann, to: owner, body: :unregister(reference, number) })
+  }
+
+  expect tracker.lent.of(ann) == [reference]
+  tracker
+}
+
+test "an owner forgets a past holder that has retired or died" {
+  var tracker = owner_after_loans()
+  _ = if each(true, false) {
+    tracker.report_retirements([ann])
+  } else {
+    tracker.report_deaths([ann], [])
+  }
+
+  expect not tracker.objects[reference].remembers(ann) and tracker.lent.of(ann) == []
+}
+
+test "an owner forgets who held an object that it has released" {
+  var tracker = owner_after_loans()
+  _ = tracker.drop(reference)
+  expect tracker.lent.of(ann) == []
+}

@@ -1,11 +1,14 @@
 // The sender's side of a copy.
 
+import ./by_process { ByProcess }
 import ./wire { Handoff, ProcessId, Reference, Serial }
 
 // The copies that a process has sent, and still has to protect by staying registered.
 pub type SentCopies {
   next_numbers: Map<ProcessId, Serial>,
   protected: Map<Reference, Set<Handoff>>,
+  // The same copies, so that a report of a retirement needn't go through them all.
+  by_recipient: ByProcess<Handoff>,
   // The protected copies that the user has given up on.
   recalled: Set<Handoff>,
 }
@@ -14,7 +17,7 @@ pub type SentCopies {
   }
 
 pub fn SentCopies.new() -> SentCopies {
-  SentCopies { next_numbers: Map(), protected: Map(), recalled: Set() }
+  SentCopies { next_numbers: Map(), protected: Map(), by_recipient: ByProcess(), recalled: Set() }
 }
 
 // Whether this number has been given to a copy for the same recipient.
@@ -40,6 +43,7 @@ pub fn SentCopies.add(edit self, reference: Reference, from: ProcessId, to: Proc
   @next_numbers[to] = wire.serial_after(number)
   handoff = Handoff { reference, from, to, number }
   @protected.get_or_insert(reference, Set()).add(handoff)
+  @by_recipient.add(to, handoff)
   handoff
 }
 
@@ -56,17 +60,20 @@ pub fn SentCopies.remove(edit self, handoff: Handoff) {
   }
 
   edit copies = @protected.get(handoff.reference) else return
-  copies.swap_remove(handoff)
+  if not copies.swap_remove(handoff) { return }
   @recalled.swap_remove(handoff)
   if copies.is_empty() { @protected.swap_remove(handoff.reference) }
+  @by_recipient.outdate_one(handoff.to, other => is_among(@protected, other))
 }
 
 pub fn SentCopies.mark_recalled(edit self, handoff: Handoff) { @recalled.add(handoff) }
 
 pub fn SentCopies.is_recalled(self, handoff: Handoff) -> Bool { @recalled.has(handoff) }
 
-pub fn SentCopies.has(self, handoff: Handoff) -> Bool {
-  @protected.get(handoff.reference) is some(copies) and copies.has(handoff)
+pub fn SentCopies.has(self, handoff: Handoff) -> Bool { is_among(@protected, handoff) }
+
+fn is_among(protected: Map<Reference, Set<Handoff>>, handoff: Handoff) -> Bool {
+  protected.get(handoff.reference) is some(copies) and copies.has(handoff)
 }
 
 pub fn SentCopies.has_copy_of(self, reference: Reference) -> Bool { @protected.has(reference) }
@@ -74,6 +81,10 @@ pub fn SentCopies.has_copy_of(self, reference: Reference) -> Bool { @protected.h
 pub fn SentCopies.copies_of(self, reference: Reference) -> List<Handoff> {
   copies = @protected.get(reference) else return []
   copies.keys().sorted_by(handoff => (handoff.to, handoff.number))
+}
+
+pub fn SentCopies.copies_to(self, process: ProcessId) -> List<Handoff> {
+  @by_recipient.of(process).filter(handoff => @has(handoff))
 }
 
 pub fn SentCopies.all(self) -> List<Handoff> {

@@ -90,6 +90,29 @@ fn many_void(count: Int) {
   if cluster.void_count != count { panic("a reference wasn't listed as void exactly once") }
 }
 
+// Each worker borrows its share of the objects, is sent a second copy of each that's lost, and
+// retires. Their owner is told of them one by one.
+fn many_retirements(count: Int, workers: Int) {
+  var cluster = Cluster(workers + 1)
+  for index in 0..count {
+    worker = 1 + index % workers
+    reference = cluster.trackers[0].export()
+    _ = cluster.trackers[0].send_copy(reference, ProcessId(worker))
+    cluster.give_away(reference, 0, worker)
+    cluster.deliver_all()
+  }
+
+  for worker in 1..=workers {
+    cluster.apply(cluster.trackers[worker].retire())
+    if cluster.trackers[worker].waiting_for() != [ProcessId(0)] { panic("a worker waited wrongly") }
+    cluster.deliver_all()
+    if not cluster.trackers[worker].has_finished() { panic("a worker didn't finish") }
+    cluster.apply(cluster.trackers[0].report_retirements([ProcessId(worker)]))
+  }
+
+  if cluster.release_count != count { panic("an object wasn't released exactly once") }
+}
+
 fn timed<E>(name: Str, work: fn() fails E) fails E {
   start = Clock.monotonic()
   work()
@@ -101,4 +124,6 @@ fn main() {
   timed("1,000,000 copies to one process", () => many_copies(1_000_000, 1))
   timed("100,000 holders of one object", () => many_copies(100_000, 100_000))
   timed("1,000,000 void references", () => many_void(1_000_000))
+  timed("a retirement with 1,000,000 objects", () => many_retirements(1_000_000, 1))
+  timed("100,000 retirements with 10 each", () => many_retirements(1_000_000, 100_000))
 }

@@ -84,3 +84,30 @@ test "no step of a loan is slowed by what's waiting for an unreachable process" 
     expect network.holders() == []
   }
 }
+
+test "a backlog doesn't slow the question of whether a process has finished" {
+  var network = network_with_backlogs(30_000)
+  network.retire(ann)
+  for _ in 0..300_000 { expect not network.has_finished(ann) }
+  expect network.waiting_for(ann) == [cal]
+}
+
+test "100,000 workers can be reported retired, at once or one by one, whatever else is lent" {
+  var tracker = Tracker(me), release_count = 0
+  workers = processes(1000, 100_000)
+  common = tracker.export()
+  for worker in workers {
+    _ = tracker.receive(Message { from: worker, to: me, body: :register(common, 1) })
+    _ = tracker.receive(Message { from: worker, to: me, body: :unregister(common, 1) })
+    reference = tracker.export()
+    _ = tracker.send_copy(reference, worker)
+    _ = tracker.drop(reference)
+  }
+
+  if each(false, true) { _ = tracker.report_deaths([bob], [cal]) }
+  for report in workers.chunks(each(workers.size, 1)) {
+    release_count += tracker.report_retirements(report).released.size
+  }
+
+  expect release_count == workers.size
+}

@@ -156,3 +156,12 @@ test "a retired process counts as dead" {
   network.deliver([Message { from: ann, to: owner, body: :register(network.reference, 1) }])
   expect network.in_flight == [] and network.holders() == [owner]
 }
+
+test "a holder is unfinished even if the first that its owner heard from it was a drop" {
+  var network = Network()
+  network.deliver([
+    Message { from: ann, to: owner, body: :unregister(network.reference, 1) },
+    Message { from: ann, to: owner, body: :register(network.reference, 2) },
+  ])
+  expect network.report_retirements(owner, [ann]) fails :unfinished(ann)
+}
