@@ -24,6 +24,11 @@ type Cluster {
   copies: List<Handoff> = [],
   // Each survivor hears of a death in its own time.
   untold: List<(ProcessId, Death)> = [],
+  retiring: Set<ProcessId> = Set(),
+  // Every process that has ever said that it had finished, whether or not it has exited.
+  finished: Set<ProcessId> = Set(),
+  // Each process that has yet to hear of a retirement, and the process that retired.
+  untold_retirements: List<(ProcessId, ProcessId)> = [],
   exported: List<Reference> = [],
   holds: List<Hold> = [],
   accepted: Set<Handoff> = Set(),
@@ -54,6 +59,7 @@ fn Cluster.is_in_transit(self, handoff: Handoff) -> Bool {
     and @is_alive(handoff.to)
     and not @accepted.has(handoff)
     and not @recalled.has(handoff)
+    and not @retiring.has(handoff.to)
 }
 
 // Only an object that a careless process has taken from the dead may be released early.
@@ -90,6 +96,11 @@ fn Cluster.apply_with_repeats(edit self, effects: Effects) {
 
 fn Cluster.export(edit self) {
   process = @trackers.key_at(@rng.below(@trackers.size))
+  if @retiring.has(process) {
+    expect @trackers[process].export() fails :retiring
+    return
+  }
+
   reference = @trackers[process].export()
   @exported.push(reference)
   @holds.push(Hold { process, reference })
@@ -98,6 +109,11 @@ fn Cluster.export(edit self) {
 fn Cluster.take_back(edit self) {
   reference = @rng.choice(@exported) else return
   if @released.has(reference) or not @is_alive(reference.owner) { return }
+  if @retiring.has(reference.owner) {
+    expect @trackers[reference.owner].hold(reference) fails :retiring
+    return
+  }
+
   @trackers[reference.owner].hold(reference)
   @holds.push(Hold { process: reference.owner, reference })
 }
@@ -136,7 +152,7 @@ fn Cluster.receive_copy(edit self, handoff: Handoff) {
     return
   }
 
-  expect not @accepted.has(handoff)
+  expect not @accepted.has(handoff) and not @retiring.has(handoff.to)
   @accepted.add(handoff)
   expect not @released.has(handoff.reference) or @is_at_risk(handoff.reference)
   @holds.push(Hold { process: handoff.to, reference: handoff.reference })
@@ -198,9 +214,10 @@ fn Cluster.kill(edit self, dead: ProcessId) {
   @unstarted.retain(process => process != dead)
   @holds.retain(hold => hold.process != dead)
 
-  // The reports may or may not name a process that hasn't started.
+  // The reports may or may not name a process that hasn't started, or that has finished.
   var survivors = List<ProcessId>()
   for process in @members {
+    if @finished.has(process) and @rng.below(2) == 0 { continue }
     if not (@unstarted.has(process) or @careless.has(process)) or @rng.below(3) == 0 {
       survivors.push(process)
     } else {
@@ -251,6 +268,61 @@ fn Cluster.tell_of_deaths_that_left_out(edit self, latecomer: ProcessId) {
   }
 }
 
+fn Cluster.retire(edit self, process: ProcessId) {
+  @retiring.add(process)
+  @holds.retain(hold => hold.process != process)
+  @apply(@trackers[process].retire())
+}
+
+// A finished process stays finished, and nobody holds or is being sent one of its objects.
+fn Cluster.watch_the_finished(edit self) {
+  for process, tracker in @trackers {
+    expect tracker.has_finished() == (@retiring.has(process) and tracker.waiting_for().is_empty())
+    if tracker.has_finished() { @finished.add(process) } else { expect not @finished.has(process) }
+  }
+
+  expect not @holds.any(hold => @finished.has(hold.reference.owner))
+  for handoff in @copies {
+    if @finished.has(handoff.from) or @finished.has(handoff.reference.owner) {
+      expect not @is_in_transit(handoff)
+    }
+  }
+}
+
+// Most of the others will hear that it retired, and the rest that it died.
+fn Cluster.exit_if_finished(edit self, process: ProcessId) {
+  if not @finished.has(process) { return }
+  @kill(process)
+  for (reader, death) in replace(edit @untold, []) {
+    if death.dead == process and @rng.below(5) > 0 {
+      @untold_retirements.push((reader, process))
+    } else {
+      @untold.push((reader, death))
+    }
+  }
+}
+
+fn Cluster.tell_of_retirements(edit self, process: ProcessId) {
+  retired = @untold_retirements.filter(untold => untold.0 == process).map(untold => untold.1)
+  @untold_retirements.retain(untold => untold.0 != process)
+  effects = @trackers[process].report_retirements(retired)
+  expect not effects.messages.any(message => message.body is :fence(_))
+  @apply(effects)
+}
+
+fn Cluster.take_retirement_step(edit self) {
+  process = @trackers.key_at(@rng.below(@trackers.size))
+  match @rng.below(100) {
+    0 => @retire(process)
+    1..=5 => @export()
+    6..=20 => @exit_if_finished(process)
+    21..=30 => @tell_of_retirements(process)
+    else => {}
+  }
+
+  @watch_the_finished()
+}
+
 fn Cluster.take_any_step(edit self) {
   if @rng.below(10) == 0 { @meddle() }
   match @rng.below(100) {
@@ -270,14 +342,26 @@ fn Cluster.take_any_step(edit self) {
   }
 }
 
+fn Cluster.take_faultless_step(edit self) {
+  match @rng.below(100) {
+    0..=1 => @export()
+    2 => @take_back()
+    3..=19 => @drop()
+    20..=39 => @send_copy()
+    40..=59 => if @choose_copy() is some(handoff) { @receive_copy(handoff) }
+    else => if @take_message() is some(message) { @deliver(message) }
+  }
+}
+
 fn Cluster.deliver_all(edit self) {
   while @take_message() is some(message) { @deliver(message) }
 }
 
-// The network heals, and all who are running hear of the deaths. Only `retry` makes up for what was
-// lost.
+// The network heals, and all who are running hear of the deaths and retirements. Only `retry` makes
+// up for what was lost.
 fn Cluster.catch_up(edit self) {
   while @untold.any(((process, _)) => @is_running(process)) { @tell_of_death() }
+  for process in @trackers.keys() { @tell_of_retirements(process) }
 
   // One round finishes the registrations, and the next one the fences that waited for them.
   for _ in 0..2 {
@@ -335,6 +419,33 @@ fn Cluster.expect_exact_books(self) {
       expect @released.has(reference) == holders.is_empty()
     }
   }
+
+  for process, tracker in @trackers {
+    awaited = @awaited_once_settled(process)
+    expect tracker.waiting_for() == awaited
+    expect tracker.has_finished() == (@retiring.has(process) and awaited.is_empty())
+  }
+}
+
+fn Cluster.awaited_once_settled(self, process: ProcessId) -> List<ProcessId> {
+  var awaited = Set<ProcessId>()
+  for hold in @holds {
+    if hold.reference.owner == process and not @released.has(hold.reference) {
+      awaited.add(hold.process)
+    }
+  }
+
+  for handoff in @copies {
+    if handoff.reference.owner == process
+        and @is_in_transit(handoff)
+        and not @released.has(handoff.reference) {
+      awaited.add(handoff.from)
+    }
+  }
+
+  awaited.swap_remove(process)
+  for handoff in @copies_in_transit(process) { awaited.add(handoff.to) }
+  awaited.keys().sorted()
 }
 
 // Brings a run to its end, and checks the books at each stage.
@@ -383,19 +494,51 @@ test "however processes join, the messages settle, and other objects don't suffe
   cluster.wind_down()
 }
 
+test "whatever deaths overlap them, retirements finish and release nothing early" {
+  seed = each(0..1500)
+  var cluster = Cluster(u64(seed), founders: 3 + seed % 4, latecomers: each(0, 2))
+  for _ in 0..seed % 400 {
+    cluster.take_any_step()
+    cluster.take_retirement_step()
+  }
+
+  cluster.wind_down()
+  for process in cluster.trackers.keys() { cluster.retire(process) }
+  expect cluster.trackers.all((_, tracker) => tracker.has_finished())
+}
+
+// Whether a process is, for all that has been sent, no concern of one that's retiring.
+fn Cluster.is_bystander(self, process: ProcessId, worker: ProcessId) -> Bool {
+  process != worker
+    and not @copies.any(
+      handoff => (handoff.to == process
+          and (handoff.from == worker or handoff.reference.owner == worker))
+        or (handoff.to == worker and handoff.reference.owner == process)
+    )
+}
+
+test "if nobody dies, a process finishes even though every bystander is unreachable" {
+  seed = each(0..500)
+  var cluster = Cluster(u64(seed), founders: 6, latecomers: 0)
+  for _ in 0..4 { cluster.export() }
+  for _ in 0..seed % 150 { cluster.take_faultless_step() }
+
+  worker = cluster.members[0]
+  cluster.retire(worker)
+  for handoff in copy cluster.copies { cluster.receive_copy(handoff) }
+  while cluster.holds.any(hold => hold.reference.owner == worker) { cluster.drop() }
+
+  bystanders = cluster.members.filter(process => cluster.is_bystander(process, worker))
+  for process in bystanders { cluster.trackers.swap_remove(process) }
+  cluster.messages.clear()
+  cluster.catch_up()
+  expect cluster.trackers[worker].has_finished()
+}
+
 test "if nothing is lost and nobody dies, everything is released without a retry" {
   seed = each(0..500)
   var cluster = Cluster(u64(seed), founders: 2 + seed % 4, latecomers: 0)
-  for _ in 0..seed {
-    match cluster.rng.below(100) {
-      0..=1 => cluster.export()
-      2 => cluster.take_back()
-      3..=19 => cluster.drop()
-      20..=39 => cluster.send_copy()
-      40..=59 => if cluster.choose_copy() is some(handoff) { cluster.receive_copy(handoff) }
-      else => if cluster.take_message() is some(message) { cluster.deliver(message) }
-    }
-  }
+  for _ in 0..seed { cluster.take_faultless_step() }
 
   for handoff in copy cluster.copies { cluster.receive_copy(handoff) }
   while not cluster.holds.is_empty() { cluster.drop() }
