@@ -14,16 +14,32 @@ pub spec fn ByProcess.has(self, process: ProcessId, item: Item) -> Bool {
 
 // Some of these may be outdated.
 pub fn ByProcess.of(self, process: ProcessId) -> List<Item> {
+  claim every item: Item { result.has(item) == @has(process, item) }
+
   entry = @entries.get(process) else return []
   entry.items
 }
 
 pub fn ByProcess.add(edit self, process: ProcessId, item: Item) {
+  claim every key: ProcessId {
+    every other: Item {
+      @has(key, other) == ((old self).has(key, other) or (key == process and other == item))
+    }
+  }
+
   @entries.get_or_insert(process, Entry {}).items.push(item)
 }
 
 // Notes that one more of a process's items is outdated.
 pub fn ByProcess.outdate_one(edit self, process: ProcessId, is_current: pure fn(Item) -> Bool) {
+  claim every key: ProcessId {
+    every item: Item {
+      if @has(key, item) != (old self).has(key, item) {
+        not @has(key, item) and not is_current(item)
+      }
+    }
+  }
+
   edit entry = @entries.get(process) else return
   if entry.outdated_count < entry.items.size / 4 * 3 {
     entry.outdated_count += 1

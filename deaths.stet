@@ -61,6 +61,10 @@ pub fn Deaths.add(edit self, dead: ProcessId, survivors: [ProcessId]) -> List<Fe
       and if (old self).awaits(fence) { @awaits(fence) == (fence.survivor != dead) }
   }
 
+  claim if survivors.is_empty() {
+    result.is_empty() and if (old self).has_all_fences() { @has_all_fences() }
+  }
+
   if not @dead.add(dead) { return [] }
   @awaited.swap_remove(dead)
   var added = List<Fence>()

@@ -12,6 +12,8 @@ internal type Cause =
   | handoff(Handoff)
   | message(Message)
   | deaths
+  | retiring
+  | retirements
 
 spec fn Tracker.hearing(self, from: ProcessId, body: Body) -> Cause {
   :message(Message { from, to: @process, body })
@@ -114,6 +116,13 @@ internal spec fn changes_safely(was: Tracker, now: Tracker, cause: Cause) -> Boo
     and needs_only_as_given(was, now, cause)
     and waits_for_owner(was, now, cause)
     and waits_for_fences(was, now, cause)
+    and retires_for_good(was, now, cause)
+}
+
+// Only its user retires a process, which then exports nothing more.
+internal spec fn retires_for_good(was: Tracker, now: Tracker, cause: Cause) -> Bool {
+  now.retiring == (was.retiring or cause is :retiring)
+    and if was.retiring { now.next_object == was.next_object }
 }
 
 // What a process has said stays true, which is why a late message does no harm.
@@ -134,11 +143,13 @@ internal spec fn keeps_its_word(was: Tracker, now: Tracker) -> Bool {
     })
 }
 
-// A sender protects a copy until its recipient says that it's settled, or is written off.
+// A sender protects a copy until its recipient says that it's settled, is written off or retires.
 internal spec fn keeps_protecting(was: Tracker, now: Tracker, cause: Cause) -> Bool {
   every handoff: Handoff {
     if was.protects(handoff) and not now.protects(handoff) {
-      now.writes_off(handoff.to) or cause == now.hearing(handoff.to, :settled(handoff))
+      now.writes_off(handoff.to)
+        or cause == now.hearing(handoff.to, :settled(handoff))
+        or cause is :retirements
     }
   }
 }
@@ -201,7 +212,7 @@ internal spec fn waits_for_owner(was: Tracker, now: Tracker, cause: Cause) -> Bo
 
 // A survivor only counts on a fence that it has been told of, or has put up itself.
 internal spec fn waits_for_fences(was: Tracker, now: Tracker, cause: Cause) -> Bool {
-  cause is :deaths
+  cause is :deaths | :retirements
     or ((every process: ProcessId { now.knows_dead(process) == was.knows_dead(process) })
       and (if was.deaths.has_all_fences() { now.deaths.has_all_fences() })
       and every fence: Fence {
@@ -223,7 +234,7 @@ internal spec fn voids_copies_as_asked(was: Tracker, now: Tracker, cause: Cause)
         was.has_recalled(handoff) or cause == :recalling(handoff)
       })
       and if now.has_spent(handoff) and not was.has_spent(handoff) {
-        copy_voided_by(cause) is some(voided)
+        was.copy_voided_by(cause) is some(voided)
           and voided.to == now.process
           and voided.from == handoff.from
           and voided.number == handoff.number
@@ -231,13 +242,14 @@ internal spec fn voids_copies_as_asked(was: Tracker, now: Tracker, cause: Cause)
   }
 }
 
-internal spec fn copy_voided_by(cause: Cause) -> Handoff? {
+// A retiring process takes any question about a copy as a recall.
+internal spec fn Tracker.copy_voided_by(self, cause: Cause) -> Handoff? {
   match cause {
     :handoff(handoff) => handoff
-    :message(message) => if message.body is :recall(handoff) and message.from == handoff.from {
-      handoff
-    } else {
-      none
+    :message(message) => match message.body {
+      :recall(handoff) if message.from == handoff.from => handoff
+      :inquire(handoff) if message.from == handoff.from and @is_retiring() => handoff
+      else => none
     }
     else => none
   }
@@ -262,6 +274,27 @@ internal spec fn learns_of_deaths(
             and not survivors.has(fence.survivor)
             and fence.survivor != now.process)
       }
+    }
+}
+
+// A report of retirements ends the protection of the copies to those that it newly names, and makes
+// a process wait for no new fence.
+internal spec fn learns_of_retirements(was: Tracker, now: Tracker, retired: [ProcessId]) -> Bool {
+  (every process: ProcessId {
+    now.knows_dead(process) == (was.knows_dead(process) or retired.has(process))
+  })
+    and (every handoff: Handoff {
+      if retired.has(handoff.to) and not was.knows_dead(handoff.to) {
+        not now.protects(handoff)
+      } else {
+        now.protects(handoff) == was.protects(handoff) or now.writes_off(handoff.to)
+      }
+    })
+    and every fence: Fence {
+      (if now.deaths.awaits(fence) { was.deaths.awaits(fence) })
+        and if now.counts_on(fence) {
+          was.counts_on(fence) or now.has_put_up(fence) or not was.knows_dead(fence.dead)
+        }
     }
 }
 
@@ -345,6 +378,7 @@ internal spec fn Tracker.writes_off(self, process: ProcessId) -> Bool {
 
 internal spec fn Tracker.is_new(self, process: ProcessId) -> Bool {
   @process == process
+    and not @is_retiring()
     and (every other: ProcessId { not @knows_dead(other) })
     and (every handoff: Handoff {
       not (@protects(handoff) or @has_recalled(handoff) or @has_spent(handoff))

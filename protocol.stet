@@ -22,6 +22,7 @@ internal fn has_say(message: Message) -> Bool {
 
 fn Tracker.add_hold(edit self, reference: Reference) {
   proved require reference.owner != @process or @is_alive(reference)
+  proved require not @is_retiring()
 
   if edit @holdings.get(reference) is some(holding) {
     holding.count += 1
@@ -91,10 +92,13 @@ fn Tracker.stop_protecting(edit self, handoff: Handoff, edit effects: Effects) {
     old effects,
     effects,
   )
+  claim is_safe_step_for(:retirements, old self, self, old effects, effects)
   claim if (old self).writes_off(handoff.to) { is_safe_step(old self, self, old effects, effects) }
   claim tidies_up(old self, self)
   claim if @knows_dead(handoff.to) { asks_what_it_opens(old self, self, old effects, effects) }
-  claim not @protects(handoff)
+  claim every other: Handoff {
+    @protects(other) == (other != handoff and (old self).protects(other))
+  }
 
   @sent.remove(handoff)
   @leave_if_unused(handoff.reference, edit effects)
@@ -104,6 +108,9 @@ fn Tracker.stop_protecting(edit self, handoff: Handoff, edit effects: Effects) {
 fn Tracker.leave_if_unused(edit self, reference: Reference, edit effects: Effects) {
   claim is_cleanup(old self, self, old effects, effects)
   claim not @keeps_unused(reference)
+  claim every other: Reference {
+    other == reference or @needs(other) == (old self).needs(other)
+  }
 
   if @hold_count(reference) > 0
       or @sent.has_copy_of(reference)
@@ -118,6 +125,22 @@ fn Tracker.leave_if_unused(edit self, reference: Reference, edit effects: Effect
     @leaving[reference] = holding.registration
     @send(reference.owner, :unregister(reference, holding.registration), edit effects)
   }
+}
+
+fn Tracker.awaited_owners(self) -> Set<ProcessId> {
+  claim every process: ProcessId { result.has(process) == @awaits_owner(process) }
+
+  var owners = Set<ProcessId>()
+  references = @received.registering() + @leaving.keys()
+  for at, reference in references {
+    invariant every owner in owners { @awaits_owner(owner) }
+    invariant every done in references[..at] { owners.has(done.owner) }
+
+    prove @received.is_registering(reference) or @leaving.has(reference)
+    owners.add(reference.owner)
+  }
+
+  owners
 }
 
 fn Tracker.repeat_questions(self, edit effects: Effects) {
@@ -162,6 +185,24 @@ fn Tracker.repeat_questions(self, edit effects: Effects) {
 
 internal fn Tracker.lists(self, reference: Reference, holder: ProcessId, number: Serial) -> Bool {
   @objects.get(reference) is some(list) and list.lists(holder, number)
+}
+
+fn Tracker.all_holders(self) -> Set<ProcessId> {
+  claim every process: ProcessId { result.has(process) == @has_holder(process) }
+
+  var holders = Set<ProcessId>()
+  for _, list in @objects {
+    invariant every process in holders { @has_holder(process) }
+    invariant every reference: Reference {
+      every process: ProcessId {
+        if @lists(reference, process, 1) { _rest.has(reference) or holders.has(process) }
+      }
+    }
+
+    holders.extend(list.processes())
+  }
+
+  holders
 }
 
 fn Tracker.add_holder(
@@ -263,7 +304,13 @@ fn Tracker.record_deaths(edit self, dead: [ProcessId], survivors: [ProcessId]) -
   var fences = List<Fence>()
   for at, process in dead {
     invariant are_new_fences(fences, old @deaths, @deaths)
-    invariant identical(self, Tracker { ..old self, deaths: @deaths, received: @received })
+    invariant identical(self, Tracker {
+      ..old self,
+      deaths: @deaths,
+      received: @received,
+      lent: @lent,
+    })
+
     invariant keeps_promises(old self, self, :deaths, Effects {})
     invariant learns_of_deaths(old self, self, dead[..at], survivors)
     invariant if @deaths.has_all_fences() { identical(@deaths, old @deaths) }
@@ -390,12 +437,47 @@ fn Tracker.unlist_the_dead(edit self, reference: Reference, edit effects: Effect
 
 // When others retire.
 
+// The processes that a report newly names, once each.
+fn Tracker.check_retirements(self, retired: [ProcessId]) -> List<ProcessId> fails Refusal {
+  claim succeeds == @believes_retired(retired)
+  claim if succeeds {
+    every process: ProcessId {
+      result.has(process) == (retired.has(process) and not @knows_dead(process))
+    }
+  }
+
+  if retired.has(@process) { fail :own_death }
+
+  var named = Set<ProcessId>()
+  for at, process in retired {
+    invariant @believes_retired(retired[..at])
+    invariant every other: ProcessId {
+      named.has(other) == (retired[..at].has(other) and not @knows_dead(other))
+    }
+
+    is_new = not @deaths.has(process) and named.add(process)
+    if is_new and @is_plainly_unfinished(process) { fail :unfinished(process) }
+  }
+
+  named.keys()
+}
+
 fn Tracker.is_plainly_unfinished(self, process: ProcessId) -> Bool {
+  proved require process != @process and not @knows_dead(process)
+  claim result == @depends_on(process)
+
   @received.relies_on(process) or @lent.of(process).any(reference => @lists(reference, process, 1))
 }
 
 fn Tracker.record_retirements(edit self, retired: [ProcessId]) {
-  for process in retired {
+  proved require not retired.has(@process)
+  proved require every process in retired { not @knows_dead(process) and not @has_holder(process) }
+  claim keeps_promises(old self, self, :retirements, Effects {}) and keeps_holds(old self, self)
+  claim only_records(old self, self, retired)
+
+  for at, process in retired {
+    invariant only_records(old self, self, retired[..at]) and remembers_drops(old self, self)
+
     // Nobody relies on a finished process's protection, so nobody has to fence it off.
     _ = @deaths.add(process, survivors: [])
     @received.forget_sender(process)
@@ -404,13 +486,34 @@ fn Tracker.record_retirements(edit self, retired: [ProcessId]) {
 }
 
 fn Tracker.forget_past_holder(edit self, process: ProcessId) {
+  proved require @knows_dead(process)
+  claim only_records(old self, self, [])
+
   for reference in @lent.of(process) {
+    invariant only_records(old self, self, []) and remembers_drops(old self, self)
+
     if edit @objects.get(reference) is some(list) { list.forget_drops(process) }
   }
 
   @lent.forget(process)
 }
 
-fn Tracker.stop_protecting_copies_to(edit self, process: ProcessId, edit effects: Effects) {
-  for handoff in @sent.copies_to(process) { @stop_protecting(handoff, edit effects) }
+fn Tracker.stop_protecting_copies_to(edit self, retired: [ProcessId], edit effects: Effects) {
+  claim is_safe_step_for(:retirements, old self, self, old effects, effects)
+  claim tidies_up(old self, self) and asks_for_no_fence(old effects, effects)
+  claim every handoff: Handoff {
+    @protects(handoff) == ((old self).protects(handoff) and not retired.has(handoff.to))
+  }
+
+  copies = @sent.copies_to(retired)
+  for at, handoff in copies {
+    invariant is_safe_step_for(:retirements, old self, self, old effects, effects)
+    invariant tidies_up(old self, self) and asks_for_no_fence(old effects, effects)
+    invariant remembers_drops(old self, self)
+    invariant every other: Handoff {
+      @protects(other) == ((old self).protects(other) and not copies[..at].has(other))
+    }
+
+    @stop_protecting(handoff, edit effects)
+  }
 }

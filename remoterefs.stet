@@ -99,6 +99,13 @@ pub type Tracker {
   claim every reference, number in @leaving {
     number < @next_registration and not @holdings.has(reference)
   }
+  claim every reference, list in @objects {
+    every holder: ProcessId {
+      if list.remembers(holder) {
+        holder == @process or @deaths.has(holder) or @lent.has(holder, reference)
+      }
+    }
+  }
   // A retiring process holds nothing.
   claim every _, holding in @holdings { not @retiring or holding.count == 0 }
   // An owner lists itself for as long as it needs its own object.
@@ -374,6 +381,11 @@ pub fn Tracker.report_deaths(edit self, dead: [ProcessId], survivors: [ProcessId
   claim keeps_holds(old self, self)
   claim if succeeds { learns_of_deaths(old self, self, dead, survivors) }
 
+  // The first report stands.
+  claim if dead.all(process => (old self).knows_dead(process)) {
+    identical(self, old self) and succeeds and result == Effects {}
+  }
+
   // It asks for each new fence, and leaves it to `retry` to ask again.
   claim every message: Message {
     if succeeds and message.body is :fence(_) {
@@ -395,10 +407,20 @@ pub fn Tracker.report_deaths(edit self, dead: [ProcessId], survivors: [ProcessId
 // Gives up all of this process's holds, and refuses any new one from now on. Keep the process
 // running as usual until `has_finished`, since others may still depend on it.
 pub fn Tracker.retire(edit self) -> Effects {
+  claim keeps_promises(old self, self, :retiring, result)
+  claim every reference: Reference { @hold_count(reference) == 0 }
+  claim if (old self).is_retiring() { identical(self, old self) and result == Effects {} }
+
   var effects = Effects {}
   if @retiring { return effects }
 
-  for reference in @holdings.keys() {
+  references = @holdings.keys()
+  for at, reference in references {
+    invariant keeps_promises(old self, self, :nothing, effects) and remembers_drops(old self, self)
+    invariant tidies_up(old self, self)
+    invariant every other in references[at..] { @needs(other) }
+    invariant every other: Reference { references[at..].has(other) or @hold_count(other) == 0 }
+
     @holdings[reference].count = 0
     @leave_if_unused(reference, edit effects)
   }
@@ -409,6 +431,12 @@ pub fn Tracker.retire(edit self) -> Effects {
 
 // Whether this process is retiring and nothing depends on it any more, so that it may exit.
 pub fn Tracker.has_finished(self) -> Bool {
+  claim if @is_tidy() {
+    result
+      == (@is_retiring()
+        and every reference: Reference { not @is_alive(reference) and @is_quiet_about(reference) })
+  }
+
   // With no holds, it only keeps a holding for a protected copy or an unanswered registration.
   @retiring and @objects.is_empty() and @holdings.is_empty() and @leaving.is_empty()
 }
@@ -416,32 +444,61 @@ pub fn Tracker.has_finished(self) -> Bool {
 // The other holders of this process's objects, the recipients of the copies that it protects, and
 // the owners that have yet to answer its registrations or drops, in order of id. Some may be dead.
 pub fn Tracker.waiting_for(self) -> List<ProcessId> {
-  var processes = Set<ProcessId>()
-  for _, list in @objects { processes.extend(list.processes()) }
+  claim every process: ProcessId { result.has(process) == @waits_for(process) }
+
+  claim every at in 1..result.size { result[at - 1] < result[at] }
+
+  var processes = @all_holders()
   processes.swap_remove(@process)
-  for handoff in @sent.all() { processes.add(handoff.to) }
-  for reference in @received.registering() { processes.add(reference.owner) }
-  for reference, _ in @leaving { processes.add(reference.owner) }
+  processes.extend(@sent.all().map(handoff => handoff.to))
+  processes.add_all(@awaited_owners())
+  prove every process: ProcessId { processes.has(process) == @waits_for(process) }
   processes.keys().sorted()
 }
 
 // Reports that some processes have finished retiring, and exited. Tell every live process. From
 // then on they count as dead, but nothing depends on them, so no survivor has to be asked.
 pub fn Tracker.report_retirements(edit self, retired: [ProcessId]) -> Effects fails Refusal {
-  if retired.has(@process) { fail :own_death }
-  newly_retired = Set.of(retired).keys().filter(process => not @deaths.has(process))
-  for process in newly_retired {
-    if @is_plainly_unfinished(process) { fail :unfinished(process) }
+  claim succeeds == (old self).believes_retired(retired)
+
+  claim if fails { identical(self, old self) }
+  claim if succeeds { keeps_promises(old self, self, :retirements, result) }
+  claim keeps_holds(old self, self)
+  claim if succeeds { learns_of_retirements(old self, self, retired) }
+  claim if succeeds {
+    every message in result.messages { message.body is not :fence(_) }
   }
 
+  // The first report stands.
+  claim if retired.all(process => (old self).knows_dead(process)) {
+    identical(self, old self) and succeeds and result == Effects {}
+  }
+
+  newly_retired = @check_retirements(retired)
   var effects = Effects {}
   if newly_retired.is_empty() { return effects }
 
+  prove retired.has(newly_retired[0]) and not @knows_dead(newly_retired[0])
   had_all_fences = @deaths.has_all_fences()
   @record_retirements(newly_retired)
-  for process in newly_retired { @stop_protecting_copies_to(process, edit effects) }
+  prove if had_all_fences and (old self).is_tidy() {
+    every reference: Reference { @lists_no_dead(reference) }
+  } by {
+    prove every reference: Reference {
+      every process in newly_retired { not (old self).lists(reference, process, 1) }
+    }
+  }
+
+  @stop_protecting_copies_to(newly_retired, edit effects)
+  prove is_safe_step_for(:retirements, old self, self, Effects {}, effects)
+  prove learns_of_retirements(old self, self, retired)
   @give_up_on_dead_owners(edit effects)
+  prove is_safe_step_for(:retirements, old self, self, Effects {}, effects)
+  prove learns_of_retirements(old self, self, retired)
   if not had_all_fences and @deaths.has_all_fences() { @write_off_the_dead(edit effects) }
+  prove is_safe_step_for(:retirements, old self, self, Effects {}, effects)
+  prove learns_of_retirements(old self, self, retired)
+  prove if (old self).is_tidy() { @is_tidy() }
   @take_own_fences(edit effects)
   effects
 }

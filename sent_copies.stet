@@ -15,6 +15,14 @@ pub type SentCopies {
   claim every reference, copies in @protected {
     not copies.is_empty() and every handoff in copies { handoff.reference == reference }
   }
+  claim every handoff: Handoff {
+    if is_among(@protected, handoff) { @by_recipient.has(handoff.to, handoff) }
+  }
+  claim every process: ProcessId {
+    every handoff: Handoff {
+      if @by_recipient.has(process, handoff) { handoff.to == process }
+    }
+  }
 
 pub fn SentCopies.new() -> SentCopies {
   SentCopies { next_numbers: Map(), protected: Map(), by_recipient: ByProcess(), recalled: Set() }
@@ -83,8 +91,12 @@ pub fn SentCopies.copies_of(self, reference: Reference) -> List<Handoff> {
   copies.keys().sorted_by(handoff => (handoff.to, handoff.number))
 }
 
-pub fn SentCopies.copies_to(self, process: ProcessId) -> List<Handoff> {
-  @by_recipient.of(process).filter(handoff => @has(handoff))
+pub fn SentCopies.copies_to(self, recipients: [ProcessId]) -> List<Handoff> {
+  claim every handoff: Handoff {
+    result.has(handoff) == (recipients.has(handoff.to) and @has(handoff))
+  }
+
+  recipients.flat_map(to => @by_recipient.of(to)).filter(handoff => @has(handoff))
 }
 
 pub fn SentCopies.all(self) -> List<Handoff> {

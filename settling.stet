@@ -131,6 +131,37 @@ internal spec fn Tracker.is_quiet(self) -> Bool {
   @deaths.has_all_fences() and every reference: Reference { @is_quiet_about(reference) }
 }
 
+internal spec fn Tracker.waits_for(self, process: ProcessId) -> Bool {
+  (process != @process and @has_holder(process))
+    or @has_recipient(process)
+    or @awaits_owner(process)
+}
+
+internal spec fn Tracker.has_holder(self, process: ProcessId) -> Bool {
+  any reference: Reference { @lists(reference, process, 1) }
+}
+
+internal spec fn Tracker.has_recipient(self, process: ProcessId) -> Bool {
+  any handoff: Handoff { @protects(handoff) and handoff.to == process }
+}
+
+internal spec fn Tracker.awaits_owner(self, process: ProcessId) -> Bool {
+  any reference: Reference {
+    reference.owner == process and (@received.is_registering(reference) or @leaving.has(reference))
+  }
+}
+
+internal spec fn Tracker.believes_retired(self, retired: [ProcessId]) -> Bool {
+  every process in retired {
+    process != @process and (@knows_dead(process) or not @depends_on(process))
+  }
+}
+
+// Whether this tracker's own books show that a process hasn't finished.
+internal spec fn Tracker.depends_on(self, process: ProcessId) -> Bool {
+  @has_holder(process) or any handoff: Handoff { @waits_on(handoff) and handoff.from == process }
+}
+
 // What each call promises about drops.
 
 internal spec fn remembers_drops(was: Tracker, now: Tracker) -> Bool {

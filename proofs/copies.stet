@@ -106,7 +106,7 @@ proof fn belief_is_explained(
 
   prove was.explains(was.trackers[process], handoff)
 
-  if remoterefs.copy_voided_by(cause_of(step.call)) is some(voided) {
+  if was.trackers[step.process].copy_voided_by(cause_of(step.call)) is some(voided) {
     prove was.copies.has(voided) and was.has_numbered(voided)
   }
 }

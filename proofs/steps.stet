@@ -50,6 +50,41 @@ spec fn are_new_fences(fences: [Fence], was: Deaths, now: Deaths) -> Bool {
   }
 }
 
+// A step that takes note of retirements, and leaves what they free to the steps after it.
+spec fn only_records(was: Tracker, now: Tracker, retired: [ProcessId]) -> Bool {
+  identical(now, Tracker {
+    ..was,
+    objects: now.objects,
+    lent: now.lent,
+    received: now.received,
+    deaths: now.deaths,
+  })
+    and (if was.deaths.has_all_fences() { now.deaths.has_all_fences() })
+    and (every process: ProcessId {
+      now.knows_dead(process) == (was.knows_dead(process) or retired.has(process))
+    })
+    and (every fence: Fence {
+      now.deaths.awaits(fence) == (was.deaths.awaits(fence) and not retired.has(fence.survivor))
+    })
+    and (every handoff: Handoff {
+      now.waits_on(handoff) == was.waits_on(handoff)
+        and now.has_spent(handoff) == (was.has_spent(handoff) and not retired.has(handoff.from))
+    })
+    and every reference: Reference {
+      now.source(reference) == was.source(reference)
+        and now.is_alive(reference) == was.is_alive(reference)
+        and now.keeps_unheld(reference) == was.keeps_unheld(reference)
+        and every holder: ProcessId {
+          now.listed_number(reference, holder) == was.listed_number(reference, holder)
+            and every number: Serial {
+              if now.has_ended(reference, holder, number) {
+                was.has_ended(reference, holder, number)
+              }
+            }
+        }
+    }
+}
+
 // A tracker's own fence may be the last, and then writing off the dead can open more questions.
 spec fn takes_only_own_fences(
   was: Tracker,
