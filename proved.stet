@@ -18,10 +18,17 @@ pub type Call =
   | recall_copy(Handoff)
   | receive(Message)
   | report_deaths(dead: List<ProcessId>, survivors: List<ProcessId>)
+  | retire
+  | report_retirements(List<ProcessId>)
   | retry
 
-// One call of `report_deaths`, and the tracker as it was just before.
-type Report { reader: Tracker, dead: List<ProcessId>, survivors: List<ProcessId> }
+// One call of `report_deaths`, and the trackers as they were just before.
+type Report {
+  reader: Tracker,
+  trackers: Map<ProcessId, Tracker>,
+  dead: List<ProcessId>,
+  survivors: List<ProcessId>,
+}
 
 // A process was told that a reference is void.
 type Notice { process: ProcessId, reference: Reference }
@@ -36,7 +43,9 @@ pub type World {
   notices: List<Notice> = [],
   // The copies that their senders gave up on.
   recalled: List<Handoff> = [],
-  // Every process that anyone was told is dead. It can still take steps, as if that were a mistake.
+  retiring: List<ProcessId> = [],
+  // Every process that anyone was told is dead or retired. It can still take steps, as if that were
+  // a mistake.
   reported_dead: List<ProcessId> = [],
   // Those that did take a step after that.
   outlived: List<ProcessId> = [],
@@ -172,6 +181,7 @@ fn World.is_in_transit(self, handoff: Handoff) -> Bool {
   @copies.has(handoff)
     and not @accepted_at.has(handoff)
     and not @recalled.has(handoff)
+    and not @retiring.has(handoff.to)
     and not @reported_dead.has(handoff.from)
     and not @reported_dead.has(handoff.to)
 }
@@ -227,15 +237,22 @@ pub fn run_after_drop(
   }
 }
 
-// All that the proof assumes. Nothing is forged, and no id is used twice.
+// All that the proof assumes. Nothing is forged, no id is used twice, and no tracker first hears of
+// a process's end as a retirement unless that process has finished.
 fn World.allows(self, step: Step) -> Bool {
   if not @trackers.has(step.process) { return step.call is :start }
   match step.call {
     :start => false
     :receive_copy(handoff) => @copies.has(handoff)
     :receive(message) => @messages.has(message)
+    :report_retirements(retired) =>
+      retired.all(process => @has_finished(process) or @trackers[step.process].knows_dead(process))
     else => true
   }
+}
+
+fn World.has_finished(self, process: ProcessId) -> Bool {
+  @trackers.get(process) is some(tracker) and tracker.has_finished()
 }
 
 // Whether README.md's terms about joining were broken for this object. A process accepted a copy of
@@ -249,7 +266,8 @@ fn Report.leaves_out(self, process: ProcessId, dead: ProcessId) -> Bool {
     and not (@dead.has(process)
       or @survivors.has(process)
       or process == @reader.process
-      or @reader.knows_dead(process))
+      or @reader.knows_dead(process)
+      or (@trackers.get(process) is some(tracker) and tracker.has_finished()))
 }
 
 fn World.has_left_out(self, process: ProcessId, dead: ProcessId) -> Bool {
@@ -288,6 +306,10 @@ fn World.take_step(edit self, step: Step) {
         or (notice.process == step.process and effects.void.has(notice.reference)))
   }
 
+  proof if (old self).has_finished(step.process) {
+    remoterefs.stays_finished((old @trackers)[step.process], tracker, cause_of(step.call))
+  }
+
   proof stays_consistent(old self, self, step)
   proof stays_accounted_for(old self, self, step)
   proof copies_stay_good(old self, self, step, effects, sent)
@@ -319,6 +341,8 @@ fn make_call(edit tracker: Tracker, call: Call) -> (Effects, Handoff?) {
     :recall_copy(handoff) => effects = tracker.recall_copy(handoff)
     :receive(message) => effects = tracker.receive(message)
     :report_deaths(dead, survivors) => effects = tracker.report_deaths(dead, survivors)
+    :retire => effects = tracker.retire()
+    :report_retirements(retired) => effects = tracker.report_retirements(retired)
     :retry => effects = tracker.retry()
   }
 
@@ -328,9 +352,11 @@ fn make_call(edit tracker: Tracker, call: Call) -> (Effects, Handoff?) {
 fn World.record(edit self, step: Step, tracker: Tracker, effects: Effects, sent: Handoff?) {
   if step.call is :report_deaths(dead, survivors) {
     @reported_dead.extend(dead)
-    @reports.push(Report { reader: @trackers[step.process], dead, survivors })
+    @reports.push(Report { reader: @trackers[step.process], trackers: @trackers, dead, survivors })
   }
 
+  if step.call is :report_retirements(retired) { @reported_dead.extend(retired) }
+  if step.call is :retire { @retiring.push(step.process) }
   if @reported_dead.has(step.process) { @outlived.push(step.process) }
   @trackers[step.process] = tracker
   @messages.extend(effects.messages)

@@ -104,3 +104,22 @@ test "a latecomer that was named can accept the dead process's copy, and then ca
   script.add(owner, [:report_deaths([ann], [])])
   expect script.world().is_at_risk(reference)
 }
+
+test "a run can report a retirement once the process has finished, and not before" {
+  var script = Script.lent_to_ann()
+  script.add(ann, [:retire])
+  expect not script.world().allows(Step { process: owner, call: :report_retirements([ann]) })
+  script.deliver_all()
+  script.add(owner, [:report_retirements([ann])])
+  expect script.world().trackers[owner].knows_dead(ann) and script.world().released == [reference]
+}
+
+test "leaving a process out of a report of a death is no mistake if it has finished" {
+  var script = Script.lent_to_ann()
+  script.add(ann, [:send_copy(reference, latecomer)])
+  script.add(latecomer, [:start, :receive_copy(late_copy), :retire])
+  has_finished = each(true, false)
+  if has_finished { script.deliver_all() }
+  script.add(owner, [:report_deaths([ann], [owner])])
+  expect script.world().is_at_risk(reference) == not has_finished
+}

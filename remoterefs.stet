@@ -8,7 +8,7 @@ pub module
 
 must only panic explicitly
 
-part promises, protocol, settling, proofs/questions, proofs/steps
+part promises, protocol, settling, proofs/finishing, proofs/questions, proofs/steps
 
 import ./by_process { ByProcess }
 import ./deaths { Deaths, Fence }

@@ -1,7 +1,7 @@
 // Why a copy in transit is accepted when it arrives.
 //
-// A recipient only refuses a live sender's copy if its number is spent. No two copies share a
-// number, so it was this copy that spent it, by arriving or by being recalled.
+// Unless it's retiring, a recipient only refuses a live sender's copy if its number is spent. No
+// two copies share a number, so it was this copy that spent it, by arriving or by being recalled.
 
 part of proved
 
@@ -32,10 +32,12 @@ spec fn World.has_numbered(self, handoff: Handoff) -> Bool {
 spec fn World.explains(self, tracker: Tracker, handoff: Handoff) -> Bool {
   (if tracker.protects(handoff) { @copies.has(handoff) })
     and (if tracker.has_recalled(handoff) { @recalled.has(handoff) })
-    and if handoff.to == tracker.process and tracker.has_spent(handoff) {
-      @has_numbered(handoff)
-        and if @copies.has(handoff) { @accepted_at.has(handoff) or @recalled.has(handoff) }
-    }
+    and if handoff.to == tracker.process
+        and tracker.has_spent(handoff)
+        and not tracker.is_retiring() {
+          @has_numbered(handoff)
+            and if @copies.has(handoff) { @accepted_at.has(handoff) or @recalled.has(handoff) }
+        }
 }
 
 // What follows from the invariant.
@@ -106,7 +108,8 @@ proof fn belief_is_explained(
 
   prove was.explains(was.trackers[process], handoff)
 
-  if was.trackers[step.process].copy_voided_by(cause_of(step.call)) is some(voided) {
+  caller = was.trackers[step.process]
+  if not caller.is_retiring() and caller.copy_voided_by(cause_of(step.call)) is some(voided) {
     prove was.copies.has(voided) and was.has_numbered(voided)
   }
 }

@@ -20,13 +20,16 @@ spec fn World.is_consistent(self) -> Bool {
 
 spec fn World.has_true_records(self) -> Bool {
   (every process, tracker in @trackers {
-    tracker.process == process and every dead: ProcessId {
-      if tracker.knows_dead(dead) { @reported_dead.has(dead) }
-    }
+    tracker.process == process
+      and tracker.is_retiring() == @retiring.has(process)
+      and every dead: ProcessId {
+        if tracker.knows_dead(dead) { @reported_dead.has(dead) }
+      }
   })
     and (every dead: ProcessId {
       if @written_off.has(dead) { @reported_dead.has(dead) }
     })
+    and (every process in @retiring { @trackers.has(process) })
     and (every report in @reports {
       every dead in report.dead { @reported_dead.has(dead) }
     })
@@ -134,8 +137,11 @@ spec fn World.writes_off_only_the_fenced(self) -> Bool {
 }
 
 // A process that was left out needs no fence. If it accepts the dead one's copy, that's at risk.
+// Nor is one needed if either has finished, since no copy between them is still to be settled.
 spec fn World.is_up(self, fence: Fence) -> Bool {
   @has_left_out(fence.survivor, fence.dead)
+    or @has_finished(fence.survivor)
+    or @has_finished(fence.dead)
     or (@trackers.get(fence.survivor) is some(survivor) and survivor.is_clear_of(fence.dead))
 }
 
@@ -241,6 +247,8 @@ spec fn cause_of(call: Call) -> Cause {
     :receive_copy(handoff) => :handoff(handoff)
     :receive(message) => :message(message)
     :report_deaths(_, _) => :deaths
+    :retire => :retiring
+    :report_retirements(_) => :retirements
     else => :nothing
   }
 }
@@ -250,6 +258,7 @@ spec fn fits_call(was: Tracker, now: Tracker, call: Call) -> Bool {
     :receive_copy(handoff) => handoff.to == was.process and not was.refuses(handoff)
     :receive(message) => message.to == was.process
     :report_deaths(dead, survivors) => remoterefs.learns_of_deaths(was, now, dead, survivors)
+    :report_retirements(retired) => remoterefs.learns_of_retirements(was, now, retired)
     else => true
   }
 }
@@ -262,6 +271,7 @@ spec fn is_step(was: World, now: World, step: Step) -> Bool {
     and now.has_true_records()
     and remoterefs.changes_safely(before, after, cause_of(step.call))
     and fits_call(before, after, step.call)
+    and (if before.has_finished() { after.has_finished() })
     and (every other: ProcessId {
       other == step.process or identical(now.trackers.get(other), was.trackers.get(other))
     })
@@ -283,7 +293,9 @@ spec fn is_step(was: World, now: World, step: Step) -> Bool {
       now.has_left_out(fence.survivor, fence.dead)
         == (was.has_left_out(fence.survivor, fence.dead)
           or (step.call is :report_deaths(dead, survivors)
-            and Report { reader: before, dead, survivors }.leaves_out(fence.survivor, fence.dead)))
+            and Report { reader: before, trackers: was.trackers, dead, survivors }.leaves_out(
+              fence.survivor, fence.dead,
+            )))
     })
     and (every handoff: Handoff {
       now.accepted_at.has(handoff)
