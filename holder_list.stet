@@ -74,6 +74,10 @@ pub fn HolderList.unregister(edit self, process: ProcessId, number: Serial) {
     }
   }
 
+  claim every holder: ProcessId {
+    @number_of(holder) is none or @number_of(holder) == (old self).number_of(holder)
+  }
+
   if not @has_ended(process, number) { @ended[process] = number }
   if @active.get(process) is some(newest) and newest <= number { @active.swap_remove(process) }
 }

@@ -230,6 +230,7 @@ internal spec fn voids_copies_as_asked(was: Tracker, now: Tracker, cause: Cause)
   every handoff: Handoff {
     (if was.has_numbered(handoff) { now.has_numbered(handoff) })
       and (if now.protects(handoff) { was.protects(handoff) or cause is :sending })
+      and (if now.waits_on(handoff) { was.waits_on(handoff) or cause == :handoff(handoff) })
       and (if now.has_recalled(handoff) {
         was.has_recalled(handoff) or cause == :recalling(handoff)
       })
@@ -283,6 +284,7 @@ internal spec fn learns_of_retirements(was: Tracker, now: Tracker, retired: [Pro
   (every process: ProcessId {
     now.knows_dead(process) == (was.knows_dead(process) or retired.has(process))
   })
+    and (if was.has_all_fences() { now.has_all_fences() })
     and (every handoff: Handoff {
       if retired.has(handoff.to) and not was.knows_dead(handoff.to) {
         not now.protects(handoff)
@@ -369,6 +371,8 @@ internal spec fn Tracker.is_clear_of(self, dead: ProcessId) -> Bool {
 internal spec fn Tracker.has_put_up(self, fence: Fence) -> Bool {
   fence.survivor == @process and @is_clear_of(fence.dead)
 }
+
+internal spec fn Tracker.has_all_fences(self) -> Bool { @deaths.has_all_fences() }
 
 internal spec fn Tracker.counts_on(self, fence: Fence) -> Bool { @deaths.counts_on(fence) }
 

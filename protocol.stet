@@ -270,6 +270,9 @@ fn Tracker.remove_holder(
   edit list = @objects.get(reference) else return
   if holder != @process and not list.remembers(holder) { @lent.add(holder, reference) }
   list.unregister(holder, number)
+
+  // This keeps the proof quick.
+  prove lists_only_as_asked(old self, self, @hearing(holder, :unregister(reference, number)))
   @release_if_unheld(reference, edit effects)
 }
 

@@ -1,6 +1,6 @@
 // The package's rules, proved for whole runs of real trackers. Users can't import this file.
 
-part proofs/copies, proofs/invariant, proofs/release, proofs/void
+part proofs/copies, proofs/invariant, proofs/release, proofs/retirement, proofs/void
 
 import ./deaths { Fence }
 import ./remoterefs { Cause, Effects, Handoff, Message, ProcessId, Reference, Serial, Tracker }
@@ -90,6 +90,26 @@ pub fn run(steps: [Step]) -> World {
     }
   }
 
+  // No live process holds a finished process's object, or is being sent one, even after its exit.
+  claim every reference: Reference {
+    every process: ProcessId {
+      if result.has_finished(reference.owner) and not result.is_spoiled(reference) {
+        not result.is_held_by(process, reference)
+      }
+    }
+  } by {
+    finished_owner_is_unneeded(result, process, reference)
+  }
+
+  claim every handoff: Handoff {
+    if result.is_in_transit(handoff) and not result.is_spoiled(handoff.reference) {
+      not result.has_finished(handoff.reference.owner)
+    }
+  } by {
+    copy_in_transit_is_protected(result, handoff)
+    finished_owner_is_unneeded(result, handoff.from, handoff.reference)
+  }
+
   // The rest hold however a process joined. No object is released twice.
   claim every reference: Reference { result.released.count_of(reference) <= 1 }
 
@@ -155,6 +175,43 @@ pub fn run(steps: [Step]) -> World {
     registration_is_answered(result, process, question)
   }
 
+  // No live process relies on a finished one's copy, or could still accept one.
+  claim every handoff in result.copies {
+    if result.has_finished(handoff.from) and not result.reported_dead.has(handoff.to) {
+      result.trackers.get(handoff.to) is some(recipient) and recipient.has_settled(handoff)
+    }
+  }
+
+  // No live process refuses a report that another has retired, once that has finished.
+  claim every reader, tracker in result.trackers {
+    every process: ProcessId {
+      if result.has_finished(process)
+          and process != reader
+          and not result.reported_dead.has(reader) {
+        tracker.believes_retired([process])
+      }
+    }
+  } by {
+    true_report_is_believed(result, reader, process)
+  }
+
+  // Once the messages have settled, a retiring process has finished, unless its object is still
+  // held.
+  claim every process in result.retiring {
+    if result.has_settled_for(process) and not result.has_finished(process) {
+      result.has_borrower(process)
+    }
+  } by {
+    unfinished_process_has_borrower(result, process)
+  }
+
+  // If nobody dies, a process only ever has a question for those that `waiting_for` lists.
+  claim every _, tracker in result.trackers {
+    every question: Message {
+      if result.reports.is_empty() and tracker.awaits(question) { tracker.waits_for(question.to) }
+    }
+  }
+
   var world = World {}
   for step in steps {
     // The rules all follow from these, which the parts in proofs/ define.
@@ -162,6 +219,9 @@ pub fn run(steps: [Step]) -> World {
 
     // This one is only for the rule that nothing good is called void.
     invariant world.voids_nothing_good()
+
+    // And this for the rule about bystanders.
+    invariant world.only_fences_off_the_dead()
 
     if world.allows(step) { world.take_step(step) }
   }
@@ -196,6 +256,21 @@ spec fn World.has_settled(self, reference: Reference) -> Bool {
     }
 }
 
+// The same, for every object at once, as one process sees it.
+spec fn World.has_settled_for(self, process: ProcessId) -> Bool {
+  @trackers.get(process) is some(own)
+    and (every dead in @reported_dead { own.writes_off(dead) })
+    and every other, tracker in @trackers {
+      @reported_dead.has(other) or every reference: Reference { tracker.is_quiet_about(reference) }
+    }
+}
+
+spec fn World.has_borrower(self, owner: ProcessId) -> Bool {
+  any reference: Reference {
+    reference.owner == owner and any process: ProcessId { @is_held_by(process, reference) }
+  }
+}
+
 // A tracker is quiet when its `retry` has nothing to send, so that's how a user can tell.
 pub proof fn quiet_world_has_settled(world: World, reference: Reference) {
   require every process, tracker in world.trackers {
@@ -205,7 +280,7 @@ pub proof fn quiet_world_has_settled(world: World, reference: Reference) {
   require world.trackers.get(reference.owner) is some(owner)
     and owner.has_exported(reference)
     and every dead in world.reported_dead { owner.knows_dead(dead) }
-  claim world.has_settled(reference)
+  claim world.has_settled(reference) and world.has_settled_for(reference.owner)
 }
 
 // An owner hears of a drop, and then gets any calls at all, even forged ones.
@@ -237,6 +312,20 @@ pub fn run_after_drop(
   }
 }
 
+// A finished process stays finished, whatever calls it gets.
+pub fn run_after_finishing(edit tracker: Tracker, calls: [Call]) {
+  proved require tracker.has_finished() and tracker.is_tidy()
+  claim tracker.has_finished()
+
+  for call in calls {
+    invariant tracker.has_finished() and tracker.is_tidy()
+
+    spec before = tracker
+    _ = make_call(edit tracker, call) catch _ { continue }
+    proof remoterefs.stays_finished(before, tracker, cause_of(call))
+  }
+}
+
 // All that the proof assumes. Nothing is forged, no id is used twice, and no tracker first hears of
 // a process's end as a retirement unless that process has finished.
 fn World.allows(self, step: Step) -> Bool {
@@ -261,6 +350,10 @@ fn World.is_at_risk(self, reference: Reference) -> Bool {
   @accepted_at.any((handoff, _) => handoff.reference == reference and @is_barred(handoff))
 }
 
+spec fn World.is_spoiled(self, reference: Reference) -> Bool {
+  @is_at_risk(reference) or @outlived.has(reference.owner)
+}
+
 fn Report.leaves_out(self, process: ProcessId, dead: ProcessId) -> Bool {
   @dead.has(dead)
     and not (@dead.has(process)
@@ -279,8 +372,9 @@ fn World.is_barred(self, handoff: Handoff) -> Bool { @has_left_out(handoff.to, h
 
 fn World.take_step(edit self, step: Step) {
   proved require @is_consistent() and @is_accounted_for() and @keeps_copies_good()
-  proved require @voids_nothing_good() and @allows(step)
+  proved require @voids_nothing_good() and @only_fences_off_the_dead() and @allows(step)
   claim @is_consistent() and @is_accounted_for() and @keeps_copies_good() and @voids_nothing_good()
+  claim @only_fences_off_the_dead()
 
   if step.call is :start {
     @trackers[step.process] = Tracker(step.process)
@@ -314,6 +408,7 @@ fn World.take_step(edit self, step: Step) {
   proof stays_accounted_for(old self, self, step)
   proof copies_stay_good(old self, self, step, effects, sent)
   proof nothing_good_is_voided(old self, self, step)
+  proof only_a_death_opens_a_fence(old self, self, step)
 }
 
 fn make_call(edit tracker: Tracker, call: Call) -> (Effects, Handoff?) {

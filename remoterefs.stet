@@ -448,6 +448,11 @@ pub fn Tracker.waiting_for(self) -> List<ProcessId> {
 
   claim every at in 1..result.size { result[at - 1] < result[at] }
 
+  // Nobody else stands between a retiring process and its exit.
+  claim if @is_tidy() and @is_retiring() { result.is_empty() == @has_finished() } by {
+    finishes_when_waiting_for_nobody(self)
+  }
+
   var processes = @all_holders()
   processes.swap_remove(@process)
   processes.extend(@sent.all().map(handoff => handoff.to))

@@ -30,7 +30,7 @@ spec fn World.has_numbered(self, handoff: Handoff) -> Bool {
 
 // What a tracker believes about a copy really happened.
 spec fn World.explains(self, tracker: Tracker, handoff: Handoff) -> Bool {
-  (if tracker.protects(handoff) { @copies.has(handoff) })
+  (if tracker.protects(handoff) or tracker.waits_on(handoff) { @copies.has(handoff) })
     and (if tracker.has_recalled(handoff) { @recalled.has(handoff) })
     and if handoff.to == tracker.process
         and tracker.has_spent(handoff)
@@ -42,14 +42,22 @@ spec fn World.explains(self, tracker: Tracker, handoff: Handoff) -> Bool {
 
 // What follows from the invariant.
 
+proof fn copy_in_transit_is_protected(world: World, handoff: Handoff) {
+  require world.is_consistent() and world.keeps_copies_good() and world.is_in_transit(handoff)
+  claim world.needs(handoff.from, handoff.reference)
+  claim if world.trackers.get(handoff.to) is some(recipient) { not recipient.refuses(handoff) }
+
+  if world.trackers.get(handoff.to) is some(recipient) { prove world.explains(recipient, handoff) }
+  sender_needs_reference(world, handoff)
+}
+
 proof fn copy_in_transit_is_good(world: World, handoff: Handoff) {
   require world.is_consistent() and world.keeps_copies_good() and world.is_in_transit(handoff)
   require not world.is_at_risk(handoff.reference)
   claim if world.trackers.get(handoff.to) is some(recipient) { recipient.accepts(handoff) }
   claim world.reported_dead.has(handoff.reference.owner) or world.is_alive(handoff.reference)
 
-  if world.trackers.get(handoff.to) is some(recipient) { prove world.explains(recipient, handoff) }
-  sender_needs_reference(world, handoff)
+  copy_in_transit_is_protected(world, handoff)
   if not world.reported_dead.has(handoff.reference.owner) {
     needed_object_is_alive(world, handoff.from, handoff.reference)
   }

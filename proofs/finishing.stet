@@ -13,3 +13,22 @@ internal proof fn stays_finished(was: Tracker, now: Tracker, cause: Cause) {
     prove not now.waits_in_vain(reference) and not was.owes_drop(reference, 1)
   }
 }
+
+proof fn finishes_when_waiting_for_nobody(tracker: Tracker) {
+  require tracker.is_tidy() and tracker.is_retiring()
+  claim tracker.has_finished() == every process: ProcessId { not tracker.waits_for(process) }
+
+  if every process: ProcessId { not tracker.waits_for(process) } {
+    prove every reference: Reference { tracker.is_quiet_about(reference) } by {
+      prove not tracker.waits_for(reference.owner)
+      if tracker.sent.copies_of(reference).first() is some(handoff) {
+        prove not tracker.waits_for(handoff.to)
+      }
+    }
+
+    prove every reference: Reference { not tracker.is_alive(reference) } by {
+      prove not tracker.keeps_unused(reference) and not tracker.lists_itself_in_vain(reference)
+      if tracker.is_alive(reference) { live_object_has_holder(tracker, reference) }
+    }
+  }
+}

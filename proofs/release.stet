@@ -44,10 +44,10 @@ spec fn World.accounts_for_borrower(self, process: ProcessId, reference: Referen
     }
 }
 
-// Whether the process and the owner are both live, and aren't the same.
+// Whether the owner is live, and takes this other process to be so too.
 spec fn World.may_borrow(self, process: ProcessId, reference: Reference) -> Bool {
   process != reference.owner
-    and not @reported_dead.has(process)
+    and not (@trackers.get(reference.owner) is some(owner) and owner.knows_dead(process))
     and not @reported_dead.has(reference.owner)
 }
 

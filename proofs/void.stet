@@ -15,10 +15,6 @@ spec fn World.voids_nothing_good(self) -> Bool {
     }
 }
 
-spec fn World.is_spoiled(self, reference: Reference) -> Bool {
-  @is_at_risk(reference) or @outlived.has(reference.owner)
-}
-
 // Every step keeps the invariant.
 
 spec fn is_void_step(was: World, now: World, step: Step) -> Bool {
