@@ -45,20 +45,71 @@ That prints `release object 1 of process 1`. [demo/main.stet](demo/main.stet) ad
 | `retry()` | Repeats whatever hasn't been answered. |
 | `recall_copy(handoff)` | Gives up on a copy that may have been lost. |
 | `report_deaths(dead, survivors)` | Stops dead processes from keeping objects alive. |
+| `retire()` | Gives up all holds, and from then on refuses to export, hold or accept a copy. That's final. |
+| `has_finished()` | Says whether this process may exit. It's retiring, and has no unreleased object, protected copy, or unanswered registration or drop. |
+| `waiting_for()` | Lists the other holders of its objects, the recipients of the copies that it protects, and the owners that have yet to answer it. |
+| `report_retirements(retired)` | Stops waiting for processes that have finished and exited. They then count as dead. |
 | `live_objects()`, `holders(reference)` | List an owner's unreleased objects, and the processes that keep one alive. |
 | `hold_count(reference)`, `protected_copies(reference)` | Say why this process is keeping an object alive. |
-| `knows_dead(process)` | Says whether that death was reported here. |
+| `knows_dead(process)` | Says whether its death or retirement was reported here. |
 
 A call that's refused fails with a `Refusal`. `Handoff`, `Message` and `Reference` can be written as JSON or bytes.
 
+### A worker's exit
+A process that retires before it exits spares the others the cost of a death.
+
+```stet
+import local/remoterefs { Effects, ProcessId, Tracker }
+
+type Cluster { server: Tracker, worker: Tracker }
+
+// Carries out a call's effects, and those of the messages that follow. This stands in for the
+// network.
+fn Cluster.carry_out(edit self, effects: Effects) {
+  for reference in effects.released { Console.print("release {reference}") }
+  for message in effects.messages {
+    edit recipient = if message.to == @server.process { @server } else { @worker }
+    answer = recipient.receive(message)
+    @carry_out(answer)
+  }
+}
+
+fn main() {
+  worker = ProcessId(2)
+  var cluster = Cluster { server: Tracker(ProcessId(1)), worker: Tracker(worker) }
+  file = cluster.server.export()
+  handoff = cluster.server.send_copy(file, worker)
+  cluster.carry_out(cluster.server.drop(file))
+  cluster.carry_out(cluster.worker.receive_copy(handoff))
+
+  // The worker stops using its references, and retires. Say that the network loses its messages.
+  _ = cluster.worker.retire()
+
+  // It keeps handling messages and reports, and retrying on its timer, until it has finished.
+  while not cluster.worker.has_finished() {
+    Console.print("waiting for {cluster.worker.waiting_for()}")
+    cluster.carry_out(cluster.worker.retry())
+  }
+
+  // Now it exits, and you tell each live process.
+  cluster.carry_out(cluster.server.report_retirements([worker]))
+  Console.print("process {worker} has retired")
+}
+```
+That prints `waiting for [1]`, `release object 1 of process 1` and `process 2 has retired`.
+
+**A process that exits before it has finished is reported dead,** with `report_deaths`. It can't finish while a live process holds one of its objects, or while it protects a lost copy that you haven't recalled, so you may want a deadline.
+
 ### Your part
-- **Give each run of a process its own id.** A restart is a death and a new process.
+- **Give each run of a process its own id.** A restart is a death or a retirement, and a new process.
 - **Pass references only by `send_copy`,** and don't use a copy that `receive_copy` refuses. It's safe to send the same handoff again, since it's only accepted once.
-- **Call `retry` on a timer,** and recall any copy that you give up delivering.
-- **Report each death to every live process,** even one that starts later. A process that exits counts as dead. Don't report one that's still running.
-- **Name every process in each report,** as `dead` or among the `survivors`. You may only leave out one that the tracker already knows to be dead, or a *latecomer*, which hadn't started when that death was first reported to anyone.
+- **Call `retry` on a timer,** and recall any copy that you give up delivering. One that's refused as `retiring` needs no recall.
+- **Report each death to every live process,** even one that starts later. A process that exits unfinished counts as dead. Don't report one that's still running.
+- **Report each retirement to every live process,** once that process has finished and exited. A late or missing report can only delay a release, and a latecomer needn't hear before it takes copies. If you aren't sure that it finished, report a death, even if others were told that it retired. At each tracker the first report stands.
+- **Never report an unfinished process as retired.** That can release an object early. A tracker only refuses it, as `unfinished`, if it lists that process as a holder or is still registering for a copy from it.
+- **Name every process in each report of a death,** as `dead` or among the `survivors`. You may only leave out one that the tracker already knows to be dead, one that has finished, or a *latecomer*, which hadn't started when that death was first reported to anyone.
 - **Tell a latecomer before you give it a copy.** If any report of a death leaves a latecomer out, even a report that's still to be made, call its `report_deaths` for that death before its first `receive_copy`. Otherwise it may accept a dead process's copy of an object that's been released. That object can't be saved, and the reference is listed as `void`. The simple way is to report all the deaths so far right after `Tracker(id)`, and to name the process in the reports of all other deaths.
-- **Stop using a reference that's listed as `void`.** Its owner has released the object, which only happens after a mistake in joining, or a false report of a death. It's listed once, when the owner answers this process's registration, even if you've dropped it by then. Remember it, since a further copy is only listed if it takes a new registration. You can still hold, copy and drop it, and each process that registers for it is told in its turn. The owner refuses a copy of it as `released`, so recall that one.
+- **Stop using a reference that's listed as `void`.** Its owner has released the object, which only happens after a mistake in joining, or a false report of a death or a retirement. It's listed once, when the owner answers this process's registration, even if you've dropped it by then. Remember it, since a further copy is only listed if it takes a new registration. You can still hold, copy and drop it, and each process that registers for it is told in its turn. The owner refuses a copy of it as `released`, so recall that one.
 - **Authenticate your peers.** Check that each message and copy really came from its `from`. A tracker then refuses, as `no_say`, a message that only another process may send: the owner's answers about a reference, the recipient's about a copy, and the sender's questions about one.
 - **Only admit peers that you trust to speak for themselves.** One that lies about its own part is still believed, and so is an owner about its own objects.
   - It can keep any object alive by registering for it.
@@ -66,52 +117,63 @@ A call that's refused fails with a `Refusal`. `Handoff`, `Message` and `Referenc
   - It can hand on a copy that it doesn't protect, or answer about a copy or a death before it has registered. The object may then be released while it, or a process that got the reference from it, still holds that.
 
 ## How it works
-This is reference listing, after Birrell and others' Network Objects. A recipient registers with the owner, and only then tells the sender, which stays registered until it hears. Each registration has a new number, and a drop only ends those up to its own. When a process dies, what it was keeping alive is kept until every survivor has registered for the copies that came from it, and promised to refuse any more. An owner answers a registration for a released object with `gone`, which ends the wait as a confirmation would. A version from before `gone` can't read that message, and should discard it.
+This is reference listing, after Birrell and others' Network Objects. A recipient registers with the owner, and only then tells the sender, which stays registered until it hears. Each registration has a new number, and a drop only ends those up to its own. When a process dies, what it was keeping alive is kept until every survivor has registered for the copies that came from it, and promised to refuse any more. A finished process keeps nothing alive and accepts no copy, so its retirement needs none of that. An owner answers a registration for a released object with `gone`, which ends the wait as a confirmation would. A version from before `gone` can't read that message, and should discard it.
 
-A first loan and its drop take five control messages. A death takes a question and an answer from each survivor to each other one, and a `retry` if a question comes before its answer is ready. Taking a million objects through three trackers took about a second and 350 MB. `retry` takes time for what's unanswered, and a report of deaths for all of a tracker's objects, so report several together when you can. An owner remembers a number for each past holder of a live object, and each tracker remembers a little about every peer, even a dead one.
+A first loan and its drop take five control messages. A death takes a question and an answer from each survivor to each other one, and a `retry` if a question comes before its answer is ready. A retirement takes only the messages of its drops and copies. Taking a million objects through three trackers took about a second and 350 MB. `retry` takes time for what's unanswered, and a report of deaths for all of a tracker's objects, so report several together when you can. A report of retirements takes time for unanswered registrations and drops, and for those processes' own loans and copies, unless it ends the wait about a death. `has_finished` takes constant time, while `waiting_for` goes through all of a tracker's books. An owner remembers a number for each past holder of a live object, until that holder retires or dies, and each tracker remembers a little about every peer, even a dead one.
 
 What the dead were keeping alive is only freed at a moment when the questions about every death have been answered. If processes exit faster than that, it waits for a lull.
 
 ## What's proved
-[proved.stet](proved.stet) runs real trackers that start at any time, through any calls in any order, with any loss, repetition or delay. A process is *live* if nobody has reported it dead.
+[proved.stet](proved.stet) runs real trackers that start at any time, through any calls in any order, with any loss, repetition or delay. A process is *live* if nobody has reported it dead or retired.
 
-A mistake in joining puts an object *at risk* if a process accepts a copy of it from one that dies, and a report of that death leaves the process out. These hold of every other object:
+A mistake in joining puts an object *at risk* if a process accepts a copy of it from one that dies, and a report of that death leaves the process out before it has finished. These hold of every other object:
 - A live owner never releases an object that a live process holds.
-- A live owner never releases an object while a copy is in transit, even to a process that hasn't started, and that copy is accepted whenever it arrives. A copy is *in transit* until it's accepted or recalled, as long as its sender and recipient are live.
-- If a copy was recalled or its sender has died, a live owner only releases the object once its live recipient would refuse it, or has to be told of that death first.
-- No process lists it as void, unless that process or the owner has gone on making calls after it was reported dead.
+- A live owner never releases an object while a copy is in transit, even to a process that hasn't started, and that copy is accepted whenever it arrives. A copy is *in transit* until it's accepted or recalled, as long as its sender and recipient are live and the recipient isn't retiring.
+- If a copy was recalled, its sender has died or its recipient is retiring, a live owner only releases the object once its live recipient would refuse it, or has to be told of that death first.
+- No process lists it as void, unless that process or the owner has gone on making calls after it was reported dead or retired.
+- Once its owner has finished, no live process holds it and no copy is in transit, unless the owner has gone on making calls after such a report.
 
 These hold however a process joined:
 - No object is released twice.
 - A reference is only listed as void if its object has been released.
-- Once the messages have settled, a live owner has released every object that no live process holds, and `holders` names exactly the live processes that hold each unreleased one. Any live process that holds a released one has had it listed as void. They have *settled* when the owner has been told of every death, and each live process's last call was a `retry` that sent nothing.
+- Once the messages have settled, a live owner has released every object that no live process holds, and `holders` names exactly the live processes that hold each unreleased one. Any live process that holds a released one has had it listed as void. They have *settled* when the owner has been told of every death and retirement, and each live process's last call was a `retry` that sent nothing.
 - A live owner would answer any registration that a live process is waiting on.
 - No tracker refuses a message that a tracker addressed to it.
+- No live process is still registering for a finished process's copy, or would accept one.
+- No other live process refuses a report that a finished process has retired.
+- Once the messages have settled, with a retiring process as the owner, it has finished unless a live process holds one of its objects.
+- If no death has been reported, a process only has questions for those that its `waiting_for` lists.
 
-Those proofs stop at your part. They assume that every copy and message was sent by a real tracker, and that no id is used twice. Nothing checks those at run time.
+Those proofs stop at your part. They assume that every copy and message was sent by a real tracker, that no id is used twice, and that only a finished process is reported as retired. Nothing checks the first two at run time, and the last is only checked in part.
 
 These are proved of one tracker, whatever it's given:
 - A message from a process with no say in the matter changes nothing. It's refused, unless that process is known to be dead.
-- Deaths aside, a tracker only takes the owner's word that a registration or a drop is confirmed, the recipient's that a copy is settled, and the sender's that it's recalled.
+- Deaths and retirements aside, a tracker only takes the owner's word that a registration or a drop is confirmed, the recipient's that a copy is settled, and the sender's that it's recalled.
 - A call lists a reference as void just when it brings word that the object is gone, from an owner that isn't known to be dead, to a process that's still registering. It lists it once.
 - A drop never cancels a newer registration, or another process's.
 - Once an owner has heard a drop of an object that it exported, that registration and the process's older ones change nothing when they arrive, whatever has happened in between.
 - An unreleased object always has a holder, so the call that removes the last one releases it.
 - `retry` asks exactly the questions that the tracker has open, and sends nothing just when it's waiting for no registration, drop, copy or survivor.
-- `report_deaths` sends each question about a death that it opens, and repeats none.
-- A tracker answers at once when a live peer sends a drop, or a registration for an object that it has released, or one that isn't stale for an unreleased object. It answers about a copy that has arrived or is recalled, unless it's still registering for that reference. It answers about a death that it knows of, unless it's still registering for a copy from that process. Each answer closes its question.
+- `report_deaths` sends each question about a death that it opens, and repeats none. `report_retirements` opens and sends none, and ends the protection of every copy to a process that it newly names.
+- `report_retirements` is refused just when it names the tracker itself, or newly names a listed holder or the sender of a copy that the tracker is registering for.
+- A report of either kind that names nobody new changes nothing, and nor does retiring again.
+- A retiring process has no holds, and a finished one stays finished.
+- `has_finished` says just what the table above does. A retiring process has finished just when `waiting_for` is empty.
+- A tracker answers at once when a live peer sends a drop, or a registration for an object that it has released, or one that isn't stale for an unreleased object. It answers about a copy that has arrived or is recalled, or about any if it's retiring, unless it's still registering for that reference. It answers about a death that it knows of, unless it's still registering for a copy from that process. Each answer closes its question.
 - Holds are counted exactly, and no message changes a count.
 - `export` never returns a reference that it has returned before.
-- `live_objects`, `holders` and `protected_copies` list exactly what's in the tracker's books, once each and in order.
+- `live_objects`, `holders`, `protected_copies` and `waiting_for` list exactly what's in the tracker's books, once each and in order.
 - A refused call changes nothing.
 - The package's own code only panics if a counter overflows, which is checked at run time.
 
 ## What's only tested
-- The messages do settle. Once the network has healed, every copy has arrived or been recalled, and everyone has heard of the deaths, two rounds of `retry` are enough, however a process joined.
+- The messages do settle. Once the network has healed, no copy is in transit, and everyone has heard of the deaths and retirements, two rounds of `retry` are enough, however a process joined.
 - Only `retry` and `recall_copy` repeat a question.
-- If nothing is lost or recalled and nobody dies, everything is released without a `retry`.
-- A backlog of unanswered questions doesn't slow a loan or an answer about a death, and a long history of deaths doesn't slow the next report.
+- If nothing is lost or recalled and nobody dies or retires, everything is released without a `retry`.
+- If nobody dies, a retiring process finishes while every bystander is unreachable.
+- A report of retirements releases what the dead held, in that call, if it was the last that the tracker was waiting for.
+- A backlog of unanswered questions doesn't slow a loan, `has_finished` or an answer about a death, and a long history of deaths doesn't slow the next report. Other processes' loans and copies don't slow a report of retirements.
 - A refusal gives the right reason.
 - Copies and messages read back as they were written, and so do those that the first version wrote.
 
-The first two are tried in 10,000 random runs with losses, repeats, deaths, latecomers and meddling peers, of which 4,000 allow mistakes in joining. The third is tried in 500 that reorder everything.
+The first two are tried in 13,000 random runs with losses, repeats, deaths, latecomers and meddling peers, of which 4,000 allow mistakes in joining and 3,000 allow retirements. The next two are each tried in 500 that reorder everything.
