@@ -372,6 +372,7 @@ fn Tracker.take_own_fences(edit self, edit effects: Effects) {
 
   fences = @deaths.awaited_from(@process)
   for at, fence in fences {
+    // This is what the lemma below carries from one fence to the next.
     invariant takes_only_own_fences(old self, self, old effects, effects)
     invariant every done in fences[..at] { not @could_take_own(done) }
 
@@ -410,7 +411,6 @@ fn Tracker.write_off_the_dead(edit self, edit effects: Effects) {
   copies = @sent.all()
   for at, handoff in copies {
     invariant is_cleanup(old self, self, old effects, effects)
-    invariant remembers_drops(old self, self)
     invariant every done in copies[..at] {
       if @knows_dead(done.to) { not @protects(done) }
     }
@@ -421,7 +421,6 @@ fn Tracker.write_off_the_dead(edit self, edit effects: Effects) {
   references = @objects.keys()
   for at, reference in references {
     invariant is_cleanup(old self, self, old effects, effects)
-    invariant @protects_no_copy_to_the_dead()
     invariant every other: Reference { references[at..].has(other) or @lists_no_dead(other) }
 
     @unlist_the_dead(reference, edit effects)
@@ -512,7 +511,6 @@ fn Tracker.stop_protecting_copies_to(edit self, retired: [ProcessId], edit effec
   for at, handoff in copies {
     invariant is_safe_step_for(:retirements, old self, self, old effects, effects)
     invariant tidies_up(old self, self) and asks_for_no_fence(old effects, effects)
-    invariant remembers_drops(old self, self)
     invariant every other: Handoff {
       @protects(other) == ((old self).protects(other) and not copies[..at].has(other))
     }

@@ -318,8 +318,6 @@ pub fn run_after_finishing(edit tracker: Tracker, calls: [Call]) {
   claim tracker.has_finished()
 
   for call in calls {
-    invariant tracker.has_finished() and tracker.is_tidy()
-
     spec before = tracker
     _ = make_call(edit tracker, call) catch _ { continue }
     proof remoterefs.stays_finished(before, tracker, cause_of(call))
@@ -350,6 +348,7 @@ fn World.is_at_risk(self, reference: Reference) -> Bool {
   @accepted_at.any((handoff, _) => handoff.reference == reference and @is_barred(handoff))
 }
 
+// That, or the owner was still running when it was reported dead or retired.
 spec fn World.is_spoiled(self, reference: Reference) -> Bool {
   @is_at_risk(reference) or @outlived.has(reference.owner)
 }

@@ -99,6 +99,7 @@ pub type Tracker {
   claim every reference, number in @leaving {
     number < @next_registration and not @holdings.has(reference)
   }
+  // The index misses nobody.
   claim every reference, list in @objects {
     every holder: ProcessId {
       if list.remembers(holder) {
@@ -482,28 +483,22 @@ pub fn Tracker.report_retirements(edit self, retired: [ProcessId]) -> Effects fa
   newly_retired = @check_retirements(retired)
   var effects = Effects {}
   if newly_retired.is_empty() { return effects }
-
   prove retired.has(newly_retired[0]) and not @knows_dead(newly_retired[0])
+
   had_all_fences = @deaths.has_all_fences()
   @record_retirements(newly_retired)
   prove if had_all_fences and (old self).is_tidy() {
     every reference: Reference { @lists_no_dead(reference) }
-  } by {
-    prove every reference: Reference {
-      every process in newly_retired { not (old self).lists(reference, process, 1) }
-    }
   }
 
   @stop_protecting_copies_to(newly_retired, edit effects)
-  prove is_safe_step_for(:retirements, old self, self, Effects {}, effects)
-  prove learns_of_retirements(old self, self, retired)
   @give_up_on_dead_owners(edit effects)
   prove is_safe_step_for(:retirements, old self, self, Effects {}, effects)
   prove learns_of_retirements(old self, self, retired)
+
+  // The last fence awaited may have been a retired process's, or this one's own.
   if not had_all_fences and @deaths.has_all_fences() { @write_off_the_dead(edit effects) }
   prove is_safe_step_for(:retirements, old self, self, Effects {}, effects)
-  prove learns_of_retirements(old self, self, retired)
-  prove if (old self).is_tidy() { @is_tidy() }
   @take_own_fences(edit effects)
   effects
 }

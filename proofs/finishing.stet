@@ -9,9 +9,7 @@ internal proof fn stays_finished(was: Tracker, now: Tracker, cause: Cause) {
 
   prove every reference: Reference { not now.is_alive(reference) }
   prove every reference: Reference { not now.needs(reference) }
-  prove every reference: Reference { not now.leaving.has(reference) } by {
-    prove not now.waits_in_vain(reference) and not was.owes_drop(reference, 1)
-  }
+  prove every reference: Reference { not now.leaving.has(reference) }
 }
 
 proof fn finishes_when_waiting_for_nobody(tracker: Tracker) {
@@ -27,7 +25,6 @@ proof fn finishes_when_waiting_for_nobody(tracker: Tracker) {
     }
 
     prove every reference: Reference { not tracker.is_alive(reference) } by {
-      prove not tracker.keeps_unused(reference) and not tracker.lists_itself_in_vain(reference)
       if tracker.is_alive(reference) { live_object_has_holder(tracker, reference) }
     }
   }
