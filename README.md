@@ -63,14 +63,15 @@ import local/remoterefs { Effects, ProcessId, Tracker }
 
 type Cluster { server: Tracker, worker: Tracker }
 
-// Carries out a call's effects, and those of the messages that follow. This stands in for the
-// network.
-fn Cluster.carry_out(edit self, effects: Effects) {
-  for reference in effects.released { Console.print("release {reference}") }
-  for message in effects.messages {
-    edit recipient = if message.to == @server.process { @server } else { @worker }
-    answer = recipient.receive(message)
-    @carry_out(answer)
+// Carries out a call's effects, and all that follow. This loop stands in for the network.
+fn Cluster.carry_out(edit self, first: Effects) {
+  var to_do: List<Effects> = [first]
+  while to_do.pop() is some(effects) {
+    for reference in effects.released { Console.print("release {reference}") }
+    for message in effects.messages {
+      edit recipient = if message.to == @server.process { @server } else { @worker }
+      to_do.push(recipient.receive(message))
+    }
   }
 }
 
