@@ -280,7 +280,18 @@ pub proof fn quiet_world_has_settled(world: World, reference: Reference) {
   require world.trackers.get(reference.owner) is some(owner)
     and owner.has_exported(reference)
     and every dead in world.reported_dead { owner.knows_dead(dead) }
-  claim world.has_settled(reference) and world.has_settled_for(reference.owner)
+  claim world.has_settled(reference)
+}
+
+pub proof fn quiet_world_has_settled_for(world: World, process: ProcessId) {
+  require every other, tracker in world.trackers {
+    world.reported_dead.has(other) or tracker.is_quiet()
+  }
+
+  require world.trackers.get(process) is some(own)
+    and own.process == process
+    and every dead in world.reported_dead { own.knows_dead(dead) }
+  claim world.has_settled_for(process)
 }
 
 // An owner hears of a drop, and then gets any calls at all, even forged ones.
