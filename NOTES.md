@@ -15,6 +15,9 @@ None.
 9. A finished process stays finished, and nothing depends on it. Its exit never gets an object released that's still held or in transit, whatever deaths overlap it.
 10. Once the messages have settled, a retiring process has finished, unless a live process holds one of its objects.
 11. If nobody dies, a retirement never waits for a bystander.
+12. A limited retry never returns more messages than its limit.
+13. A limited retry returns no messages only when a retry without a limit would return none.
+14. Limited retries never pass over an open question for good, whatever else goes unanswered. So the rules above hold for a user who only ever retries with a limit.
 
 They hold on these terms:
 - The network may lose, repeat, delay and reorder copies and control messages, though not forge them.
@@ -35,6 +38,7 @@ They hold on these terms:
 - A process that's told of an owner's death or retirement stops registering with it, and never learns that one of its references is void.
 - Recalling a copy that has already been accepted does nothing to its recipient's hold.
 - A recall that reaches its recipient while that is still registering for the same reference is only answered after a `retry`, unless the copy had arrived.
+- Only limited retries move the line in which questions wait for their turn. A question keeps its place when `retry` or `recall_copy` repeats it, and one that's new joins at the back, even if it has never been sent.
 - A retiring process refuses a copy as `retiring` until its sender has asked about it, and as `spent_copy` from then on.
 - A process that retires while it's registering finishes that registration, and then ends it.
 - A report of a death or a retirement is final. From then on that process's messages are ignored, and copies to and from it are refused. At each tracker the first report stands, and a report of either kind that names nobody new changes nothing.
