@@ -48,6 +48,7 @@ pub type Refusal =
   | no_say(from: ProcessId)
   | retiring
   | unfinished(ProcessId)
+  | limit_too_low(Int)
 
 pub Refusal is Shown {
   fn text(self) -> Text {
@@ -63,6 +64,7 @@ pub Refusal is Shown {
       :no_say(from) => "process {from} has no say in what its message is about"
       :retiring => "this process is retiring"
       :unfinished(process) => "process {process} hasn't finished retiring"
+      :limit_too_low(limit) => "a retry's limit has to be at least 1, not {limit}"
     }
   }
 }
@@ -518,6 +520,15 @@ pub fn Tracker.retry(edit self) -> Effects {
   @request_fences(@deaths.awaited_fences(), edit effects)
   @take_own_fences(edit effects)
   proof if (old self).is_tidy() { is_quiet_if_silent(self, effects.messages) }
+  effects
+}
+
+// Does all that `retry` does, but returns no more than `limit` of its messages.
+pub fn Tracker.retry_up_to(edit self, limit: Int) -> Effects fails Refusal {
+  if limit < 1 { fail :limit_too_low(limit) }
+
+  var effects = @retry()
+  effects.messages.truncate(limit)
   effects
 }
 

@@ -100,6 +100,13 @@ pub fn Network.retry(edit self) -> ignorable Bool {
   was_waiting
 }
 
+// Has one process retry with a limit, and returns the messages that it put in flight.
+pub fn Network.retry_up_to(edit self, process: ProcessId, limit: Int) -> ignorable List<Message> {
+  effects = @trackers[process].retry_up_to(limit)
+  @apply(effects)
+  effects.messages
+}
+
 // Stops some processes, and tells all the others. The reports may also name some that start later.
 pub fn Network.kill(edit self, dead: [ProcessId], unstarted: [ProcessId] = []) {
   @trackers.retain((process, _) => not dead.has(process))

@@ -1,0 +1,106 @@
+// Retrying with a limit on the number of messages.
+
+import remoterefs { Message, Reference }
+import ./network { Network, ann, bob, cal, owner }
+
+// Ann borrows some new objects and drops them, but those messages are lost. Returns the drops.
+fn lose_drops(edit network: Network, count: Int) -> List<Message> {
+  references = List.filled_by(count, _ => network.lend(owner, ann))
+  for reference in references { network.apply(network.trackers[ann].drop(reference)) }
+  network.intercept()
+}
+
+fn is_same_but_for_order<T: Key + Copy>(items: [T], others: [T]) -> Bool {
+  items.size == others.size and Set.of(items) == Set.of(others)
+}
+
+fn drop_of(network: Network, reference: Reference) -> Message {
+  var tracker = copy network.trackers[ann]
+  tracker.drop(reference).messages[0]
+}
+
+test "limited retries make up for lost drops, a few at a time" {
+  var network = Network()
+  _ = lose_drops(edit network, 5)
+  for (message_count, release_count) in [(2, 2), (2, 4), (1, 5), (0, 5)] {
+    expect network.retry_up_to(ann, 2).size == message_count
+    network.deliver_all()
+    expect network.released.size == release_count and Set.of(network.released).size == release_count
+  }
+}
+
+test "a limit below 1 is refused, and one with room for every message returns them all" {
+  var network = Network()
+  drops = lose_drops(edit network, 5)
+  for limit in [0, -1, Int.min_value()] {
+    expect network.retry_up_to(ann, limit) fails :limit_too_low(limit)
+  }
+
+  for limit in [5, 1_000_000_000_000, Int.max_value()] {
+    expect is_same_but_for_order(network.retry_up_to(ann, limit), drops)
+  }
+
+  expect network.retry_up_to(owner, 1) == []
+}
+
+test "the limit counts every kind of message, and only holds for that call" {
+  var network = Network()
+  x = network.lend(owner, ann)
+  _ = network.lend(owner, ann)
+  network.apply(network.trackers[ann].drop(x))
+  network.recall_copy(network.send_copy(ann, bob))
+  network.reference = network.trackers[owner].export()
+  network.pass(owner, ann)
+  network.apply(network.trackers[ann].report_deaths([cal], [ann, bob]))
+  questions = network.intercept()
+  expect questions.map(question => question.body)
+    is [:unregister(_, _), :recall(_), :register(_, _), :fence(_)]
+
+  chosen = network.retry_up_to(ann, 3)
+  expect chosen.size == 3 and Set.of(chosen).intersection(Set.of(questions)).size == 3
+  expect is_same_but_for_order(network.trackers[ann].retry().messages, questions)
+}
+
+test "a limited retry releases all that it can, and the limit counts the drops that it begins" {
+  var network = Network()
+  borrowed = List.filled_by(3, _ => network.lend(owner, ann))
+  drops = borrowed.map(reference => drop_of(network, reference))
+  lent = List.filled_by(2, _ => network.lend(ann, cal))
+  for reference in borrowed {
+    network.reference = reference
+    _ = network.send_copy(ann, cal)
+    network.drop(ann)
+  }
+
+  _ = network.lend(owner, cal)
+  network.pass(cal, ann)
+  registration = network.intercept()
+  network.trackers.swap_remove(bob)
+  network.kill([cal])
+  network.deliver_all()
+  network.deliver(registration)
+  network.deliver_all()
+
+  // A refusal does none of the work.
+  expect network.retry_up_to(ann, 0) fails :limit_too_low(0)
+  expect network.released == [] and network.trackers[ann].live_objects() == lent
+
+  first = network.retry_up_to(ann, 1)
+  expect first.size == 1 and is_same_but_for_order(network.released, lent)
+  network.deliver_all()
+  expect is_same_but_for_order(first + network.retry_up_to(ann, 5), drops)
+}
+
+test "a process that retires with 10,000 loans finishes after ten retries of 1,000" {
+  var network = Network()
+  references = List.filled_by(10_000, _ => network.lend(owner, ann))
+  network.retire(ann)
+  expect network.intercept().size == 10_000
+  for _ in 0..10 {
+    expect not network.has_finished(ann)
+    expect network.retry_up_to(ann, 1000).size == 1000
+    network.deliver_all()
+  }
+
+  expect network.has_finished(ann) and is_same_but_for_order(network.released, references)
+}
