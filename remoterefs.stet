@@ -15,6 +15,7 @@ import ./deaths { Deaths, Fence }
 import ./holder_list { HolderList }
 import ./received_copies { ReceivedCopies }
 import ./sent_copies { SentCopies }
+import ./turns { Turns }
 import ./wire
 
 pub type Body = wire.Body
@@ -89,6 +90,7 @@ pub type Tracker {
   received: ReceivedCopies = ReceivedCopies(),
   deaths: Deaths = Deaths(),
   retiring: Bool = false,
+  turns: Turns = Turns(),
 }
   claim not @deaths.has(@process)
   // No number is used before its time.
@@ -523,12 +525,13 @@ pub fn Tracker.retry(edit self) -> Effects {
   effects
 }
 
-// Does all that `retry` does, but returns no more than `limit` of its messages.
+// Does all that `retry` does, but returns no more than `limit` of its messages. The open questions
+// take turns, so those that are left out now are the first to be asked next time.
 pub fn Tracker.retry_up_to(edit self, limit: Int) -> Effects fails Refusal {
   if limit < 1 { fail :limit_too_low(limit) }
 
   var effects = @retry()
-  effects.messages.truncate(limit)
+  effects.messages = @turns.choose(effects.messages, limit)
   effects
 }
 

@@ -104,3 +104,65 @@ test "a process that retires with 10,000 loans finishes after ten retries of 1,0
 
   expect network.has_finished(ann) and is_same_but_for_order(network.released, references)
 }
+
+// Each of these would wait for good if a limited retry always chose the same messages.
+
+test "questions for an unreachable process don't crowd out those for the others" {
+  var network = Network()
+  reachable = each(owner, bob)
+  for lender in [owner, bob] {
+    for _ in 0..6 { _ = network.lend(lender, ann) }
+  }
+
+  network.trackers.retain((process, _) => process == ann or process == reachable)
+  network.retire(ann)
+  _ = network.intercept()
+  limit = each(1..=12)
+  for _ in 0..12.ceil_div(limit) {
+    network.retry_up_to(ann, limit)
+    network.deliver_all()
+  }
+
+  expect network.released.size == 6 and not network.waiting_for(ann).has(reachable)
+}
+
+test "a question about a lost copy doesn't crowd out those about a death" {
+  var network = Network()
+  _ = network.send_copy(owner, ann)
+  y = network.lend(owner, cal)
+  network.kill([cal])
+  _ = network.intercept()
+  for _ in 0..3 {
+    network.retry_up_to(owner, 1)
+    network.deliver_all()
+  }
+
+  expect network.released == [y]
+}
+
+test "a question that's lost again gets another turn, however many new ones keep coming" {
+  var network = Network()
+  drops = lose_drops(edit network, 3)
+  var asked = List<Message>()
+  for _ in 0..100 {
+    _ = lose_drops(edit network, 2)
+    asked.extend(network.retry_up_to(ann, 1))
+    _ = network.intercept()
+  }
+
+  expect drops.all(drop => asked.count(message => message == drop) >= 2)
+}
+
+test "questions keep their turns when the limit changes, and between retries without one" {
+  var network = Network()
+  drops = lose_drops(edit network, 10)
+  for _ in 0..3 {
+    var asked = List<Message>()
+    for limit in [3, 1, 4, 2] {
+      asked.extend(network.retry_up_to(ann, limit))
+      expect network.trackers[ann].retry().messages == drops
+    }
+
+    expect is_same_but_for_order(asked, drops)
+  }
+}
