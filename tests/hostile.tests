@@ -36,6 +36,8 @@ type Cluster {
   released: Set<Reference> = Set(),
   // Each process that has been told that a reference is void.
   void: Set<Hold> = Set(),
+  // Whether the processes only ever retry with a limit.
+  has_limits: Bool = false,
 }
 
 fn Cluster.new(seed: u64, founders: Int, latecomers: Int) -> Cluster {
@@ -165,7 +167,44 @@ fn Cluster.recall_copy(edit self, handoff: Handoff) {
   @apply_with_repeats(@trackers[handoff.from].recall_copy(handoff))
 }
 
-fn Cluster.retry(edit self, process: ProcessId) { @apply_with_repeats(@trackers[process].retry()) }
+fn Cluster.retry(edit self, process: ProcessId) {
+  if @has_limits {
+    _ = @retry_with_limit(process)
+  } else {
+    @apply_with_repeats(@trackers[process].retry())
+  }
+}
+
+fn Cluster.preview_retry(self, process: ProcessId) -> Effects {
+  var tracker = copy @trackers[process]
+  tracker.retry()
+}
+
+// Checks it against a retry without a limit, and returns how many messages it sent.
+fn Cluster.retry_with_limit(edit self, process: ProcessId) -> Size {
+  unlimited = @preview_retry(process)
+  limit = 1 + @rng.below(4)
+  effects = @trackers[process].retry_up_to(limit)
+  expect effects.messages.size == min(limit, unlimited.messages.size)
+  expect Set.of(effects.messages).intersection(Set.of(unlimited.messages)).size
+    == effects.messages.size
+  expect effects.released == unlimited.released and effects.void == unlimited.void
+  @apply_with_repeats(effects)
+  effects.messages.size
+}
+
+// With limits, that takes just enough retries to have room for each question once.
+fn Cluster.ask_every_question(edit self, process: ProcessId) {
+  if not @has_limits {
+    @retry(process)
+    return
+  }
+
+  questions = @preview_retry(process).messages
+  var sent_count = @retry_with_limit(process)
+  while sent_count < questions.size { sent_count += @retry_with_limit(process) }
+  expect Set.of(@messages.last_items(sent_count)) == Set.of(questions)
+}
 
 fn Cluster.take_message(edit self) -> Message? {
   if @messages.is_empty() { none } else { @messages.swap_remove(@rng.below(@messages.size)) }
@@ -365,7 +404,7 @@ fn Cluster.catch_up(edit self) {
 
   // One round finishes the registrations, and the next one the fences that waited for them.
   for _ in 0..2 {
-    for process in @trackers.keys() { @retry(process) }
+    for process in @trackers.keys() { @ask_every_question(process) }
     @deliver_all()
   }
 }
@@ -505,6 +544,18 @@ test "whatever deaths overlap them, retirements finish and release nothing early
   cluster.wind_down()
   for process in cluster.trackers.keys() { cluster.retire(process) }
   expect cluster.trackers.all((_, tracker) => tracker.has_finished())
+}
+
+test "limited retries are enough, whatever is lost and whoever dies or retires" {
+  seed = each(0..1000)
+  var cluster = Cluster(u64(seed), founders: 3 + seed % 4, latecomers: each(0, 2))
+  cluster.has_limits = true
+  for _ in 0..seed % 400 {
+    cluster.take_any_step()
+    if seed % 3 == 0 { cluster.take_retirement_step() }
+  }
+
+  cluster.wind_down()
 }
 
 // Whether a process is, for all that has been sent, no concern of one that's retiring.
