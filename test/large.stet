@@ -113,6 +113,29 @@ fn many_retirements(count: Int, workers: Int) {
   if cluster.release_count != count { panic("an object wasn't released exactly once") }
 }
 
+// A worker borrows half of the objects from an owner that stays unreachable, and retires. All of
+// its drops are lost, and it retries with a limit until each has had its turn.
+fn limited_retries(count: Int, limit: Int) {
+  var cluster = Cluster(3)
+  for lender in [0, 1] {
+    for _ in 0..count / 2 {
+      cluster.give_away(cluster.trackers[lender].export(), lender, 2)
+      cluster.deliver_all()
+    }
+  }
+
+  _ = cluster.trackers[2].retire()
+  for _ in 0..count / limit {
+    var effects = cluster.trackers[2].retry_up_to(limit)
+    if effects.messages.size != limit { panic("a retry didn't fill its limit") }
+    effects.messages.retain(message => message.to != ProcessId(0))
+    cluster.apply(effects)
+    cluster.deliver_all()
+  }
+
+  if cluster.release_count != count / 2 { panic("an object wasn't released exactly once") }
+}
+
 fn timed<E>(name: Str, work: fn() fails E) fails E {
   start = Clock.monotonic()
   work()
@@ -126,4 +149,5 @@ fn main() {
   timed("1,000,000 void references", () => many_void(1_000_000))
   timed("a retirement with 1,000,000 objects", () => many_retirements(1_000_000, 1))
   timed("100,000 retirements with 10 each", () => many_retirements(1_000_000, 100_000))
+  timed("1,000,000 drops, 100,000 to a retry", () => limited_retries(1_000_000, 100_000))
 }
