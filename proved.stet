@@ -21,6 +21,7 @@ pub type Call =
   | retire
   | report_retirements(List<ProcessId>)
   | retry
+  | retry_up_to(limit: Int)
 
 // One call of `report_deaths`, and the trackers as they were just before.
 type Report {
@@ -335,6 +336,27 @@ pub fn run_after_finishing(edit tracker: Tracker, calls: [Call]) {
   }
 }
 
+pub data Retries { limited: Effects, full: Effects }
+
+// The same tracker retries with a limit and without one.
+pub fn retry_both_ways(tracker: Tracker, limit: Int) -> Retries {
+  proved require limit >= 1
+  claim succeeds and result.limited.released == result.full.released
+  claim succeeds and result.limited.void == result.full.void
+  claim succeeds and every message in result.limited.messages { result.full.messages.has(message) }
+  claim succeeds and every message in result.full.messages {
+    result.limited.messages.has(message) or result.limited.messages.size == limit
+  }
+
+  claim succeeds and result.limited.messages.is_empty() == result.full.messages.is_empty()
+
+  var first = copy tracker, second = copy tracker
+  limited = first.retry_up_to(limit)
+  full = second.retry()
+  prove every message: Message { first.awaits(message) == second.awaits(message) }
+  Retries { limited, full }
+}
+
 // All that the proof assumes. Nothing is forged, no id is used twice, and no tracker first hears of
 // a process's end as a retirement unless that process has finished.
 fn World.allows(self, step: Step) -> Bool {
@@ -449,6 +471,7 @@ fn make_call(edit tracker: Tracker, call: Call) -> (Effects, Handoff?) {
     :retire => effects = tracker.retire()
     :report_retirements(retired) => effects = tracker.report_retirements(retired)
     :retry => effects = tracker.retry()
+    :retry_up_to(limit) => effects = tracker.retry_up_to(limit)
   }
 
   (effects, none)

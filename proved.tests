@@ -123,3 +123,15 @@ test "leaving a process out of a report of a death is no mistake if it has finis
   script.add(owner, [:report_deaths([ann], [owner])])
   expect script.world().is_at_risk(reference) == not has_finished
 }
+
+test "a run can make up for a lost drop with a limited retry" {
+  var script = Script.lent_to_ann()
+  script.add(ann, [:drop(reference)])
+  script.delivered += 1
+  script.add(ann, [:retry_up_to(0)])
+  script.deliver_all()
+  expect script.world().released == []
+  script.add(ann, [:retry_up_to(1)])
+  script.deliver_all()
+  expect script.world().released == [reference]
+}

@@ -528,6 +528,29 @@ pub fn Tracker.retry(edit self) -> Effects {
 // Does all that `retry` does, but returns no more than `limit` of its messages. The open questions
 // take turns, so those that are left out now are the first to be asked next time.
 pub fn Tracker.retry_up_to(edit self, limit: Int) -> Effects fails Refusal {
+  claim fails == (limit < 1)
+
+  claim if fails { identical(self, old self) }
+  claim if succeeds { keeps_promises(old self, self, :retrying, result) }
+  claim keeps_holds(old self, self)
+
+  // It asks only open questions, once each, and only leaves one out for lack of room.
+  claim if succeeds { result.messages.size <= limit }
+  claim every message: Message {
+    if succeeds {
+      result.messages.count_of(message) <= if @awaits(message) { 1 } else { 0 }
+    }
+  }
+
+  claim every message: Message {
+    if succeeds and @awaits(message) {
+      result.messages.has(message) or result.messages.size == limit
+    }
+  }
+
+  // So its silence also means that there's nothing to wait for.
+  claim if succeeds and (old self).is_tidy() { result.messages.is_empty() == @is_quiet() }
+
   if limit < 1 { fail :limit_too_low(limit) }
 
   var effects = @retry()

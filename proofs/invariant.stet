@@ -243,7 +243,7 @@ spec fn cause_of(call: Call) -> Cause {
   match call {
     :send_copy(_, _) => :sending
     :recall_copy(handoff) => :recalling(handoff)
-    :retry => :retrying
+    :retry | :retry_up_to(_) => :retrying
     :receive_copy(handoff) => :handoff(handoff)
     :receive(message) => :message(message)
     :report_deaths(_, _) => :deaths
