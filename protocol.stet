@@ -181,6 +181,8 @@ fn Tracker.repeat_questions(self, edit effects: Effects) {
   }
 }
 
+internal fn Tracker.place_of(self, question: Message) -> Int? { @turns.place_of(question) }
+
 // As an owner.
 
 internal fn Tracker.lists(self, reference: Reference, holder: ProcessId, number: Serial) -> Bool {

@@ -357,6 +357,29 @@ pub fn retry_both_ways(tracker: Tracker, limit: Int) -> Retries {
   Retries { limited, full }
 }
 
+// A question is in line, and the tracker gets any calls at all, even forged ones. Returns the sum
+// of the limits of the retries that pass it over, until one asks it or finds that it's closed.
+pub fn run_until_asked(edit tracker: Tracker, question: Message, calls: [Call]) -> Int {
+  proved require tracker.place_of(question) is not none
+
+  // It only waits for those that were ahead of it, however many new ones come.
+  claim (old tracker).place_of(question) is some(place) and result <= place
+
+  var total = 0
+  for call in calls {
+    invariant (old tracker).place_of(question) is some(first)
+      and tracker.place_of(question) is some(place)
+      and 0 <= total <= first - place
+
+    (effects, _) = make_call(edit tracker, call) catch _ { continue }
+    :retry_up_to(limit) = call else continue
+    if effects.messages.has(question) or tracker.place_of(question) is none { break }
+    total += limit
+  }
+
+  total
+}
+
 // All that the proof assumes. Nothing is forged, no id is used twice, and no tracker first hears of
 // a process's end as a retirement unless that process has finished.
 fn World.allows(self, step: Step) -> Bool {
@@ -455,6 +478,14 @@ fn make_call(edit tracker: Tracker, call: Call) -> (Effects, Handoff?) {
   claim if succeeds { fits_copies(old tracker, tracker, call, result.0, result.1) }
   claim if succeeds and result.1 is some(handoff) {
     handoff.from == tracker.process and tracker.protects(handoff)
+  }
+
+  claim if succeeds and call is :retry_up_to(limit) {
+    limit >= 1 and remoterefs.takes_turns(old tracker, tracker, limit, result.0)
+  } else {
+    every question: Message {
+      tracker.place_of(question) == (old tracker).place_of(question)
+    }
   }
 
   var effects = Effects {}

@@ -135,3 +135,12 @@ test "a run can make up for a lost drop with a limited retry" {
   script.deliver_all()
   expect script.world().released == [reference]
 }
+
+test "a question waits for as many as are ahead of it, and no new one" {
+  var tracker = Tracker(owner)
+  _ = tracker.export()
+  for _ in 0..6 { _ = tracker.send_copy(reference, ann) }
+  question = tracker.retry_up_to(1).messages[0]
+  calls: List<Call> = [:send_copy(reference, ann), :retry_up_to(2), :retry, :retry_up_to(3)]
+  expect run_until_asked(edit tracker, question, calls + calls) == 5
+}

@@ -551,6 +551,8 @@ pub fn Tracker.retry_up_to(edit self, limit: Int) -> Effects fails Refusal {
   // So its silence also means that there's nothing to wait for.
   claim if succeeds and (old self).is_tidy() { result.messages.is_empty() == @is_quiet() }
 
+  claim if succeeds { takes_turns(old self, self, limit, result) }
+
   if limit < 1 { fail :limit_too_low(limit) }
 
   var effects = @retry()

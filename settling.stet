@@ -74,6 +74,18 @@ internal spec fn Tracker.awaits(self, question: Message) -> Bool {
   }
 }
 
+// A limited retry leaves just the open questions in line, once each. One that was in line already
+// has either been asked, or moved up by the limit.
+internal spec fn takes_turns(was: Tracker, now: Tracker, limit: Int, effects: Effects) -> Bool {
+  every question: Message {
+    now.turns.count_of(question) == (if now.awaits(question) { 1 } else { 0 })
+      and if now.awaits(question) and was.place_of(question) is some(before) {
+        effects.messages.has(question)
+          or (now.place_of(question) is some(after) and after <= before - limit)
+      }
+  }
+}
+
 internal spec fn Tracker.answer_to(self, question: Message) -> Message? {
   possible_answer(
     question,
