@@ -354,6 +354,13 @@ pub fn retry_both_ways(tracker: Tracker, limit: Int) -> Retries {
   limited = first.retry_up_to(limit)
   full = second.retry()
   prove every message: Message { first.awaits(message) == second.awaits(message) }
+
+  // These keep the proof quick.
+  prove if limited.messages.first() is some(message) { full.messages.has(message) }
+  prove if full.messages.first() is some(message) {
+    limited.messages.has(message) or limited.messages.size == limit
+  }
+
   Retries { limited, full }
 }
 
