@@ -43,6 +43,7 @@ That prints `release object 1 of process 1`. [demo/main.stet](demo/main.stet) ad
 | `hold(reference)`, `drop(reference)` | Take one more hold, or give one up. |
 | `receive(message)` | Handles a control message. |
 | `retry()` | Repeats whatever hasn't been answered. |
+| `retry_up_to(limit)` | Does the same, but returns at most `limit` messages. |
 | `recall_copy(handoff)` | Gives up on a copy that may have been lost. |
 | `report_deaths(dead, survivors)` | Stops dead processes from keeping objects alive. |
 | `retire()` | Gives up all holds, and from then on refuses to export, hold or accept a copy. That's final. |
@@ -54,6 +55,13 @@ That prints `release object 1 of process 1`. [demo/main.stet](demo/main.stet) ad
 | `knows_dead(process)` | Says whether its death or retirement was reported here. |
 
 A call that's refused fails with a `Refusal`. `Handoff`, `Message` and `Reference` can be written as JSON or bytes.
+
+### Retrying with a limit
+After an outage, `retry` returns every open question at once, which can overflow a send queue. Call `retry_up_to` on your timer instead, with the number of messages that you have room for, as the worker below does.
+
+The limit is for that call alone, and counts all of its messages, to all recipients together. The call returns them all if they fit, and otherwise exactly `limit`. Either way it releases all that `retry` would. A limit below 1 is refused as `limit_too_low`, so skip a tick when you have no room. Other calls still return all their messages.
+
+The questions take turns, so none is crowded out by those that get no answer, or by new ones. With 10,000 open and a limit of 1,000, each is asked within ten ticks. Those for an unreachable process use up their turns too, until it answers or is reported dead.
 
 ### A worker's exit
 A process that retires before it exits spares the others the cost of a death.
@@ -89,7 +97,7 @@ fn main() {
   // It keeps handling messages and reports, and retrying on its timer, until it has finished.
   while not cluster.worker.has_finished() {
     Console.print("waiting for {cluster.worker.waiting_for()}")
-    cluster.carry_out(cluster.worker.retry())
+    cluster.carry_out(cluster.worker.retry_up_to(1000))  // The send queue has room for 1,000.
   }
 
   // Now it exits, and you tell each live process.
@@ -104,7 +112,7 @@ That prints `waiting for [1]`, `release object 1 of process 1` and `process 2 ha
 ### Your part
 - **Give each run of a process its own id.** A restart is a death or a retirement, and a new process.
 - **Pass references only by `send_copy`,** and don't use a copy that `receive_copy` refuses. It's safe to send the same handoff again, since it's only accepted once.
-- **Call `retry` on a timer,** and recall any copy that you give up delivering. One that's refused as `retiring` needs no recall.
+- **Call `retry` or `retry_up_to` on a timer,** and recall any copy that you give up delivering. One that's refused as `retiring` needs no recall.
 - **Report each death to every live process,** even one that starts later. A process that exits unfinished counts as dead. Don't report one that's still running.
 - **Report each retirement to every live process,** once that process has finished and exited. A late or missing report can only delay a release, and a latecomer needn't hear before it takes copies. If you aren't sure that it finished, report a death, even if others were told that it retired. At each tracker the first report stands.
 - **Never report an unfinished process as retired.** That can release an object early. A tracker only refuses it, as `unfinished`, if it lists that process as a holder or is still registering for a copy from it.
@@ -120,7 +128,7 @@ That prints `waiting for [1]`, `release object 1 of process 1` and `process 2 ha
 ## How it works
 This is reference listing, after Birrell and others' Network Objects. A recipient registers with the owner, and only then tells the sender, which stays registered until it hears. Each registration has a new number, and a drop only ends those up to its own. When a process dies, what it was keeping alive is kept until every survivor has registered for the copies that came from it, and promised to refuse any more. A finished process keeps nothing alive and accepts no copy, so its retirement needs none of that. An owner answers a registration for a released object with `gone`, which ends the wait as a confirmation would. A version from before `gone` can't read that message, and should discard it.
 
-A first loan and its drop take five control messages. A death takes a question and an answer from each survivor to each other one, and a `retry` if a question comes before its answer is ready. A retirement takes only the messages of its drops and copies. Taking a million objects through three trackers took about a second and 350 MB. `retry` takes time for what's unanswered, and a report of deaths for all of a tracker's objects, so report several together when you can. A report of retirements takes time for unanswered registrations and drops, and for those processes' own loans and copies, unless it ends the wait about a death. `has_finished` takes constant time, while `waiting_for` goes through all of a tracker's books. An owner remembers a number for each past holder of a live object, until that holder retires or dies, and each tracker remembers a little about every peer, even a dead one.
+A first loan and its drop take five control messages. A death takes a question and an answer from each survivor to each other one, and a `retry` if a question comes before its answer is ready. A retirement takes only the messages of its drops and copies. Taking a million objects through three trackers took about a second and 350 MB. `retry` takes time for what's unanswered, and a report of deaths for all of a tracker's objects, so report several together when you can. `retry_up_to` takes time for all that's unanswered too, whatever its limit: about 2 ms for 10,000 questions and half a second for a million, which is up to seven times as long as `retry`. It remembers their order until it's next called. A report of retirements takes time for unanswered registrations and drops, and for those processes' own loans and copies, unless it ends the wait about a death. `has_finished` takes constant time, while `waiting_for` goes through all of a tracker's books. An owner remembers a number for each past holder of a live object, until that holder retires or dies, and each tracker remembers a little about every peer, even a dead one.
 
 What the dead were keeping alive is only freed at a moment when the questions about every death have been answered. If processes exit faster than that, it waits for a lull.
 
@@ -137,7 +145,7 @@ A mistake in joining puts an object *at risk* if a process accepts a copy of it 
 These hold however a process joined:
 - No object is released twice.
 - A reference is only listed as void if its object has been released.
-- Once the messages have settled, a live owner has released every object that no live process holds, and `holders` names exactly the live processes that hold each unreleased one. Any live process that holds a released one has had it listed as void. They have *settled* when the owner has been told of every death and retirement, and each live process's last call was a `retry` that sent nothing.
+- Once the messages have settled, a live owner has released every object that no live process holds, and `holders` names exactly the live processes that hold each unreleased one. Any live process that holds a released one has had it listed as void. They have *settled* when the owner has been told of every death and retirement, and each live process's last call was a retry that sent nothing, with or without a limit.
 - A live owner would answer any registration that a live process is waiting on.
 - No tracker refuses a message that a tracker addressed to it.
 - No live process is still registering for a finished process's copy, or would accept one.
@@ -155,6 +163,8 @@ These are proved of one tracker, whatever it's given:
 - Once an owner has heard a drop of an object that it exported, that registration and the process's older ones change nothing when they arrive, whatever has happened in between.
 - An unreleased object always has a holder, so the call that removes the last one releases it.
 - `retry` asks exactly the questions that the tracker has open, and sends nothing just when it's waiting for no registration, drop, copy or survivor.
+- `retry_up_to` never returns more messages than its limit. It returns only those that `retry` would, once each, and only leaves one out if it has reached the limit. So it returns none just when `retry` would. It releases the same objects, and is refused just when the limit is below 1.
+- A limited retry leaves exactly the open questions in line, once each. One that stays open is asked by the time that the later limits add up to more than the number ahead of it, whatever other calls come between.
 - `report_deaths` sends each question about a death that it opens, and repeats none. `report_retirements` opens and sends none, and ends the protection of every copy to a process that it newly names.
 - `report_retirements` is refused just when it names the tracker itself, or newly names a listed holder or the sender of a copy that the tracker is registering for.
 - A report of either kind that names nobody new changes nothing, and nor does retiring again.
@@ -168,8 +178,8 @@ These are proved of one tracker, whatever it's given:
 - The package's own code only panics if a counter overflows, which is checked at run time.
 
 ## What's only tested
-- The messages do settle. Once the network has healed, no copy is in transit, and everyone has heard of the deaths and retirements, two rounds of `retry` are enough, however a process joined.
-- Only `retry` and `recall_copy` repeat a question.
+- The messages do settle. Once the network has healed, no copy is in transit, and everyone has heard of the deaths and retirements, two rounds of `retry` are enough, however a process joined. Limited retries make a round once they've had room for each open question.
+- Only a retry and `recall_copy` repeat a question.
 - If nothing is lost or recalled and nobody dies or retires, everything is released without a `retry`.
 - If nobody dies, a retiring process finishes while every bystander is unreachable.
 - A report of retirements releases what the dead held, in that call, if it was the last that the tracker was waiting for.
@@ -177,4 +187,4 @@ These are proved of one tracker, whatever it's given:
 - A refusal gives the right reason.
 - Copies and messages read back as they were written, and so do those that the first version wrote.
 
-The first two are tried in 13,000 random runs with losses, repeats, deaths, latecomers and meddling peers, of which 4,000 allow mistakes in joining and 3,000 allow retirements. The next two are each tried in 500 that reorder everything.
+The first two are tried in 13,000 random runs with losses, repeats, deaths, latecomers and meddling peers, of which 4,000 allow mistakes in joining and 3,000 allow retirements. Another 2,000 depend on limited retries alone, with no mistakes in joining. The next two are each tried in 500 that reorder everything.

@@ -30,7 +30,7 @@ fn main() {
   // It keeps handling messages and reports, and retrying on its timer, until it has finished.
   while not cluster.worker.has_finished() {
     Console.print("waiting for {cluster.worker.waiting_for()}")
-    cluster.carry_out(cluster.worker.retry())
+    cluster.carry_out(cluster.worker.retry_up_to(1000))  // The send queue has room for 1,000.
   }
 
   // Now it exits, and you tell each live process.
