@@ -133,27 +133,31 @@ A first loan and its drop take five control messages. A death takes a question a
 What the dead were keeping alive is only freed at a moment when the questions about every death have been answered. If processes exit faster than that, it waits for a lull.
 
 ## What's proved
-[proved.stet](proved.stet) runs real trackers that start at any time, through any calls in any order, with any loss, repetition or delay. A process is *live* if nobody has reported it dead or retired.
+[proved.stet](proved.stet) runs real trackers that start at any time, through any calls in any order, with any loss, repetition or delay. It assumes that every copy and message was sent by a real tracker, that no id is used twice, and that only a finished process is reported as retired. Nothing checks the first two at run time, and the last is only checked in part.
 
-A mistake in joining puts an object *at risk* if a process accepts a copy of it from one that dies, and a report of that death leaves the process out before it has finished. These hold of every other object:
+A process is *live* if nobody has reported it dead or retired. So one false report, to any tracker, ends the promises about what that process holds and owns. Those objects may then be released while they're held, without being listed as void.
+
+An object is *at risk* if a copy of it is accepted, its sender dies, and any report of that death leaves out the recipient before it has finished. That takes a *mistake in joining*: a survivor that you forgot, or a latecomer that you didn't tell in time. These hold of every other object:
 - A live owner never releases an object that a live process holds.
 - A live owner never releases an object while a copy is in transit, even to a process that hasn't started, and that copy is accepted whenever it arrives. A copy is *in transit* until it's accepted or recalled, as long as its sender and recipient are live and the recipient isn't retiring.
-- If a copy was recalled, its sender has died or its recipient is retiring, a live owner only releases the object once its live recipient would refuse it, or has to be told of that death first.
+- Even if a copy was recalled or its sender has died, a live owner keeps the object until the live recipient would refuse that copy. It needn't wait for a recipient that was left out of a report of that death.
 - No process lists it as void, unless that process or the owner has gone on making calls after it was reported dead or retired.
 - Once its owner has finished, no live process holds it and no copy is in transit, unless the owner has gone on making calls after such a report.
 
 These hold however a process joined:
 - No object is released twice.
 - A reference is only listed as void if its object has been released.
-- Once the messages have settled, a live owner has released every object that no live process holds, and `holders` names exactly the live processes that hold each unreleased one. Any live process that holds a released one has had it listed as void. They have *settled* when the owner has been told of every death and retirement, and each live process's last call was a retry that sent nothing, with or without a limit.
 - A live owner would answer any registration that a live process is waiting on.
 - No tracker refuses a message that a tracker addressed to it.
-- No live process is still registering for a finished process's copy, or would accept one.
+- No live process is still registering for a copy from a finished process, or would accept one.
 - No other live process refuses a report that a finished process has retired.
-- Once the messages have settled, with a retiring process as the owner, it has finished unless a live process holds one of its objects.
 - If no death has been reported, a process only has questions for those that its `waiting_for` lists.
 
-Those proofs stop at your part. They assume that every copy and message was sent by a real tracker, that no id is used twice, and that only a finished process is reported as retired. Nothing checks the first two at run time, and the last is only checked in part.
+The messages have *settled* when every live process has been told of every death and retirement, and its last call was a retry that sent nothing, with or without a limit. **That they do settle is only tested.** These are proved once they have, however a process joined:
+- A live owner has released every object that no live process holds.
+- Its `holders` names exactly the live processes that hold each unreleased object.
+- If it has released an object that a live process still holds, that process has had it listed as void.
+- A live process that's retiring has finished, unless a live process holds one of its objects.
 
 These are proved of one tracker, whatever it's given:
 - A message from a process with no say in the matter changes nothing. It's refused, unless that process is known to be dead.
@@ -164,13 +168,17 @@ These are proved of one tracker, whatever it's given:
 - An unreleased object always has a holder, so the call that removes the last one releases it.
 - `retry` asks exactly the questions that the tracker has open, and sends nothing just when it's waiting for no registration, drop, copy or survivor.
 - `retry_up_to` never returns more messages than its limit. It returns only those that `retry` would, once each, and only leaves one out if it has reached the limit. So it returns none just when `retry` would. It releases the same objects, and is refused just when the limit is below 1.
-- A limited retry leaves exactly the open questions in line, once each. One that stays open is asked by the time that the later limits add up to more than the number ahead of it, whatever other calls come between.
+- Limited retries never pass over a question for good. If one leaves N questions open, each that stays open is asked by the time that the later limits add up to N, whatever other calls come between.
 - `report_deaths` sends each question about a death that it opens, and repeats none. `report_retirements` opens and sends none, and ends the protection of every copy to a process that it newly names.
 - `report_retirements` is refused just when it names the tracker itself, or newly names a listed holder or the sender of a copy that the tracker is registering for.
 - A report of either kind that names nobody new changes nothing, and nor does retiring again.
 - A retiring process has no holds, and a finished one stays finished.
 - `has_finished` says just what the table above does. A retiring process has finished just when `waiting_for` is empty.
-- A tracker answers at once when a live peer sends a drop, or a registration for an object that it has released, or one that isn't stale for an unreleased object. It answers about a copy that has arrived or is recalled, or about any if it's retiring, unless it's still registering for that reference. It answers about a death that it knows of, unless it's still registering for a copy from that process. Each answer closes its question.
+- Each answer closes its question, and a tracker answers these from a live peer at once:
+  - a drop
+  - a registration for an object that it has released, or one that isn't stale for an unreleased object
+  - a recall, or a question about a copy that it would refuse as `spent_copy` or `retiring`, unless it's still registering for that reference
+  - a question about a death that it knows of, unless it's still registering for a copy from that process
 - Holds are counted exactly, and no message changes a count.
 - `export` never returns a reference that it has returned before.
 - `live_objects`, `holders`, `protected_copies` and `waiting_for` list exactly what's in the tracker's books, once each and in order.
@@ -184,6 +192,7 @@ These are proved of one tracker, whatever it's given:
 - If nobody dies, a retiring process finishes while every bystander is unreachable.
 - A report of retirements releases what the dead held, in that call, if it was the last that the tracker was waiting for.
 - A backlog of unanswered questions doesn't slow a loan, `has_finished` or an answer about a death, and a long history of deaths doesn't slow the next report. Other processes' loans and copies don't slow a report of retirements.
+- A copy is only accepted once, however late it's repeated.
 - A refusal gives the right reason.
 - Copies and messages read back as they were written, and so do those that the first version wrote.
 
