@@ -1,0 +1,35 @@
+// When a recipient answers a question about a copy, or its recall.
+
+import remoterefs { Handoff, Message }
+import ./network { Network, ann, bob, cal, owner }
+
+fn answer_about(handoff: Handoff) -> Message {
+  Message { from: handoff.to, to: handoff.from, body: :settled(handoff) }
+}
+
+// Bob accepts a copy from Ann and drops it. Only his answer to her is lost.
+fn lose_bobs_answer(edit network: Network) -> Handoff {
+  handoff = network.send_copy(ann, bob)
+  network.receive_copy(handoff)
+  for _ in 0..2 { network.deliver(network.intercept()) }
+  expect network.intercept() == [answer_about(handoff)]
+  network.drop(bob)
+  network.deliver_all()
+  handoff
+}
+
+test "a bystander's traffic doesn't keep a worker from finishing" {
+  var network = Network()
+  for borrower in [ann, cal] { network.pass(owner, borrower) }
+  network.drop(owner)
+  network.deliver_all()
+  _ = lose_bobs_answer(edit network)
+  network.retire(ann)
+  network.deliver_all()
+
+  network.pass(cal, bob)
+  network.drop(bob)
+  for process in [owner, ann, bob, cal] { network.apply(network.trackers[process].retry()) }
+  network.deliver_all()
+  expect network.has_finished(ann) and network.holders() == [cal]
+}
