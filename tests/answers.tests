@@ -33,3 +33,20 @@ test "a bystander's traffic doesn't keep a worker from finishing" {
   network.deliver_all()
   expect network.has_finished(ann) and network.holders() == [cal]
 }
+
+test "a recall needs no retry while its recipient is registering for a later copy" {
+  var network = Network.lent_to_ann()
+  has_arrived = each(true, false)
+  first = if has_arrived { lose_bobs_answer(edit network) } else { network.send_copy(ann, bob) }
+  network.pass(ann, bob)
+  registration = network.intercept()
+  network.recall_copy(first)
+  network.deliver(network.intercept())
+  expect network.in_flight == [answer_about(first)]
+
+  for holder in [ann, bob] { network.drop(holder) }
+  network.deliver(registration)
+  network.deliver_all()
+  expect network.release_count == 1
+  expect network.receive_copy(first) fails :spent_copy(_)
+}
