@@ -125,8 +125,8 @@ internal spec fn Tracker.must_answer(self, question: Message) -> Bool {
     :unregister(_, _) => question.from != @process
     :inquire(handoff) | :recall(handoff) => handoff.from == question.from
       and handoff.to == @process
-      and (@refuses(handoff) or question.body is :recall(_))
-      and not @received.is_registering(handoff.reference)
+      and (@refuses(handoff) or @has_released(handoff.reference) or question.body is :recall(_))
+      and not @waits_on(handoff)
     :fence(dead) => @is_clear_of(dead)
     :registered(_, _) | :gone(_) | :unregistered(_, _) | :settled(_) | :fenced(_) => false
   }

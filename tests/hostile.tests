@@ -32,6 +32,8 @@ type Cluster {
   exported: List<Reference> = [],
   holds: List<Hold> = [],
   accepted: Set<Handoff> = Set(),
+  // The registration that was open, or began, when each copy was accepted.
+  registrations: Map<Handoff, Message> = Map(),
   recalled: Set<Handoff> = Set(),
   released: Set<Reference> = Set(),
   // Each process that has been told that a reference is void.
@@ -159,6 +161,26 @@ fn Cluster.receive_copy(edit self, handoff: Handoff) {
   expect not @released.has(handoff.reference) or @is_at_risk(handoff.reference)
   @holds.push(Hold { process: handoff.to, reference: handoff.reference })
   @apply(effects)
+  if @open_registration(handoff) is some(registration) { @registrations[handoff] = registration }
+}
+
+fn Cluster.open_registration(self, handoff: Handoff) -> Message? {
+  questions = @preview_retry(handoff.to).messages
+  questions.first_where(
+    question => question.body is :register(asked, _) and asked == handoff.reference
+  )
+}
+
+// Whether its recipient could still accept a copy, or is waiting on the registration that it
+// joined.
+fn Cluster.needs_protecting(self, handoff: Handoff) -> Bool {
+  if @registrations.get(handoff) is some(registration) {
+    return @open_registration(handoff) == registration
+  }
+
+  var recipient = copy @trackers[handoff.to]
+  _ = recipient.receive_copy(handoff) catch _ { return false }
+  true
 }
 
 fn Cluster.recall_copy(edit self, handoff: Handoff) {
@@ -213,6 +235,12 @@ fn Cluster.take_message(edit self) -> Message? {
 fn Cluster.deliver(edit self, message: Message) {
   if not @is_running(message.to) { return }
   effects = @trackers[message.to].receive(message)
+  if message.body is :inquire(handoff) | :recall(handoff)
+      and not @trackers[message.to].knows_dead(message.from) {
+    answer = Message { from: message.to, to: message.from, body: :settled(handoff) }
+    expect effects.messages.has(answer) == not @needs_protecting(handoff)
+  }
+
   for reference in effects.void { @void.add(Hold { process: message.to, reference }) }
   @apply(effects)
 }
@@ -589,7 +617,13 @@ test "if nobody dies, a process finishes even though every bystander is unreacha
 test "if nothing is lost and nobody dies, everything is released without a retry" {
   seed = each(0..500)
   var cluster = Cluster(u64(seed), founders: 2 + seed % 4, latecomers: 0)
-  for _ in 0..seed { cluster.take_faultless_step() }
+  has_recalls = each(false, true)
+  for step in 0..seed {
+    cluster.take_faultless_step()
+    if has_recalls and step % 8 == 0 and cluster.choose_copy() is some(handoff) {
+      cluster.recall_copy(handoff)
+    }
+  }
 
   for handoff in copy cluster.copies { cluster.receive_copy(handoff) }
   while not cluster.holds.is_empty() { cluster.drop() }
