@@ -18,6 +18,7 @@ None.
 12. A limited retry never returns more messages than its limit.
 13. A limited retry returns no messages only when a retry without a limit would return none.
 14. Limited retries never pass over an open question for good, whatever else goes unanswered. So the rules above hold for a user who only ever retries with a limit.
+15. Later copies never put off the answer about an earlier one, and no answer comes while its copy still needs protecting.
 
 They hold on these terms:
 - The network may lose, repeat, delay and reorder copies and control messages, though not forge them.
@@ -37,9 +38,9 @@ They hold on these terms:
 - The answer that an object is gone ends whichever registration is open for it, even if it was meant for an older one.
 - A process that's told of an owner's death or retirement stops registering with it, and never learns that one of its references is void.
 - Recalling a copy that has already been accepted does nothing to its recipient's hold.
-- A recall that reaches its recipient while that is still registering for the same reference is only answered after a `retry`, unless the copy had arrived.
+- A recipient answers a question about a copy, or its recall, in that call, unless it could still accept that copy, or is still waiting on the registration that was open, or began, when it accepted it.
 - Only limited retries move the line in which questions wait for their turn. A question keeps its place when `retry` or `recall_copy` repeats it, and one that's new joins at the back, even if it has never been sent.
-- A retiring process refuses a copy as `retiring` until its sender has asked about it, and as `spent_copy` from then on.
+- A retiring process refuses a copy as `retiring` until its sender has asked about it, and as `spent_copy` from then on. The same goes for an owner that refuses one as `released`.
 - A process that retires while it's registering finishes that registration, and then ends it.
 - A report of a death or a retirement is final. From then on that process's messages are ignored, and copies to and from it are refused. At each tracker the first report stands, and a report of either kind that names nobody new changes nothing.
 - While any survivor hasn't answered, nothing that a dead process was keeping alive is released. Other objects are released as usual. A survivor that's named before it starts is waited for too, until it answers or is reported dead or retired.

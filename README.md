@@ -112,13 +112,13 @@ That prints `waiting for [1]`, `release object 1 of process 1` and `process 2 ha
 ### Your part
 - **Give each run of a process its own id.** A restart is a death or a retirement, and a new process.
 - **Pass references only by `send_copy`,** and don't use a copy that `receive_copy` refuses. It's safe to send the same handoff again, since it's only accepted once.
-- **Call `retry` or `retry_up_to` on a timer,** and recall any copy that you give up delivering. One that's refused as `retiring` needs no recall.
+- **Call `retry` or `retry_up_to` on a timer,** and recall any copy that you give up delivering. One that's refused as `retiring` or `released` needs no recall.
 - **Report each death to every live process,** even one that starts later. A process that exits unfinished counts as dead. Don't report one that's still running.
 - **Report each retirement to every live process,** once that process has finished and exited. A late or missing report can only delay a release, and a latecomer needn't hear before it takes copies. If you aren't sure that it finished, report a death, even if others were told that it retired. At each tracker the first report stands.
 - **Never report an unfinished process as retired.** That can release an object early. A tracker only refuses it, as `unfinished`, if it lists that process as a holder or is still registering for a copy from it.
 - **Name every process in each report of a death,** as `dead` or among the `survivors`. You may only leave out one that the tracker already knows to be dead, one that has finished, or a *latecomer*, which hadn't started when that death was first reported to anyone.
 - **Tell a latecomer before you give it a copy.** If any report of a death leaves a latecomer out, even a report that's still to be made, call its `report_deaths` for that death before its first `receive_copy`. Otherwise it may accept a dead process's copy of an object that's been released. That object can't be saved, and the reference is listed as `void`. The simple way is to report all the deaths so far right after `Tracker(id)`, and to name the process in the reports of all other deaths.
-- **Stop using a reference that's listed as `void`.** Its owner has released the object, which only happens after a mistake in joining, or a false report of a death or a retirement. It's listed once, when the owner answers this process's registration, even if you've dropped it by then. Remember it, since a further copy is only listed if it takes a new registration. You can still hold, copy and drop it, and each process that registers for it is told in its turn. The owner refuses a copy of it as `released`, so recall that one.
+- **Stop using a reference that's listed as `void`.** Its owner has released the object, which only happens after a mistake in joining, or a false report of a death or a retirement. It's listed once, when the owner answers this process's registration, even if you've dropped it by then. Remember it, since a further copy is only listed if it takes a new registration. You can still hold, copy and drop it, and each process that registers for it is told in its turn. The owner refuses a copy of it as `released`, or as `spent_copy` once it has been asked about that copy.
 - **Authenticate your peers.** Check that each message and copy really came from its `from`. A tracker then refuses, as `no_say`, a message that only another process may send: the owner's answers about a reference, the recipient's about a copy, and the sender's questions about one.
 - **Only admit peers that you trust to speak for themselves.** One that lies about its own part is still believed, and so is an owner about its own objects.
   - It can keep any object alive by registering for it.
@@ -177,7 +177,7 @@ These are proved of one tracker, whatever it's given:
 - Each answer closes its question, and a tracker answers these from a live peer at once:
   - a drop
   - a registration for an object that it has released, or one that isn't stale for an unreleased object
-  - a recall, or a question about a copy that it would refuse as `spent_copy` or `retiring`, unless it's still registering for that reference
+  - a recall, or a question about a copy that it would refuse as `spent_copy`, `released` or `retiring`, unless it accepted that very copy and is still registering for it
   - a question about a death that it knows of, unless it's still registering for a copy from that process
 - Holds are counted exactly, and no message changes a count.
 - `export` never returns a reference that it has returned before.
@@ -188,12 +188,12 @@ These are proved of one tracker, whatever it's given:
 ## What's only tested
 - The messages do settle. Once the network has healed, no copy is in transit, and everyone has heard of the deaths and retirements, two rounds of `retry` are enough, however a process joined. Limited retries make a round once they've had room for each open question.
 - Only a retry and `recall_copy` repeat a question.
-- If nothing is lost or recalled and nobody dies or retires, everything is released without a `retry`.
+- If nothing is lost and nobody dies or retires, everything is released without a `retry`, even if copies are recalled.
 - If nobody dies, a retiring process finishes while every bystander is unreachable.
 - A report of retirements releases what the dead held, in that call, if it was the last that the tracker was waiting for.
-- A backlog of unanswered questions doesn't slow a loan, `has_finished` or an answer about a death, and a long history of deaths doesn't slow the next report. Other processes' loans and copies don't slow a report of retirements.
+- A backlog of unanswered questions doesn't slow a loan, `has_finished` or a question about a copy or a death, and a long history of deaths doesn't slow the next report. Other processes' loans and copies don't slow a report of retirements.
 - A copy is only accepted once, however late it's repeated.
 - A refusal gives the right reason.
 - Copies and messages read back as they were written, and so do those that the first version wrote.
 
-The first two are tried in 13,000 random runs with losses, repeats, deaths, latecomers and meddling peers, of which 4,000 allow mistakes in joining and 3,000 allow retirements. Another 2,000 depend on limited retries alone, with no mistakes in joining. The next two are each tried in 500 that reorder everything.
+The first two are tried in 13,000 random runs with losses, repeats, deaths, latecomers and meddling peers, of which 4,000 allow mistakes in joining and 3,000 allow retirements. Another 2,000 depend on limited retries alone, with no mistakes in joining. The next two are tried in 1,000 and 500 that reorder everything.

@@ -243,13 +243,15 @@ internal spec fn voids_copies_as_asked(was: Tracker, now: Tracker, cause: Cause)
   }
 }
 
-// A retiring process takes any question about a copy as a recall.
+// A question about a copy counts as a recall, if its reader is retiring or has released the object.
 internal spec fn Tracker.copy_voided_by(self, cause: Cause) -> Handoff? {
   match cause {
     :handoff(handoff) => handoff
     :message(message) => match message.body {
       :recall(handoff) if message.from == handoff.from => handoff
-      :inquire(handoff) if message.from == handoff.from and @is_retiring() => handoff
+      :inquire(handoff)
+        if message.from == handoff.from and (@is_retiring() or @has_released(handoff.reference)) =>
+          handoff
       else => none
     }
     else => none

@@ -189,6 +189,11 @@ internal fn Tracker.lists(self, reference: Reference, holder: ProcessId, number:
   @objects.get(reference) is some(list) and list.lists(holder, number)
 }
 
+// Whether this process has exported an object, and released it.
+fn Tracker.is_gone(self, reference: Reference) -> Bool {
+  reference.owner == @process and reference.object < @next_object and not @objects.has(reference)
+}
+
 fn Tracker.all_holders(self) -> Set<ProcessId> {
   claim every process: ProcessId { result.has(process) == @has_holder(process) }
 
@@ -237,8 +242,7 @@ fn Tracker.add_holder(
 
   edit list = @objects.get(reference) else {
     // This is usually a late repeat, but a process that joined wrongly would wait for good.
-    was_exported = reference.owner == @process and reference.object < @next_object
-    if was_exported { @send(holder, :gone(reference), edit effects) }
+    if @is_gone(reference) { @send(holder, :gone(reference), edit effects) }
     return
   }
 

@@ -10,31 +10,26 @@ pub type ReceivedCopies {
   spent: Map<ProcessId, SeenNumbers>,
   // The accepted copies whose senders have to wait until the owner confirms a registration.
   waiting: Map<Reference, List<Handoff>>,
-  // The references that each sender has a copy waiting for, so that a question about a death
-  // needn't go through all the copies.
-  waiting_from: Map<ProcessId, Set<Reference>>,
+  // The same copies, so that a question about one, or about a death, needn't go through them all.
+  waiting_from: Map<ProcessId, Set<Handoff>>,
 }
   claim every reference, copies in @waiting {
     not copies.is_empty() and every handoff in copies { handoff.reference == reference }
   }
-  claim every _, references in @waiting_from { not references.is_empty() }
-  claim every sender: ProcessId {
-    every reference: Reference {
-      is_indexed(@waiting_from, sender, reference)
-        == (@waiting.get(reference) is some(copies) and has_sender(copies, sender))
-    }
+  claim is_by_sender(@waiting_from)
+  claim every handoff: Handoff {
+    is_indexed(@waiting_from, handoff)
+      == (@waiting.get(handoff.reference) is some(copies) and copies.has(handoff))
   }
 
-spec fn is_indexed(
-  index: Map<ProcessId, Set<Reference>>,
-  sender: ProcessId,
-  reference: Reference,
-) -> Bool {
-  index.get(sender) is some(references) and references.has(reference)
+spec fn is_by_sender(index: Map<ProcessId, Set<Handoff>>) -> Bool {
+  every sender, copies in index {
+    not copies.is_empty() and every handoff in copies { handoff.from == sender }
+  }
 }
 
-spec fn has_sender(copies: [Handoff], sender: ProcessId) -> Bool {
-  copies.any(handoff => handoff.from == sender)
+fn is_indexed(index: Map<ProcessId, Set<Handoff>>, handoff: Handoff) -> Bool {
+  index.get(handoff.from) is some(copies) and copies.has(handoff)
 }
 
 pub fn ReceivedCopies.new() -> ReceivedCopies {
@@ -94,7 +89,7 @@ pub fn ReceivedCopies.add_waiting(edit self, handoff: Handoff) {
   }
 
   @waiting.get_or_insert(handoff.reference, []).push(handoff)
-  @waiting_from.get_or_insert(handoff.from, Set()).add(handoff.reference)
+  @waiting_from.get_or_insert(handoff.from, Set()).add(handoff)
 }
 
 // Returns the copies that were waiting for the registration.
@@ -114,37 +109,32 @@ pub fn ReceivedCopies.finish_registering(edit self, reference: Reference) -> Lis
 
   copies = @waiting.swap_remove(reference) else return []
   for at, handoff in copies {
-    invariant every _, references in @waiting_from { not references.is_empty() }
-    invariant every sender: ProcessId {
-      every other: Reference {
-        is_indexed(@waiting_from, sender, other)
-          == (is_indexed(old @waiting_from, sender, other)
-            and not (other == reference and has_sender(copies[..at], sender)))
-      }
+    invariant is_by_sender(@waiting_from)
+    invariant every other: Handoff {
+      is_indexed(@waiting_from, other)
+        == (is_indexed(old @waiting_from, other) and not copies[..at].has(other))
     }
 
-    // A sender's earlier copy may have emptied its entry already.
-    edit references = @waiting_from.get(handoff.from) else continue
-    references.swap_remove(reference)
-    if references.is_empty() { @waiting_from.swap_remove(handoff.from) }
+    edit from_sender = @waiting_from.get(handoff.from) else continue
+    from_sender.swap_remove(handoff)
+    if from_sender.is_empty() { @waiting_from.swap_remove(handoff.from) }
   }
 
   copies
 }
 
-// Whether a copy's sender may stop protecting it.
+// Whether a copy's sender may stop protecting it. A later registration for the same reference is
+// covered by the copy that began that one.
 pub fn ReceivedCopies.is_settled(self, handoff: Handoff) -> Bool {
-  @is_spent(handoff) and not @is_registering(handoff.reference)
+  @is_spent(handoff) and not is_indexed(@waiting_from, handoff)
 }
 
 // Whether any accepted copy still depends on this sender's protection.
 pub fn ReceivedCopies.relies_on(self, sender: ProcessId) -> Bool {
   claim result == any handoff: Handoff { @is_waiting(handoff) and handoff.from == sender }
 
-  proof if @waiting_from.get(sender) is some(references)
-      and references.keys().first() is some(reference) {
-    prove @waiting[reference].first_where(handoff => handoff.from == sender) is some(first)
-      and @is_waiting(first)
+  proof if @waiting_from.get(sender) is some(copies) and copies.keys().first() is some(first) {
+    prove @is_waiting(first)
   }
 
   @waiting_from.has(sender)

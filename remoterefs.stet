@@ -351,8 +351,9 @@ pub fn Tracker.receive(edit self, message: Message) -> Effects fails Refusal {
     :unregistered(reference, number) => if @leaving.get(reference) == number {
       @leaving.swap_remove(reference)
     }
-    :inquire(handoff) if not @retiring => @answer_if_settled(handoff, edit effects)
-    // A retiring process would refuse the copy, so nobody has to recall it.
+    :inquire(handoff) if not @retiring and not @is_gone(handoff.reference) =>
+      @answer_if_settled(handoff, edit effects)
+    // Otherwise this process would refuse the copy, so nobody has to recall it.
     :inquire(handoff) | :recall(handoff) => {
       @received.spend(handoff)
       @answer_if_settled(handoff, edit effects)

@@ -246,7 +246,8 @@ internal spec fn Tracker.stands_by(self, message: Message, cause: Cause) -> Bool
     :unregistered(reference, number) => cause
         == @hearing(message.to, :unregister(reference, number))
       and if @has_exported(reference) { @is_stale(reference, message.to, number) }
-    :inquire(handoff) => handoff.from == @process and handoff.to == message.to
+    :inquire(handoff) =>
+      handoff.from == @process and handoff.to == message.to and cause is :retrying
     :recall(handoff) => handoff.from == @process
       and handoff.to == message.to
       and (cause is :retrying or cause == :recalling(handoff))

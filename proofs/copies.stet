@@ -2,6 +2,7 @@
 //
 // Unless it's retiring, a recipient only refuses a live sender's copy if its number is spent. No
 // two copies share a number, so it was this copy that spent it, by arriving or by being recalled.
+// An owner also spends it when asked about a released object, but then that object was at risk.
 
 part of proved
 
@@ -13,7 +14,11 @@ spec fn World.keeps_copies_good(self) -> Bool {
       }
     })
     and (every message in @messages {
-      if message.body is :recall(handoff) { @copies.has(handoff) and @recalled.has(handoff) }
+      match message.body {
+        :inquire(handoff) => @copies.has(handoff)
+        :recall(handoff) => @copies.has(handoff) and @recalled.has(handoff)
+        else => true
+      }
     })
     and every _, tracker in @trackers {
       every handoff: Handoff { @explains(tracker, handoff) }
@@ -35,8 +40,7 @@ spec fn World.explains(self, tracker: Tracker, handoff: Handoff) -> Bool {
     and if handoff.to == tracker.process
         and tracker.has_spent(handoff)
         and not tracker.is_retiring() {
-          @has_numbered(handoff)
-            and if @copies.has(handoff) { @accepted_at.has(handoff) or @recalled.has(handoff) }
+          @has_numbered(handoff) and if @is_in_transit(handoff) { @is_at_risk(handoff.reference) }
         }
 }
 
@@ -44,6 +48,7 @@ spec fn World.explains(self, tracker: Tracker, handoff: Handoff) -> Bool {
 
 proof fn copy_in_transit_is_protected(world: World, handoff: Handoff) {
   require world.is_consistent() and world.keeps_copies_good() and world.is_in_transit(handoff)
+  require not world.is_at_risk(handoff.reference)
   claim world.needs(handoff.from, handoff.reference)
   claim if world.trackers.get(handoff.to) is some(recipient) { not recipient.refuses(handoff) }
 
@@ -80,8 +85,11 @@ spec fn fits_copies(
       if now.protects(handoff) { was.protects(handoff) or sent == handoff }
     })
     and every message in effects.messages {
-      if message.body is :recall(handoff) {
-        now.protects(handoff) and (now.has_recalled(handoff) or call == :recall_copy(handoff))
+      match message.body {
+        :inquire(handoff) => now.protects(handoff)
+        :recall(handoff) =>
+          now.protects(handoff) and (now.has_recalled(handoff) or call == :recall_copy(handoff))
+        else => true
       }
     }
 }
@@ -115,6 +123,11 @@ proof fn belief_is_explained(
   claim now.explains(now.trackers[process], handoff)
 
   prove was.explains(was.trackers[process], handoff)
+
+  risk_remains(was, now, step, handoff.reference)
+  if was.is_in_transit(handoff) and not was.is_at_risk(handoff.reference) {
+    copy_in_transit_is_good(was, handoff)
+  }
 
   caller = was.trackers[step.process]
   if not caller.is_retiring() and caller.copy_voided_by(cause_of(step.call)) is some(voided) {

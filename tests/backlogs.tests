@@ -37,6 +37,21 @@ test "questions about deaths are answered while 100,000 registrations are unconf
   }
 }
 
+test "100,000 copies can be asked about while they wait on one registration" {
+  var network = Network.lent_to_ann()
+  copies = List.filled_by(100_000, _ => network.send_copy(ann, bob))
+  for handoff in copies { network.receive_copy(handoff) }
+  registration = network.intercept()
+  questions = network.trackers[ann].retry().messages
+  network.deliver(questions)
+  expect questions.size == copies.size and network.in_flight == []
+
+  network.deliver(registration)
+  network.deliver(network.intercept())
+  expect network.in_flight
+    == copies.map(handoff => Message { from: bob, to: ann, body: :settled(handoff) })
+}
+
 // Cal is unreachable, so each of the others is left waiting for him in every way that it can.
 fn network_with_backlogs(size: Int) -> Network {
   var network = Network()

@@ -239,6 +239,11 @@ fn Cluster.deliver(edit self, message: Message) {
       and not @trackers[message.to].knows_dead(message.from) {
     answer = Message { from: message.to, to: message.from, body: :settled(handoff) }
     expect effects.messages.has(answer) == not @needs_protecting(handoff)
+
+    // To an owner that has released the object, a question is as good as a recall.
+    if handoff.to == handoff.reference.owner and @released.has(handoff.reference) {
+      @recalled.add(handoff)
+    }
   }
 
   for reference in effects.void { @void.add(Hold { process: message.to, reference }) }

@@ -94,6 +94,15 @@ test "the owner refuses a copy of a void reference, which its sender then recall
   expect_quiet_end(edit network, void_count: 1)
 }
 
+test "the owner answers about a copy of a void reference, so that needs no recall" {
+  var network = misjoined()
+  network.deliver_all()
+  handoff = network.send_copy(latecomer, owner)
+  expect network.retry()
+  expect_quiet_end(edit network, void_count: 1)
+  expect network.receive_copy(handoff) fails :spent_copy(_)
+}
+
 test "a late repeat of a registration makes nothing void" {
   var network = Network()
   network.pass(owner, ann)
