@@ -107,13 +107,23 @@ pub fn Network.retry_up_to(edit self, process: ProcessId, limit: Int) -> ignorab
   effects.messages
 }
 
+// Tells one process, and returns the messages that it put in flight.
+pub fn Network.report_deaths(
+  edit self,
+  to: ProcessId,
+  dead: [ProcessId],
+  survivors: [ProcessId],
+) -> ignorable List<Message> {
+  effects = @trackers[to].report_deaths(dead, survivors)
+  @apply(effects)
+  effects.messages
+}
+
 // Stops some processes, and tells all the others. The reports may also name some that start later.
 pub fn Network.kill(edit self, dead: [ProcessId], unstarted: [ProcessId] = []) {
   @trackers.retain((process, _) => not dead.has(process))
   running = @trackers.keys()
-  for process in running {
-    @apply(@trackers[process].report_deaths(dead, running + unstarted))
-  }
+  for process in running { @report_deaths(process, dead, running + unstarted) }
 }
 
 // Has a process that's waiting for nobody retire and exit. The others aren't told.

@@ -148,6 +148,22 @@ test "a dead holder or recipient is waited for until the survivors have answered
   expect network.waiting_for(owner) == []
 }
 
+test "a process that a dead holder is keeping names the survivor that hasn't answered" {
+  var network = Network.lent_to_ann()
+  network.trackers.swap_remove(ann)
+  survivors = [owner, bob, cal]
+  for process in [cal, owner] { network.report_deaths(process, [ann], survivors) }
+  network.retire(owner)
+  network.deliver_all()
+  expect network.waiting_for(owner) == [ann, bob] and network.waiting_for(cal) == []
+
+  network.report_deaths(bob, [ann], survivors)
+  network.apply(network.trackers[owner].retry())
+  network.deliver_all()
+  expect network.release_count == 1
+  expect network.has_finished(owner) and network.waiting_for(owner) == []
+}
+
 test "a retiring process covers for a dead recipient until the next one has registered" {
   var network = Network.lent_to_ann()
   network.pass(ann, bob)
