@@ -32,6 +32,10 @@ pub spec fn Deaths.awaits(self, fence: Fence) -> Bool {
   @awaited.get(fence.survivor) is some(fences) and fences.has(fence)
 }
 
+pub spec fn Deaths.awaits_survivor(self, survivor: ProcessId) -> Bool {
+  any fence: Fence { @awaits(fence) and fence.survivor == survivor }
+}
+
 pub fn Deaths.has_all_fences(self) -> Bool { @awaited.is_empty() }
 
 pub spec fn Deaths.first_awaited(self) -> Fence? {

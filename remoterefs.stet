@@ -454,6 +454,13 @@ pub fn Tracker.waiting_for(self) -> List<ProcessId> {
 
   claim every at in 1..result.size { result[at - 1] < result[at] }
 
+  // The dead can't end the wait, so a list that has one also has everyone who owes an answer.
+  claim every question: Message {
+    if @awaits(question) and result.any(process => @knows_dead(process)) and @is_tidy() {
+      result.has(question.to)
+    }
+  }
+
   // Nobody else stands between a retiring process and its exit.
   claim if @is_tidy() and @is_retiring() { result.is_empty() == @has_finished() } by {
     finishes_when_waiting_for_nobody(self)

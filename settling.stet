@@ -147,6 +147,13 @@ internal spec fn Tracker.waits_for(self, process: ProcessId) -> Bool {
   (process != @process and @has_holder(process))
     or @has_recipient(process)
     or @awaits_owner(process)
+    or (process != @process and @waits_for_the_dead() and @deaths.awaits_survivor(process))
+}
+
+internal spec fn Tracker.waits_for_the_dead(self) -> Bool {
+  any dead: ProcessId {
+    @knows_dead(dead) and (@has_holder(dead) or @has_recipient(dead))
+  }
 }
 
 internal spec fn Tracker.has_holder(self, process: ProcessId) -> Bool {
