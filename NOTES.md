@@ -19,6 +19,7 @@ None.
 13. A limited retry returns no messages only when a retry without a limit would return none.
 14. Limited retries never pass over an open question for good, whatever else goes unanswered. So the rules above hold for a user who only ever retries with a limit.
 15. Later copies never put off the answer about an earlier one, and no answer comes while its copy still needs protecting.
+16. A retiring process has finished just when it's waiting for nobody.
 
 They hold on these terms:
 - The network may lose, repeat, delay and reorder copies and control messages, though not forge them.

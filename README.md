@@ -48,7 +48,7 @@ That prints `release object 1 of process 1`. [demo/main.stet](demo/main.stet) ad
 | `report_deaths(dead, survivors)` | Stops dead processes from keeping objects alive. |
 | `retire()` | Gives up all holds, and from then on refuses to export, hold or accept a copy. That's final. |
 | `has_finished()` | Says whether this process may exit. It's retiring, and has no unreleased object, protected copy, or unanswered registration or drop. |
-| `waiting_for()` | Lists the other holders of its objects, the recipients of the copies that it protects, and the owners that have yet to answer it. |
+| `waiting_for()` | Lists the other holders of its objects, the recipients of the copies that it protects, and the owners that have yet to answer it. While one of those is dead, it adds each other survivor that has yet to answer about any death. |
 | `report_retirements(retired)` | Stops waiting for processes that have finished and exited. They then count as dead. |
 | `live_objects()`, `holders(reference)` | List an owner's unreleased objects, and the processes that keep one alive. |
 | `hold_count(reference)`, `protected_copies(reference)` | Say why this process is keeping an object alive. |
@@ -174,6 +174,7 @@ These are proved of one tracker, whatever it's given:
 - A report of either kind that names nobody new changes nothing, and nor does retiring again.
 - A retiring process has no holds, and a finished one stays finished.
 - `has_finished` says just what the table above does. A retiring process has finished just when `waiting_for` is empty.
+- If `waiting_for` lists a dead process, it lists everyone that the tracker has a question for.
 - Each answer closes its question, and a tracker answers these from a live peer at once:
   - a drop
   - a registration for an object that it has released, or one that isn't stale for an unreleased object

@@ -82,6 +82,14 @@ pub fn Deaths.add(edit self, dead: ProcessId, survivors: [ProcessId]) -> List<Fe
   added
 }
 
+pub fn Deaths.awaited_survivors(self, except: ProcessId) -> List<ProcessId> {
+  claim every survivor: ProcessId {
+    result.has(survivor) == (survivor != except and @awaits_survivor(survivor))
+  }
+
+  @awaited.keys().filter(survivor => survivor != except)
+}
+
 pub fn Deaths.awaited_from(self, survivor: ProcessId) -> List<Fence> {
   claim every fence: Fence {
     result.has(fence) == (fence.survivor == survivor and @awaits(fence))

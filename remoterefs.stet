@@ -448,7 +448,8 @@ pub fn Tracker.has_finished(self) -> Bool {
 }
 
 // The other holders of this process's objects, the recipients of the copies that it protects, and
-// the owners that have yet to answer its registrations or drops, in order of id. Some may be dead.
+// the owners that have yet to answer its registrations or drops, in order of id. If one of those
+// is dead, it also lists the other survivors that have yet to answer about any death.
 pub fn Tracker.waiting_for(self) -> List<ProcessId> {
   claim every process: ProcessId { result.has(process) == @waits_for(process) }
 
@@ -469,6 +470,17 @@ pub fn Tracker.waiting_for(self) -> List<ProcessId> {
   var processes = @all_holders()
   processes.swap_remove(@process)
   processes.extend(@sent.all().map(handoff => handoff.to))
+  prove every process: ProcessId {
+    processes.has(process)
+      == ((process != @process and @has_holder(process)) or @has_recipient(process))
+  }
+
+  if processes.any(process => @deaths.has(process)) {
+    prove @waits_for_the_dead()
+    processes.extend(@deaths.awaited_survivors(except: @process))
+  }
+
+  prove every process in processes { @waits_for(process) }
   processes.add_all(@awaited_owners())
   prove every process: ProcessId { processes.has(process) == @waits_for(process) }
   processes.keys().sorted()

@@ -143,7 +143,7 @@ test "a dead holder or recipient is waited for until the survivors have answered
   _ = network.send_copy(owner, bob)
   _ = network.lend(owner, cal)
   network.kill([bob, cal])
-  expect network.waiting_for(owner) == [bob, cal]
+  expect network.waiting_for(owner) == [ann, bob, cal]
   network.deliver_all()
   expect network.waiting_for(owner) == []
 }
@@ -172,7 +172,7 @@ test "a retiring process covers for a dead recipient until the next one has regi
   network.retire(ann)
   network.kill([bob])
   network.deliver_all()
-  expect network.waiting_for(ann) == [bob] and not network.has_finished(ann)
+  expect network.waiting_for(ann) == [bob, cal] and not network.has_finished(ann)
 
   for _ in 0..2 { network.retry() }
   expect network.has_finished(ann) and network.holders() == [cal] and network.released == []
