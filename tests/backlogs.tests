@@ -10,6 +10,14 @@ fn processes(first: Int, count: Int) -> List<ProcessId> {
   List.filled_by(count, index => ProcessId(first + index))
 }
 
+fn questions_about(dead: [ProcessId], survivors: [ProcessId]) -> Set<Message> {
+  Set.of(dead.flat_map(process => survivors.map(to => Message {
+    from: me,
+    to,
+    body: :fence(process),
+  })))
+}
+
 test "a latecomer can be told of 100,000 earlier deaths, at once or one by one" {
   var tracker = Tracker(me), question_count = 0
   dead = processes(1000, 100_000)
@@ -19,6 +27,17 @@ test "a latecomer can be told of 100,000 earlier deaths, at once or one by one" 
   }
 
   expect question_count == dead.size * survivors.size
+}
+
+test "a report of 20,000 deaths can name every member as a survivor" {
+  var tracker = Tracker(me)
+  for first in [10, 20_010] {
+    dead = processes(first, 20_000)
+    members = processes(0, first + dead.size)
+    questions = tracker.report_deaths(dead, members).messages
+    expect questions.size == 180_000 and Set.of(questions) == questions_about(dead, members[1..10])
+    expect tracker.report_deaths(dead, members).messages == []
+  }
 }
 
 test "questions about deaths are answered while 100,000 registrations are unconfirmed" {
