@@ -40,6 +40,24 @@ test "a report of 20,000 deaths can name every member as a survivor" {
   }
 }
 
+test "names that add no question don't multiply the cost of a report, or of its repeat" {
+  size = 100_000
+  var tracker = Tracker(me)
+  departed = processes(1_000_000, size)
+  _ = tracker.report_deaths(departed[..size / 2], [])
+  _ = tracker.report_retirements(departed[size / 2..])
+
+  (dead_count, living_count) = each((size, 1), (1, size))
+  dead = processes(2_000_000, dead_count)
+  living = processes(1, living_count)
+  named_dead = dead + each(departed, List.filled(size, dead[0]))
+  named_living = living + each(departed, List.filled(size, living[0]), dead)
+
+  questions = tracker.report_deaths(named_dead, named_living).messages
+  expect questions.size == size and Set.of(questions) == questions_about(dead, living)
+  expect tracker.report_deaths(named_dead, named_living).messages == []
+}
+
 test "questions about deaths are answered while 100,000 registrations are unconfirmed" {
   var tracker = Tracker(me), slow_owner = Tracker(ProcessId(1))
   for _ in 0..100_000 {
