@@ -193,6 +193,7 @@ These are proved of one tracker, whatever it's given:
 - If nobody dies, a retiring process finishes while every bystander is unreachable.
 - A report of retirements releases what the dead held, in that call, if it was the last that the tracker was waiting for.
 - A backlog of unanswered questions doesn't slow a loan, `has_finished` or a question about a copy or a death, and a long history of deaths doesn't slow the next report. Other processes' loans and copies don't slow a report of retirements.
+- Naming the dead among the survivors, or naming a process again, doesn't multiply the cost of a report of deaths.
 - A copy is only accepted once, however late it's repeated.
 - A refusal gives the right reason.
 - Copies and messages read back as they were written, and so do those that the first version wrote.

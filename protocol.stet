@@ -298,6 +298,20 @@ fn Tracker.release_if_unheld(edit self, reference: Reference, edit effects: Effe
 
 // As a survivor.
 
+// Those whose fences a report calls for, once each. This process is always among them.
+fn Tracker.living_survivors(self, dead: Set<ProcessId>, survivors: [ProcessId]) -> List<ProcessId> {
+  claim every process: ProcessId {
+    result.has(process)
+      == (process == @process
+        or (survivors.has(process) and not dead.has(process) and not @knows_dead(process)))
+  }
+
+  var living =
+    Set.of(survivors.filter(process => not dead.has(process) and not @deaths.has(process)))
+  living.add(@process)
+  living.keys()
+}
+
 // Returns the fences that this process has started to wait for.
 fn Tracker.record_deaths(edit self, dead: [ProcessId], survivors: [ProcessId]) -> List<Fence> {
   proved require not dead.has(@process)
@@ -310,8 +324,13 @@ fn Tracker.record_deaths(edit self, dead: [ProcessId], survivors: [ProcessId]) -
 
   claim are_new_fences(result, old @deaths, @deaths)
 
+  // Each death is paired with each survivor, so both lists are cut down first.
+  named = Set.of(dead)
+  living = @living_survivors(named, survivors)
+  distinct_dead = named.keys()
+
   var fences = List<Fence>()
-  for at, process in dead {
+  for at, process in distinct_dead {
     invariant are_new_fences(fences, old @deaths, @deaths)
     invariant identical(self, Tracker {
       ..old self,
@@ -321,13 +340,13 @@ fn Tracker.record_deaths(edit self, dead: [ProcessId], survivors: [ProcessId]) -
     })
 
     invariant keeps_promises(old self, self, :deaths, Effects {})
-    invariant learns_of_deaths(old self, self, dead[..at], survivors)
+    invariant learns_of_deaths(old self, self, distinct_dead[..at], living)
     invariant if @deaths.has_all_fences() { identical(@deaths, old @deaths) }
     invariant every reference: Reference {
       @received.is_registering(reference) == (old @received).is_registering(reference)
     }
 
-    fences.append(@deaths.add(process, survivors + [@process]))
+    fences.append(@deaths.add(process, living))
     @lent.forget(process)
     @received.forget_sender(process)
   }

@@ -136,6 +136,19 @@ fn limited_retries(count: Int, limit: Int) {
   if cluster.release_count != count / 2 { panic("an object wasn't released exactly once") }
 }
 
+// Each report names every member as a survivor, though only ten are left, and is made twice.
+fn many_deaths(count: Int, batch_size: Int) {
+  var tracker = Tracker(ProcessId(0)), question_count = 0
+  for first in 10..10 + count by batch_size {
+    members = List.filled_by(first + batch_size, index => ProcessId(index))
+    for _ in 0..2 {
+      question_count += tracker.report_deaths(members[first..], members).messages.size
+    }
+  }
+
+  if question_count != 9 * count { panic("a survivor wasn't asked once about each death") }
+}
+
 fn timed<E>(name: Str, work: fn() fails E) fails E {
   start = Clock.monotonic()
   work()
@@ -150,4 +163,5 @@ fn main() {
   timed("a retirement with 1,000,000 objects", () => many_retirements(1_000_000, 1))
   timed("100,000 retirements with 10 each", () => many_retirements(1_000_000, 100_000))
   timed("1,000,000 drops, 100,000 to a retry", () => limited_retries(1_000_000, 100_000))
+  timed("200,000 deaths, all named as survivors", () => many_deaths(200_000, 100_000))
 }
