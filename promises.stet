@@ -374,8 +374,6 @@ internal spec fn Tracker.has_put_up(self, fence: Fence) -> Bool {
   fence.survivor == @process and @is_clear_of(fence.dead)
 }
 
-internal spec fn Tracker.has_all_fences(self) -> Bool { @deaths.has_all_fences() }
-
 internal spec fn Tracker.counts_on(self, fence: Fence) -> Bool { @deaths.counts_on(fence) }
 
 internal spec fn Tracker.writes_off(self, process: ProcessId) -> Bool {

@@ -375,6 +375,8 @@ fn Tracker.give_up_on_dead_owners(edit self, edit effects: Effects) {
   @leaving.retain((reference, _) => not @deaths.has(reference.owner))
 }
 
+internal fn Tracker.has_all_fences(self) -> Bool { @deaths.has_all_fences() }
+
 fn Tracker.has_fenced(self, dead: ProcessId) -> Bool {
   @deaths.has(dead) and not @received.relies_on(dead)
 }

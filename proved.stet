@@ -23,13 +23,11 @@ pub type Call =
   | retry
   | retry_up_to(limit: Int)
 
-// One call of `report_deaths`, and the trackers as they were just before.
-type Report {
-  reader: Tracker,
-  trackers: Map<ProcessId, Tracker>,
-  dead: List<ProcessId>,
-  survivors: List<ProcessId>,
-}
+// One call of `report_deaths`.
+type Report { reader: ProcessId, dead: List<ProcessId>, survivors: List<ProcessId> }
+
+// A call left this tracker waiting for no survivor, so it's too late to correct the reports so far.
+type Lull { reader: Tracker, trackers: Map<ProcessId, Tracker>, reports: List<Report> }
 
 // A process was told that a reference is void.
 type Notice { process: ProcessId, reference: Reference }
@@ -51,6 +49,7 @@ pub type World {
   // Those that did take a step after that.
   outlived: List<ProcessId> = [],
   reports: List<Report> = [],
+  lulls: List<Lull> = [],
   // The copies that were accepted, numbered in that order.
   accepted_at: Map<Handoff, Size> = Map(),
   accepted_count: Size = 0,
@@ -406,7 +405,8 @@ fn World.has_finished(self, process: ProcessId) -> Bool {
 }
 
 // Whether README.md's terms about joining were broken for this object. A process accepted a copy of
-// it from one that has died, though a report of that death, before or since, left the process out.
+// it from one that has died, though some tracker, before or since, ended its wait about that death
+// with the process left out of all its reports.
 fn World.is_at_risk(self, reference: Reference) -> Bool {
   @accepted_at.any((handoff, _) => handoff.reference == reference and @is_barred(handoff))
 }
@@ -416,17 +416,28 @@ spec fn World.is_spoiled(self, reference: Reference) -> Bool {
   @is_at_risk(reference) or @outlived.has(reference.owner)
 }
 
-fn Report.leaves_out(self, process: ProcessId, dead: ProcessId) -> Bool {
-  @dead.has(dead)
-    and not (@dead.has(process)
-      or @survivors.has(process)
-      or process == @reader.process
+fn Report.calls_for(self, fence: Fence) -> Bool {
+  @dead.has(fence.dead) and (@survivors.has(fence.survivor) or fence.survivor == @reader)
+}
+
+fn has_called_for(reports: [Report], reader: ProcessId, fence: Fence) -> Bool {
+  reports.any(report => report.reader == reader and report.calls_for(fence))
+}
+
+fn Lull.has_finished(self, process: ProcessId) -> Bool {
+  @trackers.get(process) is some(tracker) and tracker.has_finished()
+}
+
+fn Lull.leaves_out(self, process: ProcessId, dead: ProcessId) -> Bool {
+  @reader.knows_dead(dead)
+    and not (has_called_for(@reports, @reader.process, Fence { survivor: process, dead })
       or @reader.knows_dead(process)
-      or (@trackers.get(process) is some(tracker) and tracker.has_finished()))
+      or @has_finished(process)
+      or @has_finished(dead))
 }
 
 fn World.has_left_out(self, process: ProcessId, dead: ProcessId) -> Bool {
-  @reports.any(report => report.leaves_out(process, dead))
+  @lulls.any(lull => lull.leaves_out(process, dead))
 }
 
 // Whether the recipient has to be told of the sender's death before it's given this copy.
@@ -518,13 +529,17 @@ fn make_call(edit tracker: Tracker, call: Call) -> (Effects, Handoff?) {
 fn World.record(edit self, step: Step, tracker: Tracker, effects: Effects, sent: Handoff?) {
   if step.call is :report_deaths(dead, survivors) {
     @reported_dead.extend(dead)
-    @reports.push(Report { reader: @trackers[step.process], trackers: @trackers, dead, survivors })
+    @reports.push(Report { reader: step.process, dead, survivors })
   }
 
   if step.call is :report_retirements(retired) { @reported_dead.extend(retired) }
   if step.call is :retire { @retiring.push(step.process) }
   if @reported_dead.has(step.process) { @outlived.push(step.process) }
   @trackers[step.process] = tracker
+  if tracker.has_all_fences() {
+    @lulls.push(Lull { reader: tracker, trackers: @trackers, reports: @reports })
+  }
+
   @messages.extend(effects.messages)
   @released.extend(effects.released)
   @notices.extend(notices_for(step.process, effects.void))

@@ -2,6 +2,7 @@
 
 const owner = ProcessId(0)
 const ann = ProcessId(1)
+const bob = ProcessId(2)
 const latecomer = ProcessId(9)
 const reference = Reference { owner, object: 1 }
 const loan = Handoff { reference, from: owner, to: ann, number: 1 }
@@ -102,7 +103,27 @@ test "a latecomer that was named can accept the dead process's copy, and then ca
   expect script.world().trackers[latecomer].hold_count(reference) == 1
   expect not script.world().is_at_risk(reference)
   script.add(owner, [:report_deaths([ann], [])])
+  expect not script.world().is_at_risk(reference)
+  script.add(bob, [:start, :report_deaths([ann], [])])
   expect script.world().is_at_risk(reference)
+}
+
+test "a forgotten survivor puts nothing at risk if it's named before the wait ends" {
+  var script = Script.lent_to_ann()
+  script.add(ann, [:send_copy(reference, latecomer)])
+  script.add(latecomer, [:start])
+  script.add(bob, [:start, :report_deaths([ann], [owner, latecomer])])
+  script.add(owner, [:report_deaths([ann], [bob])])
+  is_late = each(true, false)
+  if is_late { script.deliver_all() }
+  script.add(owner, [:report_deaths([ann], [latecomer])])
+  script.add(latecomer, [:receive_copy(late_copy)])
+  script.deliver_all()
+  script.add(latecomer, [:report_deaths([ann], [owner, bob])])
+  script.add(owner, [:retry])
+  script.deliver_all()
+  expect script.world().is_at_risk(reference) == is_late
+  expect script.world().trackers[owner].holders(reference) == if is_late { [] } else { [latecomer] }
 }
 
 test "a run can report a retirement once the process has finished, and not before" {

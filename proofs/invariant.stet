@@ -292,8 +292,8 @@ spec fn is_step(was: World, now: World, step: Step) -> Bool {
     and (every fence: Fence {
       now.has_left_out(fence.survivor, fence.dead)
         == (was.has_left_out(fence.survivor, fence.dead)
-          or (step.call is :report_deaths(dead, survivors)
-            and Report { reader: before, trackers: was.trackers, dead, survivors }.leaves_out(
+          or (after.has_all_fences()
+            and Lull { reader: after, trackers: now.trackers, reports: now.reports }.leaves_out(
               fence.survivor, fence.dead,
             )))
     })

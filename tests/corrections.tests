@@ -1,7 +1,8 @@
 // Reporting a death again, with survivors that the first report left out.
 
-import remoterefs { Effects, Message, ProcessId }
-import ./network { Network, ann, bob, cal, owner }
+import random
+import remoterefs { Effects, Message, ProcessId, Tracker }
+import ./network { Network, ann, bob, cal, is_same_but_for_order, owner }
 
 const everyone = [owner, bob, cal]
 
@@ -51,4 +52,68 @@ test "it's too late to correct a report once the wait has ended, or that of a re
   network.deliver(registration)
   network.deliver_all()
   expect network.void == [network.reference]
+}
+
+// What a tracker that holds nothing has to ask, by the rules in NOTES.md.
+type Model {
+  departed: List<ProcessId> = [],
+  open: List<ProcessId> = [],
+  asked: List<Message> = [],
+  unanswered: List<Message> = [],
+}
+
+fn Model.report_deaths(edit self, dead: [ProcessId], survivors: [ProcessId]) -> List<Message> {
+  @open.extend(dead.filter(process => not @departed.has(process)))
+  @departed.extend(dead)
+
+  var questions = List<Message>()
+  for process in dead.filter(named => @open.has(named)) {
+    for to in survivors.filter(named => named != owner and not @departed.has(named)) {
+      if not @asked.has(question(to, process)) { questions.push_unique(question(to, process)) }
+    }
+  }
+
+  @asked.extend(questions)
+  @unanswered.extend(questions)
+  questions
+}
+
+fn Model.end_call(edit self) {
+  @unanswered.retain(asked => not @departed.has(asked.to))
+  if @unanswered.is_empty() { @open.clear() }
+}
+
+fn draw_processes(edit rng: random.Rng, first: Int, max_count: Int) -> List<ProcessId> {
+  List.filled_by(rng.below(max_count + 1), _ => ProcessId(first + rng.below(8)))
+}
+
+test "whatever reports and answers come, each survivor that's named in time is asked once" {
+  var rng = random.new(u64(each(0..3000))), tracker = Tracker(owner), model = Model {}
+  for _ in 0..30 {
+    match rng.below(10) {
+      0..=3 => {
+        dead =
+          draw_processes(edit rng, 1, max_count: 1) + model.departed.filter(_ => rng.below(2) == 0)
+        survivors = draw_processes(edit rng, 0, max_count: 4)
+        questions = tracker.report_deaths(dead, survivors).messages
+        expect is_same_but_for_order(questions, model.report_deaths(dead, survivors))
+      }
+      4 => {
+        retired = draw_processes(edit rng, 1, max_count: 2)
+        _ = tracker.report_retirements(retired)
+        model.departed.extend(retired)
+      }
+      else => {
+        // Some answers are to a question that was never asked.
+        stray = question(ProcessId(1 + rng.below(8)), ProcessId(1 + rng.below(8)))
+        asked = rng.choice(model.unanswered + [stray]) else stray
+        :fence(dead) = asked.body else panic("the model only asks about deaths")
+        _ = tracker.receive(Message { from: asked.to, to: owner, body: :fenced(dead) })
+        model.unanswered.retain(other => other != asked)
+      }
+    }
+
+    model.end_call()
+    expect is_same_but_for_order(tracker.retry().messages, model.unanswered)
+  }
 }

@@ -1,17 +1,13 @@
 // Retrying with a limit on the number of messages.
 
 import remoterefs { Message, Reference }
-import ./network { Network, ann, bob, cal, owner }
+import ./network { Network, ann, bob, cal, is_same_but_for_order, owner }
 
 // Ann borrows some new objects and drops them, but those messages are lost. Returns the drops.
 fn lose_drops(edit network: Network, count: Int) -> List<Message> {
   references = List.filled_by(count, _ => network.lend(owner, ann))
   for reference in references { network.apply(network.trackers[ann].drop(reference)) }
   network.intercept()
-}
-
-fn is_same_but_for_order<T: Key + Copy>(items: [T], others: [T]) -> Bool {
-  items.size == others.size and Set.of(items) == Set.of(others)
 }
 
 fn drop_of(network: Network, reference: Reference) -> Message {

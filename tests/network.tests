@@ -136,3 +136,7 @@ pub fn Network.exit(edit self, process: ProcessId) {
 pub fn Network.report_retirements(edit self, to: ProcessId, retired: [ProcessId]) {
   @apply(@trackers[to].report_retirements(retired))
 }
+
+pub fn is_same_but_for_order<T: Key + Copy>(items: [T], others: [T]) -> Bool {
+  items.size == others.size and Set.of(items) == Set.of(others)
+}
