@@ -1,7 +1,7 @@
 # Notes
 
 ## Open questions
-None.
+- Should an owner answer about a copy of an object that it has released? It does, since it can't accept that copy, so its sender needn't recall it. That only comes up after a mistake in joining or a false report.
 
 ## Rules that must always hold
 1. An object is never released while a live process holds it.
@@ -20,13 +20,14 @@ None.
 14. Limited retries never pass over an open question for good, whatever else goes unanswered. So the rules above hold for a user who only ever retries with a limit.
 15. Later copies never put off the answer about an earlier one, and no answer comes while its copy still needs protecting.
 16. A retiring process has finished just when it's waiting for nobody.
+17. A survivor that's named while a death is open is waited for just as if the first report had named it.
 
 They hold on these terms:
 - The network may lose, repeat, delay and reorder copies and control messages, though not forge them.
 - The user reports deaths. The package never guesses, so a dead process keeps its objects alive until then.
 - The user never reports a running process as dead, or an unfinished one as retired. A late or missing report of a retirement may delay a release, but never causes an early one.
 - A copy that's sure to be refused isn't in transit. One that was recalled, or whose sender was reported dead, stops keeping its object alive once its recipient is sure to refuse it. So does a copy whose recipient is retiring, or was reported dead.
-- A copy can be used without a round trip. So rules 1 and 2 rest on the user, who either names a latecomer in every report of a death, or tells it of the death before its first `receive_copy`. A report of a death may leave out a process that has finished.
+- A copy can be used without a round trip. So rules 1 and 2 rest on the user, who either names a latecomer to every tracker while a death is open there, or tells it of the death before its first `receive_copy`. A report of a death may leave out a process that has finished.
 - While deaths keep overlapping, what the dead held may wait for a lull before rule 3 frees it.
 
 ## Other rules
@@ -43,6 +44,8 @@ They hold on these terms:
 - Only limited retries move the line in which questions wait for their turn. A question keeps its place when `retry` or `recall_copy` repeats it, and one that's new joins at the back, even if it has never been sent.
 - A retiring process refuses a copy as `retiring` until its sender has asked about it, and as `spent_copy` from then on. The same goes for an owner that refuses one as `released`.
 - A process that retires while it's registering finishes that registration, and then ends it.
-- A report of a death or a retirement is final. From then on that process's messages are ignored, and copies to and from it are refused. At each tracker the first report stands, and a report of either kind that names nobody new changes nothing.
+- A report of a death or a retirement is final. From then on that process's messages are ignored, and copies to and from it are refused. At each tracker the first report decides whether it died or retired.
+- At each tracker, a death is *open* from its first report until the tracker next ends its wait about all deaths. A further report of an open death adds each survivor that no earlier report of it named there, unless that one is known to be dead or retired, and asks it once. Leaving a survivor out never ends the wait for it.
+- A report of either kind that adds no death, retirement or survivor changes nothing. One that only adds survivors only asks them.
 - While any survivor hasn't answered, nothing that a dead process was keeping alive is released. Other objects are released as usual. A survivor that's named before it starts is waited for too, until it answers or is reported dead or retired.
 - When an owner dies, its objects are never reported released. References to them can still be copied and dropped.

@@ -45,7 +45,7 @@ That prints `release object 1 of process 1`. [demo/main.stet](demo/main.stet) ad
 | `retry()` | Repeats whatever hasn't been answered. |
 | `retry_up_to(limit)` | Does the same, but returns at most `limit` messages. |
 | `recall_copy(handoff)` | Gives up on a copy that may have been lost. |
-| `report_deaths(dead, survivors)` | Stops dead processes from keeping objects alive. |
+| `report_deaths(dead, survivors)` | Stops dead processes from keeping objects alive. A further report can add survivors. |
 | `retire()` | Gives up all holds, and from then on refuses to export, hold or accept a copy. That's final. |
 | `has_finished()` | Says whether this process may exit. It's retiring, and has no unreleased object, protected copy, or unanswered registration or drop. |
 | `waiting_for()` | Lists the other holders of its objects, the recipients of the copies that it protects, and the owners that have yet to answer it. While one of those is dead, it adds each other survivor that has yet to answer about any death. |
@@ -62,6 +62,13 @@ After an outage, `retry` returns every open question at once, which can overflow
 The limit is for that call alone, and counts all of its messages, to all recipients together. The call returns them all if they fit, and otherwise exactly `limit`. Either way it releases all that `retry` would. A limit below 1 is refused as `limit_too_low`, so skip a tick when you have no room. Other calls still return all their messages.
 
 The questions take turns, so none is crowded out by those that get no answer, or by new ones. With 10,000 open and a limit of 1,000, each is asked within ten ticks. Those for an unreachable process use up their turns too, until it answers or is reported dead.
+
+### Correcting a report of a death
+If you left a survivor out, report the death again with that survivor named. **Do so at each tracker that had the wrong list,** since trackers don't pass a correction on.
+
+A correction is in time while the death is *open* at that tracker: from its first report until the tracker next ends its wait about all deaths, and frees what the dead held. That can be as soon as those that you did name have answered, or in the first call if it had nobody to wait for. After that a further report changes nothing, and an object that the forgotten survivor holds may have been released. Nor does it change anything for a process that was first reported as retired.
+
+The call asks each newly named survivor once, unless that one is known to be dead or retired, and the tracker waits for it as for the others. One that was named before isn't asked again, and leaving one out never ends the wait for it.
 
 ### A worker's exit
 A process that retires before it exits spares the others the cost of a death.
@@ -114,9 +121,9 @@ That prints `waiting for [1]`, `release object 1 of process 1` and `process 2 ha
 - **Pass references only by `send_copy`,** and don't use a copy that `receive_copy` refuses. It's safe to send the same handoff again, since it's only accepted once.
 - **Call `retry` or `retry_up_to` on a timer,** and recall any copy that you give up delivering. One that's refused as `retiring` or `released` needs no recall.
 - **Report each death to every live process,** even one that starts later. A process that exits unfinished counts as dead. Don't report one that's still running.
-- **Report each retirement to every live process,** once that process has finished and exited. A late or missing report can only delay a release, and a latecomer needn't hear before it takes copies. If you aren't sure that it finished, report a death, even if others were told that it retired. At each tracker the first report stands.
+- **Report each retirement to every live process,** once that process has finished and exited. A late or missing report can only delay a release, and a latecomer needn't hear before it takes copies. If you aren't sure that it finished, report a death, even if others were told that it retired. At each tracker the first report decides which it was.
 - **Never report an unfinished process as retired.** That can release an object early. A tracker only refuses it, as `unfinished`, if it lists that process as a holder or is still registering for a copy from it.
-- **Name every process in each report of a death,** as `dead` or among the `survivors`. You may only leave out one that the tracker already knows to be dead, one that has finished, or a *latecomer*, which hadn't started when that death was first reported to anyone.
+- **Name every process in each report of a death,** as `dead` or among the `survivors`, which may be your whole list of members, the dead included. You may only leave out one that the tracker already knows to be dead, one that has finished, or a *latecomer*, which hadn't started when that death was first reported to anyone.
 - **Tell a latecomer before you give it a copy.** If any report of a death leaves a latecomer out, even a report that's still to be made, call its `report_deaths` for that death before its first `receive_copy`. Otherwise it may accept a dead process's copy of an object that's been released. That object can't be saved, and the reference is listed as `void`. The simple way is to report all the deaths so far right after `Tracker(id)`, and to name the process in the reports of all other deaths.
 - **Stop using a reference that's listed as `void`.** Its owner has released the object, which only happens after a mistake in joining, or a false report of a death or a retirement. It's listed once, when the owner answers this process's registration, even if you've dropped it by then. Remember it, since a further copy is only listed if it takes a new registration. You can still hold, copy and drop it, and each process that registers for it is told in its turn. The owner refuses a copy of it as `released`, or as `spent_copy` once it has been asked about that copy.
 - **Authenticate your peers.** Check that each message and copy really came from its `from`. A tracker then refuses, as `no_say`, a message that only another process may send: the owner's answers about a reference, the recipient's about a copy, and the sender's questions about one.
@@ -130,17 +137,17 @@ This is reference listing, after Birrell and others' Network Objects. A recipien
 
 A first loan and its drop take five control messages. A death takes a question and an answer from each survivor to each other one, and a `retry` if a question comes before its answer is ready. A retirement takes only the messages of its drops and copies. Taking a million objects through three trackers took about a second and 350 MB. `retry` takes time for what's unanswered, and a report of deaths for all of a tracker's objects, so report several together when you can. `retry_up_to` takes time for all that's unanswered too, whatever its limit: about 2 ms for 10,000 questions and half a second for a million, which is up to seven times as long as `retry`. It remembers their order until it's next called. A report of retirements takes time for unanswered registrations and drops, and for those processes' own loans and copies, unless it ends the wait about a death. `has_finished` takes constant time, while `waiting_for` goes through all of a tracker's books. An owner remembers a number for each past holder of a live object, until that holder retires or dies, and each tracker remembers a little about every peer, even a dead one.
 
-What the dead were keeping alive is only freed at a moment when the questions about every death have been answered. If processes exit faster than that, it waits for a lull.
+What the dead were keeping alive is only freed at a moment when the questions about every death have been answered. If processes exit faster than that, it waits for a lull. Until then a tracker also remembers each answer about those deaths.
 
 ## What's proved
 [proved.stet](proved.stet) runs real trackers that start at any time, through any calls in any order, with any loss, repetition or delay. It assumes that every copy and message was sent by a real tracker, that no id is used twice, and that only a finished process is reported as retired. Nothing checks the first two at run time, and the last is only checked in part.
 
 A process is *live* if nobody has reported it dead or retired. So one false report, to any tracker, ends the promises about what that process holds and owns. Those objects may then be released while they're held, without being listed as void.
 
-An object is *at risk* if a copy of it is accepted, its sender dies, and any report of that death leaves out the recipient before it has finished. That takes a *mistake in joining*: a survivor that you forgot, or a latecomer that you didn't tell in time. These hold of every other object:
+An object is *at risk* if a copy of it is accepted, its sender dies, and some tracker ends its wait about that death with the recipient *left out*: unfinished, not known there to be dead, and named in none of that tracker's reports of that death so far. So a report that's corrected in time puts nothing at risk. It takes a *mistake in joining*: a survivor that you forgot and didn't add in time, or a latecomer that you didn't tell in time. These hold of every other object:
 - A live owner never releases an object that a live process holds.
 - A live owner never releases an object while a copy is in transit, even to a process that hasn't started, and that copy is accepted whenever it arrives. A copy is *in transit* until it's accepted or recalled, as long as its sender and recipient are live and the recipient isn't retiring.
-- Even if a copy was recalled or its sender has died, a live owner keeps the object until the live recipient would refuse that copy. It needn't wait for a recipient that was left out of a report of that death.
+- Even if a copy was recalled or its sender has died, a live owner keeps the object until the live recipient would refuse that copy. It needn't wait for a recipient that was left out of that death.
 - No process lists it as void, unless that process or the owner has gone on making calls after it was reported dead or retired.
 - Once its owner has finished, no live process holds it and no copy is in transit, unless the owner has gone on making calls after such a report.
 
@@ -169,9 +176,9 @@ These are proved of one tracker, whatever it's given:
 - `retry` asks exactly the questions that the tracker has open, and sends nothing just when it's waiting for no registration, drop, copy or survivor.
 - `retry_up_to` never returns more messages than its limit. It returns only those that `retry` would, once each, and only leaves one out if it has reached the limit. So it returns none just when `retry` would. It releases the same objects, and is refused just when the limit is below 1.
 - Limited retries never pass over a question for good. If one leaves N questions open, each that stays open is asked by the time that the later limits add up to N, whatever other calls come between.
-- `report_deaths` sends each question about a death that it opens, and repeats none. `report_retirements` opens and sends none, and ends the protection of every copy to a process that it newly names.
+- `report_deaths` starts to wait for just the live survivors that it newly names for a new or open death, and stops waiting for no other live process. It sends each of those questions, and repeats none. `report_retirements` starts no such wait, sends no such question, and ends the protection of every copy to a process that it newly names.
 - `report_retirements` is refused just when it names the tracker itself, or newly names a listed holder or the sender of a copy that the tracker is registering for.
-- A report of either kind that names nobody new changes nothing, and nor does retiring again.
+- A report of either kind that adds no death, retirement or survivor changes nothing, and nor does retiring again.
 - A retiring process has no holds, and a finished one stays finished.
 - `has_finished` says just what the table above does. A retiring process has finished just when `waiting_for` is empty.
 - If `waiting_for` lists a dead process, it lists everyone that the tracker has a question for.

@@ -12,18 +12,36 @@ pub type Deaths {
   dead: Set<ProcessId>,
   // These are kept by survivor, so that a death needn't go through the fences of all the others.
   awaited: Map<ProcessId, Set<Fence>>,
+  // The deaths since the wait last ended, to which a further report can still add survivors.
+  open: Set<ProcessId>,
+  // Their fences that are up, so that such a report doesn't ask for those again.
+  confirmed: Set<Fence>,
 }
   claim every survivor, fences in @awaited {
     not @dead.has(survivor)
       and not fences.is_empty()
-      and every fence in fences { fence.survivor == survivor and @dead.has(fence.dead) }
+      and every fence in fences { fence.survivor == survivor and @open.has(fence.dead) }
   }
+  claim every process in @open { @dead.has(process) and not @awaited.is_empty() }
+  claim every fence in @confirmed { @open.has(fence.dead) }
 
-pub fn Deaths.new() -> Deaths { Deaths { dead: Set(), awaited: Map() } }
+pub fn Deaths.new() -> Deaths {
+  Deaths { dead: Set(), awaited: Map(), open: Set(), confirmed: Set() }
+}
 
 pub fn Deaths.has(self, process: ProcessId) -> Bool { @dead.has(process) }
 
-// Whether this process has stopped waiting for a fence that it needs.
+// Whether it's too late for a report of this death to change anything.
+pub fn Deaths.is_closed(self, process: ProcessId) -> Bool {
+  @has(process) and not @open.has(process)
+}
+
+// Whether a report could still start the wait for a fence.
+pub spec fn Deaths.can_add(self, fence: Fence) -> Bool {
+  not (@is_closed(fence.dead) or @has(fence.survivor) or @awaits(fence) or @confirmed.has(fence))
+}
+
+// Whether this process isn't waiting for a fence that it needs.
 pub spec fn Deaths.counts_on(self, fence: Fence) -> Bool {
   @has(fence.dead) and not @has(fence.survivor) and not @awaits(fence)
 }
@@ -44,42 +62,88 @@ pub spec fn Deaths.first_awaited(self) -> Fence? {
   (try @awaited.values().first()).keys().first()
 }
 
-// Starts to wait for each survivor's fence, and stops waiting for any of the dead process's own.
-// Returns the fences that it has started to wait for.
+// Opens a death if it's new, and stops waiting for any of the dead process's own fences. While it's
+// open, starts to wait for each survivor that's newly named. Returns those survivors' fences.
 pub fn Deaths.add(edit self, dead: ProcessId, survivors: [ProcessId]) -> List<Fence> {
+  // So a new death never ends the wait, even for a moment.
+  proved require not survivors.is_empty()
+  proved require every survivor in survivors { survivor != dead and not @has(survivor) }
   claim every other: ProcessId { @has(other) == (other == dead or (old self).has(other)) }
   claim every fence: Fence {
-    if @counts_on(fence) and (fence.dead != dead or survivors.has(fence.survivor)) {
-      (old self).counts_on(fence)
-    }
-  }
-
-  claim if (old self).has(dead) {
-    identical(self, old self)
-  } else {
-    every survivor in survivors { @has(survivor) or not @has_all_fences() }
+    result.has(fence)
+      == (fence.dead == dead and survivors.has(fence.survivor) and (old self).can_add(fence))
   }
 
   claim every fence: Fence {
-    result.has(fence) == (@awaits(fence) and not (old self).awaits(fence))
-      and if (old self).awaits(fence) { @awaits(fence) == (fence.survivor != dead) }
+    @awaits(fence) == (result.has(fence) or ((old self).awaits(fence) and fence.survivor != dead))
   }
 
-  claim if survivors.is_empty() {
-    result.is_empty() and if (old self).has_all_fences() { @has_all_fences() }
+  claim every fence: Fence {
+    @can_add(fence)
+      == ((old self).can_add(fence) and not result.has(fence) and fence.survivor != dead)
   }
 
-  if not @dead.add(dead) { return [] }
-  @awaited.swap_remove(dead)
+  claim if result.is_empty() { identical(self, old self) } else { not @has_all_fences() }
+
+  if @is_closed(dead) { return [] }
+  if not @has(dead) {
+    @dead.add(dead)
+    @open.add(dead)
+    @awaited.swap_remove(dead)
+  }
+
   var added = List<Fence>()
-  for survivor in survivors {
-    fence = Fence { survivor, dead }
-    if not @dead.has(survivor) and @awaited.get_or_insert(survivor, Set()).add(fence) {
-      added.push(fence)
+  for at, survivor in survivors {
+    invariant every fence: Fence {
+      added.has(fence)
+        == (fence.dead == dead
+          and survivors[..at].has(fence.survivor)
+          and (old self).can_add(fence))
     }
+
+    invariant every fence: Fence {
+      @awaits(fence) == (added.has(fence) or ((old self).awaits(fence) and fence.survivor != dead))
+    }
+
+    invariant if added.is_empty() and (old self).has(dead) { identical(@awaited, old @awaited) }
+
+    fence = Fence { survivor, dead }
+    is_awaited = @awaited.get(survivor) is some(fences) and fences.has(fence)
+    if is_awaited or @confirmed.has(fence) { continue }
+    @awaited.get_or_insert(survivor, Set()).add(fence)
+    added.push(fence)
   }
 
+  prove (old self).has(dead) or added.has(Fence { survivor: survivors[0], dead })
   added
+}
+
+// Nobody relies on a finished process's protection, so nobody has to fence it off.
+pub fn Deaths.add_retired(edit self, retired: ProcessId) {
+  claim every other: ProcessId { @has(other) == (other == retired or (old self).has(other)) }
+  claim every fence: Fence {
+    @awaits(fence) == ((old self).awaits(fence) and fence.survivor != retired)
+  }
+
+  claim if (old self).has_all_fences() { @has_all_fences() }
+  claim stays_correctable(old self, self)
+
+  @dead.add(retired)
+  @awaited.swap_remove(retired)
+  if @awaited.is_empty() { close_all(edit @open, edit @confirmed) }
+}
+
+fn close_all(edit open: Set<ProcessId>, edit confirmed: Set<Fence>) {
+  open = Set()
+  confirmed = Set()
+}
+
+// Between reports of deaths, a fence can be added until the wait ends, or either process retires.
+pub spec fn stays_correctable(was: Deaths, now: Deaths) -> Bool {
+  every fence: Fence {
+    is_late = now.has(fence.dead) and (now.has_all_fences() or not was.has(fence.dead))
+    now.can_add(fence) == (was.can_add(fence) and not is_late and not now.has(fence.survivor))
+  }
 }
 
 pub fn Deaths.awaited_survivors(self, except: ProcessId) -> List<ProcessId> {
@@ -128,8 +192,12 @@ pub fn Deaths.confirm(edit self, fence: Fence) -> Bool {
     other == fence or @counts_on(other) == (old self).counts_on(other)
   }
 
+  claim stays_correctable(old self, self)
+
   edit fences = @awaited.get(fence.survivor) else return false
-  fences.swap_remove(fence)
+  if not fences.swap_remove(fence) { return false }
   if fences.is_empty() { @awaited.swap_remove(fence.survivor) }
+  @confirmed.add(fence)
+  if @awaited.is_empty() { close_all(edit @open, edit @confirmed) }
   @awaited.is_empty()
 }

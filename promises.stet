@@ -215,6 +215,7 @@ internal spec fn waits_for_fences(was: Tracker, now: Tracker, cause: Cause) -> B
   cause is :deaths | :retirements
     or ((every process: ProcessId { now.knows_dead(process) == was.knows_dead(process) })
       and (if was.deaths.has_all_fences() { now.deaths.has_all_fences() })
+      and deaths.stays_correctable(was.deaths, now.deaths)
       and every fence: Fence {
         if now.counts_on(fence) and not was.counts_on(fence) {
           now.has_put_up(fence)
@@ -259,7 +260,8 @@ internal spec fn Tracker.copy_voided_by(self, cause: Cause) -> Handoff? {
 }
 
 // A report of deaths makes a process wait for a fence from each survivor that the report names,
-// and for its own.
+// and for its own, unless it has asked for that one before or the death is closed. Only the death
+// of another survivor ends the wait for it.
 internal spec fn learns_of_deaths(
   was: Tracker,
   now: Tracker,
@@ -270,13 +272,16 @@ internal spec fn learns_of_deaths(
     now.knows_dead(process) == (was.knows_dead(process) or dead.has(process))
   })
     and every fence: Fence {
-      if now.counts_on(fence) {
-        was.counts_on(fence)
-          or now.has_put_up(fence)
-          or (dead.has(fence.dead)
-            and not survivors.has(fence.survivor)
-            and fence.survivor != now.process)
-      }
+      is_named =
+        dead.has(fence.dead) and (survivors.has(fence.survivor) or fence.survivor == now.process)
+      is_due = was.deaths.awaits(fence) or (is_named and was.can_add(fence))
+      is_moot = now.knows_dead(fence.survivor) or now.writes_off(fence.dead)
+      now.can_add(fence) == (was.can_add(fence) and not is_named and not is_moot)
+        and if now.deaths.awaits(fence) {
+          is_due
+        } else {
+          not is_due or now.knows_dead(fence.survivor) or now.has_put_up(fence)
+        }
     }
 }
 
@@ -287,6 +292,7 @@ internal spec fn learns_of_retirements(was: Tracker, now: Tracker, retired: [Pro
     now.knows_dead(process) == (was.knows_dead(process) or retired.has(process))
   })
     and (if was.has_all_fences() { now.has_all_fences() })
+    and deaths.stays_correctable(was.deaths, now.deaths)
     and (every handoff: Handoff {
       if retired.has(handoff.to) and not was.knows_dead(handoff.to) {
         not now.protects(handoff)
@@ -373,6 +379,8 @@ internal spec fn Tracker.is_clear_of(self, dead: ProcessId) -> Bool {
 internal spec fn Tracker.has_put_up(self, fence: Fence) -> Bool {
   fence.survivor == @process and @is_clear_of(fence.dead)
 }
+
+internal spec fn Tracker.can_add(self, fence: Fence) -> Bool { @deaths.can_add(fence) }
 
 internal spec fn Tracker.counts_on(self, fence: Fence) -> Bool { @deaths.counts_on(fence) }
 

@@ -317,7 +317,7 @@ fn Tracker.record_deaths(edit self, dead: [ProcessId], survivors: [ProcessId]) -
   proved require not dead.has(@process)
   claim keeps_promises(old self, self, :deaths, Effects {})
   claim learns_of_deaths(old self, self, dead, survivors) and keeps_holds(old self, self)
-  claim if @deaths.has_all_fences() { identical(@deaths, old @deaths) }
+  claim if result.is_empty() { identical(self, old self) } else { not @deaths.has_all_fences() }
   claim every reference: Reference {
     @received.is_registering(reference) == (old @received).is_registering(reference)
   }
@@ -332,6 +332,7 @@ fn Tracker.record_deaths(edit self, dead: [ProcessId], survivors: [ProcessId]) -
   var fences = List<Fence>()
   for at, process in distinct_dead {
     invariant are_new_fences(fences, old @deaths, @deaths)
+    invariant every fence in fences { living.has(fence.survivor) }
     invariant identical(self, Tracker {
       ..old self,
       deaths: @deaths,
@@ -341,14 +342,22 @@ fn Tracker.record_deaths(edit self, dead: [ProcessId], survivors: [ProcessId]) -
 
     invariant keeps_promises(old self, self, :deaths, Effects {})
     invariant learns_of_deaths(old self, self, distinct_dead[..at], living)
-    invariant if @deaths.has_all_fences() { identical(@deaths, old @deaths) }
+    invariant if fences.is_empty() {
+      identical(self, old self)
+    } else {
+      not @deaths.has_all_fences()
+    }
+
     invariant every reference: Reference {
       @received.is_registering(reference) == (old @received).is_registering(reference)
     }
 
+    is_new = not @deaths.has(process)
     fences.append(@deaths.add(process, living))
-    @lent.forget(process)
-    @received.forget_sender(process)
+    if is_new {
+      @lent.forget(process)
+      @received.forget_sender(process)
+    }
   }
 
   fences
@@ -384,6 +393,7 @@ fn Tracker.has_fenced(self, dead: ProcessId) -> Bool {
 fn Tracker.request_fences(self, fences: [Fence], edit effects: Effects) {
   claim is_safe_step(self, self, old effects, effects)
   claim @has_asked_for(fences, old effects, effects)
+  claim effects.released == (old effects).released
 
   for at, fence in fences {
     invariant is_safe_step(self, self, old effects, effects)
@@ -507,8 +517,7 @@ fn Tracker.record_retirements(edit self, retired: [ProcessId]) {
   for at, process in retired {
     invariant only_records(old self, self, retired[..at]) and remembers_drops(old self, self)
 
-    // Nobody relies on a finished process's protection, so nobody has to fence it off.
-    _ = @deaths.add(process, survivors: [])
+    @deaths.add_retired(process)
     @received.forget_sender(process)
     @forget_past_holder(process)
   }

@@ -93,6 +93,10 @@ pub type Tracker {
   turns: Turns = Turns(),
 }
   claim not @deaths.has(@process)
+  // The first report of a death always calls for this process's own fence.
+  claim every fence: Fence {
+    if fence.survivor == @process and @deaths.has(fence.dead) { not @deaths.can_add(fence) }
+  }
   // No number is used before its time.
   claim every reference, list in @objects {
     reference.owner == @process
@@ -378,6 +382,9 @@ pub fn Tracker.receive(edit self, message: Message) -> Effects fails Refusal {
 //
 // The exception is a process that hadn't started when the death was first reported to anyone. It
 // may be left out, but then it has to be told of that death before its first `receive_copy`.
+//
+// To add a survivor that you forgot, report the death again, at each tracker that had the wrong
+// list. That's in time until the tracker next ends its wait about all deaths.
 pub fn Tracker.report_deaths(edit self, dead: [ProcessId], survivors: [ProcessId]) -> Effects
     fails Refusal {
   claim fails == dead.has(@process)
@@ -387,8 +394,8 @@ pub fn Tracker.report_deaths(edit self, dead: [ProcessId], survivors: [ProcessId
   claim keeps_holds(old self, self)
   claim if succeeds { learns_of_deaths(old self, self, dead, survivors) }
 
-  // The first report stands.
-  claim if dead.all(process => (old self).knows_dead(process)) {
+  // A further report changes nothing, unless it adds a survivor to a death that's still open.
+  claim if (old self).has_heard_it_all(dead, survivors) {
     identical(self, old self) and succeeds and result == Effects {}
   }
 
@@ -402,11 +409,25 @@ pub fn Tracker.report_deaths(edit self, dead: [ProcessId], survivors: [ProcessId
   if dead.has(@process) { fail :own_death }
 
   var effects = Effects {}
-  if dead.all(process => @deaths.has(process)) { return effects }
+  if dead.all(process => @deaths.is_closed(process)) { return effects }
+  is_repeat = dead.all(process => @deaths.has(process))
   fences = @record_deaths(dead, survivors)
   @request_fences(fences, edit effects)
+  prove if (old self).has_heard_it_all(dead, survivors) {
+    fences.is_empty() and effects.messages.is_empty()
+  } by {
+    prove every fence: Fence { not fences.has(fence) }
+    prove every message: Message { not effects.messages.has(message) }
+  }
+
+  if is_repeat { return effects }
+
   @give_up_on_dead_owners(edit effects)
+  prove is_safe_step_for(:deaths, old self, self, Effects {}, effects)
+  prove learns_of_deaths(old self, self, dead, survivors)
+  spec before = self
   @take_own_fences(edit effects)
+  proof report_stands(old self, before, self, dead, survivors)
   effects
 }
 

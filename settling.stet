@@ -170,6 +170,14 @@ internal spec fn Tracker.awaits_owner(self, process: ProcessId) -> Bool {
   }
 }
 
+// Whether a report has no new death, and no survivor that could still be added.
+internal spec fn Tracker.has_heard_it_all(self, dead: [ProcessId], survivors: [ProcessId]) -> Bool {
+  every process in dead {
+    @knows_dead(process)
+      and every survivor in survivors { not @can_add(Fence { survivor, dead: process }) }
+  }
+}
+
 internal spec fn Tracker.believes_retired(self, retired: [ProcessId]) -> Bool {
   every process in retired {
     process != @process and (@knows_dead(process) or not @depends_on(process))

@@ -15,6 +15,7 @@ spec fn World.is_consistent(self) -> Bool {
     and @protects_unsettled_copies()
     and @has_ordered_sources()
     and @counts_on_real_fences()
+    and @heeds_every_report()
     and @writes_off_only_the_fenced()
 }
 
@@ -30,8 +31,10 @@ spec fn World.has_true_records(self) -> Bool {
       if @written_off.has(dead) { @reported_dead.has(dead) }
     })
     and (every process in @retiring { @trackers.has(process) })
-    and (every report in @reports {
-      every dead in report.dead { @reported_dead.has(dead) }
+    and (every lull in @lulls {
+      every dead: ProcessId {
+        if lull.reader.knows_dead(dead) { @reported_dead.has(dead) }
+      }
     })
     and (every handoff: Handoff { @time_of(handoff) <= @accepted_count })
     and every reference: Reference {
@@ -122,11 +125,25 @@ spec fn World.source(self, process: ProcessId, reference: Reference) -> Handoff?
 
 spec fn World.time_of(self, handoff: Handoff) -> Int { @accepted_at.get(handoff) else 0 }
 
+// A tracker frees nothing on the strength of a fence that a report could still add.
 spec fn World.counts_on_real_fences(self) -> Bool {
   every _, tracker in @trackers {
     every fence: Fence {
-      if tracker.counts_on(fence) { @is_up(fence) }
+      if tracker.counts_on(fence) { @is_up(fence) or tracker.can_add(fence) }
     }
+  }
+}
+
+// So if it ends its wait without that fence, its reports have all left the survivor out.
+spec fn World.heeds_every_report(self) -> Bool {
+  every process: ProcessId {
+    every fence: Fence { @heeds_reports(process, fence) }
+  }
+}
+
+spec fn World.heeds_reports(self, process: ProcessId, fence: Fence) -> Bool {
+  if has_called_for(@reports, process, fence) {
+    @trackers.get(process) is some(tracker) and not tracker.can_add(fence)
   }
 }
 
@@ -289,6 +306,15 @@ spec fn is_step(was: World, now: World, step: Step) -> Bool {
       was.copies.has(handoff) or (handoff.from == step.process and after.protects(handoff))
     })
     and (every dead in was.reported_dead { now.reported_dead.has(dead) })
+    and (every reader: ProcessId {
+      every fence: Fence {
+        has_called_for(now.reports, reader, fence)
+          == (has_called_for(was.reports, reader, fence)
+            or (reader == step.process
+              and step.call is :report_deaths(dead, survivors)
+              and Report { reader, dead, survivors }.calls_for(fence)))
+      }
+    })
     and (every fence: Fence {
       now.has_left_out(fence.survivor, fence.dead)
         == (was.has_left_out(fence.survivor, fence.dead)
@@ -426,12 +452,45 @@ proof fn risk_remains(was: World, now: World, step: Step, reference: Reference) 
   }
 }
 
+proof fn report_is_heeded(was: World, now: World, step: Step, process: ProcessId, fence: Fence) {
+  require is_step(was, now, step)
+  claim now.heeds_reports(process, fence)
+
+  prove was.heeds_reports(process, fence)
+}
+
+// A report that comes after the wait has ended is too late to undo this.
+proof fn uncalled_fence_is_up(was: World, now: World, step: Step, fence: Fence) {
+  require is_step(was, now, step) and not has_called_for(now.reports, step.process, fence)
+  require now.trackers[step.process].writes_off(fence.dead)
+  require not now.trackers[step.process].knows_dead(fence.survivor)
+  claim now.is_up(fence)
+}
+
 proof fn fence_is_up(was: World, now: World, step: Step, process: ProcessId, fence: Fence) {
   require is_step(was, now, step) and now.trackers.has(process)
   claim if was.is_up(fence) { now.is_up(fence) }
-  claim if now.trackers[process].counts_on(fence) { now.is_up(fence) }
+  claim if now.trackers[process].counts_on(fence) {
+    now.is_up(fence) or now.trackers[process].can_add(fence)
+  }
+
+  prove was.heeds_reports(process, fence)
 
   if step.call is :receive(message) { prove was.is_true(message) }
+  prove if was.is_up(fence) { now.is_up(fence) }
+
+  before = was.trackers[step.process]
+  after = now.trackers[step.process]
+  if process != step.process or not after.counts_on(fence) { return }
+  if was.is_up(fence) or now.is_up(fence) { return }
+  prove not after.has_put_up(fence)
+  prove if before.counts_on(fence) { before.can_add(fence) }
+  prove if not before.knows_dead(fence.dead) { before.can_add(fence) }
+  prove before.can_add(fence)
+  prove not has_called_for(now.reports, process, fence)
+  if after.has_all_fences() { uncalled_fence_is_up(was, now, step, fence) }
+  prove if step.call is :report_retirements(_) { before.knows_dead(fence.dead) }
+  prove after.can_add(fence)
 }
 
 proof fn notice_is_true(was: World, now: World, step: Step, notice: Notice) {
@@ -486,10 +545,16 @@ proof fn stays_consistent(was: World, now: World, step: Step) {
 
   prove every process, tracker in now.trackers {
     every fence: Fence {
-      if tracker.counts_on(fence) { now.is_up(fence) }
+      if tracker.counts_on(fence) { now.is_up(fence) or tracker.can_add(fence) }
     }
   } by {
     fence_is_up(was, now, step, process, fence)
+  }
+
+  prove every process: ProcessId {
+    every fence: Fence { now.heeds_reports(process, fence) }
+  } by {
+    report_is_heeded(was, now, step, process, fence)
   }
 
   prove every fence: Fence {

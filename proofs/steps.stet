@@ -41,12 +41,9 @@ spec fn writes_off_in_time(was: Tracker, now: Tracker) -> Bool {
   }
 }
 
-// A report also stops the wait for any fence whose survivor it names as dead.
 spec fn are_new_fences(fences: [Fence], was: Deaths, now: Deaths) -> Bool {
   every fence: Fence {
-    now.has(fence.survivor)
-      or (now.awaits(fence) == (was.awaits(fence) or fences.has(fence))
-        and not (was.awaits(fence) and fences.has(fence)))
+    fences.has(fence) == (now.awaits(fence) and not was.awaits(fence))
   }
 }
 
@@ -60,6 +57,7 @@ spec fn only_records(was: Tracker, now: Tracker, retired: [ProcessId]) -> Bool {
     deaths: now.deaths,
   })
     and (if was.deaths.has_all_fences() { now.deaths.has_all_fences() })
+    and deaths.stays_correctable(was.deaths, now.deaths)
     and (every process: ProcessId {
       now.knows_dead(process) == (was.knows_dead(process) or retired.has(process))
     })
@@ -112,6 +110,31 @@ proof fn own_fences_add_up(
   require takes_only_own_fences(was, before, first, earlier)
   require takes_only_own_fences(before, now, earlier, effects)
   claim takes_only_own_fences(was, now, first, effects)
+}
+
+proof fn report_stands(
+  was: Tracker,
+  before: Tracker,
+  now: Tracker,
+  dead: [ProcessId],
+  survivors: [ProcessId],
+) {
+  require learns_of_deaths(was, before, dead, survivors) and changes_safely(before, now, :nothing)
+  require every fence: Fence {
+    if now.deaths.awaits(fence) { before.deaths.awaits(fence) }
+  }
+
+  claim learns_of_deaths(was, now, dead, survivors)
+
+  prove every fence: Fence {
+    if before.deaths.awaits(fence) and not now.deaths.awaits(fence) { now.has_put_up(fence) }
+  } by {
+    prove now.counts_on(fence) and not before.counts_on(fence)
+  }
+
+  prove every fence: Fence {
+    if before.has_put_up(fence) { now.has_put_up(fence) }
+  }
 }
 
 spec fn Tracker.has_taken_own_fences(self) -> Bool {

@@ -54,6 +54,22 @@ test "it's too late to correct a report once the wait has ended, or that of a re
   expect network.void == [network.reference]
 }
 
+test "a correction is in time if it comes with the death of the last survivor awaited" {
+  var network = Network.lent_to_ann()
+  _ = forget_bob(edit network)
+  questions = network.report_deaths(owner, each([ann, cal], [cal, ann]), everyone)
+  expect is_same_but_for_order(questions, [question(bob, ann), question(bob, cal)])
+  expect network.released == []
+}
+
+test "a death is still open while the tracker only waits for its own registration" {
+  var network = Network.lent_to_ann()
+  _ = network.lend(cal, ann)
+  network.pass(ann, owner)
+  expect network.report_deaths(owner, [ann], []) == []
+  expect network.report_deaths(owner, [ann], [bob]) == [question(bob, ann)]
+}
+
 // What a tracker that holds nothing has to ask, by the rules in NOTES.md.
 type Model {
   departed: List<ProcessId> = [],

@@ -94,11 +94,14 @@ test "a death can be reported twice, but not to the dead" {
   expect network.trackers[ann].report_deaths([ann], []) fails :own_death
 }
 
-test "a second report of a death adds no survivors to wait for" {
+test "a second report of a death only adds a survivor to wait for while that death is open" {
   var network = Network.lent_to_ann()
   network.kill([ann])
+  is_open = each(true, false)
+  if not is_open { network.deliver_all() }
   network.kill([ann], unstarted: [ProcessId(9)])
-  expect not network.retry() and network.release_count == 1
+  expect network.retry() == is_open
+  expect network.release_count == if is_open { 0 } else { 1 }
 }
 
 test "deaths that are reported one by one each take one question for each survivor" {
