@@ -13,6 +13,8 @@ proof fn is_quiet_if_silent(tracker: Tracker, questions: [Message]) {
       asks_for_fences(tracker)
       asks_about_copies(tracker, reference)
     }
+  } else {
+    prove tracker.awaits(questions[0])
   }
 }
 
