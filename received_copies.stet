@@ -133,10 +133,6 @@ pub fn ReceivedCopies.is_settled(self, handoff: Handoff) -> Bool {
 pub fn ReceivedCopies.relies_on(self, sender: ProcessId) -> Bool {
   claim result == any handoff: Handoff { @is_waiting(handoff) and handoff.from == sender }
 
-  proof if @waiting_from.get(sender) is some(copies) and copies.keys().first() is some(first) {
-    prove @is_waiting(first)
-  }
-
   @waiting_from.has(sender)
 }
 

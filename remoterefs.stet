@@ -424,7 +424,6 @@ pub fn Tracker.report_deaths(edit self, dead: [ProcessId], survivors: [ProcessId
 
   @give_up_on_dead_owners(edit effects)
   prove is_safe_step_for(:deaths, old self, self, Effects {}, effects)
-  prove learns_of_deaths(old self, self, dead, survivors)
   spec before = self
   @take_own_fences(edit effects)
   proof report_stands(old self, before, self, dead, survivors)

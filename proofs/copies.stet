@@ -52,7 +52,6 @@ proof fn copy_in_transit_is_protected(world: World, handoff: Handoff) {
   claim world.needs(handoff.from, handoff.reference)
   claim if world.trackers.get(handoff.to) is some(recipient) { not recipient.refuses(handoff) }
 
-  if world.trackers.get(handoff.to) is some(recipient) { prove world.explains(recipient, handoff) }
   sender_needs_reference(world, handoff)
 }
 
