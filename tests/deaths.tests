@@ -1,6 +1,6 @@
 // Processes that die, at the worst moments.
 
-import remoterefs { ProcessId }
+import remoterefs { Message, ProcessId }
 import ./network { Network, ann, bob, cal, owner }
 
 test "an object is released when its only holder dies" {
@@ -128,4 +128,22 @@ test "a process that was wrongly reported dead is ignored" {
   _ = network.intercept()
   network.deliver(outcast.drop(network.reference).messages)
   expect network.in_flight == [] and network.holders() == [ann, bob]
+}
+
+test "a survivor that hasn't heard of an idle process's death holds up what another's would free" {
+  var network = Network.lent_to_ann()
+  idle = ProcessId(4)
+  members = [owner, ann, bob, cal, idle]
+  network.trackers.swap_remove(ann)
+  for process in [owner, bob] { network.report_deaths(process, [ann, idle], members) }
+  network.report_deaths(cal, [ann], members)
+  network.deliver_all()
+  expect network.released == [] and network.waiting_for(owner) == [ann, cal]
+
+  network.report_deaths(cal, [idle], members)
+  effects = network.trackers[owner].retry()
+  expect effects.messages == [Message { from: owner, to: cal, body: :fence(idle) }]
+  network.apply(effects)
+  network.deliver_all()
+  expect network.released == [network.reference]
 }

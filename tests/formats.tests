@@ -74,6 +74,7 @@ test "a refusal names the right object or process" {
     (:released(reference), "object 7 of process 1 has been released, or never existed"),
     (:no_say(handoff.from), "process 2 has no say in what its message is about"),
     (:retiring, "this process is retiring"),
+    (:unfinished(handoff.from), "process 2 hasn't finished retiring"),
     (:limit_too_low(-1), "a retry's limit has to be at least 1, not -1"),
   ]
 

@@ -1,6 +1,6 @@
 // Processes that start after a death.
 
-import remoterefs { Handoff, ProcessId, Tracker }
+import remoterefs { Effects, Handoff, ProcessId, Tracker }
 import ./network { Network, ann, bob, cal, owner }
 
 const latecomer = ProcessId(9)
@@ -63,4 +63,15 @@ test "a named process that never starts holds things up until it's reported dead
   expect network.retry() and network.release_count == 0
   network.kill([latecomer])
   expect not network.retry() and network.release_count == 1
+}
+
+test "a recall frees nothing until a recipient that never starts is reported dead" {
+  var network = Network()
+  network.recall_copy(network.send_copy(owner, latecomer))
+  network.retire(owner)
+  for _ in 0..10 { network.retry() }
+  expect network.released == [] and network.waiting_for(owner) == [latecomer]
+
+  effects = network.trackers[owner].report_deaths([latecomer], [owner])
+  expect effects == Effects { released: [network.reference] } and network.has_finished(owner)
 }

@@ -1,6 +1,6 @@
 // The races that a copy can run into when messages are late, repeated or out of order.
 
-import remoterefs { Handoff, Message }
+import remoterefs { Effects, Handoff, Message }
 import ./network { Network, ann, bob, cal, owner }
 
 test "a loan takes a registration, its confirmation and word to the sender" {
@@ -168,4 +168,20 @@ test "an owner refuses a copy of an object that it has released" {
   network.drop(owner)
   forged = Handoff { reference: network.reference, from: ann, to: owner, number: 1 }
   expect network.receive_copy(forged) fails :released(_)
+}
+
+test "a process protects a copy to itself until its own answer arrives" {
+  var network = Network.lent_to_ann()
+  handoff = network.send_copy(ann, ann)
+  network.receive_copy(handoff)
+  expect network.in_flight == [Message { from: ann, to: ann, body: :settled(handoff) }]
+  expect network.trackers[ann].hold_count(network.reference) == 2
+
+  for _ in 0..2 {
+    expect network.trackers[ann].drop(network.reference) == Effects {}
+  }
+
+  expect network.waiting_for(ann) == [ann]
+  network.deliver_all()
+  expect network.released == [network.reference]
 }

@@ -165,3 +165,26 @@ test "a holder is unfinished even if the first that its owner heard from it was 
   ])
   expect network.report_retirements(owner, [ann]) fails :unfinished(ann)
 }
+
+test "the refusal to retire a holder says who hasn't finished" {
+  var network = Network()
+  _ = network.lend(owner, bob)
+  var reason = ""
+  network.report_retirements(owner, [bob]) catch refusal { reason = "{refusal}" }
+  expect reason == "process 2 hasn't finished retiring"
+}
+
+test "a missing report of a retirement holds up what a later death would free" {
+  var network = Network()
+  y = network.lend(owner, cal)
+  network.exit(ann)
+  network.report_deaths(owner, [ann], [owner, bob, cal])
+  network.kill([cal])
+  for _ in 0..10 { network.retry() }
+  expect network.released == [] and network.waiting_for(owner) == [bob, cal]
+
+  network.report_retirements(bob, [ann])
+  network.apply(network.trackers[owner].retry())
+  network.deliver_all()
+  expect network.released == [y]
+}

@@ -153,3 +153,22 @@ test "a mistake in joining doesn't stop later deaths from freeing other objects"
   expect network.void == [lost]
   expect not network.retry()
 }
+
+test "a process that hears of the owner's death first never learns that its reference is void" {
+  var network = Network.lent_to_ann()
+  handoff = network.send_copy(ann, bob)
+  network.trackers.swap_remove(ann)
+  network.report_deaths(owner, [ann], [owner])
+  expect network.released == [network.reference]
+
+  network.receive_copy(handoff)
+  network.deliver(network.intercept())
+  answer = Message { from: owner, to: bob, body: :gone(network.reference) }
+  expect network.intercept() == [answer]
+  network.trackers.swap_remove(owner)
+  network.report_deaths(bob, [owner, ann], [bob])
+
+  expect network.trackers[bob].receive(answer) == Effects {}
+  expect network.trackers[bob].retry() == Effects {}
+  expect network.trackers[bob].hold_count(network.reference) == 1 and network.void == []
+}
