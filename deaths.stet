@@ -3,10 +3,16 @@
 // A dead process's holds can't just be canceled, since it may have been protecting a copy whose
 // recipient hasn't registered yet. So each survivor first has to *fence it off*: refuse its copies
 // from now on, and finish registering for those already accepted.
+//
+// A death is *new* until its first report, and then *open* while this process waits for fences.
+// There's one wait for all deaths. When it ends they're all *closed*, as a retirement is at once.
 
 import ./wire { ProcessId }
 
 pub data Fence { survivor: ProcessId, dead: ProcessId }
+
+// A death that a report can still do something about.
+pub type Status = new | open
 
 pub type Deaths {
   dead: Set<ProcessId>,
@@ -32,7 +38,7 @@ pub fn Deaths.new() -> Deaths {
 pub fn Deaths.has(self, process: ProcessId) -> Bool { @dead.has(process) }
 
 // Whether it's too late for a report of this death to change anything.
-pub fn Deaths.is_closed(self, process: ProcessId) -> Bool {
+pub spec fn Deaths.is_closed(self, process: ProcessId) -> Bool {
   @has(process) and not @open.has(process)
 }
 
@@ -62,60 +68,135 @@ pub spec fn Deaths.first_awaited(self) -> Fence? {
   (try @awaited.values().first()).keys().first()
 }
 
-// Opens a death if it's new, and stops waiting for any of the dead process's own fences. While it's
-// open, starts to wait for each survivor that's newly named. Returns those survivors' fences.
-pub fn Deaths.add(edit self, dead: ProcessId, survivors: [ProcessId]) -> List<Fence> {
+// The deaths that a report names, once each and in its order, without those that are closed.
+pub fn Deaths.classify(self, dead: [ProcessId]) -> Map<ProcessId, Status> {
+  claim @classifies_as(dead, result)
+
+  var statuses = Map<ProcessId, Status>()
+  for at, process in dead {
+    invariant @classifies_as(dead[..at], statuses)
+
+    if not @has(process) {
+      statuses[process] = :new
+    } else if @open.has(process) {
+      statuses[process] = :open
+    }
+  }
+
+  statuses
+}
+
+pub spec fn Deaths.classifies_as(
+  self,
+  dead: [ProcessId],
+  statuses: Map<ProcessId, Status>,
+) -> Bool {
+  every process: ProcessId {
+    statuses.has(process) == (dead.has(process) and not @is_closed(process))
+      and if statuses.get(process) is some(status) { (status is :open) == @has(process) }
+  }
+}
+
+// The first report of a death. The dead process's own fences will never come, so the survivors'
+// take their place in the wait. Returns those.
+pub fn Deaths.open_death(edit self, dead: ProcessId, survivors: [ProcessId]) -> List<Fence> {
+  proved require not @has(dead)
+
   // So a new death never ends the wait, even for a moment.
   proved require not survivors.is_empty()
   proved require every survivor in survivors { survivor != dead and not @has(survivor) }
-  claim every other: ProcessId { @has(other) == (other == dead or (old self).has(other)) }
-  claim every fence: Fence {
-    result.has(fence)
-      == (fence.dead == dead and survivors.has(fence.survivor) and (old self).can_add(fence))
-  }
+  claim adds_fences(old self, self, dead, survivors, result)
+  claim not result.is_empty() and not @has_all_fences()
 
-  claim every fence: Fence {
-    @awaits(fence) == (result.has(fence) or ((old self).awaits(fence) and fence.survivor != dead))
-  }
+  @dead.add(dead)
+  @open.add(dead)
+  @awaited.swap_remove(dead)
+  fences = survivors.map(survivor => Fence { survivor, dead })
+  start_waiting(edit @awaited, fences)
+  prove is_among(@awaited, fences[0])
+  fences
+}
 
-  claim every fence: Fence {
-    @can_add(fence)
-      == ((old self).can_add(fence) and not result.has(fence) and fence.survivor != dead)
-  }
-
+// A further report of an open death. Starts to wait for the survivors that no earlier one named,
+// and returns their fences.
+pub fn Deaths.add_survivors(edit self, dead: ProcessId, survivors: [ProcessId]) -> List<Fence> {
+  proved require @has(dead) and not @is_closed(dead)
+  proved require every survivor in survivors { not @has(survivor) }
+  claim adds_fences(old self, self, dead, survivors, result)
   claim if result.is_empty() { identical(self, old self) } else { not @has_all_fences() }
 
-  if @is_closed(dead) { return [] }
-  if not @has(dead) {
-    @dead.add(dead)
-    @open.add(dead)
-    @awaited.swap_remove(dead)
-  }
+  forgotten = survivors.filter(survivor => not @has_called_for(Fence { survivor, dead }))
+  fences = forgotten.map(survivor => Fence { survivor, dead })
+  start_waiting(edit @awaited, fences)
+  prove if fences.first() is some(first) { is_among(@awaited, first) }
+  fences
+}
 
-  var added = List<Fence>()
-  for at, survivor in survivors {
-    invariant every fence: Fence {
+fn Deaths.has_called_for(self, fence: Fence) -> Bool {
+  is_among(@awaited, fence) or @confirmed.has(fence)
+}
+
+// A report of one death starts the wait for just the fences that could still be added.
+pub spec fn adds_fences(
+  was: Deaths,
+  now: Deaths,
+  dead: ProcessId,
+  survivors: [ProcessId],
+  added: [Fence],
+) -> Bool {
+  (every other: ProcessId { now.has(other) == (other == dead or was.has(other)) })
+    and (every other: ProcessId { now.is_closed(other) == was.is_closed(other) })
+    and (every fence: Fence {
       added.has(fence)
-        == (fence.dead == dead
-          and survivors[..at].has(fence.survivor)
-          and (old self).can_add(fence))
+        == (fence.dead == dead and survivors.has(fence.survivor) and was.can_add(fence))
+    })
+    and (every fence: Fence {
+      now.awaits(fence) == (added.has(fence) or (was.awaits(fence) and fence.survivor != dead))
+    })
+    and every fence: Fence {
+      now.can_add(fence) == (was.can_add(fence) and not added.has(fence) and fence.survivor != dead)
     }
+}
 
-    invariant every fence: Fence {
-      @awaits(fence) == (added.has(fence) or ((old self).awaits(fence) and fence.survivor != dead))
-    }
+fn is_among(awaited: Map<ProcessId, Set<Fence>>, fence: Fence) -> Bool {
+  awaited.get(fence.survivor) is some(fences) and fences.has(fence)
+}
 
-    invariant if added.is_empty() and (old self).has(dead) { identical(@awaited, old @awaited) }
+spec fn is_by_survivor(awaited: Map<ProcessId, Set<Fence>>) -> Bool {
+  every survivor, fences in awaited {
+    not fences.is_empty() and every fence in fences { fence.survivor == survivor }
+  }
+}
 
-    fence = Fence { survivor, dead }
-    is_awaited = @awaited.get(survivor) is some(fences) and fences.has(fence)
-    if is_awaited or @confirmed.has(fence) { continue }
-    @awaited.get_or_insert(survivor, Set()).add(fence)
-    added.push(fence)
+fn start_waiting(edit awaited: Map<ProcessId, Set<Fence>>, fences: [Fence]) {
+  proved require is_by_survivor(awaited)
+  claim is_by_survivor(awaited)
+  claim every fence: Fence {
+    is_among(awaited, fence) == (is_among(old awaited, fence) or fences.has(fence))
   }
 
-  prove (old self).has(dead) or added.has(Fence { survivor: survivors[0], dead })
-  added
+  claim if fences.is_empty() { identical(awaited, old awaited) }
+
+  for at, fence in fences {
+    invariant is_by_survivor(awaited)
+    invariant every other: Fence {
+      is_among(awaited, other) == (is_among(old awaited, other) or fences[..at].has(other))
+    }
+
+    invariant if at == 0 { identical(awaited, old awaited) }
+
+    awaited.get_or_insert(fence.survivor, Set()).add(fence)
+  }
+}
+
+// If that was the last survivor awaited, the wait ends. What the dead held is then freed, so a
+// correction would come too late. That's why it closes every death, and forgets their fences.
+fn Deaths.stop_waiting_for(edit self, survivor: ProcessId) {
+  @awaited.swap_remove(survivor)
+  if @awaited.is_empty() {
+    @open = Set()
+    @confirmed = Set()
+  }
 }
 
 // Nobody relies on a finished process's protection, so nobody has to fence it off.
@@ -128,14 +209,8 @@ pub fn Deaths.add_retired(edit self, retired: ProcessId) {
   claim if (old self).has_all_fences() { @has_all_fences() }
   claim stays_correctable(old self, self)
 
+  @stop_waiting_for(retired)
   @dead.add(retired)
-  @awaited.swap_remove(retired)
-  if @awaited.is_empty() { close_all(edit @open, edit @confirmed) }
-}
-
-fn close_all(edit open: Set<ProcessId>, edit confirmed: Set<Fence>) {
-  open = Set()
-  confirmed = Set()
 }
 
 // Between reports of deaths, a fence can be added until the wait ends, or either process retires.
@@ -195,9 +270,12 @@ pub fn Deaths.confirm(edit self, fence: Fence) -> Bool {
   claim stays_correctable(old self, self)
 
   edit fences = @awaited.get(fence.survivor) else return false
-  if not fences.swap_remove(fence) { return false }
-  if fences.is_empty() { @awaited.swap_remove(fence.survivor) }
-  @confirmed.add(fence)
-  if @awaited.is_empty() { close_all(edit @open, edit @confirmed) }
-  @awaited.is_empty()
+  if fences.size == 1 and fences.has(fence) {
+    @confirmed.add(fence)
+    @stop_waiting_for(fence.survivor)
+  } else if fences.swap_remove(fence) {
+    @confirmed.add(fence)
+  }
+
+  @has_all_fences()
 }

@@ -54,7 +54,7 @@ test "the dead leave no trace" {
   list.unregister(ann, 1)
   list.register(ann, 2)
   list.register(bob, 1)
-  _ = deaths.add(ann, [])
+  _ = deaths.open_death(ann, [bob])
   list.forget(deaths)
   expect list.processes() == [bob] and list.ended.is_empty()
 }

@@ -299,7 +299,11 @@ fn Tracker.release_if_unheld(edit self, reference: Reference, edit effects: Effe
 // As a survivor.
 
 // Those whose fences a report calls for, once each. This process is always among them.
-fn Tracker.living_survivors(self, dead: Set<ProcessId>, survivors: [ProcessId]) -> List<ProcessId> {
+fn Tracker.living_survivors(
+  self,
+  dead: Map<ProcessId, Status>,
+  survivors: [ProcessId],
+) -> List<ProcessId> {
   claim every process: ProcessId {
     result.has(process)
       == (process == @process
@@ -313,10 +317,14 @@ fn Tracker.living_survivors(self, dead: Set<ProcessId>, survivors: [ProcessId]) 
 }
 
 // Returns the fences that this process has started to wait for.
-fn Tracker.record_deaths(edit self, dead: [ProcessId], survivors: [ProcessId]) -> List<Fence> {
-  proved require not dead.has(@process)
+fn Tracker.record_deaths(
+  edit self,
+  statuses: Map<ProcessId, Status>,
+  survivors: [ProcessId],
+) -> List<Fence> {
+  proved require not statuses.has(@process) and @deaths.classifies_as(statuses.keys(), statuses)
   claim keeps_promises(old self, self, :deaths, Effects {})
-  claim learns_of_deaths(old self, self, dead, survivors) and keeps_holds(old self, self)
+  claim learns_of_deaths(old self, self, statuses.keys(), survivors) and keeps_holds(old self, self)
   claim if result.is_empty() { identical(self, old self) } else { not @deaths.has_all_fences() }
   claim every reference: Reference {
     @received.is_registering(reference) == (old @received).is_registering(reference)
@@ -324,15 +332,15 @@ fn Tracker.record_deaths(edit self, dead: [ProcessId], survivors: [ProcessId]) -
 
   claim are_new_fences(result, old @deaths, @deaths)
 
-  // Each death is paired with each survivor, so both lists are cut down first.
-  named = Set.of(dead)
-  living = @living_survivors(named, survivors)
-  distinct_dead = named.keys()
+  // Each death is paired with each survivor, so that list is cut down first.
+  living = @living_survivors(statuses, survivors)
+  dead = statuses.keys()
 
   var fences = List<Fence>()
-  for at, process in distinct_dead {
+  for at, process in dead {
     invariant are_new_fences(fences, old @deaths, @deaths)
     invariant every fence in fences { living.has(fence.survivor) }
+    invariant every other in dead { not @deaths.is_closed(other) }
     invariant identical(self, Tracker {
       ..old self,
       deaths: @deaths,
@@ -341,7 +349,7 @@ fn Tracker.record_deaths(edit self, dead: [ProcessId], survivors: [ProcessId]) -
     })
 
     invariant keeps_promises(old self, self, :deaths, Effects {})
-    invariant learns_of_deaths(old self, self, distinct_dead[..at], living)
+    invariant learns_of_deaths(old self, self, dead[..at], living)
     invariant if fences.is_empty() {
       identical(self, old self)
     } else {
@@ -352,11 +360,14 @@ fn Tracker.record_deaths(edit self, dead: [ProcessId], survivors: [ProcessId]) -
       @received.is_registering(reference) == (old @received).is_registering(reference)
     }
 
-    is_new = not @deaths.has(process)
-    fences.append(@deaths.add(process, living))
-    if is_new {
-      @lent.forget(process)
-      @received.forget_sender(process)
+    prove not dead[..at].has(process)
+    match statuses[process] {
+      :new => {
+        fences.append(@deaths.open_death(process, living))
+        @lent.forget(process)
+        @received.forget_sender(process)
+      }
+      :open => fences.append(@deaths.add_survivors(process, living))
     }
   }
 
@@ -394,10 +405,12 @@ fn Tracker.request_fences(self, fences: [Fence], edit effects: Effects) {
   claim is_safe_step(self, self, old effects, effects)
   claim @has_asked_for(fences, old effects, effects)
   claim effects.released == (old effects).released
+  claim if fences.is_empty() { effects == old effects }
 
   for at, fence in fences {
     invariant is_safe_step(self, self, old effects, effects)
     invariant @has_asked_for(fences[..at], old effects, effects)
+    invariant if at == 0 { effects == old effects }
 
     if fence.survivor != @process { @send(fence.survivor, :fence(fence.dead), edit effects) }
   }

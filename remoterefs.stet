@@ -11,7 +11,7 @@ must only panic explicitly
 part promises, protocol, settling, proofs/finishing, proofs/questions, proofs/steps
 
 import ./by_process { ByProcess }
-import ./deaths { Deaths, Fence }
+import ./deaths { Deaths, Fence, Status }
 import ./holder_list { HolderList }
 import ./received_copies { ReceivedCopies }
 import ./sent_copies { SentCopies }
@@ -409,18 +409,23 @@ pub fn Tracker.report_deaths(edit self, dead: [ProcessId], survivors: [ProcessId
   if dead.has(@process) { fail :own_death }
 
   var effects = Effects {}
-  if dead.all(process => @deaths.is_closed(process)) { return effects }
-  is_repeat = dead.all(process => @deaths.has(process))
-  fences = @record_deaths(dead, survivors)
-  @request_fences(fences, edit effects)
-  prove if (old self).has_heard_it_all(dead, survivors) {
-    fences.is_empty() and effects.messages.is_empty()
-  } by {
-    prove every fence: Fence { not fences.has(fence) }
-    prove every message: Message { not effects.messages.has(message) }
+  statuses = @deaths.classify(dead)
+  if statuses.is_empty() { return effects }
+
+  fences = @record_deaths(statuses, survivors)
+  prove learns_of_deaths(old self, self, dead, survivors)
+  prove if (old self).has_heard_it_all(dead, survivors) { fences.is_empty() } by {
+    if fences.first() is some(fence) {
+      prove fences.has(fence)
+      prove dead.has(fence.dead) and (old self).can_add(fence)
+    }
   }
 
-  if is_repeat { return effects }
+  @request_fences(fences, edit effects)
+
+  // A correction only asks the survivors that it adds. It brings no new dead owner to give up on,
+  // and it leaves this process's own fences to `retry`, so that repeating a report frees nothing.
+  if not statuses.any((_, status) => status is :new) { return effects }
 
   @give_up_on_dead_owners(edit effects)
   prove is_safe_step_for(:deaths, old self, self, Effects {}, effects)
