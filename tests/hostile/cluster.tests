@@ -86,7 +86,6 @@ pub fn Cluster.send_copy(
 pub fn Cluster.receive_copy(edit self, handoff: Handoff) {
   effects = @trackers[handoff.to].receive_copy(handoff) catch refusal {
     checks.expect_may_refuse_copy(@books, handoff, refusal)
-    if @books.is_in_transit(handoff) { @recall_copy(handoff) }
     return
   }
 
