@@ -28,7 +28,7 @@ internal spec fn keeps_promises(
 ) -> Bool {
   changes_safely(was, now, cause)
     and accounts_for_drops(was, now, cause)
-    and voids_copies_as_asked(was, now, cause)
+    and spends_copies_as_asked(was, now, cause)
     and lists_void_as_told(was, cause, effects)
     and (every message in effects.messages {
       now.may_say(message, cause) and now.stands_by(message, cause)
@@ -53,7 +53,7 @@ spec fn is_safe_step_for(
 ) -> Bool {
   changes_safely(was, now, cause)
     and accounts_for_drops(was, now, cause)
-    and voids_copies_as_asked(was, now, cause)
+    and spends_copies_as_asked(was, now, cause)
     and keeps_holds(was, now)
     and effects.void == earlier.void
     and (every message in effects.messages {
@@ -102,7 +102,7 @@ internal spec fn Tracker.may_say(self, message: Message, cause: Cause) -> Bool {
     :registered(reference, number) => cause is :message(_) and @lists(reference, message.to, number)
     :gone(reference) => @has_released(reference)
     :unregister(reference, number) => @has_left(reference, number)
-    :settled(handoff) => handoff.to == @process and @has_settled(handoff)
+    :settled(handoff) => handoff.to == @process and @has_settled_copy(handoff)
     :fenced(dead) => @is_clear_of(dead)
     :register(_, _) | :unregistered(_, _) | :inquire(_) | :recall(_) | :fence(_) => true
   }
@@ -133,7 +133,7 @@ internal spec fn keeps_its_word(was: Tracker, now: Tracker) -> Bool {
     }
   })
     and (every handoff: Handoff {
-      if was.has_settled(handoff) { now.has_settled(handoff) }
+      if was.has_settled_copy(handoff) { now.has_settled_copy(handoff) }
     })
     and (every dead: ProcessId {
       if was.is_clear_of(dead) { now.is_clear_of(dead) }
@@ -227,7 +227,7 @@ internal spec fn waits_for_fences(was: Tracker, now: Tracker, cause: Cause) -> B
 }
 
 // A copy's number stays its own, and only its arrival or its sender's recall uses that up.
-internal spec fn voids_copies_as_asked(was: Tracker, now: Tracker, cause: Cause) -> Bool {
+internal spec fn spends_copies_as_asked(was: Tracker, now: Tracker, cause: Cause) -> Bool {
   every handoff: Handoff {
     (if was.has_numbered(handoff) { now.has_numbered(handoff) })
       and (if now.protects(handoff) { was.protects(handoff) or cause is :sending })
@@ -236,16 +236,16 @@ internal spec fn voids_copies_as_asked(was: Tracker, now: Tracker, cause: Cause)
         was.has_recalled(handoff) or cause == :recalling(handoff)
       })
       and if now.has_spent(handoff) and not was.has_spent(handoff) {
-        was.copy_voided_by(cause) is some(voided)
-          and voided.to == now.process
-          and voided.from == handoff.from
-          and voided.number == handoff.number
+        was.copy_spent_by(cause) is some(spent)
+          and spent.to == now.process
+          and spent.from == handoff.from
+          and spent.number == handoff.number
       }
   }
 }
 
 // A question about a copy counts as a recall, if its reader is retiring or has released the object.
-internal spec fn Tracker.copy_voided_by(self, cause: Cause) -> Handoff? {
+internal spec fn Tracker.copy_spent_by(self, cause: Cause) -> Handoff? {
   match cause {
     :handoff(handoff) => handoff
     :message(message) => match message.body {
@@ -366,7 +366,7 @@ internal spec fn Tracker.accepts(self, handoff: Handoff) -> Bool {
 
 internal spec fn Tracker.waits_on(self, handoff: Handoff) -> Bool { @received.is_waiting(handoff) }
 
-internal spec fn Tracker.has_settled(self, handoff: Handoff) -> Bool {
+internal spec fn Tracker.has_settled_copy(self, handoff: Handoff) -> Bool {
   @refuses(handoff) and not @waits_on(handoff)
 }
 

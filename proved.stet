@@ -115,7 +115,7 @@ pub fn run(steps: [Step]) -> World {
 
   // Once the messages about an object have settled, it has been released unless it's still held.
   claim every reference: Reference {
-    if result.has_settled(reference) and not result.released.has(reference) {
+    if result.has_settled_object(reference) and not result.released.has(reference) {
       any process: ProcessId { result.is_held_by(process, reference) }
     }
   } by {
@@ -125,7 +125,7 @@ pub fn run(steps: [Step]) -> World {
   // Its owner then lists exactly the live processes that hold it, unless it was released early.
   claim every reference: Reference {
     every process: ProcessId {
-      if result.has_settled(reference) {
+      if result.has_settled_object(reference) {
         result.trackers[reference.owner].lists(reference, process, 1)
           == (result.is_held_by(process, reference) and not result.released.has(reference))
       }
@@ -137,7 +137,7 @@ pub fn run(steps: [Step]) -> World {
   // If it was, each of them has been told.
   claim every reference in result.released {
     every process: ProcessId {
-      if result.has_settled(reference) and result.is_held_by(process, reference) {
+      if result.has_settled_object(reference) and result.is_held_by(process, reference) {
         result.notices.has(Notice { process, reference })
       }
     }
@@ -178,7 +178,7 @@ pub fn run(steps: [Step]) -> World {
   // No live process relies on a finished one's copy, or could still accept one.
   claim every handoff in result.copies {
     if result.has_finished(handoff.from) and not result.reported_dead.has(handoff.to) {
-      result.trackers.get(handoff.to) is some(recipient) and recipient.has_settled(handoff)
+      result.trackers.get(handoff.to) is some(recipient) and recipient.has_settled_copy(handoff)
     }
   }
 
@@ -247,7 +247,7 @@ fn World.is_in_transit(self, handoff: Handoff) -> Bool {
 }
 
 // The owner has written off all the dead, and no live process is waiting to hear about this object.
-spec fn World.has_settled(self, reference: Reference) -> Bool {
+spec fn World.has_settled_object(self, reference: Reference) -> Bool {
   @trackers.get(reference.owner) is some(owner)
     and owner.has_exported(reference)
     and (every dead in @reported_dead { owner.writes_off(dead) })
@@ -280,7 +280,7 @@ pub proof fn quiet_world_has_settled(world: World, reference: Reference) {
   require world.trackers.get(reference.owner) is some(owner)
     and owner.has_exported(reference)
     and every dead in world.reported_dead { owner.knows_dead(dead) }
-  claim world.has_settled(reference)
+  claim world.has_settled_object(reference)
 }
 
 pub proof fn quiet_world_has_settled_for(world: World, process: ProcessId) {

@@ -32,7 +32,8 @@ pub data Effects {
   // Objects of this process that nothing refers to any more. Each is only ever returned once.
   released: List<Reference> = [],
   // References that this process accepted, though their owners have released the objects. That
-  // takes a mistake in joining. Stop using them, and drop any holds as usual.
+  // takes a mistake in joining, or a false report of a death or a retirement. Stop using them, and
+  // drop any holds as usual.
   void: List<Reference> = [],
 }
 
@@ -245,7 +246,7 @@ pub fn Tracker.receive_copy(edit self, handoff: Handoff) -> Effects fails Refusa
   if @deaths.has(handoff.from) { fail :dead_process(handoff.from) }
   if @received.is_spent(handoff) { fail :spent_copy(handoff) }
 
-  // This takes a forged copy, or a mistake in joining.
+  // This takes a forged copy, a mistake in joining or a false report.
   reference = handoff.reference
   if reference.owner == @process and not @objects.has(reference) { fail :released(reference) }
   if @retiring { fail :retiring }

@@ -40,7 +40,8 @@ pub data Message { from: ProcessId, to: ProcessId, body: Body }
 
 pub Message is Json, Bytes
 
-// Each question has one answer, and is asked again until that arrives.
+// Questions, each followed by its answers. A registration has two that are possible, and the two
+// questions about a copy share one. Retries repeat a question until an answer arrives.
 pub type Body =
   // A holder asks the owner to list it under this number.
   | register(Reference, Serial)

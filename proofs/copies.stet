@@ -76,7 +76,7 @@ spec fn fits_copies(
   effects: Effects,
   sent: Handoff?,
 ) -> Bool {
-  remoterefs.voids_copies_as_asked(was, now, cause_of(call))
+  remoterefs.spends_copies_as_asked(was, now, cause_of(call))
     and (if sent is some(handoff) {
       handoff.from == now.process and now.has_numbered(handoff) and not was.has_numbered(handoff)
     })
@@ -129,8 +129,8 @@ proof fn belief_is_explained(
   }
 
   caller = was.trackers[step.process]
-  if not caller.is_retiring() and caller.copy_voided_by(cause_of(step.call)) is some(voided) {
-    prove was.copies.has(voided) and was.has_numbered(voided)
+  if not caller.is_retiring() and caller.copy_spent_by(cause_of(step.call)) is some(spent) {
+    prove was.copies.has(spent) and was.has_numbered(spent)
   }
 }
 

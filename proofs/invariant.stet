@@ -99,7 +99,7 @@ spec fn World.protects_unsettled_copies(self) -> Bool {
 spec fn World.is_covered(self, handoff: Handoff) -> Bool {
   @written_off.has(handoff.to)
     or (@trackers.get(handoff.from) is some(sender) and sender.protects(handoff))
-    or (@trackers.get(handoff.to) is some(recipient) and recipient.has_settled(handoff))
+    or (@trackers.get(handoff.to) is some(recipient) and recipient.has_settled_copy(handoff))
 }
 
 // This rules out a ring of processes that only cover for each other.
@@ -180,7 +180,7 @@ proof fn sender_needs_reference(world: World, handoff: Handoff) {
   require world.copies.has(handoff) and not world.written_off.has(handoff.to)
   require not world.is_barred(handoff)
   require if world.trackers.get(handoff.to) is some(recipient) {
-    not recipient.has_settled(handoff)
+    not recipient.has_settled_copy(handoff)
   }
 
   claim world.needs(handoff.from, handoff.reference)

@@ -66,7 +66,7 @@ spec fn World.is_stale(self, process: ProcessId, reference: Reference, number: S
 // What follows from the invariant.
 
 proof fn settled_list_is_exact(world: World, process: ProcessId, reference: Reference) {
-  require world.is_consistent() and world.is_accounted_for() and world.has_settled(reference)
+  require world.is_consistent() and world.is_accounted_for() and world.has_settled_object(reference)
   claim world.trackers[reference.owner].lists(reference, process, 1)
     == (world.is_held_by(process, reference) and not world.released.has(reference))
   claim if world.is_held_by(process, reference) and world.released.has(reference) {
@@ -90,7 +90,7 @@ proof fn settled_list_is_exact(world: World, process: ProcessId, reference: Refe
 }
 
 proof fn unreleased_object_is_held(world: World, reference: Reference) {
-  require world.is_consistent() and world.is_accounted_for() and world.has_settled(reference)
+  require world.is_consistent() and world.is_accounted_for() and world.has_settled_object(reference)
   require not world.released.has(reference)
   claim any process: ProcessId { world.is_held_by(process, reference) }
 
