@@ -8,7 +8,8 @@ pub module
 
 must only panic explicitly
 
-part promises, protocol, settling, proofs/finishing, proofs/questions, proofs/steps
+part promises, protocol, reports, settling, waiting
+part proofs/finishing, proofs/questions, proofs/steps
 
 import ./by_process { ByProcess }
 import ./deaths { Deaths, Fence, Status }

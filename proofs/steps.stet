@@ -1,4 +1,4 @@
-// What the steps within a call promise, so that the call can keep the claims in settling.stet.
+// What the steps within a call promise, so that the call can keep its claims in remoterefs.stet.
 
 part of remoterefs
 
