@@ -2,7 +2,7 @@
 // Stet's limit on a test's steps if its time grew with the square of its size.
 
 import remoterefs { Message, ProcessId, Tracker }
-import ./network { Network, ann, bob, cal, owner }
+import ./network { Network, ann, bob, cal, owner, x }
 
 const me = ProcessId(0)
 
@@ -76,7 +76,7 @@ test "questions about deaths are answered while 100,000 registrations are unconf
 
 test "100,000 copies can be asked about while they wait on one registration" {
   var network = Network.lent_to_ann()
-  copies = List.filled_by(100_000, _ => network.send_copy(ann, bob))
+  copies = List.filled_by(100_000, _ => network.send_copy(ann, x, to: bob))
   for handoff in copies { network.receive_copy(handoff) }
   registration = network.intercept()
   questions = network.trackers[ann].retry().messages
@@ -94,9 +94,9 @@ fn network_with_backlogs(size: Int) -> Network {
   var network = Network()
   for process in [owner, ann, bob] {
     for _ in 0..size {
-      network.reference = network.trackers[cal].export()
-      network.pass(cal, process)
-      network.drop(process)
+      reference = network.export(cal)
+      network.pass(cal, reference, to: process)
+      network.drop(process, reference)
     }
   }
 
@@ -104,10 +104,10 @@ fn network_with_backlogs(size: Int) -> Network {
   network.deliver(network.intercept())
   for process in [owner, ann, bob] {
     for _ in 0..size {
-      network.reference = network.trackers[cal].export()
-      network.pass(cal, process)
-      _ = network.send_copy(process, cal)
-      _ = network.trackers[process].export()
+      reference = network.export(cal)
+      network.pass(cal, reference, to: process)
+      _ = network.send_copy(process, reference, to: cal)
+      _ = network.export(process)
     }
 
     _ = network.trackers[process].report_deaths(processes(1000, size), [owner, ann, bob, cal])
@@ -121,19 +121,19 @@ test "no step of a loan is slowed by what's waiting for an unreachable process" 
   count = 50_000
   var network = network_with_backlogs(count)
   for dead in processes(1000, count) {
-    network.reference = network.trackers[owner].export()
-    network.pass(owner, ann)
-    handoff = network.send_copy(ann, bob)
+    reference = network.export(owner)
+    network.pass(owner, reference, to: ann)
+    handoff = network.send_copy(ann, reference, to: bob)
     network.in_flight.push(Message { from: ann, to: bob, body: :inquire(handoff) })
     network.receive_copy(handoff)
-    network.trackers[bob].hold(network.reference)
+    network.trackers[bob].hold(reference)
     network.deliver_all()
-    network.recall_copy(network.send_copy(ann, bob))
-    expect network.trackers[ann].protected_copies(network.reference).size == 1
-    for process in [owner, ann, bob, bob] { network.drop(process) }
+    network.recall_copy(network.send_copy(ann, reference, to: bob))
+    expect network.trackers[ann].protected_copies(reference).size == 1
+    for process in [owner, ann, bob, bob] { network.drop(process, reference) }
     network.in_flight.push(Message { from: owner, to: ann, body: :fence(dead) })
     network.deliver_all()
-    expect network.holders() == []
+    expect network.holders(reference) == []
   }
 }
 

@@ -2,7 +2,7 @@
 
 import random
 import remoterefs { Effects, Message, ProcessId, Tracker }
-import ./network { Network, ann, bob, cal, is_same_but_for_order, owner }
+import ./network { Network, ann, bob, cal, is_same_but_for_order, owner, x }
 
 const everyone = [owner, bob, cal]
 
@@ -12,7 +12,7 @@ fn question(to: ProcessId, dead: ProcessId) -> Message {
 
 // Ann dies while Bob is registering, and the owner's report forgets him. Returns his registration.
 fn forget_bob(edit network: Network) -> List<Message> {
-  network.pass(ann, bob)
+  network.pass(ann, x, to: bob)
   registration = network.intercept()
   network.trackers.swap_remove(ann)
   network.report_deaths(owner, [ann], [owner, cal])
@@ -31,10 +31,10 @@ test "a corrected report keeps the object for the survivor that was forgotten" {
 
   network.deliver(registration)
   network.retry()
-  expect network.holders() == [bob] and network.void == []
-  network.drop(bob)
+  expect network.holders(x) == [bob] and network.void == []
+  network.drop(bob, x)
   network.deliver_all()
-  expect network.release_count == 1
+  expect network.released == [x]
 }
 
 test "it's too late to correct a report once the wait has ended, or that of a retirement" {
@@ -45,13 +45,13 @@ test "it's too late to correct a report once the wait has ended, or that of a re
   expect network.trackers[owner].report_deaths([retired], everyone) == Effects {}
   network.report_deaths(cal, [ann], everyone)
   network.deliver_all()
-  expect network.release_count == 1
+  expect network.released == [x]
 
   expect network.trackers[owner].report_deaths([ann], everyone) == Effects {}
   expect network.trackers[owner].retry() == Effects {}
   network.deliver(registration)
   network.deliver_all()
-  expect network.void == [network.reference]
+  expect network.void == [x]
 }
 
 test "a correction is in time if it comes with the death of the last survivor awaited" {
@@ -64,8 +64,8 @@ test "a correction is in time if it comes with the death of the last survivor aw
 
 test "a death is still open while the tracker only waits for its own registration" {
   var network = Network.lent_to_ann()
-  _ = network.lend(cal, ann)
-  network.pass(ann, owner)
+  y = network.lend(cal, ann)
+  network.pass(ann, y, to: owner)
   expect network.report_deaths(owner, [ann], []) == []
   expect network.report_deaths(owner, [ann], [bob]) == [question(bob, ann)]
 }

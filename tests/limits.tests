@@ -1,12 +1,12 @@
 // Retrying with a limit on the number of messages.
 
 import remoterefs { Message, Reference }
-import ./network { Network, ann, bob, cal, is_same_but_for_order, owner }
+import ./network { Network, ann, bob, cal, is_same_but_for_order, owner, x }
 
 // Ann borrows some new objects and drops them, but those messages are lost. Returns the drops.
 fn lose_drops(edit network: Network, count: Int) -> List<Message> {
   references = List.filled_by(count, _ => network.lend(owner, ann))
-  for reference in references { network.apply(network.trackers[ann].drop(reference)) }
+  for reference in references { network.drop(ann, reference) }
   network.intercept()
 }
 
@@ -41,12 +41,12 @@ test "a limit below 1 is refused, and one with room for every message returns th
 
 test "the limit counts every kind of message, and only holds for that call" {
   var network = Network()
-  x = network.lend(owner, ann)
-  _ = network.lend(owner, ann)
-  network.apply(network.trackers[ann].drop(x))
-  network.recall_copy(network.send_copy(ann, bob))
-  network.reference = network.trackers[owner].export()
-  network.pass(owner, ann)
+  dropped = network.lend(owner, ann)
+  kept = network.lend(owner, ann)
+  network.drop(ann, dropped)
+  network.recall_copy(network.send_copy(ann, kept, to: bob))
+  fresh = network.export(owner)
+  network.pass(owner, fresh, to: ann)
   network.apply(network.trackers[ann].report_deaths([cal], [ann, bob]))
   questions = network.intercept()
   expect questions.map(question => question.body)
@@ -63,13 +63,12 @@ test "a limited retry releases all that it can, and the limit counts the drops t
   drops = borrowed.map(reference => drop_of(network, reference))
   lent = List.filled_by(2, _ => network.lend(ann, cal))
   for reference in borrowed {
-    network.reference = reference
-    _ = network.send_copy(ann, cal)
-    network.drop(ann)
+    _ = network.send_copy(ann, reference, to: cal)
+    network.drop(ann, reference)
   }
 
-  _ = network.lend(owner, cal)
-  network.pass(cal, ann)
+  y = network.lend(owner, cal)
+  network.pass(cal, y, to: ann)
   registration = network.intercept()
   network.trackers.swap_remove(bob)
   network.kill([cal])
@@ -124,7 +123,7 @@ test "questions for an unreachable process don't crowd out those for the others"
 
 test "a question about a lost copy doesn't crowd out those about a death" {
   var network = Network()
-  _ = network.send_copy(owner, ann)
+  _ = network.send_copy(owner, x, to: ann)
   y = network.lend(owner, cal)
   network.kill([cal])
   _ = network.intercept()

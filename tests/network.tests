@@ -1,4 +1,4 @@
-// A few processes that share one object, and a network whose every delivery a test chooses.
+// A few processes, and a network whose every delivery a test chooses.
 
 import remoterefs { Effects, Handoff, Message, ProcessId, Reference, Tracker }
 
@@ -7,44 +7,55 @@ pub const ann = ProcessId(1)
 pub const bob = ProcessId(2)
 pub const cal = ProcessId(3)
 
+// The object that every network starts with.
+pub const x = Reference { owner, object: 1 }
+
 pub data Network {
   trackers: Map<ProcessId, Tracker>,
-  reference: Reference,
   in_flight: List<Message> = [],
-  release_count: Int = 0,
   released: List<Reference> = [],
   void: List<Reference> = [],
 }
 
-// The owner has exported the object, and holds it.
+// The owner has exported x, and holds it.
 pub fn Network.new() -> Network {
   var trackers = Map.of([owner, ann, bob, cal], process => (process, Tracker(process)))
-  reference = trackers[owner].export()
-  Network { trackers, reference }
+  expect trackers[owner].export() == x
+  Network { trackers }
 }
 
-// Ann is the only holder, and all messages have been delivered.
+// Ann is the only holder of x, and all messages have been delivered.
 pub fn Network.lent_to_ann() -> Network {
   var network = Network()
-  network.pass(owner, ann)
-  network.drop(owner)
+  network.pass(owner, x, to: ann)
+  network.drop(owner, x)
   network.deliver_all()
   network
 }
 
 pub fn Network.apply(edit self, effects: Effects) {
   @in_flight.extend(effects.messages)
-  @release_count += effects.released.size
   @released.extend(effects.released)
   @void.extend(effects.void)
 }
 
-pub fn Network.holders(self) -> List<ProcessId> { @trackers[owner].holders(@reference) }
+pub fn Network.holders(self, reference: Reference) -> List<ProcessId> {
+  @trackers[reference.owner].holders(reference)
+}
 
-pub fn Network.drop(edit self, process: ProcessId) { @apply(@trackers[process].drop(@reference)) }
+pub fn Network.export(edit self, process: ProcessId) -> Reference { @trackers[process].export() }
 
-pub fn Network.send_copy(edit self, from: ProcessId, to: ProcessId) -> Handoff {
-  @trackers[from].send_copy(@reference, to)
+pub fn Network.drop(edit self, process: ProcessId, reference: Reference) {
+  @apply(@trackers[process].drop(reference))
+}
+
+pub fn Network.send_copy(
+  edit self,
+  from: ProcessId,
+  reference: Reference,
+  to: ProcessId,
+) -> Handoff {
+  @trackers[from].send_copy(reference, to)
 }
 
 pub fn Network.receive_copy(edit self, handoff: Handoff) {
@@ -56,17 +67,17 @@ pub fn Network.recall_copy(edit self, handoff: Handoff) {
 }
 
 // Sends a copy that arrives at once.
-pub fn Network.pass(edit self, from: ProcessId, to: ProcessId) {
-  @receive_copy(@send_copy(from, to))
+pub fn Network.pass(edit self, from: ProcessId, reference: Reference, to: ProcessId) {
+  @receive_copy(@send_copy(from, reference, to))
 }
 
-// Makes a new object the shared one, with `to` as its only holder, and delivers all messages.
+// Exports a new object, leaves `to` as its only holder, and delivers all messages.
 pub fn Network.lend(edit self, from: ProcessId, to: ProcessId) -> Reference {
-  @reference = @trackers[from].export()
-  @pass(from, to)
-  @drop(from)
+  reference = @export(from)
+  @pass(from, reference, to)
+  @drop(from, reference)
   @deliver_all()
-  @reference
+  reference
 }
 
 pub fn Network.retire(edit self, process: ProcessId) { @apply(@trackers[process].retire()) }

@@ -1,7 +1,7 @@
 // Telling the others that a process has retired.
 
 import remoterefs { Effects, Message, ProcessId, Tracker }
-import ./network { Network, ann, bob, cal, owner }
+import ./network { Network, ann, bob, cal, owner, x }
 
 fn report_cals_death(edit network: Network, to: [ProcessId]) {
   network.trackers.swap_remove(cal)
@@ -12,7 +12,7 @@ fn report_cals_death(edit network: Network, to: [ProcessId]) {
 
 test "reporting a retirement to 100 processes sends no messages" {
   var network = Network.lent_to_ann()
-  network.trackers[ann].hold(network.reference)
+  network.trackers[ann].hold(x)
   _ = network.lend(owner, ann)
   network.retire(ann)
   _ = network.intercept()
@@ -28,7 +28,7 @@ test "reporting a retirement to 100 processes sends no messages" {
 
 test "a report that names a listed holder, or a sender that's relied on, is refused whole" {
   var network = Network.lent_to_ann()
-  handoff = network.send_copy(ann, bob)
+  handoff = network.send_copy(ann, x, to: bob)
   network.retire(ann)
   network.retry()
   idle = ProcessId(5)
@@ -38,7 +38,7 @@ test "a report that names a listed holder, or a sender that's relied on, is refu
   network.receive_copy(handoff)
   expect network.report_retirements(bob, [ann]) fails :unfinished(ann)
   network.deliver_all()
-  expect network.holders() == [bob] and network.has_finished(ann)
+  expect network.holders(x) == [bob] and network.has_finished(ann)
   for process in [owner, bob] { network.report_retirements(process, [ann]) }
 }
 
@@ -52,7 +52,6 @@ test "a refusal names the tracker's own death, or else the first that's new and 
 
 test "a report stands in for a retired owner's last answer" {
   var network = Network.lent_to_ann()
-  x = network.reference
   y = network.lend(ann, owner)
   for process in [owner, ann] { network.retire(process) }
   network.deliver(network.intercept())
@@ -66,19 +65,19 @@ test "a report stands in for a retired owner's last answer" {
 
 test "copies to a retired process are given up while a death is unanswered, and no others" {
   var network = Network()
-  _ = network.send_copy(owner, cal)
-  network.drop(owner)
+  _ = network.send_copy(owner, x, to: cal)
+  network.drop(owner, x)
   _ = network.lend(owner, cal)
-  network.reference = network.trackers[owner].export()
-  _ = network.send_copy(owner, ann)
-  network.drop(owner)
+  y = network.export(owner)
+  _ = network.send_copy(owner, y, to: ann)
+  network.drop(owner, y)
   report_cals_death(edit network, to: [owner, ann])
   network.trackers.swap_remove(bob)
   network.deliver_all()
 
   network.exit(ann)
   network.report_retirements(owner, each([ann, ann], [cal, ann]))
-  expect network.released == [network.reference]
+  expect network.released == [y]
 }
 
 test "a report releases what the dead held, if the retired process's answer was the last" {
@@ -97,8 +96,8 @@ test "a report releases what the dead held, if the retired process's answer was 
 test "it does so even if the tracker was still registering when it heard of the death" {
   var network = Network()
   y = network.lend(owner, cal)
-  _ = network.lend(bob, cal)
-  network.pass(cal, owner)
+  z = network.lend(bob, cal)
+  network.pass(cal, z, to: owner)
   report_cals_death(edit network, to: [owner, bob])
   network.deliver_all()
 
@@ -108,8 +107,8 @@ test "it does so even if the tracker was still registering when it heard of the 
 
 test "one process may be told of a retirement and another of a death" {
   var network = Network()
-  _ = network.send_copy(owner, ann)
-  network.drop(owner)
+  _ = network.send_copy(owner, x, to: ann)
+  network.drop(owner, x)
   network.exit(ann)
   network.report_retirements(bob, [ann])
   network.apply(network.trackers[owner].report_deaths([ann], [owner, bob]))
@@ -118,7 +117,7 @@ test "one process may be told of a retirement and another of a death" {
   expect network.trackers[bob].report_deaths([ann], [owner, bob]) == Effects {}
   expect network.released == []
   network.deliver_all()
-  expect network.released == [network.reference]
+  expect network.released == [x]
 }
 
 test "a second report of either kind doesn't even do what the next retry would" {
@@ -126,8 +125,8 @@ test "a second report of either kind doesn't even do what the next retry would" 
   network.exit(ann)
   network.report_retirements(owner, [ann])
   y = network.lend(owner, cal)
-  _ = network.lend(bob, cal)
-  network.pass(cal, owner)
+  z = network.lend(bob, cal)
+  network.pass(cal, z, to: owner)
   network.kill([cal])
   network.deliver_all()
 
@@ -140,28 +139,28 @@ test "a second report of either kind doesn't even do what the next retry would" 
 
 test "a report ends a registration that only a copy to the retired process was keeping" {
   var network = Network.lent_to_ann()
-  _ = network.send_copy(ann, bob)
+  _ = network.send_copy(ann, x, to: bob)
   network.retire(ann)
   network.exit(bob)
   network.report_retirements(ann, [bob])
   network.deliver_all()
-  expect network.release_count == 1 and network.has_finished(ann)
+  expect network.released == [x] and network.has_finished(ann)
 }
 
 test "a retired process counts as dead" {
   var network = Network()
   network.exit(ann)
   network.report_retirements(owner, [ann])
-  expect network.send_copy(owner, ann) fails :dead_process(ann)
-  network.deliver([Message { from: ann, to: owner, body: :register(network.reference, 1) }])
-  expect network.in_flight == [] and network.holders() == [owner]
+  expect network.send_copy(owner, x, to: ann) fails :dead_process(ann)
+  network.deliver([Message { from: ann, to: owner, body: :register(x, 1) }])
+  expect network.in_flight == [] and network.holders(x) == [owner]
 }
 
 test "a holder is unfinished even if the first that its owner heard from it was a drop" {
   var network = Network()
   network.deliver([
-    Message { from: ann, to: owner, body: :unregister(network.reference, 1) },
-    Message { from: ann, to: owner, body: :register(network.reference, 2) },
+    Message { from: ann, to: owner, body: :unregister(x, 1) },
+    Message { from: ann, to: owner, body: :register(x, 2) },
   ])
   expect network.report_retirements(owner, [ann]) fails :unfinished(ann)
 }

@@ -1,7 +1,7 @@
 // A process that retires, up to the moment when it may exit.
 
 import remoterefs { Effects, Handoff, Message, Reference, Tracker }
-import ./network { Network, ann, bob, cal, owner }
+import ./network { Network, ann, bob, cal, owner, x }
 
 test "an idle process has finished as soon as it retires, and not before" {
   var tracker = Tracker(ann)
@@ -12,7 +12,6 @@ test "an idle process has finished as soon as it retires, and not before" {
 
 test "a retiring process gives up all its holds, and finishes when the drops are answered" {
   var network = Network.lent_to_ann()
-  x = network.reference
   y = network.lend(owner, ann)
   network.trackers[ann].hold(x)
   network.retire(ann)
@@ -31,67 +30,67 @@ test "a retiring process gives up all its holds, and finishes when the drops are
 
 test "a retiring process still protects a copy that's delayed" {
   var network = Network.lent_to_ann()
-  handoff = network.send_copy(ann, bob)
+  handoff = network.send_copy(ann, x, to: bob)
   network.retire(ann)
   network.retry()
   expect network.waiting_for(ann) == [bob]
-  expect network.holders() == [ann] and not network.has_finished(ann)
+  expect network.holders(x) == [ann] and not network.has_finished(ann)
 
   network.receive_copy(handoff)
   network.deliver_all()
-  expect network.holders() == [bob] and network.has_finished(ann)
+  expect network.holders(x) == [bob] and network.has_finished(ann)
 }
 
 test "a retiring owner serves what it has lent, and nobody has to recall a copy that it refuses" {
   var network = Network()
-  x = network.lend(ann, owner)
-  y = network.trackers[ann].export()
-  expect network.trackers[ann].retire() == Effects { released: [y] }
+  lent = network.lend(ann, owner)
+  unlent = network.export(ann)
+  expect network.trackers[ann].retire() == Effects { released: [unlent] }
   expect network.waiting_for(ann) == [owner]
-  expect network.trackers[ann].hold(x) fails :retiring
+  expect network.trackers[ann].hold(lent) fails :retiring
 
-  handoff = network.send_copy(owner, ann)
-  network.drop(owner)
+  handoff = network.send_copy(owner, lent, to: ann)
+  network.drop(owner, lent)
   expect network.receive_copy(handoff) fails :retiring
   expect not network.has_finished(ann)
   network.retry()
-  expect network.released == [x] and network.has_finished(ann)
+  expect network.released == [lent] and network.has_finished(ann)
 }
 
 test "a retiring owner lists a new holder" {
   var network = Network.lent_to_ann()
   network.retire(owner)
-  network.pass(ann, bob)
-  network.drop(ann)
+  network.pass(ann, x, to: bob)
+  network.drop(ann, x)
   expect not network.retry()
-  expect network.holders() == [bob] and not network.has_finished(owner)
+  expect network.holders(x) == [bob] and not network.has_finished(owner)
 }
 
 test "a process that retires while it's registering keeps its sender waiting until it's listed" {
   var network = Network.lent_to_ann()
-  network.pass(ann, bob)
-  network.drop(ann)
-  handoff = network.send_copy(bob, cal)
+  network.pass(ann, x, to: bob)
+  network.drop(ann, x)
+  handoff = network.send_copy(bob, x, to: cal)
   network.retire(bob)
   _ = network.intercept()
   network.deliver(network.trackers[ann].retry().messages)
   expect network.in_flight == [] and not network.has_finished(bob)
 
   network.retry()
-  expect network.holders() == [bob]
+  expect network.holders(x) == [bob]
   network.receive_copy(handoff)
   network.deliver_all()
-  expect network.holders() == [cal] and network.has_finished(bob)
+  expect network.holders(x) == [cal] and network.has_finished(bob)
 }
 
 test "a copy that a retiring process sent to itself doesn't hold it up" {
   var network = Network.lent_to_ann()
-  handoff = network.send_copy(ann, ann)
+  handoff = network.send_copy(ann, x, to: ann)
   network.retire(ann)
   expect network.receive_copy(handoff) fails :retiring
   expect network.waiting_for(ann) == [ann]
   network.retry()
-  expect network.release_count == 1 and network.has_finished(ann)
+  expect network.released == [x] and network.has_finished(ann)
 }
 
 test "an open question about a death doesn't hold up a retirement" {
@@ -104,7 +103,6 @@ test "an open question about a death doesn't hold up a retirement" {
 
 test "any other reason for a refusal comes before retiring" {
   var network = Network.lent_to_ann()
-  x = network.reference
   network.kill([cal])
   network.retire(ann)
 
@@ -131,16 +129,16 @@ test "any tracker says whom it's waiting for, once each and in order" {
   for _ in 0..2 { _ = network.lend(owner, cal) }
   expect network.waiting_for(owner) == [cal] and network.waiting_for(cal) == []
 
-  network.reference = network.trackers[bob].export()
-  network.pass(bob, owner)
+  y = network.export(bob)
+  network.pass(bob, y, to: owner)
   expect network.waiting_for(owner) == [bob, cal]
-  for to in [cal, ann, ann] { _ = network.send_copy(owner, to) }
+  for to in [cal, ann, ann] { _ = network.send_copy(owner, y, to) }
   expect network.waiting_for(owner) == [ann, bob, cal]
 }
 
 test "a dead holder or recipient is waited for until the survivors have answered" {
   var network = Network()
-  _ = network.send_copy(owner, bob)
+  _ = network.send_copy(owner, x, to: bob)
   _ = network.lend(owner, cal)
   network.kill([bob, cal])
   expect network.waiting_for(owner) == [ann, bob, cal]
@@ -160,14 +158,14 @@ test "a process that a dead holder is keeping names the survivor that hasn't ans
   network.report_deaths(bob, [ann], survivors)
   network.apply(network.trackers[owner].retry())
   network.deliver_all()
-  expect network.release_count == 1
+  expect network.released == [x]
   expect network.has_finished(owner) and network.waiting_for(owner) == []
 }
 
 test "a retiring process covers for a dead recipient until the next one has registered" {
   var network = Network.lent_to_ann()
-  network.pass(ann, bob)
-  network.pass(bob, cal)
+  network.pass(ann, x, to: bob)
+  network.pass(bob, x, to: cal)
   _ = network.intercept()
   network.retire(ann)
   network.kill([bob])
@@ -175,5 +173,5 @@ test "a retiring process covers for a dead recipient until the next one has regi
   expect network.waiting_for(ann) == [bob, cal] and not network.has_finished(ann)
 
   for _ in 0..2 { network.retry() }
-  expect network.has_finished(ann) and network.holders() == [cal] and network.released == []
+  expect network.has_finished(ann) and network.holders(x) == [cal] and network.released == []
 }

@@ -1,7 +1,7 @@
 // Messages from a process with no say in the matter, honestly marked as its own.
 
 import remoterefs { Body, Handoff, Message, ProcessId }
-import ./network { Network, ann, bob, owner }
+import ./network { Network, ann, bob, owner, x }
 
 const stranger = ProcessId(7)
 
@@ -12,17 +12,17 @@ fn expect_refused(edit network: Network, to: ProcessId, body: Body) {
 // The owner has dropped the object, so only its copy to Ann keeps that alive.
 fn copy_in_transit() -> (Network, Handoff) {
   var network = Network()
-  handoff = network.send_copy(owner, ann)
-  network.drop(owner)
+  handoff = network.send_copy(owner, x, to: ann)
+  network.drop(owner, x)
   (network, handoff)
 }
 
 // Ann has handed the object on to Bob and dropped it, and his registration was lost.
 fn bob_registering() -> Network {
   var network = Network.lent_to_ann()
-  network.pass(ann, bob)
-  network.drop(ann)
-  expect network.intercept().map(message => message.body) == [:register(network.reference, 1)]
+  network.pass(ann, x, to: bob)
+  network.drop(ann, x)
+  expect network.intercept().map(message => message.body) == [:register(x, 1)]
   network
 }
 
@@ -31,36 +31,36 @@ test "a stranger can't settle, recall or ask about a copy" {
   expect_refused(edit network, owner, :settled(handoff))
   expect_refused(edit network, ann, :recall(handoff))
   expect_refused(edit network, ann, :inquire(handoff))
-  expect network.release_count == 0 and network.in_flight == []
-  expect network.trackers[owner].protected_copies(network.reference) == [handoff]
+  expect network.released == [] and network.in_flight == []
+  expect network.trackers[owner].protected_copies(x) == [handoff]
 
   network.receive_copy(handoff)
   network.deliver_all()
-  expect network.release_count == 0
-  network.drop(ann)
+  expect network.released == []
+  network.drop(ann, x)
   network.deliver_all()
-  expect network.release_count == 1
+  expect network.released == [x]
 }
 
 test "a stranger can't confirm a registration, or say that its object is gone" {
   var network = bob_registering()
-  expect_refused(edit network, bob, :registered(network.reference, 1))
-  expect_refused(edit network, bob, :gone(network.reference))
+  expect_refused(edit network, bob, :registered(x, 1))
+  expect_refused(edit network, bob, :gone(x))
   network.deliver_all()
-  expect network.holders() == [ann] and network.void == []
+  expect network.holders(x) == [ann] and network.void == []
   network.retry()
-  expect network.holders() == [bob]
+  expect network.holders(x) == [bob]
 }
 
 test "a stranger can't confirm a drop" {
   var network = bob_registering()
   network.retry()
-  network.drop(bob)
+  network.drop(bob, x)
   drop = network.intercept()
-  expect_refused(edit network, bob, :unregistered(network.reference, 1))
+  expect_refused(edit network, bob, :unregistered(x, 1))
   expect network.trackers[bob].retry().messages == drop
   network.deliver(drop)
-  expect network.release_count == 1
+  expect network.released == [x]
 }
 
 test "a stranger's message for another process is refused as misdelivered" {
@@ -77,6 +77,6 @@ test "a stranger that's known to be dead is ignored" {
   network.kill([stranger])
   network.deliver_all()
   network.deliver([Message { from: stranger, to: owner, body: :settled(handoff) }])
-  expect network.release_count == 0 and network.in_flight == []
-  expect network.trackers[owner].protected_copies(network.reference) == [handoff]
+  expect network.released == [] and network.in_flight == []
+  expect network.trackers[owner].protected_copies(x) == [handoff]
 }

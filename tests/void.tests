@@ -1,16 +1,16 @@
 // A latecomer that isn't told of a death in time, and takes a copy of a released object.
 
 import remoterefs { Effects, Message, ProcessId, Reference, Tracker }
-import ./network { Network, ann, bob, cal, owner }
+import ./network { Network, ann, bob, cal, owner, x }
 
 const latecomer = ProcessId(9)
 
 // Ann has died, her object has been released, and the latecomer has just accepted her copy of it.
 fn misjoined() -> Network {
   var network = Network.lent_to_ann()
-  handoff = network.send_copy(ann, latecomer)
+  handoff = network.send_copy(ann, x, to: latecomer)
   network.kill([ann, bob, cal])
-  expect network.release_count == 1
+  expect network.released == [x]
 
   network.trackers[latecomer] = Tracker(latecomer)
   network.receive_copy(handoff)
@@ -23,24 +23,24 @@ fn tell_latecomer_of_deaths(edit network: Network) {
 
 fn expect_quiet_end(edit network: Network, void_count: Size) {
   expect not network.retry()
-  expect network.void == List.filled(void_count, network.reference) and network.release_count == 1
+  expect network.void == List.filled(void_count, x) and network.released == [x]
 }
 
 test "the owner's answer lists the reference as void, once, and leaves the hold" {
   var network = misjoined()
   network.deliver(network.intercept())
-  answer = Message { from: owner, to: latecomer, body: :gone(network.reference) }
+  answer = Message { from: owner, to: latecomer, body: :gone(x) }
   expect network.intercept() == [answer]
 
   effects = network.trackers[latecomer].receive(answer)
-  expect effects.void == [network.reference] and effects.released == []
+  expect effects.void == [x] and effects.released == []
   expect effects.messages is [word] and word.to == ann and word.body is :settled(_)
   network.apply(effects)
-  expect network.trackers[latecomer].hold_count(network.reference) == 1
+  expect network.trackers[latecomer].hold_count(x) == 1
   expect network.trackers[latecomer].receive(answer) == Effects {}
 
   tell_latecomer_of_deaths(edit network)
-  network.drop(latecomer)
+  network.drop(latecomer, x)
   expect_quiet_end(edit network, void_count: 1)
 }
 
@@ -49,18 +49,18 @@ test "a retry makes up for a lost answer that an object is gone" {
   network.deliver(network.intercept())
   _ = network.intercept()
   expect network.void == []
-  expect network.retry() and network.void == [network.reference]
+  expect network.retry() and network.void == [x]
 
   tell_latecomer_of_deaths(edit network)
-  network.drop(latecomer)
+  network.drop(latecomer, x)
   expect_quiet_end(edit network, void_count: 1)
 }
 
 test "a reference that was dropped before the answer is still listed as void" {
   var network = misjoined()
-  network.drop(latecomer)
+  network.drop(latecomer, x)
   network.deliver_all()
-  expect network.void == [network.reference]
+  expect network.void == [x]
   tell_latecomer_of_deaths(edit network)
   expect_quiet_end(edit network, void_count: 1)
 }
@@ -68,26 +68,26 @@ test "a reference that was dropped before the answer is still listed as void" {
 test "a void reference can be held and copied, and each process that registers is told" {
   var network = misjoined()
   network.deliver_all()
-  network.trackers[latecomer].hold(network.reference)
-  expect network.trackers[latecomer].hold_count(network.reference) == 2
+  network.trackers[latecomer].hold(x)
+  expect network.trackers[latecomer].hold_count(x) == 2
 
   another = ProcessId(10)
   network.trackers[another] = Tracker(another)
-  network.pass(latecomer, another)
+  network.pass(latecomer, x, to: another)
   expect_quiet_end(edit network, void_count: 2)
 
   // A further copy only takes a new registration once the last one has ended.
-  network.pass(another, latecomer)
+  network.pass(another, x, to: latecomer)
   expect_quiet_end(edit network, void_count: 2)
-  for _ in 0..3 { network.drop(latecomer) }
-  network.pass(another, latecomer)
+  for _ in 0..3 { network.drop(latecomer, x) }
+  network.pass(another, x, to: latecomer)
   expect_quiet_end(edit network, void_count: 3)
 }
 
 test "the owner refuses a copy of a void reference, which its sender then recalls" {
   var network = misjoined()
   network.deliver_all()
-  handoff = network.send_copy(latecomer, owner)
+  handoff = network.send_copy(latecomer, x, to: owner)
   expect network.receive_copy(handoff) fails :released(_)
   expect network.retry()
   network.recall_copy(handoff)
@@ -97,7 +97,7 @@ test "the owner refuses a copy of a void reference, which its sender then recall
 test "the owner answers about a copy of a void reference, so that needs no recall" {
   var network = misjoined()
   network.deliver_all()
-  handoff = network.send_copy(latecomer, owner)
+  handoff = network.send_copy(latecomer, x, to: owner)
   expect network.retry()
   expect_quiet_end(edit network, void_count: 1)
   expect network.receive_copy(handoff) fails :spent_copy(_)
@@ -105,13 +105,13 @@ test "the owner answers about a copy of a void reference, so that needs no recal
 
 test "a late repeat of a registration makes nothing void" {
   var network = Network()
-  network.pass(owner, ann)
+  network.pass(owner, x, to: ann)
   registration = network.in_flight
-  network.drop(owner)
+  network.drop(owner, x)
   network.deliver_all()
-  network.drop(ann)
+  network.drop(ann, x)
   network.deliver_all()
-  expect network.release_count == 1
+  expect network.released == [x]
 
   network.deliver(registration)
   expect_quiet_end(edit network, void_count: 0)
@@ -127,48 +127,46 @@ test "a process only says that an object is gone if it exported that itself" {
 
 test "a mistake in joining doesn't stop later deaths from freeing other objects" {
   var network = Network.lent_to_ann()
-  lost = network.reference
-  network.reference = network.trackers[owner].export()
-  network.pass(owner, cal)
-  network.drop(owner)
+  y = network.export(owner)
+  network.pass(owner, y, to: cal)
+  network.drop(owner, y)
   network.deliver_all()
 
-  network.reference = lost
-  handoff = network.send_copy(ann, latecomer)
+  handoff = network.send_copy(ann, x, to: latecomer)
   network.kill([ann])
   network.deliver_all()
-  expect network.release_count == 1
+  expect network.released == [x]
 
   network.trackers[latecomer] = Tracker(latecomer)
   network.receive_copy(handoff)
   _ = network.intercept()
-  network.pass(latecomer, bob)
+  network.pass(latecomer, x, to: bob)
   network.kill([latecomer])
   network.kill([cal])
 
   // Bob's registration may be lost too.
   if each(false, true) { _ = network.in_flight.remove(0) }
   for _ in 0..2 { network.retry() }
-  expect network.release_count == 2 and network.trackers[owner].live_objects() == []
-  expect network.void == [lost]
+  expect network.released == [x, y] and network.trackers[owner].live_objects() == []
+  expect network.void == [x]
   expect not network.retry()
 }
 
 test "a process that hears of the owner's death first never learns that its reference is void" {
   var network = Network.lent_to_ann()
-  handoff = network.send_copy(ann, bob)
+  handoff = network.send_copy(ann, x, to: bob)
   network.trackers.swap_remove(ann)
   network.report_deaths(owner, [ann], [owner])
-  expect network.released == [network.reference]
+  expect network.released == [x]
 
   network.receive_copy(handoff)
   network.deliver(network.intercept())
-  answer = Message { from: owner, to: bob, body: :gone(network.reference) }
+  answer = Message { from: owner, to: bob, body: :gone(x) }
   expect network.intercept() == [answer]
   network.trackers.swap_remove(owner)
   network.report_deaths(bob, [owner, ann], [bob])
 
   expect network.trackers[bob].receive(answer) == Effects {}
   expect network.trackers[bob].retry() == Effects {}
-  expect network.trackers[bob].hold_count(network.reference) == 1 and network.void == []
+  expect network.trackers[bob].hold_count(x) == 1 and network.void == []
 }
