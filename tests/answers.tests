@@ -29,7 +29,7 @@ test "a bystander's traffic doesn't keep a worker from finishing" {
 
   network.pass(cal, x, to: bob)
   network.drop(bob, x)
-  for process in [owner, ann, bob, cal] { network.apply(network.trackers[process].retry()) }
+  for process in [owner, ann, bob, cal] { network.retry_at(process) }
   network.deliver_all()
   expect network.has_finished(ann) and network.holders(x) == [cal]
 }

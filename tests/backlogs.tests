@@ -110,7 +110,7 @@ fn network_with_backlogs(size: Int) -> Network {
       _ = network.export(process)
     }
 
-    _ = network.trackers[process].report_deaths(processes(1000, size), [owner, ann, bob, cal])
+    network.report_deaths(process, processes(1000, size), [owner, ann, bob, cal])
   }
 
   _ = network.intercept()

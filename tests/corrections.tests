@@ -14,7 +14,7 @@ fn question(to: ProcessId, dead: ProcessId) -> Message {
 fn forget_bob(edit network: Network) -> List<Message> {
   network.pass(ann, x, to: bob)
   registration = network.intercept()
-  network.trackers.swap_remove(ann)
+  network.stop(ann)
   network.report_deaths(owner, [ann], [owner, cal])
   registration
 }

@@ -134,7 +134,7 @@ test "a survivor that hasn't heard of an idle process's death holds up what anot
   var network = Network.lent_to_ann()
   idle = ProcessId(4)
   members = [owner, ann, bob, cal, idle]
-  network.trackers.swap_remove(ann)
+  network.stop(ann)
   for process in [owner, bob] { network.report_deaths(process, [ann, idle], members) }
   network.report_deaths(cal, [ann], members)
   network.deliver_all()

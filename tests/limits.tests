@@ -47,7 +47,7 @@ test "the limit counts every kind of message, and only holds for that call" {
   network.recall_copy(network.send_copy(ann, kept, to: bob))
   fresh = network.export(owner)
   network.pass(owner, fresh, to: ann)
-  network.apply(network.trackers[ann].report_deaths([cal], [ann, bob]))
+  network.report_deaths(ann, [cal], [ann, bob])
   questions = network.intercept()
   expect questions.map(question => question.body)
     is [:unregister(_, _), :recall(_), :register(_, _), :fence(_)]
@@ -70,7 +70,7 @@ test "a limited retry releases all that it can, and the limit counts the drops t
   y = network.lend(owner, cal)
   network.pass(cal, y, to: ann)
   registration = network.intercept()
-  network.trackers.swap_remove(bob)
+  network.stop(bob)
   network.kill([cal])
   network.deliver_all()
   network.deliver(registration)
@@ -104,12 +104,12 @@ test "a process that retires with 10,000 loans finishes after ten retries of 1,0
 
 test "questions for an unreachable process don't crowd out those for the others" {
   var network = Network()
-  reachable = each(owner, bob)
+  (reachable, unreachable) = each((owner, bob), (bob, owner))
   for lender in [owner, bob] {
     for _ in 0..6 { _ = network.lend(lender, ann) }
   }
 
-  network.trackers.retain((process, _) => process == ann or process == reachable)
+  for process in [unreachable, cal] { network.stop(process) }
   network.retire(ann)
   _ = network.intercept()
   limit = each(1..=12)

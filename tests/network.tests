@@ -7,6 +7,9 @@ pub const ann = ProcessId(1)
 pub const bob = ProcessId(2)
 pub const cal = ProcessId(3)
 
+// This one isn't running until a test starts it.
+pub const latecomer = ProcessId(9)
+
 // The object that every network starts with.
 pub const x = Reference { owner, object: 1 }
 
@@ -31,6 +34,20 @@ pub fn Network.lent_to_ann() -> Network {
   network.drop(owner, x)
   network.deliver_all()
   network
+}
+
+// The same, but Ann has also sent a copy to the latecomer.
+pub fn Network.with_copy_to_latecomer() -> (Network, Handoff) {
+  var network = Network.lent_to_ann()
+  handoff = network.send_copy(ann, x, to: latecomer)
+  (network, handoff)
+}
+
+pub fn Network.start(edit self, process: ProcessId) { @trackers[process] = Tracker(process) }
+
+// Nothing reaches it from now on. The others aren't told.
+pub fn Network.stop(edit self, process: ProcessId) {
+  @trackers.retain((running, _) => running != process)
 }
 
 pub fn Network.apply(edit self, effects: Effects) {
@@ -102,10 +119,14 @@ pub fn Network.deliver_all(edit self) {
   while not @in_flight.is_empty() { @deliver(@intercept()) }
 }
 
-// Has every process repeat its questions, and returns whether there were any.
+// Has one process put its open questions in flight again.
+pub fn Network.retry_at(edit self, process: ProcessId) { @apply(@trackers[process].retry()) }
+
+// Has every process do so, with all messages delivered before and after. Returns whether there were
+// any questions.
 pub fn Network.retry(edit self) -> ignorable Bool {
   @deliver_all()
-  for process in @trackers.keys() { @apply(@trackers[process].retry()) }
+  for process in @trackers.keys() { @retry_at(process) }
   was_waiting = not @in_flight.is_empty()
   @deliver_all()
   was_waiting
@@ -132,7 +153,7 @@ pub fn Network.report_deaths(
 
 // Stops some processes, and tells all the others. The reports may also name some that start later.
 pub fn Network.kill(edit self, dead: [ProcessId], unstarted: [ProcessId] = []) {
-  @trackers.retain((process, _) => not dead.has(process))
+  for process in dead { @stop(process) }
   running = @trackers.keys()
   for process in running { @report_deaths(process, dead, running + unstarted) }
 }
@@ -141,7 +162,7 @@ pub fn Network.kill(edit self, dead: [ProcessId], unstarted: [ProcessId] = []) {
 pub fn Network.exit(edit self, process: ProcessId) {
   @retire(process)
   expect @has_finished(process)
-  @trackers.retain((running, _) => running != process)
+  @stop(process)
 }
 
 pub fn Network.report_retirements(edit self, to: ProcessId, retired: [ProcessId]) {

@@ -4,10 +4,8 @@ import remoterefs { Effects, Message, ProcessId, Tracker }
 import ./network { Network, ann, bob, cal, owner, x }
 
 fn report_cals_death(edit network: Network, to: [ProcessId]) {
-  network.trackers.swap_remove(cal)
-  for process in to {
-    network.apply(network.trackers[process].report_deaths([cal], [owner, ann, bob]))
-  }
+  network.stop(cal)
+  for process in to { network.report_deaths(process, [cal], [owner, ann, bob]) }
 }
 
 test "reporting a retirement to 100 processes sends no messages" {
@@ -72,7 +70,7 @@ test "copies to a retired process are given up while a death is unanswered, and 
   _ = network.send_copy(owner, y, to: ann)
   network.drop(owner, y)
   report_cals_death(edit network, to: [owner, ann])
-  network.trackers.swap_remove(bob)
+  network.stop(bob)
   network.deliver_all()
 
   network.exit(ann)
@@ -111,7 +109,7 @@ test "one process may be told of a retirement and another of a death" {
   network.drop(owner, x)
   network.exit(ann)
   network.report_retirements(bob, [ann])
-  network.apply(network.trackers[owner].report_deaths([ann], [owner, bob]))
+  network.report_deaths(owner, [ann], [owner, bob])
 
   expect network.trackers[owner].report_retirements([ann]) == Effects {}
   expect network.trackers[bob].report_deaths([ann], [owner, bob]) == Effects {}
@@ -183,7 +181,7 @@ test "a missing report of a retirement holds up what a later death would free" {
   expect network.released == [] and network.waiting_for(owner) == [bob, cal]
 
   network.report_retirements(bob, [ann])
-  network.apply(network.trackers[owner].retry())
+  network.retry_at(owner)
   network.deliver_all()
   expect network.released == [y]
 }

@@ -148,7 +148,7 @@ test "a dead holder or recipient is waited for until the survivors have answered
 
 test "a process that a dead holder is keeping names the survivor that hasn't answered" {
   var network = Network.lent_to_ann()
-  network.trackers.swap_remove(ann)
+  network.stop(ann)
   survivors = [owner, bob, cal]
   for process in [cal, owner] { network.report_deaths(process, [ann], survivors) }
   network.retire(owner)
@@ -156,7 +156,7 @@ test "a process that a dead holder is keeping names the survivor that hasn't ans
   expect network.waiting_for(owner) == [ann, bob] and network.waiting_for(cal) == []
 
   network.report_deaths(bob, [ann], survivors)
-  network.apply(network.trackers[owner].retry())
+  network.retry_at(owner)
   network.deliver_all()
   expect network.released == [x]
   expect network.has_finished(owner) and network.waiting_for(owner) == []

@@ -1,24 +1,17 @@
 // A latecomer that isn't told of a death in time, and takes a copy of a released object.
 
 import remoterefs { Effects, Message, ProcessId, Reference, Tracker }
-import ./network { Network, ann, bob, cal, owner, x }
+import ./network { Network, ann, bob, cal, latecomer, owner, x }
 
-const latecomer = ProcessId(9)
-
-// Ann has died, her object has been released, and the latecomer has just accepted her copy of it.
+// Ann has died, x has been released, and the latecomer has just accepted her copy of it.
 fn misjoined() -> Network {
-  var network = Network.lent_to_ann()
-  handoff = network.send_copy(ann, x, to: latecomer)
+  var (network, handoff) = Network.with_copy_to_latecomer()
   network.kill([ann, bob, cal])
   expect network.released == [x]
 
-  network.trackers[latecomer] = Tracker(latecomer)
+  network.start(latecomer)
   network.receive_copy(handoff)
   network
-}
-
-fn tell_latecomer_of_deaths(edit network: Network) {
-  network.apply(network.trackers[latecomer].report_deaths([ann, bob, cal], [owner]))
 }
 
 fn expect_quiet_end(edit network: Network, void_count: Size) {
@@ -39,7 +32,7 @@ test "the owner's answer lists the reference as void, once, and leaves the hold"
   expect network.trackers[latecomer].hold_count(x) == 1
   expect network.trackers[latecomer].receive(answer) == Effects {}
 
-  tell_latecomer_of_deaths(edit network)
+  network.report_deaths(latecomer, [ann, bob, cal], [owner])
   network.drop(latecomer, x)
   expect_quiet_end(edit network, void_count: 1)
 }
@@ -51,7 +44,7 @@ test "a retry makes up for a lost answer that an object is gone" {
   expect network.void == []
   expect network.retry() and network.void == [x]
 
-  tell_latecomer_of_deaths(edit network)
+  network.report_deaths(latecomer, [ann, bob, cal], [owner])
   network.drop(latecomer, x)
   expect_quiet_end(edit network, void_count: 1)
 }
@@ -61,7 +54,7 @@ test "a reference that was dropped before the answer is still listed as void" {
   network.drop(latecomer, x)
   network.deliver_all()
   expect network.void == [x]
-  tell_latecomer_of_deaths(edit network)
+  network.report_deaths(latecomer, [ann, bob, cal], [owner])
   expect_quiet_end(edit network, void_count: 1)
 }
 
@@ -72,7 +65,7 @@ test "a void reference can be held and copied, and each process that registers i
   expect network.trackers[latecomer].hold_count(x) == 2
 
   another = ProcessId(10)
-  network.trackers[another] = Tracker(another)
+  network.start(another)
   network.pass(latecomer, x, to: another)
   expect_quiet_end(edit network, void_count: 2)
 
@@ -137,7 +130,7 @@ test "a mistake in joining doesn't stop later deaths from freeing other objects"
   network.deliver_all()
   expect network.released == [x]
 
-  network.trackers[latecomer] = Tracker(latecomer)
+  network.start(latecomer)
   network.receive_copy(handoff)
   _ = network.intercept()
   network.pass(latecomer, x, to: bob)
@@ -155,7 +148,7 @@ test "a mistake in joining doesn't stop later deaths from freeing other objects"
 test "a process that hears of the owner's death first never learns that its reference is void" {
   var network = Network.lent_to_ann()
   handoff = network.send_copy(ann, x, to: bob)
-  network.trackers.swap_remove(ann)
+  network.stop(ann)
   network.report_deaths(owner, [ann], [owner])
   expect network.released == [x]
 
@@ -163,7 +156,7 @@ test "a process that hears of the owner's death first never learns that its refe
   network.deliver(network.intercept())
   answer = Message { from: owner, to: bob, body: :gone(x) }
   expect network.intercept() == [answer]
-  network.trackers.swap_remove(owner)
+  network.stop(owner)
   network.report_deaths(bob, [owner, ann], [bob])
 
   expect network.trackers[bob].receive(answer) == Effects {}
