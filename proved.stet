@@ -1,5 +1,9 @@
 // The package's rules, proved for whole runs of real trackers. Users can't import this file.
+//
+// The rules are the claims of `run`. What they assume and the terms that they use come next, and
+// then how a step is taken.
 
+part proved_alone
 part proofs/copies, proofs/invariant, proofs/release, proofs/retirement, proofs/void
 
 import ./deaths { Fence }
@@ -230,6 +234,22 @@ pub fn run(steps: [Step]) -> World {
   world
 }
 
+// All that the proof assumes. Nothing is forged, no id is used twice, and no tracker first hears of
+// a process's end as a retirement unless that process has finished.
+fn World.allows(self, step: Step) -> Bool {
+  if not @trackers.has(step.process) { return step.call is :start }
+  match step.call {
+    :start => false
+    :receive_copy(handoff) => @copies.has(handoff)
+    :receive(message) => @messages.has(message)
+    :report_retirements(retired) =>
+      retired.all(process => @has_finished(process) or @trackers[step.process].knows_dead(process))
+    else => true
+  }
+}
+
+// The terms that the claims use.
+
 spec fn World.is_held_by(self, process: ProcessId, reference: Reference) -> Bool {
   not @reported_dead.has(process)
     and @trackers.get(process) is some(tracker)
@@ -294,112 +314,6 @@ pub proof fn quiet_world_has_settled_for(world: World, process: ProcessId) {
   claim world.has_settled_for(process)
 }
 
-// An owner hears of a drop, and then gets any calls at all, even forged ones.
-pub fn run_after_drop(
-  edit owner: Tracker,
-  reference: Reference,
-  holder: ProcessId,
-  dropped: Serial,
-  calls: [Call],
-) {
-  proved require owner.has_exported(reference) and holder != owner.process
-
-  // A stale registration never undoes a drop. Only a newer one can list a live holder again.
-  claim succeeds
-  claim if owner.listed_number(reference, holder) is some(number) {
-    number > dropped or owner.knows_dead(holder)
-  }
-
-  _ = owner.receive(Message {
-    from: holder,
-    to: owner.process,
-    body: :unregister(reference, dropped),
-  })
-
-  for call in calls {
-    invariant owner.is_stale(reference, holder, dropped)
-
-    _ = make_call(edit owner, call) catch _ { continue }
-  }
-}
-
-// A finished process stays finished, whatever calls it gets.
-pub fn run_after_finishing(edit tracker: Tracker, calls: [Call]) {
-  proved require tracker.has_finished() and tracker.is_tidy()
-  claim tracker.has_finished()
-
-  for call in calls {
-    spec before = tracker
-    _ = make_call(edit tracker, call) catch _ { continue }
-    proof remoterefs.stays_finished(before, tracker, cause_of(call))
-  }
-}
-
-pub data Retries { limited: Effects, full: Effects }
-
-// The same tracker retries with a limit and without one.
-pub fn retry_both_ways(tracker: Tracker, limit: Int) -> Retries {
-  proved require limit >= 1
-  claim succeeds and result.limited.released == result.full.released
-  claim succeeds and result.limited.void == result.full.void
-  claim succeeds and every message in result.limited.messages { result.full.messages.has(message) }
-  claim succeeds and every message in result.full.messages {
-    result.limited.messages.has(message) or result.limited.messages.size == limit
-  }
-
-  claim succeeds and result.limited.messages.is_empty() == result.full.messages.is_empty()
-
-  var first = copy tracker, second = copy tracker
-  limited = first.retry_up_to(limit)
-  full = second.retry()
-  prove every message: Message { first.awaits(message) == second.awaits(message) }
-
-  // These keep the proof quick.
-  prove if limited.messages.first() is some(message) { full.messages.has(message) }
-  prove if full.messages.first() is some(message) {
-    limited.messages.has(message) or limited.messages.size == limit
-  }
-
-  Retries { limited, full }
-}
-
-// A question is in line, and the tracker gets any calls at all, even forged ones. Returns the sum
-// of the limits of the retries that pass it over, until one asks it or finds that it's closed.
-pub fn run_until_asked(edit tracker: Tracker, question: Message, calls: [Call]) -> Int {
-  proved require tracker.place_of(question) is not none
-
-  // It only waits for those that were ahead of it, however many new ones come.
-  claim (old tracker).place_of(question) is some(place) and result <= place
-
-  var total = 0
-  for call in calls {
-    invariant (old tracker).place_of(question) is some(first)
-      and tracker.place_of(question) is some(place)
-      and 0 <= total <= first - place
-
-    (effects, _) = make_call(edit tracker, call) catch _ { continue }
-    :retry_up_to(limit) = call else continue
-    if effects.messages.has(question) or tracker.place_of(question) is none { break }
-    total += limit
-  }
-
-  total
-}
-
-// All that the proof assumes. Nothing is forged, no id is used twice, and no tracker first hears of
-// a process's end as a retirement unless that process has finished.
-fn World.allows(self, step: Step) -> Bool {
-  if not @trackers.has(step.process) { return step.call is :start }
-  match step.call {
-    :start => false
-    :receive_copy(handoff) => @copies.has(handoff)
-    :receive(message) => @messages.has(message)
-    :report_retirements(retired) =>
-      retired.all(process => @has_finished(process) or @trackers[step.process].knows_dead(process))
-    else => true
-  }
-}
-
 fn World.has_finished(self, process: ProcessId) -> Bool {
   @trackers.get(process) is some(tracker) and tracker.has_finished()
 }
@@ -442,6 +356,8 @@ fn World.has_left_out(self, process: ProcessId, dead: ProcessId) -> Bool {
 
 // Whether the recipient has to be told of the sender's death before it's given this copy.
 fn World.is_barred(self, handoff: Handoff) -> Bool { @has_left_out(handoff.to, handoff.from) }
+
+// How a step is taken.
 
 fn World.take_step(edit self, step: Step) {
   proved require @is_consistent() and @is_accounted_for() and @keeps_copies_good()
