@@ -31,7 +31,7 @@ pub type Call =
 type Report { reader: ProcessId, dead: List<ProcessId>, survivors: List<ProcessId> }
 
 // A call left this tracker waiting for no survivor, so it's too late to correct the reports so far.
-type Lull { reader: Tracker, trackers: Map<ProcessId, Tracker>, reports: List<Report> }
+type Lull { tracker: Tracker, trackers: Map<ProcessId, Tracker>, reports: List<Report> }
 
 // A process was told that a reference is void.
 type Notice { process: ProcessId, reference: Reference }
@@ -202,7 +202,7 @@ pub fn run(steps: [Step]) -> World {
   // Once the messages have settled, a retiring process has finished, unless its object is still
   // held.
   claim every process in result.retiring {
-    if result.has_settled_for(process) and not result.has_finished(process) {
+    if result.has_settled_all_objects(process) and not result.has_finished(process) {
       result.has_borrower(process)
     }
   } by {
@@ -218,14 +218,7 @@ pub fn run(steps: [Step]) -> World {
 
   var world = World {}
   for step in steps {
-    // The rules all follow from these, which the parts in proofs/ define.
-    invariant world.is_consistent() and world.is_accounted_for() and world.keeps_copies_good()
-
-    // This one is only for the rule that nothing good is called void.
-    invariant world.voids_nothing_good()
-
-    // And this for the rule about bystanders.
-    invariant world.only_fences_off_the_dead()
+    invariant world.keeps_invariants()
 
     if world.allows(step) { world.take_step(step) }
   }
@@ -266,23 +259,42 @@ fn World.is_in_transit(self, handoff: Handoff) -> Bool {
     and not @reported_dead.has(handoff.to)
 }
 
-// The owner has written off all the dead, and no live process is waiting to hear about this object.
-spec fn World.has_settled_object(self, reference: Reference) -> Bool {
-  @trackers.get(reference.owner) is some(owner)
-    and owner.has_exported(reference)
-    and (every dead in @reported_dead { owner.writes_off(dead) })
-    and every process, tracker in @trackers {
-      @reported_dead.has(process) or tracker.is_quiet_about(reference)
-    }
-}
-
-// The same, for every object at once, as one process sees it.
-spec fn World.has_settled_for(self, process: ProcessId) -> Bool {
+// The messages about an object have settled, as one process sees it: that process has written off
+// all the dead, and no live process is waiting to hear about the object.
+spec fn World.messages_have_settled(self, process: ProcessId, reference: Reference) -> Bool {
   @trackers.get(process) is some(own)
     and (every dead in @reported_dead { own.writes_off(dead) })
     and every other, tracker in @trackers {
-      @reported_dead.has(other) or every reference: Reference { tracker.is_quiet_about(reference) }
+      @reported_dead.has(other) or tracker.is_quiet_about(reference)
     }
+}
+
+// They have about an object that exists, as its owner sees it.
+spec fn World.has_settled_object(self, reference: Reference) -> Bool {
+  @has_exported(reference) and @messages_have_settled(reference.owner, reference)
+}
+
+spec fn World.has_settled_all_objects(self, process: ProcessId) -> Bool {
+  every reference: Reference { @messages_have_settled(process, reference) }
+}
+
+// A tracker is quiet when its `retry` has nothing to send, so that's how a user can tell.
+pub proof fn quiet_world_has_settled(world: World, process: ProcessId) {
+  require every other, tracker in world.trackers {
+    world.reported_dead.has(other) or tracker.is_quiet()
+  }
+
+  require world.trackers.get(process) is some(own)
+    and own.process == process
+    and every dead in world.reported_dead { own.knows_dead(dead) }
+  claim world.has_settled_all_objects(process)
+  claim every reference: Reference {
+    if world.trackers[process].has_exported(reference) { world.has_settled_object(reference) }
+  }
+}
+
+spec fn World.has_exported(self, reference: Reference) -> Bool {
+  @trackers.get(reference.owner) is some(owner) and owner.has_exported(reference)
 }
 
 spec fn World.has_borrower(self, owner: ProcessId) -> Bool {
@@ -291,31 +303,10 @@ spec fn World.has_borrower(self, owner: ProcessId) -> Bool {
   }
 }
 
-// A tracker is quiet when its `retry` has nothing to send, so that's how a user can tell.
-pub proof fn quiet_world_has_settled(world: World, reference: Reference) {
-  require every process, tracker in world.trackers {
-    world.reported_dead.has(process) or tracker.is_quiet()
-  }
+fn World.has_finished(self, process: ProcessId) -> Bool { has_finished_among(@trackers, process) }
 
-  require world.trackers.get(reference.owner) is some(owner)
-    and owner.has_exported(reference)
-    and every dead in world.reported_dead { owner.knows_dead(dead) }
-  claim world.has_settled_object(reference)
-}
-
-pub proof fn quiet_world_has_settled_for(world: World, process: ProcessId) {
-  require every other, tracker in world.trackers {
-    world.reported_dead.has(other) or tracker.is_quiet()
-  }
-
-  require world.trackers.get(process) is some(own)
-    and own.process == process
-    and every dead in world.reported_dead { own.knows_dead(dead) }
-  claim world.has_settled_for(process)
-}
-
-fn World.has_finished(self, process: ProcessId) -> Bool {
-  @trackers.get(process) is some(tracker) and tracker.has_finished()
+fn has_finished_among(trackers: Map<ProcessId, Tracker>, process: ProcessId) -> Bool {
+  trackers.get(process) is some(tracker) and tracker.has_finished()
 }
 
 // Whether README.md's terms about joining were broken for this object. A process accepted a copy of
@@ -338,16 +329,12 @@ fn has_called_for(reports: [Report], reader: ProcessId, fence: Fence) -> Bool {
   reports.any(report => report.reader == reader and report.calls_for(fence))
 }
 
-fn Lull.has_finished(self, process: ProcessId) -> Bool {
-  @trackers.get(process) is some(tracker) and tracker.has_finished()
-}
-
 fn Lull.leaves_out(self, process: ProcessId, dead: ProcessId) -> Bool {
-  @reader.knows_dead(dead)
-    and not (has_called_for(@reports, @reader.process, Fence { survivor: process, dead })
-      or @reader.knows_dead(process)
-      or @has_finished(process)
-      or @has_finished(dead))
+  @tracker.knows_dead(dead)
+    and not (has_called_for(@reports, @tracker.process, Fence { survivor: process, dead })
+      or @tracker.knows_dead(process)
+      or has_finished_among(@trackers, process)
+      or has_finished_among(@trackers, dead))
 }
 
 fn World.has_left_out(self, process: ProcessId, dead: ProcessId) -> Bool {
@@ -359,11 +346,20 @@ fn World.is_barred(self, handoff: Handoff) -> Bool { @has_left_out(handoff.to, h
 
 // How a step is taken.
 
+// The claims all follow from these, which the parts in proofs/ define.
+spec fn World.keeps_invariants(self) -> Bool {
+  @is_consistent()
+    and @is_accounted_for()
+    and @keeps_copies_good()
+    // This one is for the rules about void references and a finished owner's objects.
+    and @voids_nothing_good()
+    // And this for the rule about bystanders.
+    and @only_fences_off_the_dead()
+}
+
 fn World.take_step(edit self, step: Step) {
-  proved require @is_consistent() and @is_accounted_for() and @keeps_copies_good()
-  proved require @voids_nothing_good() and @only_fences_off_the_dead() and @allows(step)
-  claim @is_consistent() and @is_accounted_for() and @keeps_copies_good() and @voids_nothing_good()
-  claim @only_fences_off_the_dead()
+  proved require @keeps_invariants() and @allows(step)
+  claim @keeps_invariants()
 
   if step.call is :start {
     @trackers[step.process] = Tracker(step.process)
@@ -453,7 +449,7 @@ fn World.record(edit self, step: Step, tracker: Tracker, effects: Effects, sent:
   if @reported_dead.has(step.process) { @outlived.push(step.process) }
   @trackers[step.process] = tracker
   if tracker.has_all_fences() {
-    @lulls.push(Lull { reader: tracker, trackers: @trackers, reports: @reports })
+    @lulls.push(Lull { tracker, trackers: @trackers, reports: @reports })
   }
 
   @messages.extend(effects.messages)

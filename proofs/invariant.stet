@@ -33,7 +33,7 @@ spec fn World.has_true_records(self) -> Bool {
     and (every process in @retiring { @trackers.has(process) })
     and (every lull in @lulls {
       every dead: ProcessId {
-        if lull.reader.knows_dead(dead) { @reported_dead.has(dead) }
+        if lull.tracker.knows_dead(dead) { @reported_dead.has(dead) }
       }
     })
     and (every handoff: Handoff { @time_of(handoff) <= @accepted_count })
@@ -319,7 +319,7 @@ spec fn is_step(was: World, now: World, step: Step) -> Bool {
       now.has_left_out(fence.survivor, fence.dead)
         == (was.has_left_out(fence.survivor, fence.dead)
           or (after.has_all_fences()
-            and Lull { reader: after, trackers: now.trackers, reports: now.reports }.leaves_out(
+            and Lull { tracker: after, trackers: now.trackers, reports: now.reports }.leaves_out(
               fence.survivor, fence.dead,
             )))
     })

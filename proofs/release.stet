@@ -51,10 +51,6 @@ spec fn World.may_borrow(self, process: ProcessId, reference: Reference) -> Bool
     and not @reported_dead.has(reference.owner)
 }
 
-spec fn World.has_exported(self, reference: Reference) -> Bool {
-  @trackers.get(reference.owner) is some(owner) and owner.has_exported(reference)
-}
-
 spec fn World.owes_drop(self, process: ProcessId, reference: Reference, number: Serial) -> Bool {
   @trackers.get(process) is some(borrower) and borrower.owes_drop(reference, number)
 }

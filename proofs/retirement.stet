@@ -46,9 +46,13 @@ proof fn true_report_is_believed(world: World, reader: ProcessId, process: Proce
 }
 
 proof fn unfinished_process_has_borrower(world: World, process: ProcessId) {
-  require world.is_consistent() and world.is_accounted_for() and world.has_settled_for(process)
+  require world.is_consistent()
+    and world.is_accounted_for()
+    and world.has_settled_all_objects(process)
   require world.retiring.has(process) and not world.has_finished(process)
   claim world.has_borrower(process)
+
+  prove world.messages_have_settled(process, Reference { owner: process, object: 1 })
 
   tracker = world.trackers[process]
   prove not world.reported_dead.has(process)
