@@ -46,6 +46,25 @@ fn Tracker.request_registration(self, reference: Reference, edit effects: Effect
   @send(reference.owner, :register(reference, @holdings[reference].registration), edit effects)
 }
 
+// An answer with another number is about an older registration.
+fn Tracker.confirm_registration(
+  edit self,
+  reference: Reference,
+  number: Serial,
+  edit effects: Effects,
+) {
+  if @holdings.get(reference)?.registration == number {
+    @finish_registering(reference, edit effects)
+  }
+}
+
+// If this process isn't registering, the answer is a repeat, or is to a late repeat of its own.
+fn Tracker.list_as_void(edit self, reference: Reference, edit effects: Effects) {
+  if not @received.is_registering(reference) { return }
+  @finish_registering(reference, edit effects)
+  effects.void.push(reference)
+}
+
 fn Tracker.finish_registering(edit self, reference: Reference, edit effects: Effects) {
   claim if (old @holdings).get(reference) is some(holding) {
     cause = @hearing(reference.owner, :registered(reference, holding.registration))
@@ -78,6 +97,23 @@ fn Tracker.finish_registering(edit self, reference: Reference, edit effects: Eff
 fn Tracker.ask_about(self, handoff: Handoff, edit effects: Effects) {
   question: Body = if @sent.is_recalled(handoff) { :recall(handoff) } else { :inquire(handoff) }
   @send(handoff.to, question, edit effects)
+}
+
+// If this process would refuse the copy anyway, the question counts as a recall, so that nobody has
+// to make one.
+fn Tracker.answer_inquiry(edit self, handoff: Handoff, edit effects: Effects) {
+  if @would_refuse_anyway(handoff) { @received.spend(handoff) }
+  @answer_if_settled(handoff, edit effects)
+}
+
+// Both reasons are final, so the copy would be refused whenever it arrived.
+fn Tracker.would_refuse_anyway(self, handoff: Handoff) -> Bool {
+  @retiring or @is_gone(handoff.reference)
+}
+
+fn Tracker.answer_recall(edit self, handoff: Handoff, edit effects: Effects) {
+  @received.spend(handoff)
+  @answer_if_settled(handoff, edit effects)
 }
 
 fn Tracker.answer_if_settled(self, handoff: Handoff, edit effects: Effects) {
@@ -125,6 +161,11 @@ fn Tracker.leave_if_unused(edit self, reference: Reference, edit effects: Effect
     @leaving[reference] = holding.registration
     @send(reference.owner, :unregister(reference, holding.registration), edit effects)
   }
+}
+
+// An answer with another number is about an older drop.
+fn Tracker.confirm_drop(edit self, reference: Reference, number: Serial) {
+  if @leaving.get(reference) == number { @leaving.swap_remove(reference) }
 }
 
 fn Tracker.awaited_owners(self) -> Set<ProcessId> {
@@ -251,6 +292,19 @@ fn Tracker.add_holder(
   // If the registration has ended, this is a late repeat that nobody awaits.
   list.register(holder, number)
   if list.lists(holder, number) { @send(holder, :registered(reference, number), edit effects) }
+}
+
+fn Tracker.answer_drop(
+  edit self,
+  reference: Reference,
+  holder: ProcessId,
+  number: Serial,
+  edit effects: Effects,
+) {
+  proved require holder != @process
+
+  @remove_holder(reference, holder, number, edit effects)
+  @send(holder, :unregistered(reference, number), edit effects)
 }
 
 fn Tracker.remove_holder(
@@ -399,6 +453,10 @@ internal fn Tracker.has_all_fences(self) -> Bool { @deaths.has_all_fences() }
 
 fn Tracker.has_fenced(self, dead: ProcessId) -> Bool {
   @deaths.has(dead) and not @received.relies_on(dead)
+}
+
+fn Tracker.answer_if_fenced(self, dead: ProcessId, asker: ProcessId, edit effects: Effects) {
+  if @has_fenced(dead) { @send(asker, :fenced(dead), edit effects) }
 }
 
 fn Tracker.request_fences(self, fences: [Fence], edit effects: Effects) {

@@ -343,29 +343,14 @@ pub fn Tracker.receive(edit self, message: Message) -> Effects fails Refusal {
     // An owner changes its own place in a list directly, and never by a message.
     :register(_, _) | :unregister(_, _) if message.from == @process => {}
     :register(reference, number) => @add_holder(reference, message.from, number, edit effects)
-    :registered(reference, number) => if @holdings.get(reference)?.registration == number {
-      @finish_registering(reference, edit effects)
-    }
-    :gone(reference) => if @received.is_registering(reference) {
-      @finish_registering(reference, edit effects)
-      effects.void.push(reference)
-    }
-    :unregister(reference, number) => {
-      @remove_holder(reference, message.from, number, edit effects)
-      @send(message.from, :unregistered(reference, number), edit effects)
-    }
-    :unregistered(reference, number) => if @leaving.get(reference) == number {
-      @leaving.swap_remove(reference)
-    }
-    :inquire(handoff) if not @retiring and not @is_gone(handoff.reference) =>
-      @answer_if_settled(handoff, edit effects)
-    // Otherwise this process would refuse the copy, so nobody has to recall it.
-    :inquire(handoff) | :recall(handoff) => {
-      @received.spend(handoff)
-      @answer_if_settled(handoff, edit effects)
-    }
+    :registered(reference, number) => @confirm_registration(reference, number, edit effects)
+    :gone(reference) => @list_as_void(reference, edit effects)
+    :unregister(reference, number) => @answer_drop(reference, message.from, number, edit effects)
+    :unregistered(reference, number) => @confirm_drop(reference, number)
+    :inquire(handoff) => @answer_inquiry(handoff, edit effects)
+    :recall(handoff) => @answer_recall(handoff, edit effects)
     :settled(handoff) => @stop_protecting(handoff, edit effects)
-    :fence(dead) => if @has_fenced(dead) { @send(message.from, :fenced(dead), edit effects) }
+    :fence(dead) => @answer_if_fenced(dead, message.from, edit effects)
     :fenced(dead) => @confirm_fence(Fence { survivor: message.from, dead }, edit effects)
   }
 
