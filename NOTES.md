@@ -38,5 +38,4 @@ They hold on these terms:
 - A copy that's refused as `retiring` or `released` is refused as `spent_copy` once its sender has asked about it.
 - Only limited retries move the line in which questions wait for their turn. A question keeps its place when `retry` or `recall_copy` repeats it, and one that's new joins at the back, even if it has never been sent.
 - A process that retires while it's registering finishes that registration, and then ends it.
-- While any survivor hasn't answered, nothing that a dead process was keeping alive is released, and nothing else is held up. A survivor that's named before it starts is waited for too, until it answers or is reported dead or retired.
-- When an owner dies, its objects are never reported released. References to them can still be copied and dropped.
+- A survivor that's named before it starts is waited for like any other, until it answers or is reported dead or retired.
