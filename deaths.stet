@@ -73,9 +73,7 @@ pub fn Deaths.classify(self, dead: [ProcessId]) -> Map<ProcessId, Status> {
   claim @classifies_as(dead, result)
 
   var statuses = Map<ProcessId, Status>()
-  for at, process in dead {
-    invariant @classifies_as(dead[..at], statuses)
-
+  for process in dead {
     if not @has(process) {
       statuses[process] = :new
     } else if @open.has(process) {

@@ -477,7 +477,6 @@ proof fn fence_is_up(was: World, now: World, step: Step, process: ProcessId, fen
   prove was.heeds_reports(process, fence)
 
   if step.call is :receive(message) { prove was.is_true(message) }
-  prove if was.is_up(fence) { now.is_up(fence) }
 
   before = was.trackers[step.process]
   after = now.trackers[step.process]
@@ -486,11 +485,13 @@ proof fn fence_is_up(was: World, now: World, step: Step, process: ProcessId, fen
   prove not after.has_put_up(fence)
   prove if before.counts_on(fence) { before.can_add(fence) }
   prove if not before.knows_dead(fence.dead) { before.can_add(fence) }
-  prove before.can_add(fence)
-  prove not has_called_for(now.reports, process, fence)
+
+  // A report could still have added this fence, so none has called for it.
+  prove before.can_add(fence) and not has_called_for(now.reports, process, fence)
+
+  // If the wait has ended, its survivor was therefore left out.
   if after.has_all_fences() { uncalled_fence_is_up(was, now, step, fence) }
   prove if step.call is :report_retirements(_) { before.knows_dead(fence.dead) }
-  prove after.can_add(fence)
 }
 
 proof fn notice_is_true(was: World, now: World, step: Step, notice: Notice) {

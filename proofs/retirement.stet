@@ -52,8 +52,6 @@ proof fn unfinished_process_has_borrower(world: World, process: ProcessId) {
   require world.retiring.has(process) and not world.has_finished(process)
   claim world.has_borrower(process)
 
-  prove world.messages_have_settled(process, Reference { owner: process, object: 1 })
-
   tracker = world.trackers[process]
   prove not world.reported_dead.has(process)
   prove every reference: Reference {
